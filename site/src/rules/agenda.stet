@@ -1,0 +1,78 @@
+// Tasks on a calendar, and the questions that can be asked of them. An Agenda may break the rules,
+// as it does halfway through a change. A Plan is one that keeps them.
+import json { Json }
+import ./days { Day, FreeTime }
+import ./tasks { Id, Task }
+
+pub data Agenda { today: Day, free: FreeTime = FreeTime {}, tasks: Map<Id, Task> = Map() }
+Agenda is Json
+
+// The first rule: from today on, no day is given more minutes than it has free.
+pub spec fn Agenda.fits(self) -> Bool {
+  every day: Day {
+    day < @today or @tasks.values().sum(task => task.minutes_on(day)) <= @free.on(day)
+  }
+}
+
+// The second rule: no task is dated before something that it waits on.
+pub spec fn Agenda.is_in_order(self) -> Bool {
+  every _, task in @tasks {
+    every id, awaited in @tasks {
+      if task.is_open() and awaited.is_open() and task.waits_on.has(id) { awaited.day <= task.day }
+    }
+  }
+}
+
+// The minutes that a day has been given.
+pub fn Agenda.load(self, day: Day) -> Int {
+  claim result == @tasks.values().sum(task => task.minutes_on(day))
+
+  var total = 0
+  for _, task in @tasks { total += task.minutes_on(day) }
+  total
+}
+
+// The minutes that a day has left.
+pub fn Agenda.room(self, day: Day) -> Int { @free.on(day) - @load(day) }
+
+// The minutes that a day could give to one task, which include those that it already has there.
+pub fn Agenda.room_for(self, id: Id, day: Day) -> Int {
+  @room(day) + (@tasks.get(id)?.minutes_on(day) else 0)
+}
+
+// Of the open tasks that this one waits on, returns the one that's dated last.
+pub fn Agenda.last_awaited(self, task: Task) -> Id? {
+  claim if result is some(id) { task.waits_on.has(id) and @is_open(id) }
+  claim every id, awaited in @tasks {
+    if awaited.is_open() and task.waits_on.has(id) {
+      result is some(last) and awaited.day <= @tasks[last].day
+    }
+  }
+
+  @awaited(task).max_by(id => @tasks[id].day)
+}
+
+// A task that has been done or dropped holds nothing up.
+pub fn Agenda.awaited(self, task: Task) -> List<Id> { task.waits_on.filter(id => @is_open(id)) }
+
+pub fn Agenda.is_open(self, id: Id) -> Bool { @tasks.get(id) is some(task) and task.is_open() }
+
+// The first day, from `day` on, that isn't before anything that the task waits on.
+pub fn Agenda.ready_from(self, task: Task, day: Day) -> Day {
+  last = @last_awaited(task) else return day
+  max(day, @tasks[last].day)
+}
+
+pub fn Agenda.is_too_early(self, task: Task) -> Bool {
+  task.is_open() and task.day < @ready_from(task, task.day)
+}
+
+pub fn Agenda.overfull_day(self) -> Day? {
+  claim (result is none) == @fits()
+
+  for _, task in @tasks {
+    if task.day >= @today and @room(task.day) < 0 { return task.day }
+  }
+
+  none
+}

@@ -1,0 +1,40 @@
+// A plan is an agenda that keeps the rules. Only this file can make one or change one.
+import ./agenda { Agenda }
+import ./days { Day, FreeTime }
+import ./tasks { Id, Task }
+
+pub type Refusal = overfull(day: Day, planned: Int)
+
+pub type Plan { pub readonly agenda: Agenda }
+  claim @agenda.fits()
+  claim @agenda.is_in_order()
+
+pub fn Plan.new(today: Day) -> Plan { Plan { agenda: Agenda { today } } }
+
+pub fn Plan.checked(take agenda: Agenda) -> Plan? {
+  claim (result is not none) == (agenda.fits() and agenda.is_in_order())
+  claim if result is some(plan) { identical(plan.agenda, agenda) }
+
+  if agenda.overfull_day() is not none { return none }
+  if agenda.tasks.any((_, task) => agenda.is_too_early(task)) { return none }
+  Plan { agenda }
+}
+
+pub fn Plan.remove(edit self, id: Id) {
+  claim not @agenda.tasks.has(id)
+  claim every other: Id {
+    other == id or @agenda.tasks.get(other) == (old @agenda).tasks.get(other)
+  }
+
+  @agenda.tasks.swap_remove(id)
+}
+
+// Free time can't be taken from under the tasks that were given it. They have to move first.
+pub fn Plan.set_free(edit self, free: FreeTime) {
+  claim succeeds == Agenda { ..old @agenda, free }.fits()
+  claim identical(@agenda, if fails { old @agenda } else { Agenda { ..old @agenda, free } })
+
+  changed = Agenda { ..@agenda, free }
+  if changed.overfull_day() is some(day) { fail Refusal.overfull(day, changed.load(day)) }
+  @agenda = changed
+}
