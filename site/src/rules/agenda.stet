@@ -4,6 +4,9 @@ import json { Json }
 import ./days { Day, FreeTime }
 import ./tasks { Id, Task }
 
+// A search for room gives up after this many days.
+pub const days_searched = 365
+
 pub data Agenda { today: Day, free: FreeTime = FreeTime {}, tasks: Map<Id, Task> = Map() }
 Agenda is Json
 
@@ -75,4 +78,50 @@ pub fn Agenda.overfull_day(self) -> Day? {
   }
 
   none
+}
+
+// Whether the task could be moved to this day. A day that has passed has no limit, since nothing
+// will be done on it.
+pub fn Agenda.has_room(self, id: Id, task: Task, day: Day) -> Bool {
+  day < @today or task.status is :delegated(_) or task.minutes <= @room_for(id, day)
+}
+
+// The first day, from `from` on, that has room for the task and isn't before what it waits on.
+pub fn Agenda.earliest_day(self, id: Id, task: Task, from: Day) -> Day? {
+  spec ready = @ready_from(task, from)
+  claim if result is some(found) { found >= ready and @has_room(id, task, found) }
+  claim every day: Day {
+    if ready <= day < (result else ready + days_searched) { not @has_room(id, task, day) }
+  }
+
+  first = @ready_from(task, from)
+  for number in first..first + days_searched {
+    day = try Day.of(number)
+    if @has_room(id, task, day) { return day }
+  }
+
+  none
+}
+
+// The open tasks that wait on this one, directly or through others, with the nearest first.
+pub fn Agenda.followers(self, id: Id) -> List<Id> {
+  var found: List<Id> = [id], searched = 0
+  while searched < found.size {
+    for other, task in @tasks {
+      if task.is_open() and task.waits_on.has(found[searched]) and not found.has(other) {
+        found.push(other)
+      }
+    }
+
+    searched += 1
+  }
+
+  found[1..]
+}
+
+// The first firm deadline that rests on this task, whether its own or a follower's. It's a key to
+// sort by, so it's a very large number if there's none.
+pub fn Agenda.needed_by(self, id: Id) -> Int {
+  deadlines: List<Int> = ([id] + @followers(id)).filter_map(other => @tasks[other].deadline)
+  deadlines.min() else Int.max_value()
 }

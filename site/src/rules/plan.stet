@@ -1,9 +1,9 @@
 // A plan is an agenda that keeps the rules. Only this file can make one or change one.
 import ./agenda { Agenda }
 import ./days { Day, FreeTime }
+import ./knock_on
+import ./refusals { Refusal }
 import ./tasks { Id, Task }
-
-pub type Refusal = overfull(day: Day, planned: Int)
 
 pub type Plan { pub readonly agenda: Agenda }
   claim @agenda.fits()
@@ -18,6 +18,29 @@ pub fn Plan.checked(take agenda: Agenda) -> Plan? {
   if agenda.overfull_day() is not none { return none }
   if agenda.tasks.any((_, task) => agenda.is_too_early(task)) { return none }
   Plan { agenda }
+}
+
+// Adds a task or replaces one, and pushes what waits on it, just as `knock_on.preview` shows.
+// `accepted` has the tasks whose deadlines the person has agreed to miss.
+pub fn Plan.put(edit self, id: Id, task: Task, accepted: [Id] = []) {
+  claim if fails { identical(self, old self) } else { @agenda.tasks.get(id) == task }
+  claim if succeeds {
+    identical(@agenda, knock_on.preview(old @agenda, id, task).after)
+  }
+
+  // The third rule: no task is moved to a day past its firm deadline without being named first.
+  claim every other, before in (old @agenda).tasks {
+    if before.deadline is some(deadline) and @agenda.tasks.get(other) is some(now) {
+      now.day == before.day
+        or now.day <= deadline
+        or now.deadline != deadline
+        or accepted.has(other)
+    }
+  }
+
+  preview = knock_on.preview(@agenda, id, task)
+  if not preview.late.all(late => accepted.has(late)) { fail Refusal.misses_deadline }
+  @agenda = preview.after
 }
 
 pub fn Plan.remove(edit self, id: Id) {

@@ -16,6 +16,9 @@ pub data Task {
   waits_on: List<Id> = [],
   deadline: Day? = none,
   status: Status = :to_do,
+  // An overdue task that gets pushed is only penciled in. It keeps the day that it missed here, and
+  // is still overdue until someone decides about it.
+  missed_day: Day? = none,
 }
 
 Status is Json
@@ -26,4 +29,17 @@ pub fn Task.is_open(self) -> Bool { @status is not :ticked }
 // How much of that day's free time the task takes.
 pub fn Task.minutes_on(self, day: Day) -> Int {
   if @day == day and @status is not :delegated(_) { @minutes } else { 0 }
+}
+
+pub fn Task.is_overdue(self, today: Day) -> Bool {
+  @is_open() and (@day < today or @missed_day is not none)
+}
+
+// The day that the task was given before any penciling in.
+pub fn Task.due(self) -> Day { @missed_day else @day }
+
+pub fn Task.is_past_deadline(self) -> Bool { @deadline is some(deadline) and deadline < @day }
+
+pub fn Task.pushed_to(self, day: Day, today: Day) -> Task {
+  Task { ..self, day, missed_day: if @is_overdue(today) { @due() } else { none } }
 }

@@ -1,0 +1,105 @@
+// Works out what moving one task would do to the others, and changes nothing.
+import ./agenda { Agenda }
+import ./refusals { Refusal }
+import ./tasks { Id, Task }
+
+// `pushed` has the other tasks that would move. `late` has those that would miss a firm deadline
+// because of the change, which may include the task itself.
+pub data Preview { after: Agenda, pushed: List<Id>, late: List<Id> }
+
+pub fn preview(before: Agenda, id: Id, task: Task) -> Preview {
+  proved require before.fits()
+  claim if succeeds { result.after.fits() and result.after.is_in_order() }
+  claim if succeeds {
+    result.after.tasks.get(id) == task and only_pushed(before, result.after, id)
+  }
+
+  claim if succeeds {
+    every other, was in before.tasks {
+      result.pushed.has(other) == (other != id and result.after.tasks[other].day != was.day)
+    }
+  }
+
+  claim if succeeds {
+    every other, now in result.after.tasks {
+      result.late.has(other) == is_made_late(before, other, now)
+    }
+  }
+
+  after = settle(before, id, task)
+  ids = after.tasks.keys().sorted_by(other => after.tasks[other].day)
+  Preview {
+    pushed: ids.filter(
+      other => other != id and before.tasks.get(other)?.day != after.tasks[other].day
+    ),
+    late: ids.filter(other => is_made_late(before, other, after.tasks[other])),
+    after,
+  }
+}
+
+// No other task is lost, and each is either as it was, or is later because it had to be.
+pub spec fn only_pushed(before: Agenda, after: Agenda, id: Id) -> Bool {
+  every other, was in before.tasks {
+    other == id
+      or (after.tasks.get(other) is some(now)
+        and (now == was
+          or (now.day > was.day
+            and now == was.pushed_to(now.day, before.today)
+            and after.is_too_early(was))))
+  }
+}
+
+// A task that was already late needs naming again only if it moves.
+fn is_made_late(before: Agenda, id: Id, now: Task) -> Bool {
+  was_as_late = before.tasks.get(id) is some(was) and was.is_past_deadline() and was.day == now.day
+  now.is_past_deadline() and not was_as_late
+}
+
+// Puts the task on its day, and then moves each task that's too early to the first day with room.
+// A push never takes room from another task.
+fn settle(before: Agenda, id: Id, task: Task) -> Agenda {
+  proved require before.fits()
+  claim if succeeds { result.fits() and result.is_in_order() }
+  claim if succeeds {
+    result.tasks.get(id) == task and only_pushed(before, result, id)
+  }
+
+  check_place(before, id, task)
+  var after = before
+  after.tasks[id] = task
+  while most_pressing(after) is some(next) {
+    if next == id { fail Refusal.waits_on_itself }
+    waiting = after.tasks[next]
+    day = after.earliest_day(next, waiting, waiting.day) else fail Refusal.nowhere_to_go(next)
+    after.tasks[next] = waiting.pushed_to(day, after.today)
+  }
+
+  after
+}
+
+fn check_place(agenda: Agenda, id: Id, task: Task) {
+  if ([id] + agenda.followers(id)).any(other => task.waits_on.has(other)) {
+    fail Refusal.waits_on_itself
+  }
+
+  if agenda.is_too_early(task) and agenda.last_awaited(task) is some(awaited) {
+    fail Refusal.too_early(awaited)
+  }
+
+  if not agenda.has_room(id, task, task.day) {
+    fail Refusal.no_room(task.day, agenda.room_for(id, task.day))
+  }
+}
+
+// Of the tasks that have to be pushed, the one with the nearest deadline gets first pick of the
+// room.
+fn most_pressing(agenda: Agenda) -> Id? {
+  claim if result is some(id) {
+    agenda.tasks.get(id) is some(task) and agenda.is_too_early(task)
+  } else {
+    agenda.is_in_order()
+  }
+
+  early = agenda.tasks.keys().filter(id => agenda.is_too_early(agenda.tasks[id]))
+  early.min_by(id => (agenda.needed_by(id), agenda.tasks[id].day))
+}

@@ -1,0 +1,58 @@
+import ./fixtures { chore, monday, plan_of }
+
+test "the earliest day skips full days, and days before what the task waits on" {
+  week = plan_of([chore(31, monday + 1), chore(30, monday + 2), chore(60, monday + 4)]).agenda
+  expect week.earliest_day(9, chore(30, monday - 1), monday + 1) == monday + 2
+  expect week.earliest_day(9, chore(30, monday - 1, waits_on: [0, 2]), monday + 1) == monday + 5
+  expect week.earliest_day(9, chore(61, monday - 1), monday + 1) is none
+}
+
+test "a push runs down a chain, round a full day, and stops where there's slack" {
+  plan = plan_of([
+    chore(40, monday - 3),
+    chore(30, monday, waits_on: [0]),
+    chore(20, monday + 1, waits_on: [1]),
+    chore(20, monday + 9, waits_on: [2]),
+    chore(60, monday + 3),
+  ])
+  shown = preview(plan.agenda, 0, chore(40, monday + 2))
+  expect shown.pushed == [1, 2] and shown.late == []
+  expect shown.after.tasks.map((_, task) => task.day - monday) == [2, 4, 4, 9, 3]
+}
+
+test "a task with a deadline behind it is pushed first" {
+  plan = plan_of([
+    chore(20, monday - 1),
+    chore(30, monday, waits_on: [0]),
+    chore(30, monday, waits_on: [0]),
+    chore(10, monday + 1, waits_on: [2], deadline: monday + 1),
+  ])
+  shown = preview(plan.agenda, 0, chore(20, monday + 1))
+  expect shown.pushed == [2, 1] and shown.late == []
+}
+
+test "an overdue task that's pushed is penciled in, and stays overdue" {
+  var plan = plan_of([chore(10, monday - 5), chore(10, monday - 2, waits_on: [0])])
+  plan.put(0, chore(10, monday + 1))
+  pushed = plan.agenda.tasks[1]
+  expect pushed.day == monday + 1 and pushed.due() == monday - 2 and pushed.is_overdue(monday)
+}
+
+test "a deadline can be met on the day, and is missed only once that's accepted" {
+  var plan =
+    plan_of([chore(10, monday - 1), chore(10, monday, waits_on: [0], deadline: monday + 2)])
+  plan.put(0, chore(10, monday + 2))
+  expect plan.put(0, chore(10, monday + 3), accepted: [0]) fails Refusal.misses_deadline
+  plan.put(0, chore(10, monday + 3), accepted: [1])
+  expect preview(plan.agenda, 0, chore(15, monday + 3)).late == []
+  expect preview(plan.agenda, 0, chore(10, monday + 4)).late == [1]
+}
+
+test "a move that can't keep the rules is refused" {
+  var plan =
+    plan_of([chore(10, monday - 1), chore(90, monday - 1, waits_on: [0]), chore(55, monday + 1)])
+  expect plan.put(0, chore(10, monday + 1)) fails Refusal.no_room(monday + 1, 5)
+  expect plan.put(0, chore(10, monday)) fails Refusal.nowhere_to_go(1)
+  expect plan.put(3, chore(10, monday, waits_on: [2])) fails Refusal.too_early(2)
+  expect plan.put(0, chore(10, monday - 1, waits_on: [1])) fails Refusal.waits_on_itself
+}

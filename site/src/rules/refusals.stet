@@ -1,0 +1,11 @@
+import ./days { Day }
+import ./tasks { Id }
+
+// Why a change wasn't made.
+pub type Refusal =
+  | no_room(day: Day, room: Int)
+  | too_early(awaited: Id)
+  | nowhere_to_go(id: Id)
+  | waits_on_itself
+  | misses_deadline
+  | overfull(day: Day, planned: Int)
