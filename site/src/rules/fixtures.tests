@@ -2,6 +2,7 @@
 import ./agenda { Agenda }
 import ./days { Day, FreeTime }
 import ./plan { Plan }
+import ./reckoning { Reckoning }
 import ./tasks { Id, Minutes, Task }
 
 // This is Monday, January 11, 2027.
@@ -20,4 +21,8 @@ pub fn agenda_of(chores: [Task]) -> Agenda {
 
 pub fn plan_of(chores: [Task]) -> Plan {
   Plan.checked(agenda_of(chores)) else panic("these tasks break a rule")
+}
+
+pub fn reckoning_of(chores: [Task]) -> Reckoning {
+  Reckoning { plan: plan_of(chores), next_id: chores.size }
 }

@@ -8,4 +8,9 @@ pub type Refusal =
   | nowhere_to_go(id: Id)
   | waits_on_itself
   | misses_deadline
+  | stuck
+  | too_soon
+  | not_smaller
+  | left_blank
+  | gone
   | overfull(day: Day, planned: Int)

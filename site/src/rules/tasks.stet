@@ -2,6 +2,8 @@
 import json { Json }
 import ./days { Day, minutes_in_day }
 
+pub const put_off_limit = 3
+
 pub type Id = Int
 pub type Minutes = Int where 1 <= it <= minutes_in_day, "Give from 1 to 1440 minutes."
 
@@ -19,6 +21,12 @@ pub data Task {
   // An overdue task that gets pushed is only penciled in. It keeps the day that it missed here, and
   // is still overdue until someone decides about it.
   missed_day: Day? = none,
+  times_put_off: Size = 0,
+  // The person chose to do it on its day, so letting that day pass counts as putting it off.
+  is_promised: Bool = false,
+  // Giving a reason to keep a stuck task allows one more deferral. The reason stays after that.
+  reason: Text = "",
+  is_reconsidered: Bool = false,
 }
 
 Status is Json
@@ -42,4 +50,11 @@ pub fn Task.is_past_deadline(self) -> Bool { @deadline is some(deadline) and dea
 
 pub fn Task.pushed_to(self, day: Day, today: Day) -> Task {
   Task { ..self, day, missed_day: if @is_overdue(today) { @due() } else { none } }
+}
+
+// A stuck task has to be split or reconsidered before it can be put off again.
+pub fn Task.is_stuck(self) -> Bool { @times_put_off >= put_off_limit and not @is_reconsidered }
+
+pub fn Task.put_off(take self) -> Task {
+  Task { ..self, times_put_off: @times_put_off + 1, is_promised: false, is_reconsidered: false }
 }

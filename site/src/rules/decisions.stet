@@ -1,0 +1,52 @@
+// What can be decided about a task, and what each decision makes of it.
+import json { Json }
+import unicode
+import ./days { Day }
+import ./refusals { Refusal }
+import ./tasks { Task }
+
+pub type Decision = do_today | defer(day: Day) | delegate(person: Text, back: Day) | drop | finish
+
+pub table Verdict | label: Str {
+  today           | "To do today"
+  deferred        | "Deferred"
+  delegated       | "Delegated"
+  dropped         | "Dropped"
+  finished        | "Already done"
+}
+
+Verdict is Json
+
+pub table verdict_of(decision: Decision) -> Verdict {
+  :do_today       => :today
+  :defer(_)       => :deferred
+  :delegate(_, _) => :delegated
+  :drop           => :dropped
+  :finish         => :finished
+}
+
+// Returns the task as the decision would leave it, or none if it would leave the plan.
+pub fn decided(task: Task, decision: Decision, today: Day) -> Task? {
+  mine = Task { ..task, status: :to_do, missed_day: none, is_promised: false }
+  match decision {
+    :do_today => Task { ..mine, day: today, is_promised: true }
+    :defer(day) => {
+      if day <= today { fail Refusal.too_soon }
+      if not is_postponed(task, day, today) { return Task { ..mine, day } }
+      if task.is_stuck() { fail Refusal.stuck }
+      Task { ..mine.put_off(), day }
+    }
+    :delegate(person, back) => {
+      name = unicode.trim(person)
+      if name.is_empty() { fail Refusal.left_blank }
+      if back < today { fail Refusal.too_soon }
+      Task { ..mine, day: back, status: :delegated(name) }
+    }
+    :drop | :finish => none
+  }
+}
+
+// Bringing a planned task forward isn't putting it off.
+pub fn is_postponed(task: Task, day: Day, today: Day) -> Bool {
+  task.is_overdue(today) or day > task.day
+}

@@ -1,0 +1,83 @@
+// All that the page knows: the plan, and what was decided in today's review.
+import ./days { Day, FreeTime }
+import ./decisions { Decision, Verdict }
+import ./plan { Plan }
+import ./refusals { Refusal }
+import ./tasks { Id, Minutes, Task }
+
+pub data Entry { title: Text, minutes: Minutes, verdict: Verdict }
+
+// Ids are never used twice, since a task may still name one that has left the plan.
+pub data Reckoning { plan: Plan, next_id: Id = 0, log: Map<Id, Entry> = Map() }
+
+pub fn Reckoning.today(self) -> Day { @plan.agenda.today }
+
+pub fn Reckoning.task(self, id: Id) -> Task? { copy @plan.agenda.tasks.get(id) }
+
+// `accepted` has the tasks whose deadlines the person has agreed to miss.
+pub fn Reckoning.decide(edit self, id: Id, decision: Decision, accepted: [Id] = []) {
+  claim if fails { identical(self, old self) }
+  claim if succeeds and decision is :defer(day) { day > @today() and @task(id)?.day == day }
+
+  // A task that has been put off three times is never deferred to a later day without a reason.
+  claim if decision is :defer(day) and (old self).task(id) is some(was) and day > was.day {
+    if succeeds {
+      (was.times_put_off < 3 or was.is_reconsidered)
+        and @task(id) is some(now)
+        and now.times_put_off == was.times_put_off + 1
+        and not now.is_reconsidered
+    }
+  }
+
+  // Nobody finds out afterward that a decision lost another task, or cost them a deadline.
+  claim every other, was in (old self).plan.agenda.tasks {
+    if @task(other) is some(now) {
+      now.deadline == was.deadline
+        and (now.day == was.day or now.day <= (was.deadline else now.day) or accepted.has(other))
+    } else {
+      other == id and decision is :drop | :finish
+    }
+  }
+
+  task = @task(id) else fail Refusal.gone
+  match decisions.decided(task, decision, @today()) {
+    some(changed) => @plan.put(id, changed, accepted)
+    none => @plan.remove(id)
+  }
+
+  if task.is_overdue(@today()) or @log.has(id) {
+    @log[id] = Entry {
+      title: task.title,
+      minutes: task.minutes,
+      verdict: decisions.verdict_of(decision),
+    }
+  }
+}
+
+// The overdue tasks, with the nearest deadlines first and then the oldest. The last part of the key
+// keeps a task after those that it waits on, which have more followers.
+pub fn Reckoning.queue(self) -> List<Id> {
+  spec tasks = @plan.agenda.tasks
+  claim every id: Id {
+    result.has(id) == (tasks.has(id) and tasks[id].is_overdue(@today()))
+  }
+
+  agenda = @plan.agenda
+  overdue = agenda.tasks.keys().filter(id => agenda.tasks[id].is_overdue(agenda.today))
+  overdue.sorted_by(id => (agenda.needed_by(id), agenda.tasks[id].day, -agenda.followers(id).size))
+}
+
+// Starts a new day, on which whatever wasn't ticked off is overdue. If the clock has gone back to a
+// day that its tasks would overfill, the plan stays on the later one.
+pub fn Reckoning.turn_to(edit self, today: Day) {
+  var agenda = @plan.agenda
+  if today == agenda.today { return }
+  agenda.today = today
+  agenda.tasks.retain((_, task) => task.is_open() or task.day >= today)
+  for _, edit task in agenda.tasks {
+    if task.is_promised and task.day < today { task = task.put_off() }
+  }
+
+  @plan = Plan.checked(agenda) else return
+  @log.clear()
+}
