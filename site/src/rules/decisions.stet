@@ -1,9 +1,10 @@
 // What can be decided about a task, and what each decision makes of it.
 import json { Json }
 import unicode
+import ./agenda { Agenda }
 import ./days { Day }
 import ./refusals { Refusal }
-import ./tasks { Task }
+import ./tasks { Id, Task }
 
 pub type Decision = do_today | defer(day: Day) | delegate(person: Text, back: Day) | drop | finish
 
@@ -49,4 +50,10 @@ pub fn decided(task: Task, decision: Decision, today: Day) -> Task? {
 // Bringing a planned task forward isn't putting it off.
 pub fn is_postponed(task: Task, day: Day, today: Day) -> Bool {
   task.is_overdue(today) or day > task.day
+}
+
+// The day that deferring offers: the earliest with room after today, or after a planned task's day.
+pub fn offer(agenda: Agenda, id: Id, task: Task) -> Day? {
+  after = if task.is_overdue(agenda.today) { agenda.today } else { task.day }
+  agenda.earliest_day(id, Task { ..task, status: :to_do }, try Day.of(after + 1))
 }

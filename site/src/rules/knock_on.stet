@@ -101,5 +101,7 @@ fn most_pressing(agenda: Agenda) -> Id? {
   }
 
   early = agenda.tasks.keys().filter(id => agenda.is_too_early(agenda.tasks[id]))
-  early.min_by(id => (agenda.needed_by(id), agenda.tasks[id].day))
+
+  // A task has more followers than any that waits on it, so it goes first, and neither moves twice.
+  early.min_by(id => (agenda.needed_by(id), -agenda.followers(id).size, agenda.tasks[id].day))
 }

@@ -9,6 +9,12 @@ pub type Plan { pub readonly agenda: Agenda }
   claim @agenda.fits()
   claim @agenda.is_in_order()
 
+// A plan is saved as its agenda, and checked again when it's read.
+pub Plan is StandIn {
+  fn stand_in(self) -> Agenda { copy @agenda }
+  fn from_stand_in(take agenda: Agenda) -> Plan? { Plan.checked(agenda) }
+}
+
 pub fn Plan.new(today: Day) -> Plan { Plan { agenda: Agenda { today } } }
 
 pub fn Plan.checked(take agenda: Agenda) -> Plan? {

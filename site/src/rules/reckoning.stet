@@ -1,5 +1,6 @@
 // All that the page knows: the plan, and what was decided in today's review.
-import ./days { Day, FreeTime }
+import json { Json }
+import ./days { Day }
 import ./decisions { Decision, Verdict }
 import ./plan { Plan }
 import ./refusals { Refusal }
@@ -8,7 +9,15 @@ import ./tasks { Id, Minutes, Task }
 pub data Entry { title: Text, minutes: Minutes, verdict: Verdict }
 
 // Ids are never used twice, since a task may still name one that has left the plan.
-pub data Reckoning { plan: Plan, next_id: Id = 0, log: Map<Id, Entry> = Map() }
+pub data Reckoning {
+  plan: Plan,
+  next_id: Id = 0,
+  log: Map<Id, Entry> = Map(),
+  is_example: Bool = false,
+}
+
+Entry is Json
+Reckoning is Json
 
 pub fn Reckoning.today(self) -> Day { @plan.agenda.today }
 

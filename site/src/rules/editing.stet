@@ -1,0 +1,67 @@
+// Changes to the tasks themselves: adding, correcting, ticking off, splitting and reconsidering.
+import unicode
+import ./agenda { Agenda }
+import ./reckoning { Reckoning }
+import ./refusals { Refusal }
+import ./tasks { Id, Minutes, Task }
+
+pub data Step { title: Text, minutes: Minutes }
+
+// Returns a new or corrected task on the first day, from its own on, where it keeps the rules.
+pub fn fitted(agenda: Agenda, id: Id, task: Task) -> Task {
+  day = agenda.earliest_day(id, task, task.day) else fail Refusal.nowhere_to_go(id)
+  if day == task.day { task } else { task.pushed_to(day, agenda.today) }
+}
+
+pub fn add(edit reckoning: Reckoning, task: Task, accepted: [Id] = []) -> ignorable Id {
+  id = reckoning.next_id
+  reckoning.plan.put(id, task, accepted)
+  reckoning.next_id += 1
+  id
+}
+
+pub fn tick(edit reckoning: Reckoning, id: Id, is_done: Bool) {
+  task = reckoning.task(id) else fail Refusal.gone
+  reckoning.plan.put(id, Task { ..task, status: if is_done { :ticked } else { :to_do } })
+}
+
+pub fn reconsider(edit reckoning: Reckoning, id: Id, typed: Str) {
+  task = reckoning.task(id) else fail Refusal.gone
+  reason = unicode.trim(typed)
+  if reason.is_empty() { fail Refusal.left_blank }
+  reckoning.plan.put(id, Task { ..task, reason, is_reconsidered: true })
+}
+
+// Replaces a task with smaller steps on the same day, and returns the first. The last step keeps
+// the task's id and deadline, so whatever waited on the task now waits on all of its steps.
+pub fn split(edit reckoning: Reckoning, id: Id, steps: [Step]) -> Id {
+  claim if fails { identical(reckoning, old reckoning) }
+
+  task = reckoning.task(id) else fail Refusal.gone
+  if steps.size < 2 or steps.any(step => step.minutes >= task.minutes) { fail Refusal.not_smaller }
+  if steps.any(step => unicode.trim(step.title).is_empty()) { fail Refusal.left_blank }
+
+  // The task shrinks to its last step first, which makes room for the others.
+  var changed = reckoning
+  var last = Task { ..step_of(task, steps[steps.size - 1]), deadline: task.deadline }
+  changed.plan.put(id, last)
+  for step in steps[..steps.size - 1] {
+    added = add(edit changed, Task { ..step_of(task, step), waits_on: last.waits_on })
+    last.waits_on.push(added)
+  }
+
+  changed.plan.put(id, last)
+  first = reckoning.next_id
+  reckoning = changed
+  first
+}
+
+fn step_of(task: Task, step: Step) -> Task {
+  Task {
+    title: unicode.trim(step.title),
+    minutes: step.minutes,
+    day: task.day,
+    waits_on: task.waits_on,
+    missed_day: task.missed_day,
+  }
+}

@@ -1,0 +1,48 @@
+import ./fixtures { chore, monday, reckoning_of }
+
+fn steps_of(lengths: [Minutes]) -> List<Step> {
+  lengths.map(minutes => Step { title: "Step", minutes })
+}
+
+test "a split task becomes a chain of fresh steps, between what it waited on and what waited on it" {
+  var review = reckoning_of([
+    chore(5, monday - 9),
+    Task { ..chore(90, monday - 2, waits_on: [0], deadline: monday + 9), times_put_off: 5 },
+    chore(5, monday, waits_on: [1]),
+  ])
+  expect split(edit review, 1, steps_of([20, 30, 40])) == 3
+  expect review.queue() == [0, 3, 4, 1]
+  expect review.queue().map(id => review.plan.agenda.tasks[id].minutes) == [5, 20, 30, 40]
+  review.decide(3, :defer(monday + 1))
+  expect review.task(2)?.day == monday + 2 and review.task(1)?.deadline == monday + 9
+  expect review.task(1)?.times_put_off == 0
+}
+
+test "a split needs two smaller steps, and room for them" {
+  var review = reckoning_of([chore(60, monday + 1)])
+  expect split(edit review, 0, steps_of([20])) fails Refusal.not_smaller
+  expect split(edit review, 0, steps_of([1, 60])) fails Refusal.not_smaller
+  expect split(edit review, 0, steps_of([30, 31])) fails Refusal.no_room(monday + 1, 29)
+  expect split(edit review, 0, steps_of([30, 30])) == 1
+}
+
+test "a reason allows just one more deferral" {
+  var review = reckoning_of([Task { ..chore(10, monday - 1), times_put_off: 3 }])
+  expect reconsider(edit review, 0, "  ") fails Refusal.left_blank
+  reconsider(edit review, 0, "I promised Gran")
+  review.decide(0, :defer(monday + 1))
+  expect review.decide(0, :defer(monday + 2)) fails Refusal.stuck
+}
+
+test "a task that has grown is fitted to the next day with room" {
+  week = reckoning_of([chore(30, monday), chore(20, monday)]).plan.agenda
+  expect fitted(week, 0, chore(40, monday)).day == monday
+  expect fitted(week, 0, chore(41, monday)).day == monday + 1
+}
+
+test "a tick can't be taken back once what the task waited on has moved past it" {
+  var review = reckoning_of([chore(10, monday), chore(10, monday, waits_on: [0])])
+  tick(edit review, 1, true)
+  review.decide(0, :defer(monday + 1))
+  expect tick(edit review, 1, false) fails Refusal.too_early(0)
+}
