@@ -46,7 +46,7 @@ pub fn split(edit reckoning: Reckoning, id: Id, steps: [Step]) -> Id {
   var last = Task { ..step_of(task, steps[steps.size - 1]), deadline: task.deadline }
   changed.plan.put(id, last)
   for step in steps[..steps.size - 1] {
-    added = add(edit changed, Task { ..step_of(task, step), waits_on: last.waits_on })
+    added = add(edit changed, Task { ..step_of(task, step), waits_on: copy last.waits_on })
     last.waits_on.push(added)
   }
 

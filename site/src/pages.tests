@@ -1,0 +1,39 @@
+// What the page tests share.
+import json
+import test_tabs { BrowserTab, open_blank_tab }
+import ./rules/agenda { Agenda }
+import ./rules/days { Day, FreeTime }
+import ./rules/plan { Plan }
+import ./rules/reckoning { Reckoning }
+import ./rules/tasks { Id, Minutes, Task }
+
+// A page test begins on Monday, March 1, 2027.
+const march_first: Day = 20_878
+
+// The days are dates in March, so 0 is the last of February.
+pub fn job(
+  title: Str,
+  minutes: Minutes,
+  march: Int,
+  waits_on: List<Id> = [],
+  deadline: Int? = none,
+) -> Task {
+  Task {
+    title,
+    minutes,
+    day: march_first + march - 1,
+    waits_on,
+    deadline: deadline.map(date => Day(march_first + date - 1)),
+  }
+}
+
+// Every day has an hour free, and each task's id is its place in the list.
+pub fn open_with(jobs: [Task]) -> BrowserTab {
+  var week = Agenda { today: march_first, free: FreeTime { usual: [60; 7] } }
+  for id, task in jobs { week.tasks[id] = task }
+  checked = Plan.checked(week) else panic("these tasks break a rule")
+  tab = open_blank_tab()
+  tab.store(:local, "reckoning", json.encode(Reckoning { plan: checked, next_id: jobs.size }))
+  tab.visit("/")
+  tab
+}

@@ -1,0 +1,50 @@
+// The page's state: the saved reckoning, and what day it is. Every change goes through `change`.
+import locale
+import storage
+import time
+import widgets/toasts
+import ./rules/days { Day }
+import ./rules/example { example }
+import ./rules/reckoning { Reckoning }
+import ./rules/refusals { Refusal }
+import ./words
+
+var device_day = read_day()
+
+live saved = storage.slot("reckoning", example(@device_day))
+
+pub live reckoning = turned(@saved.value, @device_day)
+pub live agenda = @reckoning.plan.agenda
+pub live today = @agenda.today
+
+fn read_day() -> Day {
+  now = Clock.now()
+  (locale.local_date(now) else time.date(now)).day_number()
+}
+
+fn turned(take kept: Reckoning, day: Day) -> Reckoning {
+  kept.turn_to(day)
+  kept
+}
+
+task follow_the_date {
+  loop {
+    await sleep(1m)
+    @device_day = read_day()
+  }
+}
+
+// Makes a change and saves it. If the rules refuse it, this says why and returns false.
+pub fn change(make: pure fn(edit Reckoning) fails Refusal) -> ignorable Bool {
+  day = read_day()
+  @device_day = day
+  @saved.change(it => {
+    it.turn_to(day)
+    make(edit it)
+  }) catch refusal {
+    toasts.show(words.refusal(refusal, @agenda), kind: :warning)
+    return false
+  }
+
+  true
+}

@@ -1,0 +1,38 @@
+import test_tabs { BrowserTab, css, wait }
+import ../pages { job, open_with }
+
+with test_tabs
+
+fn open_lists() -> BrowserTab {
+  open_with([
+    job("Paint", 25, 1, waits_on: [1]),
+    job("Sand", 20, 1),
+    job("Invoice", 15, 4, deadline: 5),
+    Task { ..job("Mow", 50, 4), status: :delegated("Sam") },
+    job("Overdue", 10, 0),
+  ])
+}
+
+test "each day lists its tasks in a workable order, with its total" {
+  tab = open_lists()
+  expect tab.texts(css(".day h3")) == ["Today Mar 1", "Thursday Mar 4"]
+  expect tab.texts(css(".day .title")) == ["Sand", "Paint", "Invoice", "Mow"]
+  expect tab.texts(css(".day .length")) == ["20m", "25m", "15m"]
+  expect tab.texts(css(".day .load")) == ["45m of 1h", "15m of 1h"]
+  expect tab.texts(css(".day .badge")) == ["Firm deadline Fri, Mar 5", "Due back from Sam"]
+  expect tab.is_visible("after “Sand”")
+}
+
+test "a tick is saved, and its minutes stay spent" {
+  tab = open_lists()
+  tab.click("Sand")
+  tab.reload()
+  expect tab.is_checked("Sand") and tab.texts(css(".today .load")) == ["45m of 1h"]
+}
+
+test "a page that's left open turns to the next day" {
+  tab = open_lists()
+  wait(16h)
+  expect tab.texts(css(".day h3")) == ["Today Mar 2", "Thursday Mar 4"]
+  expect tab.is_visible("Nothing is planned.")
+}

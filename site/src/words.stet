@@ -1,0 +1,54 @@
+// How the page words lengths of time, days and refusals.
+import locale
+import time { Date }
+import ./rules/agenda { Agenda }
+import ./rules/days { Day }
+import ./rules/refusals { Refusal }
+import ./rules/tasks { Id }
+
+pub fn length(minutes: Int) -> Text {
+  if minutes < 60 { return "{minutes}m" }
+  if minutes % 60 == 0 { "{minutes / 60}h" } else { "{minutes / 60}h {minutes % 60}m" }
+}
+
+expect [0, 59, 60, 135].map(length) == ["0m", "59m", "1h", "2h 15m"]
+
+pub fn month_and_day(day: Day) -> Text { locale.date(Date.from_day_number(day), :month_and_day) }
+
+pub fn weekday(day: Day) -> Text { locale.date(Date.from_day_number(day), :short_weekday) }
+
+// As in "Wed, Mar 3".
+pub fn date(day: Day) -> Text { "{weekday(day)}, {month_and_day(day)}" }
+
+// As in "Tomorrow" or "Wednesday".
+pub fn day_name(day: Day, today: Day) -> Text {
+  match day - today {
+    0 => "Today"
+    1 => "Tomorrow"
+    else => locale.date(Date.from_day_number(day), :weekday)
+  }
+}
+
+pub fn titles(ids: [Id], agenda: Agenda) -> Text { locale.list(ids.map(id => title(id, agenda))) }
+
+// A task that's still being entered isn't in the agenda yet.
+pub fn title(id: Id, agenda: Agenda) -> Text {
+  if agenda.tasks.get(id) is some(task) { "“{task.title}”" } else { "this task" }
+}
+
+pub fn refusal(why: Refusal, agenda: Agenda) -> Text {
+  match why {
+    :no_room(day, _) => "There isn’t room for that on {date(day)}."
+    :too_early(awaited) => "It can’t come before {title(awaited, agenda)}, which it waits on."
+    :nowhere_to_go(id) => "No day in the coming year has room for {title(id, agenda)}."
+    :waits_on_itself => "A task can’t wait on itself, even by way of others."
+    :misses_deadline => "That would miss a firm deadline that you haven’t agreed to miss."
+    :stuck => "It has been put off too often. Split it or reconsider it first."
+    :too_soon => "Choose a later day."
+    :not_smaller => "Each step has to be shorter than the whole task."
+    :left_blank => "Something has been left blank."
+    :gone => "That task is no longer in the plan."
+    :overfull(day, planned) =>
+      "{date(day)} already has {length(planned)} planned. Move a task off it first."
+  }
+}
