@@ -21,7 +21,8 @@
   --late: light-dark(#bb2d20, #ff8f80);
 }
 
-body { background: var(--desk); overflow-wrap: anywhere }
+html { background: var(--desk) }
+body { background: none; overflow-wrap: anywhere }
 button, table { overflow-wrap: normal }
 h1, h2, h3 { margin: 0; font-family: var(--font-heading) }
 p { margin: 0 }
@@ -35,3 +36,5 @@ p { margin: 0 }
 .sheet { border: 1px solid var(--border); border-radius: 12px; background: var(--paper) }
 .badge { white-space: normal }
 .badge.delegated { color: var(--delegated); background: color-mix(in srgb, currentColor 12%, transparent) }
+
+.screen { display: grid; grid-template-columns: minmax(0, 1fr); gap: 1rem; padding: 0 }

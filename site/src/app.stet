@@ -1,13 +1,32 @@
 import icons { Icon }
+import widgets/tabs
 import widgets/toasts
+import ./screens { Screen }
+import ./views/desk { Desk }
 import ./views/lists { Lists }
 
 view Page() {
   <div class="page">
     <header class="masthead">
       <h1><Icon name={icons.tally_5}/>"Overdue Task Reckoning"</h1>
+      <tabs.Tabs
+        id="screens"
+        aria-label="Screens"
+        items={Screen.all}
+        selected={screens.shown}
+        on.select={screens.show(value)}
+      >
+        view label(screen) { {screen.label} }
+      </tabs.Tabs>
     </header>
-    <main><Lists/></main>
+    <main>
+      <tabs.Panel id="screens" class="screen">
+        match screens.shown {
+          :review => <Desk/>
+          :lists => <Lists/>
+        }
+      </tabs.Panel>
+    </main>
     <toasts.ToastList/>
   </div>
 }

@@ -1,6 +1,6 @@
 // What the page tests share.
 import json
-import test_tabs { BrowserTab, open_blank_tab }
+import test_tabs { BrowserTab, open_blank_tab, wait }
 import ./rules/agenda { Agenda }
 import ./rules/days { Day, FreeTime }
 import ./rules/plan { Plan }
@@ -36,4 +36,20 @@ pub fn open_with(jobs: [Task]) -> BrowserTab {
   tab.store(:local, "reckoning", json.encode(Reckoning { plan: checked, next_id: jobs.size }))
   tab.visit("/")
   tab
+}
+
+// Presses a button that decides a task, and waits until the next can be decided.
+pub fn settle(tab: BrowserTab, button: Str) {
+  tab.click(button)
+  wait(1s)
+}
+
+// Tuesday is too full for the receipts, and the filing is due on Thursday.
+pub fn open_taxes() -> BrowserTab {
+  open_with([
+    job("Receipts", 30, -2),
+    job("Return", 40, 2, waits_on: [0]),
+    job("Filing", 10, 3, waits_on: [1], deadline: 4),
+    job("Dentist", 10, 0),
+  ])
 }

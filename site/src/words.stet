@@ -52,3 +52,13 @@ pub fn refusal(why: Refusal, agenda: Agenda) -> Text {
       "{date(day)} already has {length(planned)} planned. Move a task off it first."
   }
 }
+
+pub fn times(count: Int) -> Text {
+  match count {
+    1 => "once"
+    2 => "twice"
+    else => "{count} times"
+  }
+}
+
+pub fn day_count(count: Int) -> Text { count.with_noun("day", "days") }

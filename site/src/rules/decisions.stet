@@ -54,6 +54,19 @@ pub fn is_postponed(task: Task, day: Day, today: Day) -> Bool {
 
 // The day that deferring offers: the earliest with room after today, or after a planned task's day.
 pub fn offer(agenda: Agenda, id: Id, task: Task) -> Day? {
+  spec first = if task.is_overdue(agenda.today) { agenda.today + 1 } else { task.day + 1 }
+  claim if result is some(day) { day >= first and can_land(agenda, id, task, day) }
+  claim every day: Day {
+    if first <= day < (result else first + 365) { not can_land(agenda, id, task, day) }
+  }
+
+  require task.is_open()
+
   after = if task.is_overdue(agenda.today) { agenda.today } else { task.day }
   agenda.earliest_day(id, Task { ..task, status: :to_do }, try Day.of(after + 1))
+}
+
+// Whether the person could do the task on this day themselves.
+pub fn can_land(agenda: Agenda, id: Id, task: Task, day: Day) -> Bool {
+  task.minutes <= agenda.room_for(id, day) and agenda.ready_from(task, day) == day
 }

@@ -7,6 +7,8 @@ import ./tasks { Id, Task }
 // because of the change, which may include the task itself.
 pub data Preview { after: Agenda, pushed: List<Id>, late: List<Id> }
 
+pub type Outlook = possible(Preview) | refused(Refusal)
+
 pub fn preview(before: Agenda, id: Id, task: Task) -> Preview {
   proved require before.fits()
   claim if succeeds { result.after.fits() and result.after.is_in_order() }

@@ -2,6 +2,7 @@
 import json { Json }
 import ./days { Day }
 import ./decisions { Decision, Verdict }
+import ./knock_on { Outlook, Preview }
 import ./plan { Plan }
 import ./refusals { Refusal }
 import ./tasks { Id, Minutes, Task }
@@ -23,9 +24,33 @@ pub fn Reckoning.today(self) -> Day { @plan.agenda.today }
 
 pub fn Reckoning.task(self, id: Id) -> Task? { copy @plan.agenda.tasks.get(id) }
 
+// What a decision would do, without making it.
+pub fn Reckoning.outlook(self, id: Id, decision: Decision) -> Outlook {
+  task = @task(id) else return :refused(:gone)
+  outcome = decisions.decided(task, decision, @today()) catch why { return :refused(why) }
+  if outcome is some(changed) {
+    return :possible(knock_on.preview(@plan.agenda, id, changed) catch why { return :refused(why) })
+  }
+
+  var after = @plan.agenda
+  after.tasks.swap_remove(id)
+  :possible(Preview { after, pushed: [], late: [] })
+}
+
 // `accepted` has the tasks whose deadlines the person has agreed to miss.
 pub fn Reckoning.decide(edit self, id: Id, decision: Decision, accepted: [Id] = []) {
   claim if fails { identical(self, old self) }
+
+  // What happens is just what was previewed, and nothing else stops a decision.
+  claim match (old self).outlook(id, decision) {
+    :possible(shown) => if shown.late.all(late => accepted.has(late)) {
+      succeeds and identical(@plan.agenda, shown.after)
+    } else {
+      fails
+    }
+    :refused(_) => fails
+  }
+
   claim if succeeds and decision is :defer(day) { day > @today() and @task(id)?.day == day }
 
   // A task that has been put off three times is never deferred to a later day without a reason.

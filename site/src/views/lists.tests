@@ -4,13 +4,15 @@ import ../pages { job, open_with }
 with test_tabs
 
 fn open_lists() -> BrowserTab {
-  open_with([
+  tab = open_with([
     job("Paint", 25, 1, waits_on: [1]),
     job("Sand", 20, 1),
     job("Invoice", 15, 4, deadline: 5),
     Task { ..job("Mow", 50, 4), status: :delegated("Sam") },
     job("Overdue", 10, 0),
   ])
+  tab.click("Day lists")
+  tab
 }
 
 test "each day lists its tasks in a workable order, with its total" {
@@ -27,6 +29,7 @@ test "a tick is saved, and its minutes stay spent" {
   tab = open_lists()
   tab.click("Sand")
   tab.reload()
+  tab.click("Day lists")
   expect tab.is_checked("Sand") and tab.texts(css(".today .load")) == ["45m of 1h"]
 }
 

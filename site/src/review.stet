@@ -1,0 +1,138 @@
+// The state of the review: which task is up, and what the person is thinking of doing with it.
+import ./rules/agenda { days_searched }
+import ./rules/consent { Consent }
+import ./rules/days { Day }
+import ./rules/decisions { Decision }
+import ./rules/knock_on { Outlook }
+import ./rules/tasks { Id, Task }
+import ./session
+
+pub table Verb | label: Str {
+  do           | "Do"
+  defer        | "Defer"
+  delegate     | "Delegate"
+  drop         | "Drop"
+}
+
+// `day` is none until the person picks one other than the offer.
+pub data Choice {
+  id: Id?,
+  verb: Verb = :defer,
+  day: Day? = none,
+  person: Text = "",
+  consent: Consent = Consent(),
+}
+
+var skipped: List<Id> = []
+var last_choice = Choice { id: none }
+
+pub live queue = session.reckoning.queue().sorted_by(id => @skipped.find(id) else -1)
+live current_id = copy @queue.first()
+
+pub live current: (Id, Task)? = if @current_id is some(id)
+    and session.reckoning.task(id) is some(task) {
+  (id, task)
+} else {
+  none
+}
+
+// What was chosen for one task never carries over to the next.
+pub live choice = if @last_choice.id == @current_id {
+  @last_choice
+} else {
+  Choice { id: @current_id }
+}
+
+pub live offer = find_offer()
+pub live day = if @choice.day is some(picked) and is_open(picked) { some(picked) } else { @offer }
+pub live outlook = outlook_on(@day)
+
+pub live can_confirm =
+  @choice.consent.allows(@outlook) and (@choice.verb != :delegate or not @choice.person.is_blank())
+
+fn find_offer() -> Day? {
+  (id, task) = try @current
+  match @choice.verb {
+    :defer => decisions.offer(session.agenda, id, task)
+    :delegate => session.agenda.ready_from(task, max(task.day, session.today + 1))
+    :do | :drop => none
+  }
+}
+
+// Whether the task could be deferred to this day, or be expected back on it.
+pub fn is_open(day: Day) -> Bool {
+  (id, task) = @current else return false
+  match @choice.verb {
+    :defer => day > session.today and decisions.can_land(session.agenda, id, task, day)
+    :delegate => day >= session.agenda.ready_from(task, session.today)
+    :do | :drop => false
+  }
+}
+
+fn decision_on(day: Day?, person: Str) -> Decision? {
+  match @choice.verb {
+    :do => :do_today
+    :defer => :defer(try day)
+    :delegate => :delegate(person, try day)
+    :drop => :drop
+  }
+}
+
+// The knock-on delays don't depend on who takes the task, so they show before a name is typed.
+pub fn outlook_on(day: Day?) -> Outlook {
+  (id, _) = @current else return :refused(:gone)
+  decision = decision_on(day, "someone") else return :refused(:nowhere_to_go(id))
+  session.reckoning.outlook(id, decision)
+}
+
+// The nearest open day before the chosen one, for a direction of -1, or after it, for 1.
+pub fn neighbor(direction: Int) -> Day? {
+  from = try @day
+  for distance in 1..=days_searched {
+    other = try Day.of(from + direction * distance)
+    if is_open(other) { return other }
+  }
+
+  none
+}
+
+pub fn choose(verb: Verb) {
+  @last_choice = Choice { id: @current_id, verb, person: @choice.person }
+}
+
+pub fn pick(picked: Day) { @last_choice = Choice { ..@choice, day: picked } }
+
+pub fn step(direction: Int) { pick(neighbor(direction) else return) }
+
+pub fn set_person(person: Str) { @last_choice = Choice { ..@choice, person } }
+
+pub fn set_consent(given: Consent) { @last_choice = Choice { ..@choice, consent: given } }
+
+pub fn confirm() {
+  if @can_confirm { decide(decision_on(@day, @choice.person) else return) }
+}
+
+pub action decide(decision: Decision) {
+  skip if running
+
+  decided = @current_id else return
+  accepted = @choice.consent.accepted(@outlook)
+  if not session.change(it => it.decide(decided, decision, accepted)) { return }
+  move_on()
+
+  // The second half of a double click would otherwise decide the next task, unseen.
+  await sleep(400ms)
+}
+
+// Sends the task to the back of the queue. It still has to be decided.
+pub fn skip() {
+  passed = @current_id else return
+  @skipped.retain(other => other != passed)
+  @skipped.push(passed)
+  move_on()
+}
+
+fn move_on() {
+  @last_choice = Choice { id: none }
+  Window.focus("headline")
+}

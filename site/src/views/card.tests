@@ -1,0 +1,75 @@
+import test_tabs { css }
+import ../pages { job, open_taxes, open_with, settle }
+
+with test_tabs
+
+test "deferring offers the earliest day with room, and does what it previews" {
+  tab = open_taxes()
+  expect tab.texts(css(".due, h2#headline, .facts .badge"))
+    == ["3 days overdue", "Receipts", "30m", "Holds up 2 tasks"]
+  expect tab.texts(css(".pushes .title")) == ["Return", "Filing"]
+  expect tab.texts(css(".pushes .move")) == ["Tue, Mar 2 → Thu, Mar 4", "Wed, Mar 3 → Thu, Mar 4"]
+  expect tab.texts(css(".pushes .delay")) == ["+2 days", "+1 day"]
+  expect tab.is_disabled("Earlier day") and tab.count(css(".missed")) == 0
+  settle(tab, "Defer to Wed, Mar 3")
+  expect tab.is_focused(css("#headline", text: "Dentist"))
+  tab.click("Day lists")
+  expect tab.texts(css(".day h3, .day .title"))
+    == ["Today Mar 1", "Wednesday Mar 3", "Receipts", "Thursday Mar 4", "Return", "Filing"]
+}
+
+test "a missed deadline is named, and has to be accepted again for a later day" {
+  tab = open_taxes()
+  tab.click("Later day")
+  expect tab.texts(css(".missed p")) == ["“Filing” is due by Thu, Mar 4, and would be 1 day late."]
+  expect tab.is_disabled("Defer to Thu, Mar 4")
+  tab.click("Let “Filing” be late")
+  expect tab.is_enabled("Defer to Thu, Mar 4")
+  tab.click("Later day")
+  expect tab.is_disabled("Defer to Fri, Mar 5")
+  tab.click("Let “Filing” be late")
+  settle(tab, "Defer to Fri, Mar 5")
+  tab.click("Day lists")
+  expect tab.is_visible("Past its deadline of Thu, Mar 4")
+}
+
+test "doing needs room today, unless it's already done" {
+  tab = open_with([job("Paint", 45, -1), job("Weed", 20, 0)])
+  tab.click("Do")
+  settle(tab, "Put it on today’s list")
+  tab.click("Do")
+  expect tab.is_visible("It takes 20m, and today has 15m left for it.")
+  expect tab.is_disabled("Put it on today’s list")
+  settle(tab, "It’s already done")
+  expect tab.texts(css(".day .load, .day .title")) == ["45m of 1h", "Paint"]
+}
+
+test "delegating needs a name, takes no room, and pushes what waits for it to come back" {
+  tab = open_taxes()
+  tab.click("Delegate")
+  expect tab.is_visible("Nothing else has to move.") and tab.is_disabled("Hand it over")
+  tab.type("Who will do it?", "Sam")
+  tab.click("Later day")
+  expect tab.texts(css(".pushes .move")) == ["Tue, Mar 2 → Wed, Mar 3"]
+  settle(tab, "Hand it over")
+  tab.click("Delegate")
+  expect tab.value("Who will do it?") == ""
+  tab.click("Day lists")
+  expect tab.texts(css(".day .load")) == ["0m of 1h", "50m of 1h"]
+}
+
+test "dropping names what was waiting, and a double click drops only one task" {
+  tab = open_taxes()
+  tab.click("Drop")
+  expect tab.is_visible("“Return” will go ahead without it.")
+  tab.click(css(".confirm"))
+  tab.click(css(".confirm"))
+  expect tab.texts(css("#headline")) == ["Dentist"]
+}
+
+test "a skipped task comes round again" {
+  tab = open_taxes()
+  tab.click("Skip for now")
+  settle(tab, "Defer to Tue, Mar 2")
+  expect tab.texts(css("#headline")) == ["Receipts"] and tab.is_disabled("Skip for now")
+}

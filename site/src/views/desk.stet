@@ -1,0 +1,14 @@
+// The review's screen.
+import ../review
+import ./card { Card }
+import ./lists { Lists }
+
+pub view Desk() {
+  if review.current is some((id, task)) {
+    <div class="desk">
+      <Card key={id} id={id} task={task}/>
+    </div>
+  } else {
+    <Lists/>
+  }
+}

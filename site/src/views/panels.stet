@@ -1,0 +1,98 @@
+// What the card shows for each of the four verbs.
+import icons { Icon }
+import ../review
+import ../rules/days { Day }
+import ../rules/decisions
+import ../rules/tasks { Id, Task }
+import ../session
+import ../words
+import ./consequences { Consequences }
+
+pub view DoPanel(id: Id, task: Task) {
+  live room = session.agenda.room_for(id, session.today)
+
+  <DecisionForm label="Put it on today’s list">
+    <p>"It takes {words.length(task.minutes)}, and today has {words.length(@room)} left for it."</p>
+  </DecisionForm>
+  <button on.click={review.decide(:finish)}><Icon name={icons.check}/>"It’s already done"</button>
+}
+
+pub view DeferPanel(task: Task) {
+  if review.day is some(day) {
+    is_later = decisions.is_postponed(task, day, session.today)
+    <DecisionForm label="{if is_later { "Defer" } else { "Move" }} to {words.date(day)}">
+      <DayStepper
+        day={day}
+        caption={if review.offer == day { "Earliest day with room" } else { "Your choice of day" }}
+      />
+      if task.status is :delegated(person) { <p>"This takes it back from {person}."</p> }
+    </DecisionForm>
+  } else {
+    <p class="alert warning">
+      "No day in the coming year has {words.length(task.minutes)} to spare."
+    </p>
+  }
+}
+
+pub view DelegatePanel() {
+  <DecisionForm label="Hand it over">
+    <label>
+      "Who will do it?"
+      <input autocomplete="off" value={review.choice.person} on.input={review.set_person(value)}/>
+    </label>
+    if review.day is some(day) { <DayStepper day={day} caption="Expect it back by"/> }
+  </DecisionForm>
+}
+
+pub view DropPanel(id: Id, task: Task) {
+  live released =
+    session.agenda.followers(id).filter(other => session.agenda.tasks[other].waits_on.has(id))
+
+  <DecisionForm label="Drop it for good">
+    <p>"That’s {words.length(task.minutes)} that you’ll never have to find."</p>
+    if not @released.is_empty() {
+      <p class="alert warning">
+        "{words.titles(@released, session.agenda)} will go ahead without it."
+      </p>
+    }
+  </DecisionForm>
+}
+
+view DecisionForm(label: Str, children: view()) {
+  <form on.submit={review.confirm()}>
+    children()
+    <Consequences
+      outlook={review.outlook}
+      consent={review.choice.consent}
+      on.consent={review.set_consent(value)}
+    />
+    <button class="primary confirm" disabled={not review.can_confirm}>{label}</button>
+  </form>
+}
+
+view DayStepper(day: Day, caption: Str) {
+  <div class="stepper">
+    <p aria-live="polite">
+      <small>{caption}</small>
+      <strong>"{words.day_name(day, session.today)}, {words.month_and_day(day)}"</strong>
+    </p>
+    <button
+      type="button"
+      class="icon"
+      aria-label="Earlier day"
+      disabled={review.neighbor(-1) is none}
+      on.click={review.step(-1)}
+    >
+      <Icon name={icons.chevron_up}/>
+    </button>
+    <button
+      type="button"
+      class="icon"
+      aria-label="Later day"
+      disabled={review.neighbor(1) is none}
+      on.click={review.step(1)}
+    >
+      <Icon name={icons.chevron_down}/>
+    </button>
+  </div>
+}
