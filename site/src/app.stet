@@ -1,6 +1,7 @@
 import icons { Icon }
 import widgets/tabs
 import widgets/toasts
+import widgets/tooltips
 import ./screens { Screen }
 import ./views/desk { Desk }
 import ./views/lists { Lists }
@@ -28,5 +29,6 @@ view Page() {
       </tabs.Panel>
     </main>
     <toasts.ToastList/>
+    <tooltips.Tooltips/>
   </div>
 }

@@ -1,5 +1,6 @@
 // The review's screen.
 import ../review
+import ./calendar { Calendar }
 import ./card { Card }
 import ./lists { Lists }
 
@@ -7,6 +8,7 @@ pub view Desk() {
   if review.current is some((id, task)) {
     <div class="desk">
       <Card key={id} id={id} task={task}/>
+      <Calendar id={id}/>
     </div>
   } else {
     <Lists/>

@@ -1,0 +1,52 @@
+import test_tabs { css }
+import ../pages { job, open_taxes, open_with }
+
+with test_tabs
+
+fn in_march(date: Int, selector: Str = "") -> Text { css(".day-row:nth-child({date}) {selector}") }
+
+test "each day shows the room that it would have left, and what picking it would cost" {
+  tab = open_taxes()
+  expect tab.texts(css(".left"))[..5] == ["1h left", "1h left", "30m left", "10m left", "1h left"]
+  expect tab.texts(css(".cost"))[..3] == ["but 20m now", "pushes 2", "1 too late"]
+  expect tab.texts(in_march(2, ".kind-vacated")) == ["Return"]
+  expect tab.texts(in_march(3, ".kind-chosen")) == ["Receipts"]
+  expect tab.texts(in_march(4, ".kind-pushed")) == ["Return", "Filing"]
+  expect tab.name_of(in_march(4, ".flag")) == "Firm deadline of “Filing”"
+}
+
+test "a curve leads from the middle of each vacated block to the middle of the new one" {
+  tab = open_taxes()
+  expect tab.attribute(css("g:nth-child(1) .curve"), "d") == "M 20 76 C 20 105 20 105 20 134"
+  expect tab.attribute(css("g:nth-child(2) .curve"), "d") == "M 35 118 C 35 126 45 126 45 134"
+}
+
+test "a block's place and width are its share of the day" {
+  tab = open_taxes()
+  track = tab.bounding_box(in_march(4, ".track"))
+  filing = tab.bounding_box(in_march(4, ".block:nth-child(2)"))
+  expect ((filing.x - track.x) / track.width * 60.0).round() == 40.0
+  expect (filing.width / track.width * 60.0).round() == 10.0
+}
+
+test "only a day with room can be picked" {
+  tab = open_taxes()
+  expect tab.is_disabled(in_march(1)) and tab.is_disabled(in_march(2))
+  tab.click(in_march(4))
+  expect tab.is_visible("Defer to Thu, Mar 4")
+    and tab.texts(in_march(5, ".kind-late")) == ["Filing"]
+}
+
+test "a day that's too full says so" {
+  tab = open_with([job("Paint", 30, 0), job("Shop", 31, 2), job("Cook", 30, 3)])
+  expect tab.texts(css(".cost"))[..2] == ["no room", "fits"]
+  expect tab.texts(css(".left"))[1..3] == ["29m left", "Full"]
+}
+
+test "the days run on as far as the last push, or as far as is asked for" {
+  tab = open_taxes()
+  tab.click(in_march(14))
+  expect tab.count(css(".day-row")) == 15
+  tab.click("Show another week")
+  expect tab.count(css(".day-row")) == 21
+}
