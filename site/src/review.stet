@@ -3,8 +3,10 @@ import ./rules/agenda { days_searched }
 import ./rules/consent { Consent }
 import ./rules/days { Day }
 import ./rules/decisions { Decision }
+import ./rules/editing { Step }
 import ./rules/knock_on { Outlook }
 import ./rules/tasks { Id, Task }
+import ./screens
 import ./session
 
 pub table Verb | label: Str {
@@ -23,11 +25,18 @@ pub data Choice {
   consent: Consent = Consent(),
 }
 
+// A task that the person asked for comes before the queue.
+var requested: Id? = none
 var skipped: List<Id> = []
 var last_choice = Choice { id: none }
 
 pub live queue = session.reckoning.queue().sorted_by(id => @skipped.find(id) else -1)
-live current_id = copy @queue.first()
+
+live current_id = if @requested is some(id) and session.agenda.is_open(id) {
+  some(id)
+} else {
+  copy @queue.first()
+}
 
 pub live current: (Id, Task)? = if @current_id is some(id)
     and session.reckoning.task(id) is some(task) {
@@ -132,7 +141,26 @@ pub fn skip() {
   move_on()
 }
 
+pub fn open(id: Id) {
+  move_on()
+  @requested = id
+  screens.show(:review)
+}
+
+// Goes on to the first step, while the task is still in mind.
+pub fn split(id: Id, steps: [Step]) -> Bool {
+  first_step = copy session.reckoning.next_id
+  if not session.change(it => editing.split(edit it, id, steps)) { return false }
+  open(first_step)
+  true
+}
+
+pub fn reconsider(id: Id, reason: Str) {
+  if session.change(it => editing.reconsider(edit it, id, reason)) { Window.focus("headline") }
+}
+
 fn move_on() {
+  @requested = none
   @last_choice = Choice { id: none }
   Window.focus("headline")
 }

@@ -32,9 +32,9 @@ pub fn reconsider(edit reckoning: Reckoning, id: Id, typed: Str) {
   reckoning.plan.put(id, Task { ..task, reason, is_reconsidered: true })
 }
 
-// Replaces a task with smaller steps on the same day, and returns the first. The last step keeps
+// Replaces a task with smaller steps on the same day. The first gets the next id. The last keeps
 // the task's id and deadline, so whatever waited on the task now waits on all of its steps.
-pub fn split(edit reckoning: Reckoning, id: Id, steps: [Step]) -> Id {
+pub fn split(edit reckoning: Reckoning, id: Id, steps: [Step]) {
   claim if fails { identical(reckoning, old reckoning) }
 
   task = reckoning.task(id) else fail Refusal.gone
@@ -51,9 +51,7 @@ pub fn split(edit reckoning: Reckoning, id: Id, steps: [Step]) -> Id {
   }
 
   changed.plan.put(id, last)
-  first = reckoning.next_id
   reckoning = changed
-  first
 }
 
 fn step_of(task: Task, step: Step) -> Task {
@@ -64,4 +62,10 @@ fn step_of(task: Task, step: Step) -> Task {
     waits_on: task.waits_on,
     missed_day: task.missed_day,
   }
+}
+
+// Why a split would be refused, if it would.
+pub fn split_refusal(take trial: Reckoning, id: Id, steps: [Step]) -> Refusal? {
+  split(edit trial, id, steps) catch why { return why }
+  none
 }

@@ -10,7 +10,7 @@ test "a split task becomes a chain of fresh steps, between what it waited on and
     Task { ..chore(90, monday - 2, waits_on: [0], deadline: monday + 9), times_put_off: 5 },
     chore(5, monday, waits_on: [1]),
   ])
-  expect split(edit review, 1, steps_of([20, 30, 40])) == 3
+  split(edit review, 1, steps_of([20, 30, 40]))
   expect review.queue() == [0, 3, 4, 1]
   expect review.queue().map(id => review.plan.agenda.tasks[id].minutes) == [5, 20, 30, 40]
   review.decide(3, :defer(monday + 1))
@@ -23,7 +23,8 @@ test "a split needs two smaller steps, and room for them" {
   expect split(edit review, 0, steps_of([20])) fails Refusal.not_smaller
   expect split(edit review, 0, steps_of([1, 60])) fails Refusal.not_smaller
   expect split(edit review, 0, steps_of([30, 31])) fails Refusal.no_room(monday + 1, 29)
-  expect split(edit review, 0, steps_of([30, 30])) == 1
+  split(edit review, 0, steps_of([30, 30]))
+  expect review.plan.agenda.room(monday + 1) == 0
 }
 
 test "a reason allows just one more deferral" {

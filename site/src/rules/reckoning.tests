@@ -101,7 +101,7 @@ fn make(edit review: Reckoning, move: Move) {
     :delegate(id, days) => review.decide(id, :delegate("Sam", today + days), everyone)
     :do_today(id) => review.decide(id, :do_today, everyone)
     :drop(id) => review.decide(id, :drop)
-    :split(id) => _ = editing.split(edit review, id, [half, half])
+    :split(id) => editing.split(edit review, id, [half, half])
     :next_day => review.turn_to(today + 1)
   }
 }

@@ -7,13 +7,16 @@ import ../session
 import ../words
 import ./badges { DeadlineBadge }
 import ./panels { DeferPanel, DelegatePanel, DoPanel, DropPanel }
+import ./stuck { SplitButton }
 
 pub view Card(id: Id, task: Task) {
   <article class="task-card sheet" class.on-pile={review.queue.size > 1}>
     <header>
       <p class="due">{due_line(task)}</p>
+      <SplitButton id={id} task={task} class="ghost small">"Split"</SplitButton>
       <button class="ghost small" disabled={review.queue == [id]} on.click={review.skip()}>
-        "Skip for now"
+        <Icon name={icons.skip_forward}/>
+        "Skip"
       </button>
     </header>
     <h2 id="headline" tabindex="-1">{task.title}</h2>
@@ -31,7 +34,7 @@ pub view Card(id: Id, task: Task) {
       <tabs.Panel id="verbs">
         match review.choice.verb {
           :do => <DoPanel id={id} task={task}/>
-          :defer => <DeferPanel task={task}/>
+          :defer => <DeferPanel id={id} task={task}/>
           :delegate => <DelegatePanel/>
           :drop => <DropPanel id={id} task={task}/>
         }
@@ -69,6 +72,9 @@ view Facts(id: Id, task: Task) {
   </div>
   if not @awaited.is_empty() {
     <p class="muted">"Waits on {words.titles(@awaited, session.agenda)}."</p>
+  }
+  if not task.reason.is_empty() {
+    <p class="muted">"You kept it because: " <q>{task.reason}</q></p>
   }
 }
 

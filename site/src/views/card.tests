@@ -69,7 +69,7 @@ test "dropping names what was waiting, and a double click drops only one task" {
 
 test "a skipped task comes round again" {
   tab = open_taxes()
-  tab.click("Skip for now")
+  tab.click("Skip")
   settle(tab, "Defer to Tue, Mar 2")
-  expect tab.texts(css("#headline")) == ["Receipts"] and tab.is_disabled("Skip for now")
+  expect tab.texts(css("#headline")) == ["Receipts"] and tab.is_disabled("Skip")
 }

@@ -19,5 +19,6 @@ ul { margin: 0; padding: 0; list-style: none }
 li { display: flex; align-items: baseline; gap: 0.5rem; margin: 0; padding-block: 0.45rem }
 li + li { border-top: 1px solid var(--border) }
 .what { flex: 1; display: grid; justify-items: start; gap: 0.2rem; min-width: 0 }
+.reopen { align-self: start; margin: -0.15rem -0.4rem -0.15rem 0; color: var(--muted-foreground) }
 .title { font-weight: 400 }
 .ticked .title { text-decoration: line-through; color: var(--muted-foreground) }

@@ -1,4 +1,6 @@
 // The list for each day.
+import icons { Icon }
+import ../review
 import ../rules/day_lists
 import ../rules/days { Day }
 import ../rules/editing
@@ -64,5 +66,14 @@ view Item(id: Id, task: Task) {
       }
     </div>
     if @is_mine { <span class="length">{words.length(task.minutes)}</span> }
+    <button
+      class="ghost icon small reopen"
+      aria-label="Review {task.title}"
+      data-tip="Move, split, delegate or drop"
+      disabled={not task.is_open()}
+      on.click={review.open(id)}
+    >
+      <Icon name={icons.calendar_clock}/>
+    </button>
   </li>
 }

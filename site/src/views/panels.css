@@ -1,5 +1,6 @@
 form { display: grid; gap: 0.8rem; max-width: none }
 
+.detour { width: 100%; white-space: normal }
 .confirm { width: 100%; min-height: 2.9rem; font-size: 1rem }
 .confirm:enabled { background: var(--verb); color: var(--paper) }
 .confirm:enabled:hover { filter: brightness(1.12) }

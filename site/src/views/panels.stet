@@ -7,6 +7,7 @@ import ../rules/tasks { Id, Task }
 import ../session
 import ../words
 import ./consequences { Consequences }
+import ./stuck { SplitButton, StuckPanel }
 
 pub view DoPanel(id: Id, task: Task) {
   live room = session.agenda.room_for(id, session.today)
@@ -17,8 +18,10 @@ pub view DoPanel(id: Id, task: Task) {
   <button on.click={review.decide(:finish)}><Icon name={icons.check}/>"It’s already done"</button>
 }
 
-pub view DeferPanel(task: Task) {
-  if review.day is some(day) {
+pub view DeferPanel(id: Id, task: Task) {
+  if review.outlook is :refused(:stuck) or (task.is_stuck() and review.day is none) {
+    <StuckPanel id={id} task={task}/>
+  } else if review.day is some(day) {
     is_later = decisions.is_postponed(task, day, session.today)
     <DecisionForm label="{if is_later { "Defer" } else { "Move" }} to {words.date(day)}">
       <DayStepper
@@ -31,6 +34,7 @@ pub view DeferPanel(task: Task) {
     <p class="alert warning">
       "No day in the coming year has {words.length(task.minutes)} to spare."
     </p>
+    <SplitButton id={id} task={task} class="primary">"Split it into smaller steps"</SplitButton>
   }
 }
 
@@ -66,6 +70,11 @@ view DecisionForm(label: Str, children: view()) {
       consent={review.choice.consent}
       on.consent={review.set_consent(value)}
     />
+    if review.outlook is :refused(:nowhere_to_go(other) | :too_early(other)) {
+      <button type="button" class="detour" on.click={review.open(other)}>
+        "Review {words.title(other, session.agenda)} first"
+      </button>
+    }
     <button class="primary confirm" disabled={not review.can_confirm}>{label}</button>
   </form>
 }

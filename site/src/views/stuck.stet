@@ -1,0 +1,120 @@
+// The two ways on for a task that has been put off too often.
+import icons { Icon }
+import widgets/dialog
+import ../review
+import ../rules/editing { Step }
+import ../rules/tasks { Id, Minutes, Task }
+import ../session
+import ../words
+
+pub view StuckPanel(id: Id, task: Task) {
+  var reason = ""
+
+  <div class="stuck">
+    <Tally count={task.times_put_off}/>
+    <p>
+      <strong>"You’ve put this off {words.times(task.times_put_off)}. "</strong>
+      "A new date won’t fix that. Before it can be deferred again, split it or reconsider it."
+    </p>
+  </div>
+  <SplitButton id={id} task={task} class="primary">"Split it into smaller steps"</SplitButton>
+  <form class="reconsider" on.submit={review.reconsider(id, @reason)}>
+    <label>
+      "Or say why it still deserves your time"
+      <input autocomplete="off" value={edit @reason}/>
+    </label>
+    <button disabled={@reason.is_blank()}>"Keep it, and allow one more deferral"</button>
+    <small>"If nothing comes to mind, it may be one to drop."</small>
+  </form>
+}
+
+view Tally(count: Int) {
+  <span class="tally">
+    match count {
+      3 => <Icon name={icons.tally_3}/>
+      4 => <Icon name={icons.tally_4}/>
+      else => <Icon name={icons.tally_5}/>
+    }
+  </span>
+}
+
+pub view SplitButton(id: Id, task: Task, children: view(), ...button) {
+  var is_open = false
+
+  <button type="button" disabled={task.minutes < 2} on.click={@is_open = true} ...>
+    <Icon name={icons.scissors}/>
+    children()
+  </button>
+  if @is_open {
+    <SplitDialog id={id} task={task} on.close={@is_open = false}/>
+  }
+}
+
+data StepDraft { title: Text = "", minutes: Minutes? = none }
+
+// The first step is short, since starting is the hard part.
+fn first_draft(minutes: Minutes) -> List<StepDraft> {
+  start = min(15, minutes / 2)
+  [StepDraft { minutes: Minutes.of(start) }, StepDraft { minutes: Minutes.of(minutes - start) }]
+}
+
+view SplitDialog(id: Id, task: Task, on.close) {
+  var drafts = first_draft(task.minutes)
+
+  live steps =
+    @drafts.filter_map(draft => draft.minutes.map(minutes => Step { title: draft.title, minutes }))
+  live is_filled = @steps.size == @drafts.size and @steps.all(step => not step.title.is_blank())
+  live refusal = editing.split_refusal(session.reckoning, id, @steps)
+
+  <dialog.AlertDialog aria-label="Split the task" on.close={on.close()}>
+    <form on.submit={if review.split(id, @steps) { on.close() }}>
+      <h2>"Split “{task.title}”"</h2>
+      <p class="muted">
+        "Make the first step too small to put off. Each waits on the one before it."
+      </p>
+      for at, _ in @drafts key at {
+        <div class="step">
+          <input
+            aria-label="Step {at + 1}"
+            placeholder={if at == 0 { "The very first thing to do" } else { "And then" }}
+            value={edit @drafts[at].title}
+          />
+          <span class="input">
+            <input
+              aria-label="Minutes for step {at + 1}"
+              inputmode="numeric"
+              value={edit @drafts[at].minutes}
+            />
+            "min"
+          </span>
+          <button
+            type="button"
+            class="ghost icon"
+            aria-label="Remove step {at + 1}"
+            disabled={@drafts.size <= 2}
+            on.click={_ = @drafts.remove(at)}
+          >
+            <Icon name={icons.x}/>
+          </button>
+        </div>
+      }
+      <div class="row">
+        <button type="button" on.click={@drafts.push(StepDraft {})}>
+          <Icon name={icons.plus}/>"Add a step"
+        </button>
+        <p class="muted end">
+          "{words.length(@steps.sum(step => step.minutes))} in all, in place of {words.length(task.minutes)}"
+        </p>
+      </div>
+      if @is_filled and @refusal is some(why) {
+        <p class="alert warning" role="alert">{words.refusal(why, session.agenda)}</p>
+      }
+      <footer>
+        <button type="button" on.click={on.close()}>"Cancel"</button>
+        <button class="primary" disabled={not @is_filled or @refusal is not none}>
+          "Split into {@drafts.size} steps"
+        </button>
+      </footer>
+    </form>
+  </dialog.AlertDialog>
+}
