@@ -38,3 +38,11 @@ p { margin: 0 }
 .badge.delegated { color: var(--delegated); background: color-mix(in srgb, currentColor 12%, transparent) }
 
 .screen { display: grid; grid-template-columns: minmax(0, 1fr); gap: 1rem; padding: 0 }
+.screen-header { display: flex; flex-wrap: wrap; align-items: center; gap: 0.5rem; margin-top: 0.5rem }
+.screen-header hgroup { flex: 1 1 16rem }
+.screen-header h2 { font-size: 1.5rem }
+
+@media print {
+  html { background: none }
+  .masthead, button { display: none }
+}

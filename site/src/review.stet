@@ -8,6 +8,7 @@ import ./rules/knock_on { Outlook }
 import ./rules/tasks { Id, Task }
 import ./screens
 import ./session
+import ./words
 
 pub table Verb | label: Str {
   do           | "Do"
@@ -124,9 +125,10 @@ pub fn confirm() {
 pub action decide(decision: Decision) {
   skip if running
 
-  decided = @current_id else return
+  (id, task) = copy (@current else return)
   accepted = @choice.consent.accepted(@outlook)
-  if not session.change(it => it.decide(decided, decision, accepted)) { return }
+  report = words.news(task, decision)
+  if not session.change(it => it.decide(id, decision, accepted), report) { return }
   move_on()
 
   // The second half of a double click would otherwise decide the next task, unseen.

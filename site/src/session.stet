@@ -11,6 +11,9 @@ import ./words
 
 var device_day = read_day()
 
+// A sentence about the last change, if it was a decision.
+pub var news = ""
+
 live saved = storage.slot("reckoning", example(@device_day))
 
 pub live reckoning = turned(@saved.value, @device_day)
@@ -35,7 +38,7 @@ task follow_the_date {
 }
 
 // Makes a change and saves it. If the rules refuse it, this says why and returns false.
-pub fn change(make: pure fn(edit Reckoning) fails Refusal) -> ignorable Bool {
+pub fn change(make: pure fn(edit Reckoning) fails Refusal, report: Str = "") -> ignorable Bool {
   day = read_day()
   @device_day = day
   @saved.change(it => {
@@ -46,5 +49,6 @@ pub fn change(make: pure fn(edit Reckoning) fails Refusal) -> ignorable Bool {
     return false
   }
 
+  @news = report
   true
 }

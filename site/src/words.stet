@@ -2,9 +2,11 @@
 import locale
 import time { Date }
 import ./rules/agenda { Agenda }
+import ./rules/day_lists
 import ./rules/days { Day }
+import ./rules/decisions { Decision }
 import ./rules/refusals { Refusal }
-import ./rules/tasks { Id }
+import ./rules/tasks { Id, Task }
 
 pub fn length(minutes: Int) -> Text {
   if minutes < 60 { return "{minutes}m" }
@@ -62,3 +64,31 @@ pub fn times(count: Int) -> Text {
 }
 
 pub fn day_count(count: Int) -> Text { count.with_noun("day", "days") }
+
+pub fn news(task: Task, decision: Decision) -> Text {
+  match decision {
+    :do_today => "“{task.title}” is on today’s list."
+    :defer(day) => "“{task.title}” is now on {date(day)}."
+    :delegate(person, _) => "“{task.title}” is with {person.trim()}."
+    :drop => "“{task.title}” is dropped."
+    :finish => "“{task.title}” is done."
+  }
+}
+
+// The lists as plain text, to paste somewhere else.
+pub fn checklist(agenda: Agenda) -> Text {
+  sections = day_lists.listed_days(agenda).map(day => {
+    lines = day_lists.list_for(agenda, day).map(id => checklist_line(agenda.tasks[id]))
+    "{date(day)} ({length(agenda.load(day))} of {length(agenda.free.on(day))})\n{lines.join("")}"
+  })
+
+  sections.join("\n")
+}
+
+fn checklist_line(task: Task) -> Text {
+  match task.status {
+    :to_do => "- [ ] {task.title} ({length(task.minutes)})\n"
+    :ticked => "- [x] {task.title} ({length(task.minutes)})\n"
+    :delegated(person) => "- [ ] {task.title} (due back from {person})\n"
+  }
+}

@@ -1,5 +1,6 @@
 // The list for each day.
 import icons { Icon }
+import widgets/toasts
 import ../review
 import ../rules/day_lists
 import ../rules/days { Day }
@@ -9,7 +10,29 @@ import ../session
 import ../words
 import ./badges { DeadlineBadge }
 
+action copy_lists() {
+  skip if running
+
+  if await Clipboard.write(words.checklist(session.agenda)) {
+    toasts.show("Copied the lists.", kind: :success)
+  } else {
+    toasts.show("This browser wouldn’t copy the lists.", kind: :warning)
+  }
+}
+
 pub view Lists() {
+  <header class="screen-header">
+    <hgroup>
+      <h2>"A list for each day"</h2>
+      if not review.queue.is_empty() {
+        <p>
+          "These will change, with {review.queue.size.with_noun("overdue task", "overdue tasks")} still to review."
+        </p>
+      }
+    </hgroup>
+    <button on.click={copy_lists()}><Icon name={icons.clipboard}/>"Copy as text"</button>
+    <button on.click={Window.print()}><Icon name={icons.printer}/>"Print"</button>
+  </header>
   <div class="days">
     for day in day_lists.listed_days(session.agenda) { <DayList day={day}/> }
   </div>

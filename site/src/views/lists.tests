@@ -39,3 +39,19 @@ test "a page that's left open turns to the next day" {
   expect tab.texts(css(".day h3")) == ["Today Mar 2", "Thursday Mar 4"]
   expect tab.is_visible("Nothing is planned.")
 }
+
+test "the lists can be copied as text" {
+  tab = open_lists()
+  tab.click("Sand")
+  tab.click("Copy as text")
+  expect tab.copied() == """
+    Mon, Mar 1 (45m of 1h)
+    - [x] Sand (20m)
+    - [ ] Paint (25m)
+
+    Thu, Mar 4 (15m of 1h)
+    - [ ] Invoice (15m)
+    - [ ] Mow (due back from Sam)
+
+    """
+}

@@ -1,0 +1,30 @@
+import test_tabs { css, open_tab }
+import ../pages { job, open_with, settle }
+
+with test_tabs
+
+test "the pile shrinks with each decision, and the summary adds them up" {
+  tab = open_with([job("Paint", 45, -2), job("Weed", 20, -1), job("Knit", 5, 0)])
+  expect tab.texts(css(".owed")) == ["3 overdue That’s 1h 10m of work, and tomorrow has 1h left."]
+  settle(tab, "Defer to Tue, Mar 2")
+  expect tab.texts(css(".owed")) == ["2 overdue That’s 25m of work, and tomorrow has 15m left."]
+  expect tab.texts(css(".news")) == ["“Paint” is now on Tue, Mar 2."]
+  settle(tab, "Defer to Wed, Mar 3")
+  tab.click("Drop")
+  settle(tab, "Drop it for good")
+  expect tab.is_focused(css("#headline", text: "Nothing is overdue"))
+  tab.reload()
+  expect tab.texts(css(".summary dt, .summary dd")) == ["Deferred", "2 1h 5m", "Dropped", "1 5m"]
+}
+
+test "the whole example can be reckoned with, and miss no deadline" {
+  set_time_limit(120s)
+  tab = open_tab("/")
+  for _ in 0..40 {
+    if tab.count(css(".stuck")) > 0 { tab.click("Drop") }
+    settle(tab, css(".confirm"))
+  }
+
+  expect tab.is_visible("Nothing is overdue") and tab.count(css(".day li")) == 47
+  expect tab.count(css(".deadline")) == 4 and tab.count(css(".deadline.danger")) == 0
+}
