@@ -31,6 +31,7 @@ p { margin: 0 }
 
 .masthead { display: flex; flex-wrap: wrap; align-items: center; gap: 0.25rem 2rem; padding-block: 0.85rem }
 .masthead h1 { display: flex; align-items: center; gap: 0.5rem; font-size: clamp(1.1rem, 4vw, 1.4rem) }
+.masthead .tools { display: flex; margin-left: auto }
 .masthead h1 svg { color: var(--late) }
 
 .sheet { border: 1px solid var(--border); border-radius: 12px; background: var(--paper) }

@@ -1,13 +1,23 @@
 import icons { Icon }
+import widgets/shortcuts
 import widgets/tabs
 import widgets/toasts
 import widgets/tooltips
+import ./commands
 import ./screens { Screen }
 import ./views/desk { Desk }
 import ./views/lists { Lists }
+import ./views/tools { Tools }
 
 view Page() {
-  <div class="page">
+  var listener = shortcuts.Listener()
+
+  <div
+    class="page"
+    on.keydown={
+      if @listener.press(event, commands.available) is some(command) { commands.run(command) }
+    }
+  >
     <header class="masthead">
       <h1><Icon name={icons.tally_5}/>"Overdue Task Reckoning"</h1>
       <tabs.Tabs
@@ -19,6 +29,7 @@ view Page() {
       >
         view label(screen) { {screen.label} }
       </tabs.Tabs>
+      <Tools/>
     </header>
     <main>
       <tabs.Panel id="screens" class="screen">

@@ -2,6 +2,7 @@
 import locale
 import storage
 import time
+import extra/undo { History }
 import widgets/toasts
 import ./rules/days { Day }
 import ./rules/example { example }
@@ -10,15 +11,18 @@ import ./rules/refusals { Refusal }
 import ./words
 
 var device_day = read_day()
+var history = History<Reckoning>.new(max_steps: 200)
 
 // A sentence about the last change, if it was a decision.
 pub var news = ""
 
-live saved = storage.slot("reckoning", example(@device_day))
+live saved = storage.slot("reckoning", example(@device_day), on.outside_change: forget_history())
 
 pub live reckoning = turned(@saved.value, @device_day)
 pub live agenda = @reckoning.plan.agenda
 pub live today = @agenda.today
+pub live can_undo = @history.can_undo()
+pub live can_redo = @history.can_redo()
 
 fn read_day() -> Day {
   now = Clock.now()
@@ -41,6 +45,7 @@ task follow_the_date {
 pub fn change(make: pure fn(edit Reckoning) fails Refusal, report: Str = "") -> ignorable Bool {
   day = read_day()
   @device_day = day
+  before = copy @reckoning
   @saved.change(it => {
     it.turn_to(day)
     make(edit it)
@@ -49,6 +54,27 @@ pub fn change(make: pure fn(edit Reckoning) fails Refusal, report: Str = "") -> 
     return false
   }
 
+  if @reckoning != before { @history.record(before) }
   @news = report
   true
+}
+
+pub fn undo() {
+  var restored = copy @saved.value
+  if not @history.undo(edit restored) { return }
+  @saved.set(restored)
+  @news = "Undone."
+}
+
+pub fn redo() {
+  var restored = copy @saved.value
+  if not @history.redo(edit restored) { return }
+  @saved.set(restored)
+  @news = "Redone."
+}
+
+// Undo would otherwise erase what another tab has done.
+fn forget_history() {
+  @history.clear()
+  @news = ""
 }

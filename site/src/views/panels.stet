@@ -42,7 +42,12 @@ pub view DelegatePanel() {
   <DecisionForm label="Hand it over">
     <label>
       "Who will do it?"
-      <input autocomplete="off" value={review.choice.person} on.input={review.set_person(value)}/>
+      <input
+        id="person"
+        autocomplete="off"
+        value={review.choice.person}
+        on.input={review.set_person(value)}
+      />
     </label>
     if review.day is some(day) { <DayStepper day={day} caption="Expect it back by"/> }
   </DecisionForm>

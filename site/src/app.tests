@@ -1,0 +1,44 @@
+import test_tabs { css, open_tab, wait }
+import ./pages { open_taxes, settle }
+
+with test_tabs
+
+test "Undo takes back a deferral with all of its pushes, and Redo makes them again" {
+  tab = open_taxes()
+  settle(tab, "Defer to Wed, Mar 3")
+  tab.click("Day lists")
+  tab.click("Undo")
+  expect tab.texts(css(".day .load")) == ["0m of 1h", "40m of 1h", "10m of 1h"]
+  expect tab.is_disabled("Undo")
+  tab.click("Redo")
+  expect tab.texts(css(".day .load")) == ["0m of 1h", "30m of 1h", "50m of 1h"]
+}
+
+test "the keys run the review, and can't get round a deadline" {
+  tab = open_taxes()
+  tab.press("j")
+  tab.press("ctrl+enter")
+  expect tab.is_disabled("Defer to Thu, Mar 4")
+  tab.press("k")
+  tab.press("ctrl+enter")
+  wait(1s)
+  tab.press("3")
+  expect tab.texts(css("#headline")) == ["Dentist"] and tab.is_focused("Who will do it?")
+  tab.click("Help")
+  expect tab.is_visible("Try a later day")
+}
+
+test "two tabs can't give away the same minutes, or undo each other's work" {
+  one = pages.open_with([
+    pages.job("Tidy", 5, -2), pages.job("Paint", 40, -1), pages.job("Weed", 40, 0),
+  ])
+  settle(one, "Defer to Tue, Mar 2")
+  one.click(css(".day-row:nth-child(2)"))
+  other = open_tab("/")
+  other.click("Skip")
+  expect one.is_enabled("Defer to Tue, Mar 2")
+  settle(other, "Defer to Tue, Mar 2")
+  expect one.is_disabled("Undo")
+  settle(one, "Defer to Wed, Mar 3")
+  expect other.texts(css(".day .load")) == ["0m of 1h", "45m of 1h", "40m of 1h"]
+}
