@@ -6,6 +6,7 @@ import widgets/tooltips
 import ./commands
 import ./screens { Screen }
 import ./views/desk { Desk }
+import ./views/free_time { FreeTimeScreen }
 import ./views/lists { Lists }
 import ./views/tools { Tools }
 
@@ -36,6 +37,7 @@ view Page() {
         match screens.shown {
           :review => <Desk/>
           :lists => <Lists/>
+          :free_time => <FreeTimeScreen/>
         }
       </tabs.Panel>
     </main>

@@ -1,6 +1,7 @@
 pub table Screen | label: Str {
   review         | "Review"
   lists          | "Day lists"
+  free_time      | "Free time"
 }
 
 pub var shown = Screen.review

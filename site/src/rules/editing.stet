@@ -1,6 +1,7 @@
-// Changes to the tasks themselves: adding, correcting, ticking off, splitting and reconsidering.
+// The changes that aren't decisions, such as adding a task, splitting one or finding more time.
 import unicode
 import ./agenda { Agenda }
+import ./days { Day, FreeMinutes }
 import ./reckoning { Reckoning }
 import ./refusals { Refusal }
 import ./tasks { Id, Minutes, Task }
@@ -68,4 +69,16 @@ fn step_of(task: Task, step: Step) -> Task {
 pub fn split_refusal(take trial: Reckoning, id: Id, steps: [Step]) -> Refusal? {
   split(edit trial, id, steps) catch why { return why }
   none
+}
+
+pub fn set_free_on(edit reckoning: Reckoning, day: Day, minutes: FreeMinutes) {
+  var free = copy reckoning.plan.agenda.free
+  free.set(day, minutes)
+  reckoning.plan.set_free(free)
+}
+
+pub fn set_usually_free(edit reckoning: Reckoning, weekday: Int, minutes: FreeMinutes) {
+  var free = copy reckoning.plan.agenda.free
+  free.usual[weekday] = minutes
+  reckoning.plan.set_free(free)
 }

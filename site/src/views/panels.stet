@@ -1,19 +1,26 @@
 // What the card shows for each of the four verbs.
 import icons { Icon }
 import ../review
-import ../rules/days { Day }
+import ../rules/days { Day, FreeMinutes }
 import ../rules/decisions
 import ../rules/tasks { Id, Task }
 import ../session
 import ../words
 import ./consequences { Consequences }
+import ./free_time
 import ./stuck { SplitButton, StuckPanel }
 
 pub view DoPanel(id: Id, task: Task) {
   live room = session.agenda.room_for(id, session.today)
+  live enough = FreeMinutes.of(session.agenda.free.on(session.today) + task.minutes - @room)
 
   <DecisionForm label="Put it on today’s list">
     <p>"It takes {words.length(task.minutes)}, and today has {words.length(@room)} left for it."</p>
+    if @room < task.minutes and @enough is some(minutes) {
+      <button type="button" class="detour" on.click={free_time.set_free(session.today, minutes)}>
+        "I can find {words.length(task.minutes - @room)} more today"
+      </button>
+    }
   </DecisionForm>
   <button on.click={review.decide(:finish)}><Icon name={icons.check}/>"It’s already done"</button>
 }
