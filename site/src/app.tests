@@ -1,5 +1,5 @@
 import test_tabs { css, open_tab, wait }
-import ./pages { open_taxes, settle }
+import ./pages { job, open_taxes, open_with, settle }
 
 with test_tabs
 
@@ -29,9 +29,7 @@ test "the keys run the review, and can't get round a deadline" {
 }
 
 test "two tabs can't give away the same minutes, or undo each other's work" {
-  one = pages.open_with([
-    pages.job("Tidy", 5, -2), pages.job("Paint", 40, -1), pages.job("Weed", 40, 0),
-  ])
+  one = open_with([job("Tidy", 5, -2), job("Paint", 40, -1), job("Weed", 40, 0)])
   settle(one, "Defer to Tue, Mar 2")
   one.click(css(".day-row:nth-child(2)"))
   other = open_tab("/")

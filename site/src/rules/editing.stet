@@ -2,6 +2,7 @@
 import unicode
 import ./agenda { Agenda }
 import ./days { Day, FreeMinutes }
+import ./knock_on { Outlook }
 import ./reckoning { Reckoning }
 import ./refusals { Refusal }
 import ./tasks { Id, Minutes, Task }
@@ -81,4 +82,21 @@ pub fn set_usually_free(edit reckoning: Reckoning, weekday: Int, minutes: FreeMi
   var free = copy reckoning.plan.agenda.free
   free.usual[weekday] = minutes
   reckoning.plan.set_free(free)
+}
+
+// What saving a new or corrected task would do, without saving it.
+pub fn outlook_of_saving(reckoning: Reckoning, id: Id, task: Task) -> Outlook {
+  before = reckoning.plan.agenda
+  :possible(knock_on.preview(before, id, fitted(before, id, task)) catch why {
+    return :refused(why)
+  })
+}
+
+// Saves a corrected task, or a new one if there's no id.
+pub fn save(edit reckoning: Reckoning, id: Id?, task: Task, accepted: [Id]) {
+  placed = fitted(reckoning.plan.agenda, id else reckoning.next_id, task)
+  match id {
+    some(known) => reckoning.plan.put(known, placed, accepted)
+    none => _ = add(edit reckoning, placed, accepted)
+  }
 }

@@ -49,7 +49,8 @@ pub fn Task.due(self) -> Day { @missed_day else @day }
 pub fn Task.is_past_deadline(self) -> Bool { @deadline is some(deadline) and deadline < @day }
 
 pub fn Task.pushed_to(self, day: Day, today: Day) -> Task {
-  Task { ..self, day, missed_day: if @is_overdue(today) { @due() } else { none } }
+  missed_day = if @is_overdue(today) { some(@due()) } else { none }
+  Task { ..self, day, missed_day, is_promised: false }
 }
 
 // A stuck task has to be split or reconsidered before it can be put off again.

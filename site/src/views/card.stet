@@ -6,13 +6,19 @@ import ../rules/tasks { Id, Task }
 import ../session
 import ../words
 import ./badges { DeadlineBadge }
+import ./editor { Editor }
 import ./panels { DeferPanel, DelegatePanel, DoPanel, DropPanel }
 import ./stuck { SplitButton }
 
 pub view Card(id: Id, task: Task) {
+  var is_editing = false
+
   <article class="task-card sheet" class.on-pile={review.queue.size > 1}>
     <header>
       <p class="due">{due_line(task)}</p>
+      <button class="ghost small" on.click={@is_editing = true}>
+        <Icon name={icons.pencil}/>"Edit"
+      </button>
       <SplitButton id={id} task={task} class="ghost small">"Split"</SplitButton>
       <button class="ghost small" disabled={review.queue == [id]} on.click={review.skip()}>
         <Icon name={icons.skip_forward}/>
@@ -40,6 +46,9 @@ pub view Card(id: Id, task: Task) {
         }
       </tabs.Panel>
     </div>
+    if @is_editing {
+      <Editor id={id} task={task} on.close={@is_editing = false}/>
+    }
   </article>
 }
 

@@ -1,0 +1,2 @@
+.pairs { display: grid; grid-template-columns: repeat(2, minmax(0, 1fr)); align-items: end; gap: 1rem }
+.waits-on { display: grid; gap: 0.4rem }
