@@ -8,6 +8,7 @@ import ./screens { Screen }
 import ./views/desk { Desk }
 import ./views/free_time { FreeTimeScreen }
 import ./views/lists { Lists }
+import ./views/task_table { TasksScreen }
 import ./views/tools { Tools }
 
 view Page() {
@@ -37,6 +38,7 @@ view Page() {
         match screens.shown {
           :review => <Desk/>
           :lists => <Lists/>
+          :tasks => <TasksScreen/>
           :free_time => <FreeTimeScreen/>
         }
       </tabs.Panel>

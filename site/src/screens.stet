@@ -1,6 +1,7 @@
 pub table Screen | label: Str {
   review         | "Review"
   lists          | "Day lists"
+  tasks          | "Tasks"
   free_time      | "Free time"
 }
 

@@ -5,7 +5,7 @@ import ../review { Verb }
 import ../rules/tasks { Id, Task }
 import ../session
 import ../words
-import ./badges { DeadlineBadge }
+import ./parts { DeadlineBadge }
 import ./editor { Editor }
 import ./panels { DeferPanel, DelegatePanel, DoPanel, DropPanel }
 import ./stuck { SplitButton }

@@ -8,7 +8,7 @@ import ../rules/editing
 import ../rules/tasks { Id, Task }
 import ../session
 import ../words
-import ./badges { DeadlineBadge }
+import ./parts { DeadlineBadge, ReviewButton }
 
 action copy_lists() {
   skip if running
@@ -89,14 +89,6 @@ view Item(id: Id, task: Task) {
       }
     </div>
     if @is_mine { <span class="length">{words.length(task.minutes)}</span> }
-    <button
-      class="ghost icon small reopen"
-      aria-label="Review {task.title}"
-      data-tip="Move, split, delegate or drop"
-      disabled={not task.is_open()}
-      on.click={review.open(id)}
-    >
-      <Icon name={icons.calendar_clock}/>
-    </button>
+    <ReviewButton id={id} title={task.title} class="reopen"/>
   </li>
 }

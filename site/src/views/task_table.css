@@ -1,0 +1,1 @@
+.tasks { padding: 1rem; --background: var(--paper) }

@@ -1,0 +1,41 @@
+import test_tabs { css, role }
+import ../pages { open_taxes }
+
+with test_tabs
+
+test "the table has every task, with the oldest first" {
+  tab = open_taxes()
+  tab.click("Tasks")
+  expect tab.texts(css("tbody tr > :first-child")) == ["Receipts", "Dentist", "Return", "Filing"]
+  expect tab.texts(css("tbody tr > :nth-child(2)")) == ["Overdue", "Overdue", "Planned", "Planned"]
+  expect tab.texts(css("tbody tr:last-child > *"))[2..7]
+    == ["10m", "Mar 3, 2027", "Mar 4, 2027", "Return", "0"]
+}
+
+test "a new task is never put before what it waits on, or on a full day" {
+  tab = open_taxes()
+  tab.click("Tasks")
+  tab.click("Add a task")
+  tab.type("What needs doing?", "Shred")
+  tab.type("Due on", "2027-03-01")
+  tab.type("Waits on", "ret")
+  tab.click(role(:option, "Return"))
+  tab.click("Save")
+  tab.click("Review Shred")
+  expect tab.is_visible("Planned for Wed, Mar 3")
+}
+
+test "a new task can arrive already stuck" {
+  tab = open_taxes()
+  tab.click("Tasks")
+  tab.click("Add a task")
+  tab.type("What needs doing?", "Attic")
+  tab.type("Times put off so far", "3")
+  tab.click("Save")
+  tab.click("Edit Attic")
+  expect not tab.is_visible("Times put off so far")
+  tab.type("What needs doing?", "Loft")
+  tab.click("Save")
+  tab.click("Review Loft")
+  expect tab.is_visible("1 day overdue") and tab.is_visible("Split it into smaller steps")
+}
