@@ -8,6 +8,7 @@ import ./screens { Screen }
 import ./views/desk { Desk }
 import ./views/free_time { FreeTimeScreen }
 import ./views/lists { Lists }
+import ./views/starting { Starting }
 import ./views/task_table { TasksScreen }
 import ./views/tools { Tools }
 
@@ -34,6 +35,7 @@ view Page() {
       <Tools/>
     </header>
     <main>
+      <Starting/>
       <tabs.Panel id="screens" class="screen">
         match screens.shown {
           :review => <Desk/>

@@ -21,6 +21,7 @@ live saved = storage.slot("reckoning", example(@device_day), on.outside_change: 
 pub live reckoning = turned(@saved.value, @device_day)
 pub live agenda = @reckoning.plan.agenda
 pub live today = @agenda.today
+pub live is_unreadable = @saved.is_unreadable
 pub live can_undo = @history.can_undo()
 pub live can_redo = @history.can_redo()
 

@@ -3,6 +3,7 @@ import json { Json }
 import ./days { Day, minutes_in_day }
 
 pub const put_off_limit = 3
+pub const usual_minutes = 30
 
 pub type Id = Int
 pub type Minutes = Int where 1 <= it <= minutes_in_day, "Give from 1 to 1440 minutes."

@@ -4,6 +4,8 @@ import ./calendar { Calendar }
 import ./card { Card }
 import ./lists { Lists }
 import ./progress { Progress, Summary }
+import ./starting { NoTasks }
+import ../session
 
 pub view Desk() {
   if review.current is some((id, task)) {
@@ -12,6 +14,8 @@ pub view Desk() {
       <Card key={id} id={id} task={task}/>
       <Calendar id={id}/>
     </div>
+  } else if session.agenda.tasks.is_empty() and session.reckoning.log.is_empty() {
+    <NoTasks/>
   } else {
     <Summary/>
     <Lists/>

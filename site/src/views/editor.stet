@@ -11,7 +11,9 @@ import ../session
 import ../words
 import ./consequences { Consequences }
 
-pub fn blank_task() -> Task { Task { title: "", minutes: 30, day: session.today - 1 } }
+pub fn blank_task() -> Task {
+  Task { title: "", minutes: tasks.usual_minutes, day: session.today - 1 }
+}
 
 fn save(id: Id?, task: Task, accepted: [Id]) -> Bool {
   session.change(it => editing.save(edit it, id, task, accepted))

@@ -6,10 +6,13 @@ import time { Date }
 import extra/data_table { DataTable, column }
 import ../rules/agenda { Agenda }
 import ../rules/tasks { Id, Task }
+import ../review
+import ../screens
 import ../session
 import ../words
 import ./editor { Editor }
 import ./parts { ReviewButton }
+import ./starting
 
 data Line {
   id: Id,
@@ -53,9 +56,17 @@ pub view TasksScreen() {
         "Add those that are coming up too, so that the review can show what a delay would push."
       </p>
     </hgroup>
-    <button class="primary" on.click={@is_adding = true}>
+    <button on.click={starting.begin_pasting()}>
+      <Icon name={icons.clipboard_paste}/>"Paste a list"
+    </button>
+    <button on.click={@is_adding = true}>
       <Icon name={icons.plus}/>"Add a task"
     </button>
+    if not review.queue.is_empty() {
+      <button class="primary" on.click={screens.show(:review)}>
+        "Review {review.queue.size} overdue"
+      </button>
+    }
   </header>
   <TaskTable/>
   if @is_adding {

@@ -1,0 +1,99 @@
+// Getting started: leaving the example, and pasting in a list of one's own.
+import icons { Icon }
+import widgets/dialog
+import ../rules/pasting { Pasted }
+import ../rules/plan { Plan }
+import ../rules/reckoning { Reckoning }
+import ../rules/tasks { usual_minutes }
+import ../screens
+import ../session
+import ../words
+
+var is_pasting = false
+
+pub fn begin_pasting() { @is_pasting = true }
+
+// The ids go on from the example's, so that no new task is taken for one that was skipped there.
+fn leave_example() {
+  session.change(it => it = Reckoning { plan: Plan(it.today()), next_id: it.next_id })
+  screens.show(:tasks)
+  begin_pasting()
+}
+
+fn add(list: [Pasted]) {
+  if session.change(it => pasting.add_all(edit it, list)) { @is_pasting = false }
+}
+
+pub view Starting() {
+  if session.is_unreadable {
+    <p class="alert warning" role="alert">
+      "What this browser had saved couldn’t be read, so here’s the example."
+    </p>
+  }
+  if session.reckoning.is_example {
+    <aside class="example">
+      <p>
+        <strong>"Forty overdue tasks won’t fit in tomorrow. "</strong>
+        "Try this example: each has to be done, dropped, delegated or given a day with room."
+      </p>
+      <button class="small" on.click={leave_example()}>"Clear it and use my own tasks"</button>
+    </aside>
+  }
+  if @is_pasting { <PasteDialog/> }
+}
+
+pub view NoTasks() {
+  <section class="empty sheet">
+    <h2>"What have you been putting off?"</h2>
+    <p>
+      "Bring your overdue tasks, and check how much free time you have. Then decide them one by one."
+    </p>
+    <button class="primary" on.click={begin_pasting()}>
+      <Icon name={icons.clipboard_paste}/>"Paste a list"
+    </button>
+  </section>
+}
+
+view PasteDialog() {
+  var text = ""
+
+  live list = pasting.read_list(@text)
+
+  <dialog.AlertDialog aria-label="Paste your overdue tasks" on.close={@is_pasting = false}>
+    <form on.submit={add(@list)}>
+      <h2>"Paste your overdue tasks"</h2>
+      <p class="muted">
+        "End each with how long it takes. Begin it with “then” if it waits on the one above."
+      </p>
+      <label>
+        "One task on each line"
+        <textarea
+          placeholder="Book the dentist 10m\nGet passport photos 30m\nthen Send the form 1h 15m"
+          value={edit @text}
+        ></textarea>
+      </label>
+      <ul class="pasted">
+        for at, pasted in @list key at {
+          <li>
+            <span>
+              if pasted.follows { "↳ " } "{pasted.title} "
+            </span>
+            <small>
+              if pasted.minutes is some(minutes) {
+                {words.length(minutes)}
+              } else {
+                "{words.length(usual_minutes)}, at a guess"
+              }
+            </small>
+          </li>
+        }
+      </ul>
+      <footer>
+        <button type="button" on.click={@is_pasting = false}>"Cancel"</button>
+        <button class="primary" disabled={@list.is_empty()}>
+          "Add {@list.size.with_noun("task", "tasks")}"
+        </button>
+      </footer>
+    </form>
+  </dialog.AlertDialog>
+}

@@ -1,0 +1,41 @@
+import test_tabs { css, open_blank_tab, open_tab }
+import ../pages { settle }
+
+with test_tabs
+
+test "a visitor clears the example, pastes their own tasks and reviews them" {
+  tab = open_tab("/")
+  tab.click("Clear it and use my own tasks")
+  expect tab.is_disabled("Add 0 tasks")
+  tab.type("One task on each line", "Sand 1h 15m\nthen Paint")
+  expect tab.texts(css(".pasted li")) == ["Sand 1h 15m", "↳ Paint 30m, at a guess"]
+  tab.click("Add 2 tasks")
+  tab.click("Review 2 overdue")
+  expect tab.texts(css(".pushes .move")) == ["Overdue → Wed, Mar 3"]
+  settle(tab, "Defer to Tue, Mar 2")
+  settle(tab, "Defer to Wed, Mar 3")
+  tab.reload()
+  expect tab.texts(css(".day .title")) == ["Sand", "Paint"] and tab.count(css(".example")) == 0
+}
+
+test "each screen has something to say with no tasks, and Undo brings back the example" {
+  tab = open_tab("/")
+  tab.click("Clear it and use my own tasks")
+  tab.click("Cancel")
+  expect tab.is_visible("There are no tasks yet.")
+  tab.click("Day lists")
+  expect tab.is_visible("Nothing is planned.")
+  tab.click("Review")
+  expect tab.is_visible("What have you been putting off?")
+  tab.click("Undo")
+  expect tab.is_visible("40 overdue")
+}
+
+test "saved text that can't be read is reported, and set aside" {
+  tab = open_blank_tab()
+  tab.store(:local, "reckoning", "damaged")
+  tab.visit("/")
+  expect tab.has_text(css(".alert"), "couldn’t be read")
+  settle(tab, css(".confirm"))
+  expect tab.stored(:local, "reckoning.unread") == "damaged"
+}
