@@ -34,7 +34,14 @@ p { margin: 0 }
 .masthead .tools { display: flex; margin-left: auto }
 .masthead h1 svg { color: var(--late) }
 
+@media (max-width: 50rem) {
+  .masthead { column-gap: 0 }
+  .masthead [role="tablist"] { order: 1; width: 100%; justify-content: space-between }
+}
+
 .sheet { border: 1px solid var(--border); border-radius: 12px; background: var(--paper) }
+dialog { width: min(34rem, 100vw - 1.5rem) }
+dialog h2 { font-size: 1.4rem; outline: none }
 .badge { white-space: normal }
 .badge.delegated { color: var(--delegated); background: color-mix(in srgb, currentColor 12%, transparent) }
 

@@ -40,3 +40,13 @@ test "two tabs can't give away the same minutes, or undo each other's work" {
   settle(one, "Defer to Wed, Mar 3")
   expect other.texts(css(".day .load")) == ["0m of 1h", "45m of 1h", "40m of 1h"]
 }
+
+test "every screen fits a phone" {
+  set_time_limit(120s)
+  tab = open_tab("/")
+  tab.resize(360, 740)
+  for screen in Screen.all {
+    tab.click(screen.label)
+    expect not tab.overflows_horizontally(css("html"))
+  }
+}

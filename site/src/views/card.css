@@ -8,8 +8,9 @@
     0 24px 30px -18px rgb(60 40 0 / 0.35);
 }
 
-header { display: flex; align-items: center }
-.due { flex: 1; color: var(--late); font-size: 0.78rem; font-weight: 700; letter-spacing: 0.07em; text-transform: uppercase }
+header { display: flex; flex-wrap: wrap; align-items: center; margin-right: -0.4rem }
+.task-card > header > :global(button) { padding-inline: 0.4rem; color: var(--muted-foreground) }
+.due { flex: 1; color: var(--late); font-size: 0.78rem; font-weight: 700; letter-spacing: 0.07em; text-transform: uppercase; white-space: nowrap }
 h2 { font-size: clamp(1.55rem, 5vw, 1.95rem); line-height: 1.15; outline: none; scroll-margin-top: 4rem }
 .facts { display: flex; flex-wrap: wrap; gap: 0.35rem }
 
@@ -46,6 +47,10 @@ h2 { font-size: clamp(1.55rem, 5vw, 1.95rem); line-height: 1.15; outline: none; 
 }
 
 .choices :global([role="tabpanel"]) { display: grid; gap: 0.6rem; padding: 0 }
+
+@media (width > 56rem) {
+  .task-card { position: sticky; top: 1rem }
+}
 
 @media (prefers-reduced-motion: no-preference) {
   .task-card { animation: deal 0.35s ease-out }

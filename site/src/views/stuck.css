@@ -13,4 +13,4 @@
 .reconsider button { width: 100% }
 .reconsider small { color: var(--muted-foreground); text-align: center }
 
-.step { display: grid; grid-template-columns: minmax(0, 1fr) 6rem auto; gap: 0.4rem; white-space: nowrap }
+.step { display: grid; grid-template-columns: minmax(0, 1fr) 7rem auto; gap: 0.4rem; white-space: nowrap }

@@ -2,6 +2,7 @@
 import icons { Icon }
 import widgets/dialog
 import ../review
+import ../rules/days { FreeTime }
 import ../rules/editing { Step }
 import ../rules/tasks { Id, Minutes, Task }
 import ../session
@@ -52,14 +53,18 @@ pub view SplitButton(id: Id, task: Task, children: view(), ...button) {
 
 data StepDraft { title: Text = "", minutes: Minutes? = none }
 
-// The first step is short, since starting is the hard part.
-fn first_draft(minutes: Minutes) -> List<StepDraft> {
+// The first step is short, since starting is the hard part. The rest is shared among as many steps
+// as it takes for each to fit the week's freest day.
+fn first_draft(minutes: Minutes, free: FreeTime) -> List<StepDraft> {
   start = min(15, minutes / 2)
-  [StepDraft { minutes: Minutes.of(start) }, StepDraft { minutes: Minutes.of(minutes - start) }]
+  rest = minutes - start
+  count = rest.ceil_div(max(free.usual.max() else 0, tasks.usual_minutes))
+  lengths = [start] + List.filled_by(count, at => (rest + at) / count)
+  lengths.map(length => StepDraft { minutes: Minutes.of(length) })
 }
 
 view SplitDialog(id: Id, task: Task, on.close) {
-  var drafts = first_draft(task.minutes)
+  var drafts = first_draft(task.minutes, session.agenda.free)
 
   live steps =
     @drafts.filter_map(draft => draft.minutes.map(minutes => Step { title: draft.title, minutes }))
@@ -85,7 +90,7 @@ view SplitDialog(id: Id, task: Task, on.close) {
               inputmode="numeric"
               value={edit @drafts[at].minutes}
             />
-            "min"
+            <span>"min"</span>
           </span>
           <button
             type="button"

@@ -65,3 +65,9 @@ test "a planned task can be brought forward, even if it's stuck" {
   settle(tab, "Move to Wed, Mar 3")
   expect tab.texts(css(".day h3")) == ["Today Mar 1", "Wednesday Mar 3"]
 }
+
+test "a long task is offered steps that each fit a day" {
+  tab = open_with([job("Attic", 140, 0)])
+  tab.click("Split it into smaller steps")
+  expect [1, 2, 3, 4].map(step => tab.value("Minutes for step {step}")) == ["15", "41", "42", "42"]
+}

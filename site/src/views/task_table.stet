@@ -97,7 +97,7 @@ view TaskTable() {
           "minutes" => "{words.length(line.minutes)}"
           "due" => "{locale.date(line.due)}"
           "deadline" => if line.deadline is some(date) { "{locale.date(date)}" }
-          "actions" => {
+          "actions" => <span class="actions">
             <button
               class="ghost icon small"
               aria-label="Edit {line.title}"
@@ -107,7 +107,7 @@ view TaskTable() {
               <Icon name={icons.pencil}/>
             </button>
             <ReviewButton id={line.id} title={line.title}/>
-          }
+          </span>
           else => "{@table.cell_text(line, field)}"
         }
       }
