@@ -5,6 +5,8 @@ import ./days { Day }
 import ./knock_on { Preview }
 import ./tasks { Id }
 
+const page_days = 28
+
 // A vacated block is the place that a moved task leaves.
 pub type Kind = planned | penciled | chosen | pushed | late | vacated
 
@@ -15,11 +17,20 @@ pub data Row { key day: Day, free: Int, room: Int, blocks: List<Block> }
 pub data Point { row: Int, minute: F64 }
 pub data Arrow { key id: Id, from: Point, to: Point, kind: Kind }
 
-pub fn rows(before: Agenda, preview: Preview, chosen: Id, last: Day) -> List<Row> {
-  List.filled_by(
-    last - before.today + 1,
-    offset => row(before, preview, chosen, before.today + offset),
-  )
+// The rows begin today, unless the chosen task lands on a later page of days. They cover `weeks`,
+// and run on to the last push if that's within two pages.
+pub fn rows(before: Agenda, preview: Preview, chosen: Id, weeks: Int) -> List<Row> {
+  landing = max(preview.after.tasks.get(chosen)?.day else before.today, before.today)
+  first = landing - (landing - before.today) % page_days
+  furthest = preview.pushed.map(id => preview.after.tasks[id].day).max() else landing
+  count = max(weeks * 7, min(furthest - first + 1, 2 * page_days))
+
+  var drawn = List<Row>()
+  for day in first..first + count {
+    drawn.push(row(before, preview, chosen, Day.of(day) else break))
+  }
+
+  drawn
 }
 
 // The tasks that stay come first, so that they keep still as the person tries one day after

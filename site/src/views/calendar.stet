@@ -20,10 +20,7 @@ pub view Calendar(id: Id) {
     :refused(_) => Preview { after: session.agenda, pushed: [], late: [] }
   }
 
-  live furthest =
-    (@preview.pushed + [id]).filter_map(moved => @preview.after.tasks.get(moved)?.day).max()
-  live last = max(session.today + @weeks * 7 - 1, @furthest else session.today)
-  live rows = chart.rows(session.agenda, @preview, id, @last)
+  live rows = chart.rows(session.agenda, @preview, id, @weeks)
   live widest = max(@rows.map(row => row.free).max() else 0, 1)
 
   <section class="calendar sheet" aria-label="The coming days">

@@ -50,3 +50,15 @@ test "the days run on as far as the last push, or as far as is asked for" {
   tab.click("Show another week")
   expect tab.count(css(".day-row")) == 21
 }
+
+test "a task that's centuries away is shown among its own days" {
+  tab = open_taxes()
+  tab.click("Tasks")
+  tab.click("Add a task")
+  tab.type("What needs doing?", "Open the time capsule")
+  tab.type("Due on", "9999-12-30")
+  tab.click("Save")
+  tab.click("Review Open the time capsule")
+  expect tab.texts(css(".day-row[aria-pressed=true] .date")) == ["Fri Dec 31"]
+  expect tab.count(css(".day-row")) <= 28
+}
