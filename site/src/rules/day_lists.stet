@@ -1,7 +1,7 @@
 // What the review ends with: a list for each day.
 import ./agenda { Agenda }
 import ./days { Day }
-import ./tasks { Id }
+import ./tasks { Id, Task }
 
 // A day's tasks in an order that they can be done in, since a task has more followers than any
 // that waits on it.
@@ -9,7 +9,14 @@ pub fn list_for(agenda: Agenda, day: Day) -> List<Id> {
   claim every id: Id { result.has(id) == (agenda.tasks.get(id)?.day == day) }
 
   ids = agenda.tasks.keys().filter(id => agenda.tasks[id].day == day)
-  ids.sorted_by(id => (-agenda.followers(id).size, id))
+
+  // The order ignores ticks, so that a list keeps still as it's worked through.
+  unticked = Agenda {
+    today: day,
+    tasks: Map.of(ids, id => (id, Task { ..agenda.tasks[id], status: :to_do })),
+  }
+
+  ids.sorted_by(id => (-unticked.followers(id).size, id))
 }
 
 // Today, and each later day that has a task.

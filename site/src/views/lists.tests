@@ -33,6 +33,13 @@ test "a tick is saved, and its minutes stay spent" {
   expect tab.is_checked("Sand") and tab.texts(css(".today .load")) == ["45m of 1h"]
 }
 
+test "a list keeps its order as it's ticked off" {
+  tab = open_lists()
+  tab.click("Sand")
+  tab.click("Paint")
+  expect tab.texts(css(".today .title")) == ["Sand", "Paint"]
+}
+
 test "a page that's left open turns to the next day" {
   tab = open_lists()
   wait(16h)
