@@ -47,9 +47,10 @@ pub fn decided(task: Task, decision: Decision, today: Day) -> Task? {
   }
 }
 
-// Bringing a planned task forward isn't putting it off.
+// Bringing a planned task forward isn't putting it off. Taking back a delegated one for another day
+// is, or delegating would be a way round the limit.
 pub fn is_postponed(task: Task, day: Day, today: Day) -> Bool {
-  task.is_overdue(today) or day > task.day
+  task.is_overdue(today) or day > task.day or task.status is :delegated(_)
 }
 
 // The day that deferring offers: the earliest with room after today, or after a planned task's day.

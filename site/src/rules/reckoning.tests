@@ -40,6 +40,12 @@ test "a task can be put off three times, and after that only brought forward" {
   expect review.task(0)?.times_put_off == 3 and review.task(1)?.times_put_off == 0
 }
 
+test "a stuck task can't be deferred by way of delegating it" {
+  var review = reckoning_of([Task { ..chore(25, monday - 1), times_put_off: 3 }])
+  review.decide(0, :delegate("Sam", monday + 9))
+  expect review.decide(0, :defer(monday + 8)) fails Refusal.stuck
+}
+
 test "a new day clears what was ticked off, and counts a broken promise once" {
   var review = reckoning_of([
     chore(10, monday - 1),
