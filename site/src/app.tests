@@ -50,3 +50,9 @@ test "every screen fits a phone" {
     expect not tab.overflows_horizontally(css("html"))
   }
 }
+
+test "random use never breaks the page" {
+  set_time_limit(300s)
+  tab = open_taxes()
+  simulate(only: [], () => tab.run_random_steps(60))
+}

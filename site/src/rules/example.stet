@@ -90,6 +90,11 @@ pub fn example(today: Day) -> Reckoning {
   build(today) catch _ { panic("the example breaks a rule") }
 }
 
+// How many tasks the visitor has added to the example, and would lose by clearing it.
+pub fn added_count(tried: Reckoning) -> Int {
+  tried.plan.agenda.tasks.count((id, _) => id >= samples.size)
+}
+
 fn build(today: Day) -> Reckoning {
   var free = FreeTime { usual: [120, 90, 120, 90, 120, 180, 150] }
   for offset, minutes in first_days { free.set(today + offset, minutes) }

@@ -1,6 +1,7 @@
 // Getting started: leaving the example, and pasting in a list of one's own.
 import icons { Icon }
 import widgets/dialog
+import ../rules/example
 import ../rules/pasting { Pasted }
 import ../rules/plan { Plan }
 import ../rules/reckoning { Reckoning }
@@ -13,8 +14,22 @@ var is_pasting = false
 
 pub fn begin_pasting() { @is_pasting = true }
 
-// The ids go on from the example's, so that no new task is taken for one that was skipped there.
-fn leave_example() {
+action leave_example() {
+  skip if running
+
+  added = example.added_count(session.reckoning)
+  detail = "The {added.with_noun("task", "tasks")} that you added to it will go too."
+  if added > 0
+      and not await dialog.confirm(
+        "Clear the example?",
+        detail,
+        accept: "Clear it",
+        is_destructive: true,
+      ) {
+    return
+  }
+
+  // The ids go on from the example's, so that no new task is taken for one that was skipped there.
   session.change(it => it = Reckoning { plan: Plan(it.today()), next_id: it.next_id })
   screens.show(:tasks)
   begin_pasting()

@@ -31,6 +31,18 @@ test "each screen has something to say with no tasks, and Undo brings back the e
   expect tab.is_visible("40 overdue")
 }
 
+test "clearing the example asks first if that would lose the visitor's own tasks" {
+  tab = open_tab("/")
+  tab.click("Tasks")
+  tab.click("Paste a list")
+  tab.type("One task on each line", "Sand\nPaint")
+  tab.click("Add 2 tasks")
+  tab.click("Clear it and use my own tasks")
+  expect tab.is_visible("The 2 tasks that you added to it will go too.")
+  tab.click("Cancel")
+  expect tab.is_visible("Review 42 overdue")
+}
+
 test "saved text that can't be read is reported, and set aside" {
   tab = open_blank_tab()
   tab.store(:local, "reckoning", "damaged")
