@@ -53,6 +53,6 @@ test "every screen fits a phone" {
 
 test "random use never breaks the page" {
   set_time_limit(300s)
-  tab = open_taxes()
-  simulate(only: [], () => tab.run_random_steps(60))
+  tab = if each(true, false) { open_taxes() } else { open_tab("/") }
+  tab.run_random_steps(100)
 }
