@@ -13,15 +13,22 @@ Agenda is Json
 // The first rule: from today on, no day is given more minutes than it has free.
 pub spec fn Agenda.fits(self) -> Bool {
   every day: Day {
-    day < @today or @tasks.values().sum(task => task.minutes_on(day)) <= @free.on(day)
+    day < @today or @tasks.values().sum(task => minutes_given(task, day)) <= @free.on(day)
   }
+}
+
+// This doesn't call `Task.minutes_on`, so that a slip there can't change the rule too.
+pub spec fn minutes_given(task: Task, day: Day) -> Int {
+  if task.day == day and task.status is :to_do | :ticked { task.minutes } else { 0 }
 }
 
 // The second rule: no task is dated before something that it waits on.
 pub spec fn Agenda.is_in_order(self) -> Bool {
   every _, task in @tasks {
     every id, awaited in @tasks {
-      if task.is_open() and awaited.is_open() and task.waits_on.has(id) { awaited.day <= task.day }
+      if task.status != :ticked and awaited.status != :ticked and task.waits_on.has(id) {
+        awaited.day <= task.day
+      }
     }
   }
 }

@@ -53,9 +53,9 @@ pub fn Reckoning.decide(edit self, id: Id, decision: Decision, accepted: [Id] = 
 
   claim if succeeds and decision is :defer(day) { day > @today() and @task(id)?.day == day }
 
-  // A task that has been put off three times is never deferred to a later day without a reason.
-  claim if decision is :defer(day) and (old self).task(id) is some(was) and day > was.day {
-    if succeeds {
+  // A task that has been put off three times is never put off again without being reconsidered.
+  claim if decision is :defer(day) and (old self).task(id) is some(was) {
+    if succeeds and (day > was.day or was.is_overdue(@today()) or was.status is :delegated(_)) {
       (was.times_put_off < 3 or was.is_reconsidered)
         and @task(id) is some(now)
         and now.times_put_off == was.times_put_off + 1

@@ -19,7 +19,7 @@ pub view Progress() {
     <p class="news" role="status">{session.news}</p>
     // Each task has a piece of this strip, as wide as it is long.
     <div class="strip" aria-hidden="true">
-      for id, entry in session.reckoning.log {
+      for id, entry in session.reckoning.log key id {
         <span
           class="verdict-{entry.verdict.name}"
           style.flex-grow="{entry.minutes}"
