@@ -109,26 +109,3 @@ pub fn Agenda.earliest_day(self, id: Id, task: Task, from: Day) -> Day? {
 
   none
 }
-
-// The open tasks that wait on this one, directly or through others, with the nearest first.
-pub fn Agenda.followers(self, id: Id) -> List<Id> {
-  var found: List<Id> = [id], searched = 0
-  while searched < found.size {
-    for other, task in @tasks {
-      if task.is_open() and task.waits_on.has(found[searched]) and not found.has(other) {
-        found.push(other)
-      }
-    }
-
-    searched += 1
-  }
-
-  found[1..]
-}
-
-// The first firm deadline that rests on this task, whether its own or a follower's. It's a key to
-// sort by, so it's a very large number if there's none.
-pub fn Agenda.needed_by(self, id: Id) -> Int {
-  deadlines: List<Int> = ([id] + @followers(id)).filter_map(other => @tasks[other].deadline)
-  deadlines.min() else Int.max_value()
-}

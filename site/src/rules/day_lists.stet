@@ -2,6 +2,7 @@
 import ./agenda { Agenda }
 import ./days { Day }
 import ./tasks { Id, Task }
+import ./chains
 
 // A day's tasks in an order that they can be done in, since a task has more followers than any
 // that waits on it.
@@ -16,7 +17,8 @@ pub fn list_for(agenda: Agenda, day: Day) -> List<Id> {
     tasks: Map.of(ids, id => (id, Task { ..agenda.tasks[id], status: :to_do })),
   }
 
-  ids.sorted_by(id => (-unticked.followers(id).size, id))
+  urgency = chains.urgencies(unticked, ids)
+  ids.sorted_by(id => (-urgency[id].held_up, id))
 }
 
 // Today, and each later day that has a task.

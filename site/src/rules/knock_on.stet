@@ -2,6 +2,7 @@
 import ./agenda { Agenda }
 import ./refusals { Refusal }
 import ./tasks { Id, Task }
+import ./chains
 
 // `pushed` has the other tasks that would move. `late` has those that would miss a firm deadline
 // because of the change, which may include the task itself.
@@ -80,7 +81,7 @@ fn settle(before: Agenda, id: Id, task: Task) -> Agenda {
 }
 
 fn check_place(agenda: Agenda, id: Id, task: Task) {
-  if ([id] + agenda.followers(id)).any(other => task.waits_on.has(other)) {
+  if ([id] + chains.followers(agenda, id)).any(other => task.waits_on.has(other)) {
     fail Refusal.waits_on_itself
   }
 
@@ -94,7 +95,7 @@ fn check_place(agenda: Agenda, id: Id, task: Task) {
 }
 
 // Of the tasks that have to be pushed, the one with the nearest deadline gets first pick of the
-// room.
+// room. None goes before one that it waits on, so none has to move twice.
 fn most_pressing(agenda: Agenda) -> Id? {
   claim if result is some(id) {
     agenda.tasks.get(id) is some(task) and agenda.is_too_early(task)
@@ -104,6 +105,6 @@ fn most_pressing(agenda: Agenda) -> Id? {
 
   early = agenda.tasks.keys().filter(id => agenda.is_too_early(agenda.tasks[id]))
 
-  // A task has more followers than any that waits on it, so it goes first, and neither moves twice.
-  early.min_by(id => (agenda.needed_by(id), -agenda.followers(id).size, agenda.tasks[id].day))
+  urgency = chains.urgencies(agenda, early)
+  early.min_by(id => (urgency[id].needed_by, -urgency[id].held_up, agenda.tasks[id].day))
 }

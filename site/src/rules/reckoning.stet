@@ -6,6 +6,7 @@ import ./knock_on { Outlook, Preview }
 import ./plan { Plan }
 import ./refusals { Refusal }
 import ./tasks { Id, Minutes, Task }
+import ./chains
 
 pub data Entry { title: Text, minutes: Minutes, verdict: Verdict }
 
@@ -98,7 +99,8 @@ pub fn Reckoning.queue(self) -> List<Id> {
 
   agenda = @plan.agenda
   overdue = agenda.tasks.keys().filter(id => agenda.tasks[id].is_overdue(agenda.today))
-  overdue.sorted_by(id => (agenda.needed_by(id), agenda.tasks[id].day, -agenda.followers(id).size))
+  urgency = chains.urgencies(agenda, overdue)
+  overdue.sorted_by(id => (urgency[id].needed_by, agenda.tasks[id].day, -urgency[id].held_up))
 }
 
 // Starts a new day, on which whatever wasn't ticked off is overdue. If the clock has gone back to a

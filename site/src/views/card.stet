@@ -9,6 +9,7 @@ import ./parts { DeadlineBadge }
 import ./editor { Editor }
 import ./panels { DeferPanel, DelegatePanel, DoPanel, DropPanel }
 import ./stuck { SplitButton }
+import ../rules/chains
 
 pub view Card(id: Id, task: Task) {
   var is_editing = false
@@ -59,7 +60,7 @@ fn due_line(task: Task) -> Text {
 
 view Facts(id: Id, task: Task) {
   live awaited = session.agenda.awaited(task)
-  live held_up = session.agenda.followers(id).size
+  live held_up = chains.followers(session.agenda, id).size
 
   <div class="facts">
     <span class="badge"><Icon name={icons.clock}/>{words.length(task.minutes)}</span>

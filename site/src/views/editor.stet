@@ -10,6 +10,7 @@ import ../rules/tasks { Id, Minutes, Task }
 import ../session
 import ../words
 import ./consequences { Consequences }
+import ../rules/chains
 
 pub fn blank_task() -> Task {
   Task { title: "", minutes: tasks.usual_minutes, day: session.today - 1 }
@@ -102,7 +103,7 @@ fn option_for(id: Id) -> combobox.Option {
 view WaitsOn(id: Id, edit chosen: List<Id>) {
   var search = ""
 
-  live ruled_out = session.agenda.followers(id) + [id]
+  live ruled_out = chains.followers(session.agenda, id) + [id]
   live matches = session.agenda.tasks.filter(
     (other, task) => task.is_open()
       and not @ruled_out.has(other)

@@ -9,6 +9,7 @@ import ../words
 import ./consequences { Consequences }
 import ./free_time
 import ./stuck { SplitButton, StuckPanel }
+import ../rules/chains
 
 pub view DoPanel(id: Id, task: Task) {
   live room = session.agenda.room_for(id, session.today)
@@ -61,8 +62,8 @@ pub view DelegatePanel() {
 }
 
 pub view DropPanel(id: Id, task: Task) {
-  live released =
-    session.agenda.followers(id).filter(other => session.agenda.tasks[other].waits_on.has(id))
+  live released = chains.followers(session.agenda, id)
+    .filter(other => session.agenda.tasks[other].waits_on.has(id))
 
   <DecisionForm label="Drop it for good">
     <p>"That’s {words.length(task.minutes)} that you’ll never have to find."</p>
