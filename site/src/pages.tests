@@ -8,7 +8,7 @@ import ./rules/reckoning { Reckoning }
 import ./rules/tasks { Id, Minutes, Task }
 
 // A page test begins on Monday, March 1, 2027.
-const march_first: Day = 20_878
+pub const march_first: Day = 20_878
 
 // The days are dates in March, so 0 is the last of February.
 pub fn job(

@@ -1,5 +1,5 @@
 import test_tabs { css }
-import ../pages { job, open_taxes, open_with }
+import ../pages { job, march_first, open_taxes, open_with }
 
 with test_tabs
 
@@ -61,4 +61,24 @@ test "a task that's centuries away is shown among its own days" {
   tab.click("Review Open the time capsule")
   expect tab.texts(css(".day-row[aria-pressed=true] .date")) == ["Fri Dec 31"]
   expect tab.count(css(".day-row")) <= 28
+}
+
+test "a day's track is as long as its free time" {
+  tab = open_taxes()
+  tab.click("Free time")
+  tab.type("Free minutes on Sat, Mar 6", "180")
+  tab.click("Review")
+  widths = tab.bounding_boxes(css(".track")).map(box => box.width)
+  expect (widths[5] / widths[4] * 60.0).round() == 180.0
+}
+
+test "a delegated task is marked on the day that it's due back, and holds up what waits on it" {
+  tab = open_with([
+    tasks.Task { ..job("Quote", 10, 3), status: :delegated("Sam") },
+    tasks.Task { ..job("Order", 10, 3, waits_on: [0]), missed_day: march_first - 1 },
+    tasks.Task { ..job("Fit", 10, 4, waits_on: [1]), missed_day: march_first - 1 },
+  ])
+  expect tab.name_of(in_march(3, ".back")) == "“Quote” due back"
+  expect tab.texts(css(".cost"))[..4] == ["too early", "fits", "fits", "pushes 1"]
+  expect tab.texts(in_march(4, ".kind-penciled")) == ["Fit"]
 }

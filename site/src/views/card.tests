@@ -10,6 +10,7 @@ test "deferring offers the earliest day with room, and does what it previews" {
   expect tab.texts(css(".pushes .title")) == ["Return", "Filing"]
   expect tab.texts(css(".pushes .move")) == ["Tue, Mar 2 → Thu, Mar 4", "Wed, Mar 3 → Thu, Mar 4"]
   expect tab.texts(css(".pushes .delay")) == ["+2 days", "+1 day"]
+  expect tab.texts(css(".pushes li:last-child .tight")) == ["That’s the very day of its deadline."]
   expect tab.is_disabled("Earlier day") and tab.count(css(".missed")) == 0
   settle(tab, "Defer to Wed, Mar 3")
   expect tab.is_focused(css("#headline", text: "Dentist"))

@@ -62,3 +62,10 @@ test "the lists can be copied as text" {
 
     """
 }
+
+test "a day's gauge is as full as the day" {
+  tab = open_lists()
+  share =
+    tab.bounding_box(css(".today .gauge div")).width / tab.bounding_box(css(".today .gauge")).width
+  expect (share * 60.0).round() == 45.0
+}

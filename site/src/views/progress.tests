@@ -28,3 +28,10 @@ test "the whole example can be reckoned with, and miss no deadline" {
   expect tab.is_visible("Nothing is overdue") and tab.count(css(".day li")) == 47
   expect tab.count(css(".deadline")) == 4 and tab.count(css(".deadline.danger")) == 0
 }
+
+test "each task's piece of the strip is as wide as the task is long" {
+  tab = open_with([job("Paint", 60, -1), job("Weed", 20, 0)])
+  settle(tab, "Defer to Tue, Mar 2")
+  decided = tab.bounding_box(css(".strip .verdict-deferred")).width
+  expect (decided / tab.bounding_box(css(".strip .current")).width * 20.0).round() == 60.0
+}
