@@ -30,11 +30,16 @@ pub view DeferPanel(id: Id, task: Task) {
   if review.outlook is :refused(:stuck) or (task.is_stuck() and review.day is none) {
     <StuckPanel id={id} task={task}/>
   } else if review.day is some(day) {
+    offered = if task.is_overdue(session.today) {
+      "Earliest day with room"
+    } else {
+      "Next day with room"
+    }
     is_later = decisions.is_postponed(task, day, session.today)
     <DecisionForm label="{if is_later { "Defer" } else { "Move" }} to {words.date(day)}">
       <DayStepper
         day={day}
-        caption={if review.offer == day { "Earliest day with room" } else { "Your choice of day" }}
+        caption={if review.offer == day { offered } else { "Your choice of day" }}
       />
       if task.status is :delegated(person) { <p>"This takes it back from {person}."</p> }
     </DecisionForm>

@@ -8,13 +8,14 @@ import ../words
 pub view Progress() {
   live tasks = session.agenda.tasks
   live owed = review.queue.sum(id => @tasks[id].minutes)
+  live room = session.agenda.room(session.today + 1)
 
   if review.queue.is_empty() { return }
   <section class="progress" aria-label="Progress">
     <p class="owed">
       <strong>"{review.queue.size} overdue"</strong>
-      " That’s {words.length(@owed)} of work, and tomorrow has "
-      "{words.length(session.agenda.room(session.today + 1))} left."
+      " That’s {words.length(@owed)} of work, and tomorrow "
+      if @room == 0 { "is full." } else { "has {words.length(@room)} left." }
     </p>
     <p class="news" role="status">{session.news}</p>
     // Each task has a piece of this strip, as wide as it is long.

@@ -32,6 +32,7 @@ test "the whole example can be reckoned with, and miss no deadline" {
 test "each task's piece of the strip is as wide as the task is long" {
   tab = open_with([job("Paint", 60, -1), job("Weed", 20, 0)])
   settle(tab, "Defer to Tue, Mar 2")
+  expect tab.has_text(css(".owed"), "tomorrow is full.")
   decided = tab.bounding_box(css(".strip .verdict-deferred")).width
   expect (decided / tab.bounding_box(css(".strip .current")).width * 20.0).round() == 60.0
 }

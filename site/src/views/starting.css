@@ -15,6 +15,9 @@
 .example button { background: #e6f2ee; color: #173f3a }
 .alert { margin-bottom: 0.85rem }
 
+.empty { padding-block: 5rem }
+.empty h2 { font-size: 2rem }
+
 textarea { min-height: 8rem; max-height: 30dvh }
 .pasted { max-height: 22dvh; overflow: auto; margin: 0; padding: 0 }
 .pasted li { display: flex; justify-content: space-between; gap: 1rem }
