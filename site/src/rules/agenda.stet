@@ -47,6 +47,9 @@ pub fn Agenda.room(self, day: Day) -> Int { @free.on(day) - @load(day) }
 
 // The minutes that a day could give to one task, which include those that it already has there.
 pub fn Agenda.room_for(self, id: Id, day: Day) -> Int {
+  spec own = if @tasks.get(id) is some(task) { minutes_given(task, day) } else { 0 }
+  claim result == @free.on(day) - @tasks.values().sum(task => minutes_given(task, day)) + own
+
   @room(day) + (@tasks.get(id)?.minutes_on(day) else 0)
 }
 
@@ -69,6 +72,9 @@ pub fn Agenda.is_open(self, id: Id) -> Bool { @tasks.get(id) is some(task) and t
 
 // The first day, from `day` on, that isn't before anything that the task waits on.
 pub fn Agenda.ready_from(self, task: Task, day: Day) -> Day {
+  claim result >= day and every id in task.waits_on { not @is_open(id) or @tasks[id].day <= result }
+  claim result == day or any id in task.waits_on { @is_open(id) and @tasks[id].day == result }
+
   last = @last_awaited(task) else return day
   max(day, @tasks[last].day)
 }

@@ -62,6 +62,10 @@ fn is_made_late(before: Agenda, id: Id, now: Task) -> Bool {
 // A push never takes room from another task.
 fn settle(before: Agenda, id: Id, task: Task) -> Agenda {
   proved require before.fits()
+  claim if succeeds {
+    result.today == before.today and identical(result.free, before.free)
+  }
+
   claim if succeeds { result.fits() and result.is_in_order() }
   claim if succeeds {
     result.tasks.get(id) == task and only_pushed(before, result, id)

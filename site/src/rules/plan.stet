@@ -34,6 +34,11 @@ pub fn Plan.put(edit self, id: Id, task: Task, accepted: [Id] = []) {
     identical(@agenda, knock_on.preview(old @agenda, id, task).after)
   }
 
+  claim @agenda.today == (old @agenda).today
+  claim every other, before in (old @agenda).tasks {
+    other == id or (@agenda.tasks.get(other) is some(now) and now.deadline == before.deadline)
+  }
+
   // The third rule: no task is moved to a day past its firm deadline without being named first.
   claim every other, before in (old @agenda).tasks {
     if before.deadline is some(deadline) and @agenda.tasks.get(other) is some(now) {
