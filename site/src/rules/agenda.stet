@@ -33,6 +33,10 @@ pub spec fn Agenda.is_in_order(self) -> Bool {
   }
 }
 
+pub spec fn Agenda.has_calendar_of(self, other: Agenda) -> Bool {
+  @today == other.today and identical(@free, other.free)
+}
+
 // The minutes that a day has been given.
 pub fn Agenda.load(self, day: Day) -> Int {
   claim result == @tasks.values().sum(task => task.minutes_on(day))

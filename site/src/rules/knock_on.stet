@@ -12,6 +12,7 @@ pub type Outlook = possible(Preview) | refused(Refusal)
 
 pub fn preview(before: Agenda, id: Id, task: Task) -> Preview {
   proved require before.fits()
+  claim if succeeds { result.after.has_calendar_of(before) }
   claim if succeeds { result.after.fits() and result.after.is_in_order() }
   claim if succeeds {
     result.after.tasks.get(id) == task and only_pushed(before, result.after, id)
@@ -40,9 +41,10 @@ pub fn preview(before: Agenda, id: Id, task: Task) -> Preview {
   }
 }
 
-// No other task is lost, and each is either as it was, or is later because it had to be.
+// No other task is lost or added, and each is either as it was, or is later because it had to be.
 pub spec fn only_pushed(before: Agenda, after: Agenda, id: Id) -> Bool {
-  every other, was in before.tasks {
+  adds_none = every other, _ in after.tasks { other == id or before.tasks.has(other) }
+  adds_none and every other, was in before.tasks {
     other == id
       or (after.tasks.get(other) is some(now)
         and (now == was
@@ -62,10 +64,7 @@ fn is_made_late(before: Agenda, id: Id, now: Task) -> Bool {
 // A push never takes room from another task.
 fn settle(before: Agenda, id: Id, task: Task) -> Agenda {
   proved require before.fits()
-  claim if succeeds {
-    result.today == before.today and identical(result.free, before.free)
-  }
-
+  claim if succeeds { result.has_calendar_of(before) }
   claim if succeeds { result.fits() and result.is_in_order() }
   claim if succeeds {
     result.tasks.get(id) == task and only_pushed(before, result, id)

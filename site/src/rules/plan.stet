@@ -34,7 +34,7 @@ pub fn Plan.put(edit self, id: Id, task: Task, accepted: [Id] = []) {
     identical(@agenda, knock_on.preview(old @agenda, id, task).after)
   }
 
-  claim @agenda.today == (old @agenda).today
+  claim @agenda.has_calendar_of(old @agenda) and knock_on.only_pushed(old @agenda, @agenda, id)
   claim every other, before in (old @agenda).tasks {
     other == id or (@agenda.tasks.get(other) is some(now) and now.deadline == before.deadline)
   }
@@ -55,7 +55,7 @@ pub fn Plan.put(edit self, id: Id, task: Task, accepted: [Id] = []) {
 }
 
 pub fn Plan.remove(edit self, id: Id) {
-  claim not @agenda.tasks.has(id)
+  claim not @agenda.tasks.has(id) and @agenda.has_calendar_of(old @agenda)
   claim every other: Id {
     other == id or @agenda.tasks.get(other) == (old @agenda).tasks.get(other)
   }

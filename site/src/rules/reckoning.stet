@@ -1,5 +1,6 @@
 // All that the page knows: the plan, and what was decided in today's review.
 import json { Json }
+import unicode
 import ./days { Day }
 import ./decisions { Decision, Verdict }
 import ./knock_on { Outlook, Preview }
@@ -52,7 +53,20 @@ pub fn Reckoning.decide(edit self, id: Id, decision: Decision, accepted: [Id] = 
     :refused(_) => fails
   }
 
-  claim if succeeds and decision is :defer(day) { day > @today() and @task(id)?.day == day }
+  // The task goes where the person said, and is no longer overdue.
+  claim if succeeds {
+    match @task(id) {
+      some(now) => is_as_decided(now, decision, @today()) and not now.is_overdue(@today())
+      none => decision is :drop | :finish
+    }
+  }
+
+  // It's still the same task, so room and order aren't won by shortening it or forgetting a wait.
+  claim if (old self).task(id) is some(was) and @task(id) is some(now) { now.is_same_work(was) }
+
+  // Nor are they won by changing the calendar, or by doing more to another task than pushing it.
+  claim @plan.agenda.has_calendar_of((old self).plan.agenda)
+  claim knock_on.only_pushed((old self).plan.agenda, @plan.agenda, id)
 
   // A task that has been put off three times is never put off again without being reconsidered.
   claim if decision is :defer(day) and (old self).task(id) is some(was) {
@@ -62,6 +76,13 @@ pub fn Reckoning.decide(edit self, id: Id, decision: Decision, accepted: [Id] = 
         and now.times_put_off == was.times_put_off + 1
         and not now.is_reconsidered
     }
+  }
+
+  // No other decision changes its count, or its mark of having been reconsidered.
+  claim if (old self).task(id) is some(was) and @task(id) is some(now) {
+    (now.times_put_off == was.times_put_off and now.is_reconsidered == was.is_reconsidered)
+      or (decision is :defer(day)
+        and (day > was.day or was.is_overdue(@today()) or was.status is :delegated(_)))
   }
 
   // Nobody finds out afterward that a decision lost another task, or cost them a deadline.
@@ -86,6 +107,17 @@ pub fn Reckoning.decide(edit self, id: Id, decision: Decision, accepted: [Id] = 
       minutes: task.minutes,
       verdict: decisions.verdict_of(decision),
     }
+  }
+}
+
+spec fn is_as_decided(task: Task, decision: Decision, today: Day) -> Bool {
+  match decision {
+    :do_today => task.day == today and task.status == :to_do and task.is_promised
+    :defer(day) =>
+      task.day == day and day > today and task.status == :to_do and not task.is_promised
+    :delegate(person, back) =>
+      task.day == back and task.status == :delegated(unicode.trim(person)) and not task.is_promised
+    :drop | :finish => false
   }
 }
 

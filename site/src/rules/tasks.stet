@@ -33,6 +33,15 @@ pub data Task {
 Status is Json
 Task is Json
 
+// What the person entered about a task, which no move may change.
+pub spec fn Task.is_same_work(self, other: Task) -> Bool {
+  @title == other.title
+    and @minutes == other.minutes
+    and @waits_on == other.waits_on
+    and @deadline == other.deadline
+    and @reason == other.reason
+}
+
 pub fn Task.is_open(self) -> Bool { @status is not :ticked }
 
 // How much of that day's free time the task takes.
@@ -41,6 +50,9 @@ pub fn Task.minutes_on(self, day: Day) -> Int {
 }
 
 pub fn Task.is_overdue(self, today: Day) -> Bool {
+  // No task that's still to be done can slip into the past unnoticed.
+  claim if @status != :ticked and @day < today { result }
+
   @is_open() and (@day < today or @missed_day is not none)
 }
 
@@ -50,6 +62,15 @@ pub fn Task.due(self) -> Day { @missed_day else @day }
 pub fn Task.is_past_deadline(self) -> Bool { @deadline is some(deadline) and deadline < @day }
 
 pub fn Task.pushed_to(self, day: Day, today: Day) -> Task {
+  claim result.day == day and result.is_same_work(self) and result.status == @status
+
+  // Being pushed doesn't count as putting it off, now or when the day has passed.
+  claim result.times_put_off == @times_put_off and result.is_reconsidered == @is_reconsidered
+  claim not result.is_promised
+
+  // A push neither takes a task out of the review nor brings one into it.
+  claim if day >= @day { result.is_overdue(today) == @is_overdue(today) }
+
   missed_day = if @is_overdue(today) { some(@due()) } else { none }
   Task { ..self, day, missed_day, is_promised: false }
 }
