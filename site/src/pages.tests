@@ -5,6 +5,7 @@ import ./rules/agenda { Agenda }
 import ./rules/days { Day, FreeTime }
 import ./rules/plan { Plan }
 import ./rules/reckoning { Reckoning }
+import ./rules/refusals { Refusal }
 import ./rules/tasks { Id, Minutes, Task }
 
 // A page test begins on Monday, March 1, 2027.
@@ -28,14 +29,36 @@ pub fn job(
 }
 
 // Every day has an hour free, and each task's id is its place in the list.
-pub fn open_with(jobs: [Task]) -> BrowserTab {
+fn saved_text(jobs: [Task]) -> Text {
   var week = Agenda { today: march_first, free: FreeTime { usual: [60; 7] } }
   for id, task in jobs { week.tasks[id] = task }
   checked = Plan.checked(week) else panic("these tasks break a rule")
+  json.encode(Reckoning { plan: checked, next_id: jobs.size })
+}
+
+pub fn open_with(jobs: [Task]) -> BrowserTab {
   tab = open_blank_tab()
-  tab.store(:local, "reckoning", json.encode(Reckoning { plan: checked, next_id: jobs.size }))
+  tab.store(:local, "reckoning", saved_text(jobs))
   tab.visit("/")
   tab
+}
+
+pub fn saved_in(tab: BrowserTab) -> Reckoning {
+  json.try_decode<Reckoning>(tab.stored(:local, "reckoning") else "") else panic("nothing is saved")
+}
+
+// Another tab makes a change that this one doesn't hear of, as happens while a tab is frozen.
+pub fn change_unheard(tab: BrowserTab, make: fn(edit Reckoning) fails Refusal) {
+  var saved = saved_in(tab)
+  make(edit saved)
+  tab.store(:local, "reckoning", json.encode(saved), is_heard: false)
+}
+
+// The page reads the date once a minute. After this it next does so at 00:00:30, so waiting for 40
+// seconds passes midnight without its noticing.
+pub fn reload_just_before_midnight(tab: BrowserTab) {
+  wait(14h + 59m + 30s)
+  tab.reload()
 }
 
 // Presses a button that decides a task, and waits until the next can be decided.

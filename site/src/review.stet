@@ -126,9 +126,9 @@ pub action decide(decision: Decision) {
   skip if running
 
   (id, task) = copy (@current else return)
-  accepted = @choice.consent.accepted(@outlook)
+  agreed = copy @choice.consent
   report = words.news(task, decision)
-  if not session.change(it => it.decide(id, decision, accepted), report) { return }
+  if not session.change(it => it.decide(id, decision, agreed), report) { return }
   move_on()
 
   // The second half of a double click would otherwise decide the next task, unseen.

@@ -1,6 +1,7 @@
 // The changes that aren't decisions, such as adding a task, splitting one or finding more time.
 import unicode
 import ./agenda { Agenda }
+import ./consent { Consent }
 import ./days { Day, FreeMinutes }
 import ./knock_on { Outlook }
 import ./reckoning { Reckoning }
@@ -15,9 +16,9 @@ pub fn fitted(agenda: Agenda, id: Id, task: Task) -> Task {
   if day == task.day { task } else { task.pushed_to(day, agenda.today) }
 }
 
-pub fn add(edit reckoning: Reckoning, task: Task, accepted: [Id] = []) -> ignorable Id {
+pub fn add(edit reckoning: Reckoning, task: Task, agreed: Consent = Consent()) -> ignorable Id {
   id = reckoning.next_id
-  reckoning.plan.put(id, task, accepted)
+  reckoning.plan.put(id, task, agreed)
   reckoning.next_id += 1
   id
 }
@@ -93,10 +94,10 @@ pub fn outlook_of_saving(reckoning: Reckoning, id: Id, task: Task) -> Outlook {
 }
 
 // Saves a corrected task, or a new one if there's no id.
-pub fn save(edit reckoning: Reckoning, id: Id?, task: Task, accepted: [Id]) {
+pub fn save(edit reckoning: Reckoning, id: Id?, task: Task, agreed: Consent) {
   placed = fitted(reckoning.plan.agenda, id else reckoning.next_id, task)
   match id {
-    some(known) => reckoning.plan.put(known, placed, accepted)
-    none => _ = add(edit reckoning, placed, accepted)
+    some(known) => reckoning.plan.put(known, placed, agreed)
+    none => _ = add(edit reckoning, placed, agreed)
   }
 }

@@ -1,6 +1,8 @@
 // What the tests of the rules share.
 import ./agenda { Agenda }
+import ./consent { Consent }
 import ./days { Day, FreeTime }
+import ./knock_on { Outlook }
 import ./plan { Plan }
 import ./reckoning { Reckoning }
 import ./tasks { Id, Minutes, Task }
@@ -25,4 +27,14 @@ pub fn plan_of(chores: [Task]) -> Plan {
 
 pub fn reckoning_of(chores: [Task]) -> Reckoning {
   Reckoning { plan: plan_of(chores), next_id: chores.size }
+}
+
+// Ticks every box that the outlook would show.
+pub fn agreeing_to(outlook: Outlook) -> Consent {
+  var agreed = Consent()
+  if outlook is :possible(shown) {
+    for id in shown.late { agreed = agreed.toggled(id, shown.after.tasks[id].day) }
+  }
+
+  agreed
 }

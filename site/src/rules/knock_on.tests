@@ -1,3 +1,4 @@
+import ./consent { Consent }
 import ./fixtures { chore, monday, plan_of }
 
 test "the earliest day skips full days, and days before what the task waits on" {
@@ -42,8 +43,11 @@ test "a deadline can be met on the day, and is missed only once that's accepted"
   var plan =
     plan_of([chore(10, monday - 1), chore(10, monday, waits_on: [0], deadline: monday + 2)])
   plan.put(0, chore(10, monday + 2))
-  expect plan.put(0, chore(10, monday + 3), accepted: [0]) fails Refusal.misses_deadline
-  plan.put(0, chore(10, monday + 3), accepted: [1])
+  for mistaken in [Consent().toggled(0, monday + 3), Consent().toggled(1, monday + 4)] {
+    expect plan.put(0, chore(10, monday + 3), mistaken) fails Refusal.misses_deadline
+  }
+
+  plan.put(0, chore(10, monday + 3), Consent().toggled(1, monday + 3))
   expect preview(plan.agenda, 0, chore(15, monday + 3)).late == []
   expect preview(plan.agenda, 0, chore(10, monday + 4)).late == [1]
 }

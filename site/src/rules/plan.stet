@@ -1,5 +1,6 @@
 // A plan is an agenda that keeps the rules. Only this file can make one or change one.
 import ./agenda { Agenda }
+import ./consent { Consent }
 import ./days { Day, FreeTime }
 import ./knock_on
 import ./refusals { Refusal }
@@ -27,8 +28,7 @@ pub fn Plan.checked(take agenda: Agenda) -> Plan? {
 }
 
 // Adds a task or replaces one, and pushes what waits on it, just as `knock_on.preview` shows.
-// `accepted` has the tasks whose deadlines the person has agreed to miss.
-pub fn Plan.put(edit self, id: Id, task: Task, accepted: [Id] = []) {
+pub fn Plan.put(edit self, id: Id, task: Task, agreed: Consent = Consent()) {
   claim if fails { identical(self, old self) } else { @agenda.tasks.get(id) == task }
   claim if succeeds {
     identical(@agenda, knock_on.preview(old @agenda, id, task).after)
@@ -39,18 +39,18 @@ pub fn Plan.put(edit self, id: Id, task: Task, accepted: [Id] = []) {
     other == id or (@agenda.tasks.get(other) is some(now) and now.deadline == before.deadline)
   }
 
-  // The third rule: no task is moved to a day past its firm deadline without being named first.
+  // The third rule: no task is moved past its firm deadline without consent for that very day.
   claim every other, before in (old @agenda).tasks {
     if before.deadline is some(deadline) and @agenda.tasks.get(other) is some(now) {
       now.day == before.day
         or now.day <= deadline
         or now.deadline != deadline
-        or accepted.has(other)
+        or agreed.has(other, now.day)
     }
   }
 
   preview = knock_on.preview(@agenda, id, task)
-  if not preview.late.all(late => accepted.has(late)) { fail Refusal.misses_deadline }
+  if not agreed.covers(preview) { fail Refusal.misses_deadline }
   @agenda = preview.after
 }
 

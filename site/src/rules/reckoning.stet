@@ -1,6 +1,7 @@
 // All that the page knows: the plan, and what was decided in today's review.
 import json { Json }
 import unicode
+import ./consent { Consent }
 import ./days { Day }
 import ./decisions { Decision, Verdict }
 import ./knock_on { Outlook, Preview }
@@ -39,13 +40,14 @@ pub fn Reckoning.outlook(self, id: Id, decision: Decision) -> Outlook {
   :possible(Preview { after, pushed: [], late: [] })
 }
 
-// `accepted` has the tasks whose deadlines the person has agreed to miss.
-pub fn Reckoning.decide(edit self, id: Id, decision: Decision, accepted: [Id] = []) {
+// The plan may have changed since `agreed` was given, so it's checked against the plan as it is
+// now.
+pub fn Reckoning.decide(edit self, id: Id, decision: Decision, agreed: Consent = Consent()) {
   claim if fails { identical(self, old self) }
 
   // What happens is just what was previewed, and nothing else stops a decision.
   claim match (old self).outlook(id, decision) {
-    :possible(shown) => if shown.late.all(late => accepted.has(late)) {
+    :possible(shown) => if agreed.covers(shown) {
       succeeds and identical(@plan.agenda, shown.after)
     } else {
       fails
@@ -89,7 +91,9 @@ pub fn Reckoning.decide(edit self, id: Id, decision: Decision, accepted: [Id] = 
   claim every other, was in (old self).plan.agenda.tasks {
     if @task(other) is some(now) {
       now.deadline == was.deadline
-        and (now.day == was.day or now.day <= (was.deadline else now.day) or accepted.has(other))
+        and (now.day == was.day
+          or now.day <= (was.deadline else now.day)
+          or agreed.has(other, now.day))
     } else {
       other == id and decision is :drop | :finish
     }
@@ -97,7 +101,7 @@ pub fn Reckoning.decide(edit self, id: Id, decision: Decision, accepted: [Id] = 
 
   task = @task(id) else fail Refusal.gone
   match decisions.decided(task, decision, @today()) {
-    some(changed) => @plan.put(id, changed, accepted)
+    some(changed) => @plan.put(id, changed, agreed)
     none => @plan.remove(id)
   }
 

@@ -1,5 +1,5 @@
 import ./editing
-import ./fixtures { chore, monday, reckoning_of }
+import ./fixtures { agreeing_to, chore, monday, reckoning_of }
 
 test "the queue has deadlines first, then the oldest, and never a task before what it waits on" {
   review = reckoning_of([
@@ -88,9 +88,12 @@ type Move =
   | next_day
 
 // Every deadline is given up, so that the moves go as far as they can.
+fn insist(edit review: Reckoning, id: Id, decision: Decision) {
+  review.decide(id, decision, agreeing_to(review.outlook(id, decision)))
+}
+
 fn make(edit review: Reckoning, move: Move) {
   today = review.today()
-  everyone = List.filled_by(review.next_id + 1, id => Int(id))
   half = editing.Step { title: "Half", minutes: 8 }
   match move {
     :add(size, day, waits_on, deadline) => {
@@ -101,11 +104,12 @@ fn make(edit review: Reckoning, move: Move) {
         waits_on: awaited,
         deadline: deadline.map(days => Day(today + days)),
       )
-      editing.add(edit review, editing.fitted(review.plan.agenda, review.next_id, task), everyone)
+      agreed = agreeing_to(editing.outlook_of_saving(review, review.next_id, task))
+      editing.save(edit review, none, task, agreed)
     }
-    :defer(id, days) => review.decide(id, :defer(today + days), everyone)
-    :delegate(id, days) => review.decide(id, :delegate("Sam", today + days), everyone)
-    :do_today(id) => review.decide(id, :do_today, everyone)
+    :defer(id, days) => insist(edit review, id, :defer(today + days))
+    :delegate(id, days) => insist(edit review, id, :delegate("Sam", today + days))
+    :do_today(id) => insist(edit review, id, :do_today)
     :drop(id) => review.decide(id, :drop)
     :split(id) => editing.split(edit review, id, [half, half])
     :next_day => review.turn_to(today + 1)
@@ -127,7 +131,7 @@ test "whatever came before, taking each offer in turn ends the review" (moves: L
     expect week.awaited(task).all(other => not week.tasks[other].is_overdue(week.today))
     offer = decisions.offer(week, id, task) else panic("every task here fits in an hour")
     if task.is_stuck() { editing.reconsider(edit review, id, "It matters") }
-    review.decide(id, :defer(offer), week.tasks.keys())
+    insist(edit review, id, :defer(offer))
   }
 
   expect review.queue() == []

@@ -16,8 +16,8 @@ pub fn blank_task() -> Task {
   Task { title: "", minutes: tasks.usual_minutes, day: session.today - 1 }
 }
 
-fn save(id: Id?, task: Task, accepted: [Id]) -> Bool {
-  session.change(it => editing.save(edit it, id, task, accepted))
+fn save(id: Id?, task: Task, agreed: Consent) -> Bool {
+  session.change(it => editing.save(edit it, id, task, agreed))
 }
 
 // `id` is none for a new task. Only then can its day and its history be typed, or this form would
@@ -50,11 +50,7 @@ pub view Editor(id: Id?, task: Task, on.close) {
   }
 
   fn submit() {
-    if @draft is some(filled)
-        and @outlook is some(shown)
-        and save(id, filled, @agreed.accepted(shown)) {
-      on.close()
-    }
+    if @draft is some(filled) and save(id, filled, @agreed) { on.close() }
   }
 
   heading = if id is none { "Add a task" } else { "Edit the task" }

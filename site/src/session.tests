@@ -1,0 +1,64 @@
+// The plan can change between seeing a preview and confirming it: at midnight, or in another tab.
+import test_tabs { css, open_tab, wait }
+import ./pages { change_unheard, job, march_first, open_taxes, open_with, saved_in, settle }
+import ./rules/editing
+
+with test_tabs
+
+test "a ticked box is cleared when another tab makes that task later still" {
+  tab = open_taxes()
+  tab.click("Later day")
+  tab.click("Let “Filing” be late")
+  expect tab.is_enabled("Defer to Thu, Mar 4")
+
+  other = open_tab("/")
+  other.click("Free time")
+  other.type("Free minutes on Fri, Mar 5", "0")
+  other.press("enter")
+  expect tab.texts(css(".missed p")) == ["“Filing” is due by Thu, Mar 4, and would be 2 days late."]
+  expect not tab.is_checked("Let “Filing” be late") and tab.is_disabled("Defer to Thu, Mar 4")
+}
+
+test "a ticked box doesn't cover a later day, even if this tab hasn't heard of the change" {
+  tab = open_taxes()
+  tab.click("Later day")
+  tab.click("Let “Filing” be late")
+  change_unheard(tab, it => editing.set_free_on(edit it, march_first + 4, 0))
+  settle(tab, "Defer to Thu, Mar 4")
+  expect saved_in(tab).task(2)?.day == march_first + 2
+  expect tab.texts(css(".missed p")) == ["“Filing” is due by Thu, Mar 4, and would be 2 days late."]
+
+  tab.click("Let “Filing” be late")
+  settle(tab, "Defer to Thu, Mar 4")
+  expect saved_in(tab).task(2)?.day == march_first + 5
+}
+
+test "a box that was ticked before midnight doesn't cover the day after" {
+  tab = open_with([job("Rent", 10, -1, deadline: 0)])
+  pages.reload_just_before_midnight(tab)
+  tab.click("Do")
+  tab.click("Let “Rent” be late")
+  wait(40s)
+  expect tab.texts(css(".missed p")) == ["“Rent” is due by Sun, Feb 28, and would be 1 day late."]
+  settle(tab, "Put it on today’s list")
+  expect saved_in(tab).task(0)?.day == march_first - 2
+  expect tab.texts(css(".missed p")) == ["“Rent” is due by Sun, Feb 28, and would be 2 days late."]
+
+  tab.click("Let “Rent” be late")
+  settle(tab, "Put it on today’s list")
+  expect saved_in(tab).task(0)?.day == march_first + 1
+}
+
+test "a box that's ticked in the editor doesn't cover a later day either" {
+  tab = open_with([job("Draft", 10, 2), job("Send", 30, 2, waits_on: [0], deadline: 2)])
+  tab.click("Review Draft")
+  tab.click("Edit")
+  tab.type("Minutes it takes", "31")
+  tab.click(css("dialog .missed input"))
+  change_unheard(tab, it => editing.set_free_on(edit it, march_first + 3, 0))
+  tab.click("Save")
+  expect saved_in(tab).task(1)?.day == march_first + 1
+  expect tab.texts(css("dialog .missed p"))
+    == ["“Send” is due by Tue, Mar 2, and would be 3 days late."]
+  expect tab.is_disabled("Save")
+}
