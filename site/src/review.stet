@@ -128,7 +128,7 @@ pub action decide(decision: Decision) {
   (id, task) = copy (@current else return)
   agreed = copy @choice.consent
   report = words.news(task, decision)
-  if not session.change(it => it.decide(id, decision, agreed), report) { return }
+  if not session.change_as_shown(it => it.decide(id, decision, agreed), report) { return }
   move_on()
 
   // The second half of a double click would otherwise decide the next task, unseen.
@@ -152,7 +152,7 @@ pub fn open(id: Id) {
 // Goes on to the first step, while the task is still in mind.
 pub fn split(id: Id, steps: [Step]) -> Bool {
   first_step = copy session.reckoning.next_id
-  if not session.change(it => editing.split(edit it, id, steps)) { return false }
+  if not session.change_as_shown(it => editing.split(edit it, id, steps)) { return false }
   open(first_step)
   true
 }

@@ -46,10 +46,11 @@ task follow_the_date {
 pub fn change(make: pure fn(edit Reckoning) fails Refusal, report: Str = "") -> ignorable Bool {
   day = read_day()
   @device_day = day
-  before = copy @reckoning
-  @saved.change(it => {
+  before = @saved.change(it => {
     it.turn_to(day)
+    newest = copy it
     make(edit it)
+    newest
   }) catch refusal {
     toasts.show(words.refusal(refusal, @agenda), kind: :warning)
     return false
@@ -60,7 +61,18 @@ pub fn change(make: pure fn(edit Reckoning) fails Refusal, report: Str = "") -> 
   true
 }
 
+// Makes a change that was previewed, unless the plan is no longer the one that the preview showed.
+// Midnight may have passed, or this tab may not have heard of another's change.
+pub fn change_as_shown(make: pure fn(edit Reckoning) fails Refusal, report: Str = "") -> Bool {
+  shown = copy @agenda
+  change(
+    it => if it.plan.agenda == shown { make(edit it) } else { fail Refusal.out_of_date },
+    report,
+  )
+}
+
 pub fn undo() {
+  @saved.read_again()
   var restored = copy @saved.value
   if not @history.undo(edit restored) { return }
   @saved.set(restored)
@@ -68,13 +80,15 @@ pub fn undo() {
 }
 
 pub fn redo() {
+  @saved.read_again()
   var restored = copy @saved.value
   if not @history.redo(edit restored) { return }
   @saved.set(restored)
   @news = "Redone."
 }
 
-// Undo would otherwise erase what another tab has done.
+// Undo would otherwise erase what another tab has done. This tab may not have heard of that yet,
+// which is why Undo and Redo begin by reading again.
 fn forget_history() {
   @history.clear()
   @news = ""

@@ -62,3 +62,52 @@ test "a box that's ticked in the editor doesn't cover a later day either" {
     == ["“Send” is due by Tue, Mar 2, and would be 3 days late."]
   expect tab.is_disabled("Save")
 }
+
+test "doing a task just after midnight pushes nothing unseen" {
+  tab = open_with([job("Sand", 10, 0), job("Paint", 10, 1, waits_on: [0])])
+  pages.reload_just_before_midnight(tab)
+  tab.click("Do")
+  wait(40s)
+  expect tab.is_visible("Nothing else has to move.")
+  settle(tab, "Put it on today’s list")
+  expect saved_in(tab).task(1)?.day == march_first and tab.texts(css(".pushes .title")) == ["Paint"]
+  expect tab.is_visible("The date or the plan has changed. Look again before you confirm.")
+}
+
+test "an edit doesn't bring back a task that another tab has dropped" {
+  tab = open_taxes()
+  tab.click("Edit")
+  tab.type("Minutes it takes", "20")
+  change_unheard(tab, it => it.decide(0, :drop))
+  tab.click("Save")
+  expect saved_in(tab).task(0) is none
+}
+
+test "Undo keeps another tab's change, even one that this tab hadn't heard of" {
+  tab = open_with([job("Sand", 10, 1), job("Weed", 10, 0)])
+  tab.click("Day lists")
+  change_unheard(tab, it => it.decide(1, :defer(march_first + 1)))
+  tab.click("Sand")
+  tab.click("Undo")
+  expect not tab.is_checked("Sand")
+  expect saved_in(tab).task(1)?.day == march_first + 1
+}
+
+test "nor do Undo and Redo erase a change that another tab has made since" {
+  tab = open_with([job("Sand", 10, 1), job("Weed", 10, 0)])
+  button = each("Undo", "Redo")
+  tab.click("Day lists")
+  tab.click("Sand")
+  if button == "Redo" { tab.click("Undo") }
+  change_unheard(tab, it => it.decide(1, :defer(march_first + 1)))
+  tab.click(button)
+  expect saved_in(tab).task(1)?.day == march_first + 1 and tab.is_disabled(button)
+}
+
+test "the review goes on while the browser's storage is full" {
+  tab = open_with([job("Sand", 10, -1), job("Weed", 20, 0)])
+  tab.set_storage_full(true)
+  settle(tab, "Defer to Tue, Mar 2")
+  settle(tab, "Defer to Tue, Mar 2")
+  expect tab.texts(css(".day .load")) == ["0m of 1h", "30m of 1h"]
+}

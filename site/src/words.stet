@@ -50,6 +50,7 @@ pub fn refusal(why: Refusal, agenda: Agenda) -> Text {
     :not_smaller => "Each step has to be shorter than the whole task."
     :left_blank => "Something has been left blank."
     :gone => "That task is no longer in the plan."
+    :out_of_date => "The date or the plan has changed. Look again before you confirm."
     :overfull(day, planned) =>
       "{date(day)} already has {length(planned)} planned. Move a task off it first."
   }

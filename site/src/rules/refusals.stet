@@ -13,4 +13,5 @@ pub type Refusal =
   | not_smaller
   | left_blank
   | gone
+  | out_of_date
   | overfull(day: Day, planned: Int)

@@ -17,7 +17,7 @@ pub fn blank_task() -> Task {
 }
 
 fn save(id: Id?, task: Task, agreed: Consent) -> Bool {
-  session.change(it => editing.save(edit it, id, task, agreed))
+  session.change_as_shown(it => editing.save(edit it, id, task, agreed))
 }
 
 // `id` is none for a new task. Only then can its day and its history be typed, or this form would
