@@ -2,6 +2,7 @@
 import test_tabs { css, open_tab, wait }
 import ./pages { change_unheard, job, march_first, open_taxes, open_with, saved_in, settle }
 import ./rules/editing
+import ./rules/tasks { Task }
 
 with test_tabs
 
@@ -110,4 +111,24 @@ test "the review goes on while the browser's storage is full" {
   settle(tab, "Defer to Tue, Mar 2")
   settle(tab, "Defer to Tue, Mar 2")
   expect tab.texts(css(".day .load")) == ["0m of 1h", "30m of 1h"]
+}
+
+test "a promise that's broken overnight counts once, however often the page is opened" {
+  tab = open_with([Task { ..job("Garage", 50, 0, deadline: 9), times_put_off: 2 }])
+  tab.click("Do")
+  settle(tab, "Put it on today’s list")
+  tab.close()
+  for overdue in ["1 day overdue", "2 days overdue"] {
+    wait(24h)
+    morning = open_tab("/")
+    expect morning.texts(css(".due, .facts .badge"))
+      == [overdue, "50m", "Put off 3 times", "Firm deadline Tue, Mar 9"]
+    expect morning.is_visible("Split it into smaller steps")
+
+    // Any change saves the new day.
+    morning.click("Free time")
+    morning.type("Free minutes on Fri, Mar 5", "0")
+    morning.press("enter")
+    morning.close()
+  }
 }

@@ -142,6 +142,29 @@ pub fn Reckoning.queue(self) -> List<Id> {
 // Starts a new day, on which whatever wasn't ticked off is overdue. If the clock has gone back to a
 // day that its tasks would overfill, the plan stays on the later one.
 pub fn Reckoning.turn_to(edit self, today: Day) {
+  spec before = (old self).plan.agenda
+
+  // A later day always starts. If the day doesn't change then nothing does.
+  claim @today() == today or (today < before.today and identical(self, old self))
+  claim if @today() == before.today { identical(self, old self) } else { @log.is_empty() }
+  claim identical(@plan.agenda.free, before.free) and @next_id == old @next_id
+
+  // No task appears, and the only ones that go were ticked off on a day that has passed.
+  claim every id, _ in @plan.agenda.tasks { before.tasks.has(id) }
+  claim every id, was in before.tasks {
+    @plan.agenda.tasks.has(id) or (was.status == :ticked and was.day < today)
+  }
+
+  // A broken promise counts as putting it off, just once. Nothing else about a task changes.
+  claim every id, now in @plan.agenda.tasks {
+    before.tasks.get(id) is some(was)
+      and if @today() != before.today and was.is_promised and was.day < today {
+        is_counted(was, now)
+      } else {
+        now == was
+      }
+  }
+
   var agenda = @plan.agenda
   if today == agenda.today { return }
   agenda.today = today
@@ -152,4 +175,10 @@ pub fn Reckoning.turn_to(edit self, today: Day) {
 
   @plan = Plan.checked(agenda) else return
   @log.clear()
+}
+
+spec fn is_counted(was: Task, now: Task) -> Bool {
+  count = now.times_put_off
+  count == was.times_put_off + 1
+    and now == Task { ..was, times_put_off: count, is_promised: false, is_reconsidered: false }
 }
