@@ -39,19 +39,24 @@ pub fn Plan.put(edit self, id: Id, task: Task, agreed: Consent = Consent()) {
     other == id or (@agenda.tasks.get(other) is some(now) and now.deadline == before.deadline)
   }
 
-  // The third rule: no task is moved past its firm deadline without consent for that very day.
-  claim every other, before in (old @agenda).tasks {
-    if before.deadline is some(deadline) and @agenda.tasks.get(other) is some(now) {
-      now.day == before.day
-        or now.day <= deadline
-        or now.deadline != deadline
-        or agreed.has(other, now.day)
-    }
-  }
+  claim has_consent(old @agenda, @agenda, agreed)
 
   preview = knock_on.preview(@agenda, id, task)
   if not agreed.covers(preview) { fail Refusal.misses_deadline }
   @agenda = preview.after
+}
+
+// The third rule: no task is put past its firm deadline without consent for that very day. That
+// goes for a new task too, and for one whose deadline is changed.
+pub spec fn has_consent(before: Agenda, after: Agenda, agreed: Consent) -> Bool {
+  every id, now in after.tasks {
+    if now.deadline is some(deadline) and now.day > deadline {
+      agreed.has(id, now.day)
+        or (before.tasks.get(id) is some(was)
+          and was.day == now.day
+          and was.day > (was.deadline else was.day))
+    }
+  }
 }
 
 pub fn Plan.remove(edit self, id: Id) {

@@ -67,7 +67,7 @@ pub fn Reckoning.decide(edit self, id: Id, decision: Decision, agreed: Consent =
   claim if (old self).task(id) is some(was) and @task(id) is some(now) { now.is_same_work(was) }
 
   // Nor are they won by changing the calendar, or by doing more to another task than pushing it.
-  claim @plan.agenda.has_calendar_of((old self).plan.agenda)
+  claim @plan.agenda.has_calendar_of((old self).plan.agenda) and @next_id == old @next_id
   claim knock_on.only_pushed((old self).plan.agenda, @plan.agenda, id)
 
   // A task that has been put off three times is never put off again without being reconsidered.
