@@ -75,7 +75,43 @@ pub fn reconsider(edit reckoning: Reckoning, id: Id, typed: Str) {
 // Replaces a task with smaller steps on the same day. The first gets the next id. The last keeps
 // the task's id and deadline, so whatever waited on the task now waits on all of its steps.
 pub fn split(edit reckoning: Reckoning, id: Id, steps: [Step]) {
+  spec before = (old reckoning).plan.agenda
+  spec first = (old reckoning).next_id
   claim if fails { identical(reckoning, old reckoning) }
+
+  // There are at least two steps, each shorter than the task, and the last has its deadline.
+  claim if succeeds {
+    before.tasks.get(id) is some(whole)
+      and steps.size >= 2
+      and every step in steps { step.minutes < whole.minutes }
+      and reckoning.task(id) is some(ending)
+      and is_step(ending, whole, steps[steps.size - 1], first, steps.size - 1)
+      and ending.deadline == whole.deadline
+  }
+
+  // The other steps are new tasks, and they're the only new ones.
+  claim if succeeds and before.tasks.get(id) is some(whole) {
+    has_steps(reckoning.plan.agenda, whole, steps, first, steps.size - 1)
+      and every new_id in first..reckoning.next_id { not before.tasks.has(new_id) }
+  }
+
+  claim if succeeds { reckoning.next_id == first + steps.size - 1 }
+  claim every other, _ in reckoning.plan.agenda.tasks {
+    before.tasks.has(other) or first <= other < reckoning.next_id
+  }
+
+  claim keeps_others(before, reckoning.plan.agenda, id)
+
+  // Nothing that waited on the task is left dated before any of its steps.
+  claim every other, follower in before.tasks {
+    if succeeds and other != id and follower.status != :ticked and follower.waits_on.has(id) {
+      every part_id, part in reckoning.plan.agenda.tasks {
+        if part_id == id or not before.tasks.has(part_id) {
+          reckoning.task(other) is some(now) and part.day <= now.day
+        }
+      }
+    }
+  }
 
   task = reckoning.task(id) else fail Refusal.gone
   if steps.size < 2 or steps.any(step => step.minutes >= task.minutes) { fail Refusal.not_smaller }
@@ -85,13 +121,83 @@ pub fn split(edit reckoning: Reckoning, id: Id, steps: [Step]) {
   var changed = reckoning
   var last = Task { ..step_of(task, steps[steps.size - 1]), deadline: task.deadline }
   changed.plan.put(id, last)
-  for step in steps[..steps.size - 1] {
+  for done, step in steps[..steps.size - 1] {
+    invariant changed.next_id == first + done and keeps_others(before, changed.plan.agenda, id)
+    invariant is_step(last, task, steps[steps.size - 1], first, done)
+      and last.deadline == task.deadline
+    invariant every other, _ in changed.plan.agenda.tasks {
+      before.tasks.has(other) or first <= other < first + done
+    }
+
+    invariant changed.plan.agenda.tasks.has(id)
+    invariant every new_id in first..first + done { not before.tasks.has(new_id) }
+    invariant has_steps(changed.plan.agenda, task, steps, first, done)
+
+    spec earlier = changed.plan.agenda
     added = add(edit changed, Task { ..step_of(task, step), waits_on: copy last.waits_on })
+    proof steps_stay(earlier, changed.plan.agenda, added, task, steps, first, done)
+    prove is_step(changed.plan.agenda.tasks[added], task, step, first, done)
     last.waits_on.push(added)
   }
 
+  spec nearly = changed.plan.agenda
   changed.plan.put(id, last)
+  proof steps_stay(nearly, changed.plan.agenda, id, task, steps, first, steps.size - 1)
   reckoning = changed
+}
+
+// A step starts afresh on the task's day. It waits on all that the task did, and on the `earlier`
+// steps, whose ids count up from `first`.
+spec fn is_step(part: Task, whole: Task, step: Step, first: Id, earlier: Int) -> Bool {
+  part.minutes == step.minutes
+    and part.day == whole.day
+    and part.missed_day == whole.missed_day
+    and part.status == :to_do
+    and part.times_put_off == 0
+    and part.waits_on == whole.waits_on + range_list(first, first + earlier)
+}
+
+spec fn has_steps(agenda: Agenda, whole: Task, steps: [Step], first: Id, count: Int) -> Bool {
+  count < steps.size and every id in first..first + count {
+    agenda.tasks.get(id) is some(part)
+      and is_step(part, whole, steps[id - first], first, id - first)
+  }
+}
+
+// Putting in the next step pushes no earlier one, since it's on their day and has all their waits.
+proof fn steps_stay(
+  before: Agenda,
+  after: Agenda,
+  next: Id,
+  whole: Task,
+  steps: [Step],
+  first: Id,
+  count: Int,
+) {
+  require count >= 0,
+    has_steps(before, whole, steps, first, count),
+    not (first <= next < first + count)
+  require only_pushed(before, after, next), after.is_in_order()
+  require after.tasks.get(next) is some(part) and is_step(part, whole, steps[count], first, count)
+  claim has_steps(after, whole, steps, first, count)
+
+  prove every id in first..first + count {
+    every awaited in before.tasks[id].waits_on { after.tasks[next].waits_on.has(awaited) }
+  }
+
+  prove every id in first..first + count { not after.is_too_early(before.tasks[id]) }
+  prove every id in first..first + count { after.tasks.get(id) == before.tasks[id] }
+}
+
+spec fn keeps_others(before: Agenda, after: Agenda, id: Id) -> Bool {
+  every other, was in before.tasks {
+    other == id
+      or (after.tasks.get(other) is some(now)
+        and now.is_same_work(was)
+        and now.status == was.status
+        and now.times_put_off == was.times_put_off
+        and (now.day == was.day or now.day <= (was.deadline else now.day)))
+  }
 }
 
 fn step_of(task: Task, step: Step) -> Task {
