@@ -3,38 +3,126 @@ import ./agenda { Agenda }
 import ./tasks { Id }
 
 // `needed_by` is the first firm deadline of a task or its followers, or a very large number if they
-// have none. `held_up` counts those followers. By both, a task is as urgent as any that waits on
-// it.
+// have none. `held_up` counts those followers.
 pub data Urgency { needed_by: Int, held_up: Int }
 
+pub spec fn waits(agenda: Agenda, id: Id, awaited: Id) -> Bool {
+  agenda.tasks.get(id) is some(task) and task.status != :ticked and task.waits_on.has(awaited)
+}
+
+// Whether `later` is `first` itself, or waits on it directly or through others. That's so if no
+// group can have `first`, and all that waits on its members, and yet leave `later` out.
+pub spec fn leads_to(agenda: Agenda, first: Id, later: Id) -> Bool {
+  every group: Group {
+    if group.ids.has(first) and is_closed(agenda, group.ids) { group.ids.has(later) }
+  }
+}
+
+spec data Group { ids: List<Id> }
+
+spec fn is_closed(agenda: Agenda, ids: [Id]) -> Bool {
+  every awaited in ids {
+    every id, _ in agenda.tasks {
+      if waits(agenda, id, awaited) { ids.has(id) }
+    }
+  }
+}
+
 // The open tasks that wait on this one, directly or through others, with the nearest first.
-pub fn followers(agenda: Agenda, id: Id) -> List<Id> { reach(waiting_on_each(agenda), id)[1..] }
+pub fn followers(agenda: Agenda, id: Id) -> List<Id> {
+  claim every other: Id {
+    result.has(other) == (other != id and leads_to(agenda, id, other))
+  }
+
+  Index(agenda).reach(id)[1..]
+}
 
 pub fn urgencies(agenda: Agenda, ids: [Id]) -> Map<Id, Urgency> {
-  waiting = waiting_on_each(agenda)
+  index = Index(agenda)
   Map.of(ids, id => {
-    chain = reach(waiting, id)
+    chain = index.reach(id)
     deadlines: List<Int> = chain.filter_map(other => agenda.tasks.get(other)?.deadline)
     (id, Urgency { needed_by: deadlines.min() else Int.max_value(), held_up: chain.size - 1 })
   })
 }
 
-fn waiting_on_each(agenda: Agenda) -> Map<Id, List<Id>> {
-  var waiting = Map<Id, List<Id>>()
-  for id, task in agenda.tasks {
-    if not task.is_open() { continue }
-    for awaited in task.waits_on { waiting.get_or_insert(awaited, []).push(id) }
+// The open tasks that wait directly on each task.
+type Index { waiting: Map<Id, List<Id>>, agenda: ProofOnly<Agenda> }
+  claim every awaited: Id {
+    every id: Id { lists(@waiting, id, awaited) == waits(@agenda, id, awaited) }
   }
 
-  waiting
+spec fn lists(waiting: Map<Id, List<Id>>, id: Id, awaited: Id) -> Bool {
+  waiting.get(awaited) is some(ids) and ids.has(id)
+}
+
+fn Index.new(agenda: Agenda) -> Index {
+  claim identical(result.agenda, agenda)
+
+  var waiting = Map<Id, List<Id>>()
+  for id, task in agenda.tasks {
+    invariant every first: Id {
+      every later: Id {
+        lists(waiting, later, first) == (waits(agenda, later, first) and not _rest.has(later))
+      }
+    }
+
+    if task.is_open() { note_waits(edit waiting, id, task.waits_on) }
+  }
+
+  Index { waiting, agenda: proof_only(agenda) }
+}
+
+fn note_waits(edit waiting: Map<Id, List<Id>>, id: Id, waits_on: [Id]) {
+  claim is_noted(old waiting, waiting, id, waits_on)
+
+  for at, awaited in waits_on {
+    invariant is_noted(old waiting, waiting, id, waits_on[..at])
+
+    waiting.get_or_insert(awaited, []).push(id)
+  }
+}
+
+spec fn is_noted(
+  before: Map<Id, List<Id>>,
+  after: Map<Id, List<Id>>,
+  id: Id,
+  waits_on: [Id],
+) -> Bool {
+  every first: Id {
+    every later: Id {
+      lists(after, later, first)
+        == (lists(before, later, first) or (later == id and waits_on.has(first)))
+    }
+  }
 }
 
 // Returns the task itself, and then its followers.
-fn reach(waiting: Map<Id, List<Id>>, id: Id) -> List<Id> {
+fn Index.reach(self, id: Id) -> List<Id> {
+  claim result.first() == id and result.all_distinct(other => other)
+  claim every other: Id { result.has(other) == leads_to(@agenda, id, other) }
+
   var found: List<Id> = [id], searched = 0
   while searched < found.size {
-    if waiting.get(found[searched]) is some(others) {
-      for other in others {
+    invariant found.first() == id and found.all_distinct(other => other)
+    invariant every other in found { leads_to(@agenda, id, other) }
+    invariant every at in 0..searched {
+      every other: Id {
+        if waits(@agenda, other, found[at]) { found.has(other) }
+      }
+    }
+
+    spec known = found
+    if @waiting.get(found[searched]) is some(others) {
+      prove every other in others { waits(@agenda, other, known[searched]) }
+      prove every other in others { leads_to(@agenda, id, other) }
+      for at, other in others {
+        invariant found.size >= known.size and found[..known.size] == known
+        invariant found.all_distinct(each => each)
+        invariant every each: Id {
+          found.has(each) == (known.has(each) or others[..at].has(each))
+        }
+
         if not found.has(other) { found.push(other) }
       }
     }
@@ -42,5 +130,6 @@ fn reach(waiting: Map<Id, List<Id>>, id: Id) -> List<Id> {
     searched += 1
   }
 
+  prove is_closed(@agenda, Group { ids: found }.ids)
   found
 }
