@@ -28,6 +28,24 @@ spec fn is_closed(agenda: Agenda, ids: [Id]) -> Bool {
   }
 }
 
+// No open task waits on itself, even by way of others.
+pub spec fn has_no_circle(agenda: Agenda) -> Bool {
+  every id: Id {
+    every awaited: Id {
+      if waits(agenda, id, awaited) { not leads_to(agenda, id, awaited) }
+    }
+  }
+}
+
+pub fn has_circle(agenda: Agenda) -> Bool {
+  claim result == not has_no_circle(agenda)
+
+  index = Index(agenda)
+  agenda.tasks.any(
+    (id, task) => task.is_open() and index.reach(id).any(other => task.waits_on.has(other))
+  )
+}
+
 // The open tasks that wait on this one, directly or through others, with the nearest first.
 pub fn followers(agenda: Agenda, id: Id) -> List<Id> {
   claim every other: Id {
@@ -132,4 +150,58 @@ fn Index.reach(self, id: Id) -> List<Id> {
 
   prove is_closed(@agenda, Group { ids: found }.ids)
   found
+}
+
+pub spec fn adds_no_wait(before: Agenda, after: Agenda) -> Bool {
+  every id: Id {
+    every awaited: Id {
+      if waits(after, id, awaited) { waits(before, id, awaited) }
+    }
+  }
+}
+
+pub proof fn old_waits_make_no_new_chain(before: Agenda, after: Agenda) {
+  require adds_no_wait(before, after)
+  claim every first: Id {
+    every later: Id {
+      if leads_to(after, first, later) { leads_to(before, first, later) }
+    }
+  }
+
+  claim if has_no_circle(before) { has_no_circle(after) }
+}
+
+// A task may be given any waits, as long as none is on itself or one of its followers.
+pub proof fn new_waits_make_no_circle(before: Agenda, after: Agenda, id: Id, chain: [Id]) {
+  require has_no_circle(before)
+  require every other: Id {
+    other == id or after.tasks.get(other) == before.tasks.get(other)
+  }
+
+  require every other: Id { chain.has(other) == leads_to(before, id, other) }
+  require every other in chain { not waits(after, id, other) }
+  claim has_no_circle(after)
+
+  prove chain.has(id) and is_closed(before, chain)
+  prove is_closed(after, Group { ids: chain }.ids)
+  prove every waiter: Id {
+    every awaited: Id {
+      every group: Group {
+        if waiter != id
+            and waits(after, waiter, awaited)
+            and group.ids.has(waiter)
+            and is_closed(before, group.ids)
+            and not group.ids.has(awaited) {
+          not leads_to(after, waiter, awaited)
+        }
+      }
+    }
+  } by {
+    // The group that showed there was no circle is cut down to the chain, or takes it in.
+    if chain.has(waiter) {
+      prove is_closed(after, Group { ids: group.ids.filter(other => chain.has(other)) }.ids)
+    } else {
+      prove is_closed(after, Group { ids: group.ids + chain }.ids)
+    }
+  }
 }

@@ -2,7 +2,7 @@
 import ./agenda { Agenda }
 import ./refusals { Refusal }
 import ./tasks { Id, Task }
-import ./chains
+import ./chains { has_no_circle, leads_to }
 
 // `pushed` has the other tasks that would move. `late` has those that would miss a firm deadline
 // because of the change, which may include the task itself.
@@ -11,9 +11,12 @@ pub data Preview { after: Agenda, pushed: List<Id>, late: List<Id> }
 pub type Outlook = possible(Preview) | refused(Refusal)
 
 pub fn preview(before: Agenda, id: Id, task: Task) -> Preview {
-  proved require before.fits()
+  proved require before.fits(), before.is_in_order(), has_no_circle(before)
   claim if succeeds { result.after.has_calendar_of(before) }
-  claim if succeeds { result.after.fits() and result.after.is_in_order() }
+  claim if succeeds {
+    result.after.fits() and result.after.is_in_order() and has_no_circle(result.after)
+  }
+
   claim if succeeds {
     result.after.tasks.get(id) == task and only_pushed(before, result.after, id)
   }
@@ -63,30 +66,46 @@ fn is_made_late(before: Agenda, id: Id, now: Task) -> Bool {
 // Puts the task on its day, and then moves each task that's too early to the first day with room.
 // A push never takes room from another task.
 fn settle(before: Agenda, id: Id, task: Task) -> Agenda {
-  proved require before.fits()
+  proved require before.fits(), before.is_in_order(), has_no_circle(before)
   claim if succeeds { result.has_calendar_of(before) }
-  claim if succeeds { result.fits() and result.is_in_order() }
+  claim if succeeds {
+    result.fits() and result.is_in_order() and has_no_circle(result)
+  }
+
   claim if succeeds {
     result.tasks.get(id) == task and only_pushed(before, result, id)
   }
 
-  check_place(before, id, task)
-  var after = before
-  after.tasks[id] = task
+  var after = placed(before, id, task)
+  spec start = after
   while most_pressing(after) is some(next) {
+    invariant chains.adds_no_wait(start, after)
+
     if next == id { fail Refusal.waits_on_itself }
     waiting = after.tasks[next]
     day = after.earliest_day(next, waiting, waiting.day) else fail Refusal.nowhere_to_go(next)
     after.tasks[next] = waiting.pushed_to(day, after.today)
   }
 
+  proof chains.old_waits_make_no_new_chain(start, after)
   after
 }
 
-fn check_place(agenda: Agenda, id: Id, task: Task) {
-  if ([id] + chains.followers(agenda, id)).any(other => task.waits_on.has(other)) {
-    fail Refusal.waits_on_itself
+// The agenda with the task on its day, before anything is pushed.
+fn placed(agenda: Agenda, id: Id, task: Task) -> Agenda {
+  proved require agenda.fits(), has_no_circle(agenda)
+  claim if succeeds {
+    result.has_calendar_of(agenda) and result.fits() and has_no_circle(result)
   }
+
+  claim if succeeds {
+    result.tasks.get(id) == task and every other: Id {
+      other == id or result.tasks.get(other) == agenda.tasks.get(other)
+    }
+  }
+
+  chain = [id] + chains.followers(agenda, id)
+  if chain.any(other => task.waits_on.has(other)) { fail Refusal.waits_on_itself }
 
   if agenda.is_too_early(task) and agenda.last_awaited(task) is some(awaited) {
     fail Refusal.too_early(awaited)
@@ -95,6 +114,11 @@ fn check_place(agenda: Agenda, id: Id, task: Task) {
   if not agenda.has_room(id, task, task.day) {
     fail Refusal.no_room(task.day, agenda.room_for(id, task.day))
   }
+
+  var after = agenda
+  after.tasks[id] = task
+  proof chains.new_waits_make_no_circle(agenda, after, id, chain)
+  after
 }
 
 // Of the tasks that have to be pushed, the one with the nearest deadline gets first pick of the

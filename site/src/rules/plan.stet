@@ -1,5 +1,6 @@
 // A plan is an agenda that keeps the rules. Only this file can make one or change one.
 import ./agenda { Agenda }
+import ./chains { has_no_circle }
 import ./consent { Consent }
 import ./days { Day, FreeTime }
 import ./knock_on
@@ -9,6 +10,7 @@ import ./tasks { Id, Task }
 pub type Plan { pub readonly agenda: Agenda }
   claim @agenda.fits()
   claim @agenda.is_in_order()
+  claim has_no_circle(@agenda)
 
 // A plan is saved as its agenda, and checked again when it's read.
 pub Plan is StandIn {
@@ -19,11 +21,12 @@ pub Plan is StandIn {
 pub fn Plan.new(today: Day) -> Plan { Plan { agenda: Agenda { today } } }
 
 pub fn Plan.checked(take agenda: Agenda) -> Plan? {
-  claim (result is not none) == (agenda.fits() and agenda.is_in_order())
+  claim (result is not none) == (agenda.fits() and agenda.is_in_order() and has_no_circle(agenda))
   claim if result is some(plan) { identical(plan.agenda, agenda) }
 
   if agenda.overfull_day() is not none { return none }
   if agenda.tasks.any((_, task) => agenda.is_too_early(task)) { return none }
+  if chains.has_circle(agenda) { return none }
   Plan { agenda }
 }
 
@@ -66,6 +69,7 @@ pub fn Plan.remove(edit self, id: Id) {
   }
 
   @agenda.tasks.swap_remove(id)
+  proof chains.old_waits_make_no_new_chain(old @agenda, @agenda)
 }
 
 // Free time can't be taken from under the tasks that were given it. They have to move first.
@@ -75,5 +79,6 @@ pub fn Plan.set_free(edit self, free: FreeTime) {
 
   changed = Agenda { ..@agenda, free }
   if changed.overfull_day() is some(day) { fail Refusal.overfull(day, changed.load(day)) }
+  proof chains.old_waits_make_no_new_chain(@agenda, changed)
   @agenda = changed
 }

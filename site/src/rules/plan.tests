@@ -27,3 +27,9 @@ test "free time can't drop below what's planned" {
   plan.remove(0)
   expect plan.agenda.room(monday + 7) == 45
 }
+
+test "a circle of waits isn't a plan, unless one of its tasks is ticked off" {
+  (first, second) = (chore(5, monday, waits_on: [1]), chore(5, monday, waits_on: [0]))
+  expect Plan.checked(agenda_of([first, second])) is none
+  expect Plan.checked(agenda_of([first, Task { ..second, status: :ticked }])) is not none
+}

@@ -173,6 +173,7 @@ pub fn Reckoning.turn_to(edit self, today: Day) {
     if task.is_promised and task.day < today { task = task.put_off() }
   }
 
+  proof chains.old_waits_make_no_new_chain(before, agenda)
   @plan = Plan.checked(agenda) else return
   @log.clear()
 }
