@@ -37,6 +37,13 @@ pub spec fn has_no_circle(agenda: Agenda) -> Bool {
   }
 }
 
+// None of these tasks comes before one that it waits on.
+pub spec fn is_workable(agenda: Agenda, ids: [Id]) -> Bool {
+  every later in 0..ids.size {
+    every earlier in 0..later { not waits(agenda, ids[earlier], ids[later]) }
+  }
+}
+
 pub fn has_circle(agenda: Agenda) -> Bool {
   claim result == not has_no_circle(agenda)
 
@@ -56,12 +63,60 @@ pub fn followers(agenda: Agenda, id: Id) -> List<Id> {
 }
 
 pub fn urgencies(agenda: Agenda, ids: [Id]) -> Map<Id, Urgency> {
+  claim every id in ids {
+    result.get(id) is some(urgency) and is_urgency_of(agenda, id, urgency)
+  }
+
+  // A task is more urgent than any that waits on it.
+  claim every first in ids {
+    every later in ids {
+      if has_no_circle(agenda) and first != later and leads_to(agenda, first, later) {
+        outranks(result[first], result[later])
+      }
+    }
+  } by {
+    awaited_is_more_urgent(agenda, first, later, result[first], result[later])
+  }
+
   index = Index(agenda)
-  Map.of(ids, id => {
-    chain = index.reach(id)
-    deadlines: List<Int> = chain.filter_map(other => agenda.tasks.get(other)?.deadline)
-    (id, Urgency { needed_by: deadlines.min() else Int.max_value(), held_up: chain.size - 1 })
-  })
+  var found = Map<Id, Urgency>()
+  for at, id in ids {
+    invariant every done in ids[..at] {
+      found.get(done) is some(urgency) and is_urgency_of(agenda, done, urgency)
+    }
+
+    found[id] = urgency_of(agenda, id, index.reach(id))
+  }
+
+  found
+}
+
+pub spec fn outranks(one: Urgency, other: Urgency) -> Bool {
+  one.needed_by <= other.needed_by and one.held_up > other.held_up
+}
+
+spec fn is_urgency_of(agenda: Agenda, id: Id, urgency: Urgency) -> Bool {
+  urgency.held_up == agenda.tasks.keys().count(other => other != id and leads_to(agenda, id, other))
+    and every other, task in agenda.tasks {
+      if leads_to(agenda, id, other) and task.deadline is some(day) { urgency.needed_by <= day }
+    }
+    and (urgency.needed_by == Int.max_value() or any other, task in agenda.tasks {
+      leads_to(agenda, id, other) and task.deadline is some(day) and urgency.needed_by == day
+    })
+}
+
+fn urgency_of(agenda: Agenda, id: Id, chain: [Id]) -> Urgency {
+  proved require chain.first() == id and chain.all_distinct(other => other)
+  proved require every other: Id { chain.has(other) == leads_to(agenda, id, other) }
+  claim is_urgency_of(agenda, id, result)
+
+  spec held = agenda.tasks.keys().filter(other => other != id and leads_to(agenda, id, other))
+  prove is_closed(agenda, Group { ids: [id] + agenda.tasks.keys() }.ids)
+  proof pigeonhole(held, other => other, chain[1..])
+  proof pigeonhole(chain[1..], other => other, held)
+
+  deadlines: List<Int> = chain.filter_map(other => agenda.tasks.get(other)?.deadline)
+  Urgency { needed_by: deadlines.min() else Int.max_value(), held_up: chain.size - 1 }
 }
 
 // The open tasks that wait directly on each task.
@@ -203,5 +258,41 @@ pub proof fn new_waits_make_no_circle(before: Agenda, after: Agenda, id: Id, cha
     } else {
       prove is_closed(after, Group { ids: group.ids + chain }.ids)
     }
+  }
+}
+
+proof fn awaited_is_more_urgent(
+  agenda: Agenda,
+  first: Id,
+  later: Id,
+  one: Urgency,
+  other: Urgency,
+) {
+  require has_no_circle(agenda), first != later, leads_to(agenda, first, later)
+  require is_urgency_of(agenda, first, one), is_urgency_of(agenda, later, other)
+  claim outranks(one, other)
+
+  spec more = agenda.tasks.keys().filter(id => id != first and leads_to(agenda, first, id))
+  spec fewer = agenda.tasks.keys().filter(id => id != later and leads_to(agenda, later, id))
+  chains_run_one_way(agenda, first, later)
+  prove every id: Id {
+    if leads_to(agenda, later, id) { leads_to(agenda, first, id) }
+  }
+
+  pigeonhole(fewer + [later], id => id, more)
+}
+
+proof fn chains_run_one_way(agenda: Agenda, first: Id, later: Id) {
+  require has_no_circle(agenda), first != later, leads_to(agenda, first, later)
+  claim agenda.tasks.has(later) and not leads_to(agenda, later, first)
+
+  // The chain without `later` can't be closed, so `later` waits on something in it.
+  spec rest = Group {
+    ids: [first] + agenda.tasks.keys().filter(id => id != later and leads_to(agenda, first, id)),
+  }
+
+  prove not is_closed(agenda, rest.ids)
+  prove any awaited in rest.ids {
+    waits(agenda, later, awaited) and leads_to(agenda, first, awaited)
   }
 }

@@ -133,6 +133,8 @@ pub fn Reckoning.queue(self) -> List<Id> {
     result.has(id) == (tasks.has(id) and tasks[id].is_overdue(@today()))
   }
 
+  claim result.all_distinct(id => id) and chains.is_workable(@plan.agenda, result)
+
   agenda = @plan.agenda
   overdue = agenda.tasks.keys().filter(id => agenda.tasks[id].is_overdue(agenda.today))
   urgency = chains.urgencies(agenda, overdue)
