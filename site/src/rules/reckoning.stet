@@ -1,6 +1,7 @@
 // All that the page knows: the plan, and what was decided in today's review.
 import json { Json }
 import unicode
+import ./agenda { Agenda }
 import ./consent { Consent }
 import ./days { Day }
 import ./decisions { Decision, Verdict }
@@ -29,6 +30,13 @@ pub fn Reckoning.task(self, id: Id) -> Task? { copy @plan.agenda.tasks.get(id) }
 
 // What a decision would do, without making it.
 pub fn Reckoning.outlook(self, id: Id, decision: Decision) -> Outlook {
+  claim if result is :refused(why) {
+    match @task(id) {
+      some(task) => is_cause(@plan.agenda, id, task, decision, why)
+      none => why == :gone
+    }
+  }
+
   task = @task(id) else return :refused(:gone)
   outcome = decisions.decided(task, decision, @today()) catch why { return :refused(why) }
   if outcome is some(changed) {
@@ -38,6 +46,23 @@ pub fn Reckoning.outlook(self, id: Id, decision: Decision) -> Outlook {
   var after = @plan.agenda
   after.tasks.swap_remove(id)
   :possible(Preview { after, pushed: [], late: [] })
+}
+
+// A decision is only refused if it can't be made of that task, or if the move would break a rule.
+spec fn is_cause(agenda: Agenda, id: Id, task: Task, decision: Decision, why: Refusal) -> Bool {
+  match (decision, why) {
+    (:defer(day), :too_soon) => day <= agenda.today
+    (:defer(day), :stuck) =>
+      task.times_put_off >= 3 and not task.is_reconsidered and puts_off(task, day, agenda.today)
+    (:delegate(_, back), :too_soon) => back < agenda.today
+    (:delegate(person, _), :left_blank) => unicode.trim(person) == ""
+    else => decisions.decided(task, decision, agenda.today) returns some(moved)
+      and knock_on.is_cause(agenda, id, moved, why)
+  }
+}
+
+spec fn puts_off(task: Task, day: Day, today: Day) -> Bool {
+  day > task.day or task.is_overdue(today) or task.status is :delegated(_)
 }
 
 // The plan may have changed since `agreed` was given, so it's checked against the plan as it is
@@ -72,7 +97,7 @@ pub fn Reckoning.decide(edit self, id: Id, decision: Decision, agreed: Consent =
 
   // A task that has been put off three times is never put off again without being reconsidered.
   claim if decision is :defer(day) and (old self).task(id) is some(was) {
-    if succeeds and (day > was.day or was.is_overdue(@today()) or was.status is :delegated(_)) {
+    if succeeds and puts_off(was, day, @today()) {
       (was.times_put_off < 3 or was.is_reconsidered)
         and @task(id) is some(now)
         and now.times_put_off == was.times_put_off + 1
@@ -83,8 +108,7 @@ pub fn Reckoning.decide(edit self, id: Id, decision: Decision, agreed: Consent =
   // No other decision changes its count, or its mark of having been reconsidered.
   claim if (old self).task(id) is some(was) and @task(id) is some(now) {
     (now.times_put_off == was.times_put_off and now.is_reconsidered == was.is_reconsidered)
-      or (decision is :defer(day)
-        and (day > was.day or was.is_overdue(@today()) or was.status is :delegated(_)))
+      or (decision is :defer(day) and puts_off(was, day, @today()))
   }
 
   // Nobody finds out afterward that a decision lost another task, or cost them a deadline.
