@@ -44,6 +44,7 @@ pub fn add(edit reckoning: Reckoning, task: Task, agreed: Consent = Consent()) -
 pub fn tick(edit reckoning: Reckoning, id: Id, is_done: Bool) {
   claim if fails { identical(reckoning, old reckoning) }
   claim only_pushed(old reckoning.plan.agenda, reckoning.plan.agenda, id)
+  claim has_consent(old reckoning.plan.agenda, reckoning.plan.agenda, Consent())
   claim if succeeds {
     (old reckoning).task(id) is some(was)
       and reckoning.task(id) == Task { ..was, status: if is_done { :ticked } else { :to_do } }

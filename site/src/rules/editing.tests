@@ -47,3 +47,11 @@ test "a tick can't be taken back once what the task waited on has moved past it"
   review.decide(0, :defer(monday + 1))
   expect tick(edit review, 1, false) fails Refusal.too_early(0)
 }
+
+test "nor can it be taken back if that would push another task past its deadline" {
+  var review = reckoning_of([
+    Task { ..chore(10, monday), status: :ticked },
+    chore(10, monday - 2, waits_on: [0], deadline: monday - 1),
+  ])
+  expect tick(edit review, 0, false) fails Refusal.misses_deadline
+}

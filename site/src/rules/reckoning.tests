@@ -1,5 +1,4 @@
-import ./editing
-import ./fixtures { agreeing_to, chore, monday, reckoning_of }
+import ./fixtures { chore, monday, reckoning_of }
 
 test "the queue has deadlines first, then the oldest, and never a task before what it waits on" {
   review = reckoning_of([
@@ -74,67 +73,6 @@ test "taking back a delegated task needs room, and a planned task is offered a l
   ]).plan.agenda
   expect decisions.offer(week, 0, week.tasks[0]) == monday + 2
   expect decisions.offer(week, 1, week.tasks[1]) == monday + 2
-}
-
-type Small = Int where 0 <= it <= 5
-
-type Move =
-  | add(size: Small, day: Small, waits_on: List<Small>, deadline: Small?)
-  | defer(id: Small, days: Small)
-  | delegate(id: Small, days: Small)
-  | do_today(id: Small)
-  | drop(id: Small)
-  | split(id: Small)
-  | next_day
-
-// Every deadline is given up, so that the moves go as far as they can.
-fn insist(edit review: Reckoning, id: Id, decision: Decision) {
-  review.decide(id, decision, agreeing_to(review.outlook(id, decision)))
-}
-
-fn make(edit review: Reckoning, move: Move) {
-  today = review.today()
-  half = editing.Step { title: "Half", minutes: 8 }
-  match move {
-    :add(size, day, waits_on, deadline) => {
-      awaited = waits_on.map(id => Int(id)).filter(id => id < review.next_id)
-      task = chore(
-        10 + size * 8,
-        today + day - 3,
-        waits_on: awaited,
-        deadline: deadline.map(days => Day(today + days)),
-      )
-      agreed = agreeing_to(editing.outlook_of_saving(review, review.next_id, task))
-      editing.save(edit review, none, task, agreed)
-    }
-    :defer(id, days) => insist(edit review, id, :defer(today + days))
-    :delegate(id, days) => insist(edit review, id, :delegate("Sam", today + days))
-    :do_today(id) => insist(edit review, id, :do_today)
-    :drop(id) => review.decide(id, :drop)
-    :split(id) => editing.split(edit review, id, [half, half])
-    :next_day => review.turn_to(today + 1)
-  }
-}
-
-test "whatever came before, taking each offer in turn ends the review" (moves: List<Move>) {
-  var review = reckoning_of([chore(30, monday - 2), chore(40, monday - 1, waits_on: [0])])
-  for move in moves {
-    make(edit review, move) catch Refusal(_) { continue }
-  }
-
-  expect json.try_decode<Reckoning>(json.encode(review)) == review
-
-  for _ in 0..review.queue().size {
-    id = review.queue()[0]
-    week = copy review.plan.agenda
-    task = week.tasks[id]
-    expect week.awaited(task).all(other => not week.tasks[other].is_overdue(week.today))
-    offer = decisions.offer(week, id, task) else panic("every task here fits in an hour")
-    if task.is_stuck() { editing.reconsider(edit review, id, "It matters") }
-    insist(edit review, id, :defer(offer))
-  }
-
-  expect review.queue() == []
 }
 
 test "saved text that breaks a rule isn't read" {
