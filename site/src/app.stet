@@ -5,13 +5,33 @@ import widgets/tabs
 import widgets/toasts
 import widgets/tooltips
 import ./commands
+import ./rules/consent { Consent }
+import ./rules/editing
+import ./rules/plan { Plan }
+import ./rules/reckoning { Reckoning }
 import ./screens { Screen }
+import ./views/consequences
 import ./views/desk { Desk }
 import ./views/free_time { FreeTimeScreen }
 import ./views/lists { Lists }
 import ./views/starting { Starting }
 import ./views/task_table { TasksScreen }
 import ./views/tools { Tools }
+
+// Only the view that names a missed deadline can give consent to it.
+claim never uses Consent.toggled except [consequences.MissedDeadlines]
+
+// No handler moves or removes a task by itself, which would go round the claims on these changes.
+claim never uses Plan.remove except [Reckoning.decide]
+
+claim never uses Plan.put except [
+  Reckoning.decide,
+  editing.add,
+  editing.save,
+  editing.split,
+  editing.tick,
+  editing.reconsider,
+]
 
 view Page() {
   var listener = shortcuts.Listener()
