@@ -174,7 +174,9 @@ spec fn is_noted(
 fn Index.reach(self, id: Id) -> List<Id> {
   claim result.first() == id and result.all_distinct(other => other)
   claim every other: Id { result.has(other) == leads_to(@agenda, id, other) }
+  claim terminates
 
+  spec task_count = @agenda.tasks.size
   var found: List<Id> = [id], searched = 0
   while searched < found.size {
     invariant found.first() == id and found.all_distinct(other => other)
@@ -185,6 +187,10 @@ fn Index.reach(self, id: Id) -> List<Id> {
       }
     }
 
+    invariant every other in found { other == id or @agenda.tasks.has(other) }
+    decreases task_count + 1 - searched
+
+    proof pigeonhole(found, other => other, [id] + @agenda.tasks.keys())
     spec known = found
     if @waiting.get(found[searched]) is some(others) {
       prove every other in others { waits(@agenda, other, known[searched]) }

@@ -38,6 +38,7 @@ pub fn preview(before: Agenda, id: Id, task: Task) -> Preview {
 
   claim if succeeds { pushes_are_least(before, result.after, id) }
   claim if fails Refusal(why) { is_cause(before, id, task, why) }
+  claim terminates
 
   after = settle(before, id, task)
   ids = after.tasks.keys().sorted_by(other => after.tasks[other].day)
@@ -151,12 +152,14 @@ fn settle(before: Agenda, id: Id, task: Task) -> Agenda {
 
   claim if succeeds { pushes_are_least(before, result, id) }
   claim if fails Refusal(why) { is_cause(before, id, task, why) }
+  claim terminates
 
   var after = placed(before, id, task)
   while most_pressing(after) is some(next) {
     invariant after.has_calendar_of(before) and after.fits() and has_no_circle(after)
     invariant after.tasks.get(id) == task and only_pushed(before, after, id)
     invariant pushes_are_least(before, after, id) and moves_are_final(before, after, id)
+    decreases unmoved(before, after)
 
     spec midway = after
     prove next != id and after.tasks.get(next) == before.tasks.get(next) by {
@@ -186,6 +189,7 @@ fn push(edit agenda: Agenda, next: Id, day: Day) {
     every id: Id {
       if next != id and before.tasks.get(next) == (old agenda).tasks.get(next) {
         holds_as_much(before, id, old agenda, agenda)
+          and unmoved(before, agenda) < unmoved(before, old agenda)
       }
     }
   }

@@ -17,6 +17,10 @@ spec fn holds_as_much(before: Agenda, id: Id, midway: Agenda, after: Agenda) -> 
   }
 }
 
+spec fn unmoved(before: Agenda, after: Agenda) -> Int {
+  after.tasks.entry_list().count(entry => before.tasks.get(entry.key)?.day == entry.value.day)
+}
+
 spec fn is_early(agenda: Agenda, id: Id) -> Bool {
   agenda.tasks.get(id) is some(task)
     and task.status != :ticked
