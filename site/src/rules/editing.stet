@@ -9,6 +9,8 @@ import ./reckoning { Reckoning }
 import ./refusals { Refusal }
 import ./tasks { Id, Minutes, Task }
 
+part proofs/editing
+
 pub data Step { title: Text, minutes: Minutes }
 
 // Returns a new or corrected task on the first day, from its own on, where it keeps the rules.
@@ -163,31 +165,6 @@ spec fn has_steps(agenda: Agenda, whole: Task, steps: [Step], first: Id, count: 
     agenda.tasks.get(id) is some(part)
       and is_step(part, whole, steps[id - first], first, id - first)
   }
-}
-
-// Putting in the next step pushes no earlier one, since it's on their day and has all their waits.
-proof fn steps_stay(
-  before: Agenda,
-  after: Agenda,
-  next: Id,
-  whole: Task,
-  steps: [Step],
-  first: Id,
-  count: Int,
-) {
-  require count >= 0,
-    has_steps(before, whole, steps, first, count),
-    not (first <= next < first + count)
-  require only_pushed(before, after, next), after.is_in_order()
-  require after.tasks.get(next) is some(part) and is_step(part, whole, steps[count], first, count)
-  claim has_steps(after, whole, steps, first, count)
-
-  prove every id in first..first + count {
-    every awaited in before.tasks[id].waits_on { after.tasks[next].waits_on.has(awaited) }
-  }
-
-  prove every id in first..first + count { not after.is_too_early(before.tasks[id]) }
-  prove every id in first..first + count { after.tasks.get(id) == before.tasks[id] }
 }
 
 spec fn keeps_others(before: Agenda, after: Agenda, id: Id) -> Bool {
