@@ -84,6 +84,18 @@ test "an edit doesn't bring back a task that another tab has dropped" {
   expect saved_in(tab).task(0) is none
 }
 
+test "a split doesn't reopen a task that another tab has ticked off" {
+  tab = open_with([job("Sand", 20, 1)])
+  tab.click("Review Sand")
+  tab.click("Split")
+  tab.type("Step 1", "Coarse")
+  tab.type("Step 2", "Fine")
+  change_unheard(tab, it => editing.tick(edit it, 0, true))
+  tab.click("Split into 2 steps")
+  expect saved_in(tab).plan.agenda.tasks.values()
+    == [Task { ..job("Sand", 20, 1), status: :ticked }]
+}
+
 test "Undo keeps another tab's change, even one that this tab hadn't heard of" {
   tab = open_with([job("Sand", 10, 1), job("Weed", 10, 0)])
   tab.click("Day lists")

@@ -34,6 +34,22 @@ test "a missed deadline is named, and has to be accepted again for a later day" 
   expect tab.is_visible("Past its deadline of Thu, Mar 4")
 }
 
+test "each of several missed deadlines is named, and needs its own tick" {
+  tab = open_with([
+    job("Draft", 10, 0, deadline: 1),
+    job("Send", 60, 1, waits_on: [0], deadline: 1),
+  ])
+  expect tab.texts(css(".missed p")) == [
+    "“Draft” is due by Mon, Mar 1, and would be 1 day late.",
+    "“Send” is due by Mon, Mar 1, and would be 2 days late.",
+  ]
+
+  for (title, is_enough) in [("Draft", false), ("Send", true), ("Draft", false)] {
+    tab.click("Let “{title}” be late")
+    expect tab.is_enabled("Defer to Tue, Mar 2") == is_enough
+  }
+}
+
 test "doing needs room today, unless it's already done" {
   tab = open_with([job("Paint", 45, -1), job("Weed", 20, 0)])
   tab.click("Do")

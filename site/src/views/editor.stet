@@ -23,6 +23,16 @@ fn save(id: Id?, task: Task, agreed: Consent) -> Bool {
 // `id` is none for a new task. Only then can its day and its history be typed, or this form would
 // be a way round the review.
 pub view Editor(id: Id?, task: Task, on.close) {
+  // The form starts over if another tab changes one of its fields, or saving would undo that.
+  <Form
+    key={(task.title, task.minutes, task.deadline, copy task.waits_on)}
+    id={id}
+    task={task}
+    on.close={on.close()}
+  />
+}
+
+view Form(id: Id?, task: Task, on.close) {
   var title = task.title
   var minutes: Minutes? = task.minutes
   var due: Date? = Date.from_day_number(task.day)

@@ -1,5 +1,5 @@
-import test_tabs { css, role }
-import ../pages { job, open_taxes, open_with }
+import test_tabs { css, open_tab, role }
+import ../pages { job, march_first, open_taxes, open_with, saved_in }
 
 with test_tabs
 
@@ -44,4 +44,42 @@ test "an edit that would cost a deadline names it too" {
   tab.click("Save")
   tab.click("Day lists")
   expect tab.texts(css(".day .load")) == ["0m of 1h", "31m of 1h", "30m of 1h"]
+}
+
+test "an edit changes only the field that was typed in" {
+  penciled = Task {
+    ..job("Send", 30, 2, waits_on: [0], deadline: 9),
+    missed_day: march_first - 4,
+    times_put_off: 3,
+    reason: "It pays",
+    is_reconsidered: true,
+  }
+
+  tab = open_with([job("Draft", 10, 2), penciled])
+  tab.click("Edit")
+  tab.type("What needs doing?", "Mail")
+  tab.click("Save")
+  expect saved_in(tab).task(1) == Task { ..penciled, title: "Mail" }
+}
+
+test "a deadline that's typed in is held to, until it's cleared" {
+  tab = open_with([job("Rent", 10, 0)])
+  for (typed, is_named) in [("2027-03-01", true), ("", false)] {
+    tab.click("Edit")
+    tab.type("Firm deadline, if any", typed)
+    tab.click("Save")
+    expect tab.is_visible("“Rent” is due by Mon, Mar 1, and would be 1 day late.") == is_named
+  }
+}
+
+test "a form that was left open doesn't erase a deadline that another tab has set" {
+  tab = open_with([job("Rent", 10, 0)])
+  tab.click("Edit")
+  other = open_tab("/")
+  other.click("Edit")
+  other.type("Firm deadline, if any", "2027-03-05")
+  other.click("Save")
+  tab.type("Minutes it takes", "15")
+  tab.click("Save")
+  expect saved_in(tab).task(0) == job("Rent", 15, 0, deadline: 5)
 }
