@@ -34,6 +34,19 @@ test "a missed deadline is named, and has to be accepted again for a later day" 
   expect tab.is_visible("Past its deadline of Thu, Mar 4")
 }
 
+test "trying another day clears the box, even if the late task would land on the same one" {
+  tab = open_with([
+    job("Draft", 10, 0),
+    job("Send", 55, 1, waits_on: [0], deadline: 1),
+    job("Weed", 10, 3),
+  ])
+  tab.click("Let “Send” be late")
+  expect tab.is_enabled("Defer to Tue, Mar 2")
+  named = tab.texts(css(".missed p"))
+  tab.click("Later day")
+  expect tab.texts(css(".missed p")) == named and tab.is_disabled("Defer to Wed, Mar 3")
+}
+
 test "each of several missed deadlines is named, and needs its own tick" {
   tab = open_with([
     job("Draft", 10, 0, deadline: 1),
