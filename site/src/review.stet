@@ -110,7 +110,9 @@ pub fn choose(verb: Verb) {
   @last_choice = Choice { id: @current_id, verb, person: @choice.person }
 }
 
-pub fn pick(picked: Day) { @last_choice = Choice { ..@choice, day: picked, consent: Consent() } }
+pub fn pick(picked: Day) {
+  @last_choice = Choice { ..@choice, day: picked, consent: Consent() }
+}
 
 pub fn step(direction: Int) { pick(neighbor(direction) else return) }
 

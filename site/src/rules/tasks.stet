@@ -53,6 +53,9 @@ pub fn Task.is_overdue(self, today: Day) -> Bool {
   // No task that's still to be done can slip into the past unnoticed.
   claim if @status != :ticked and @day < today { result }
 
+  // Nor is anyone asked about one that's ticked off, or that's planned and hasn't missed a day.
+  claim if @status == :ticked or (@day >= today and @missed_day is none) { not result }
+
   @is_open() and (@day < today or @missed_day is not none)
 }
 
