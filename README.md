@@ -42,33 +42,76 @@ The page is written in Stet, whose pages are experimental. It has been tried onl
   matters, and allows one more deferral. The steps of a split start again from none.
 - Free time can't be set below what's already planned. Move a task first.
 - A pasted task counts as due yesterday, and as 30 minutes long if it doesn't say.
+- If midnight or another tab has changed the plan and the screen doesn't show that yet, a decision, an
+  edit or a split is refused, and you see the new preview. An open editor starts over if another tab
+  changes one of its fields.
+- A tick can't be taken back if that would break a rule, or push another task past its deadline.
 
 ## What's proved
 
-These claims are in site/src/rules, which has no state or views. They cover the calls that return. It
-isn't proved that the code never panics, or that it always ends.
+These claims are in site/src/rules, which has no state or views. They cover the calls that return.
+Working out a move's pushes is proved to end, but it isn't proved that the code never panics.
 
-- Every plan keeps rule 1 from today on, and rule 2 among the tasks that aren't ticked off. Moving,
-  pushing and removing are proved to keep them. A plan that's loaded, turned to a new day or given other
-  free time is checked against them each time, and that check is proved exact.
-- No decision moves a task to a day past its deadline unless that task is among those accepted. None
-  changes a deadline or loses another task.
-- A decision does just what its preview says, and one that's refused changes nothing. The preview lists
-  every other task that would move. Those only move later, and only if they'd otherwise be too early.
+**Every plan** keeps rule 1 from today on. Among the tasks that aren't ticked off, it keeps rule 2 and
+has no circle of waits.
+
+**Deadlines**
+- No decision, edit or new task puts a task past its deadline without consent for that task on that
+  very day. One that's already late, and doesn't move, needs none.
+- Consent starts empty, and a box gives or takes back that of one task on one day. By the claims in
+  site/src/app.stet, only the view that names missed deadlines can give it, and no handler puts a task
+  in a plan or takes one out except by the changes below. Undo and clearing the example replace the
+  whole plan, and are only tested.
+
+**Decisions**
+- A decision or an edit does just what its preview of the same plan says. One that's refused changes
+  nothing.
+- Doing puts the task on today, deferring on the chosen day, and delegating on the day that it's due
+  back. It keeps its title, minutes, waits and deadline, and the free time stays as it was.
 - The day that deferring offers has room, and no earlier one would do, counting from tomorrow, or from
   the day after a planned task's.
 - A decision to put off a task adds one to its count, and is refused from three on unless the task is
-  marked as reconsidered. It uses up that mark.
-- The queue has every overdue task and no other, and each day's list has just that day's tasks.
+  marked as reconsidered. It uses up that mark, and no other decision changes either. Reconsidering
+  needs a reason, and keeps the count.
+- A decision's preview is only refused for a reason that's true: the task is gone or stuck, the name is
+  blank, the day is too soon, too full or before what the task waits on, or a task that it pushes finds
+  no room in 365 days. That last doesn't say that no other order of pushes would have found room.
+
+**Pushes**
+- A decision or an edit loses no other task and adds none, and its preview lists every one that would
+  move. Those only move later, and only if they'd otherwise be too early. They keep their minutes,
+  waits, deadlines and counts, and stay overdue if they were.
+- A pushed task only skips a day that's before something that it waits on, or hasn't room for it. Here a
+  day's minutes count as taken both by the tasks that end up on it and by those that were pushed off it.
+
+**Other changes**
+- A split's steps are shorter than the task, and on its day. Each waits on all that the task did, and on
+  the steps before it. The last has the deadline, and no open task that waited on the whole is dated
+  before any step. No other task is lost or made late.
+- A later day always starts. It removes only tasks that were ticked off on a day that has passed. A
+  task that you chose to do and didn't is counted as put off, once, and no other task changes.
+- Ticking a task, or taking that back, changes nothing else about it.
+
+**Lists.** The queue has every overdue task and no other, and each day's list has just that day's tasks.
+Each has a task once, and never has an open task before one that it waits on.
+
+## What's checked as it runs
+
+- A plan that's loaded, turned to another day or given other free time is checked against the rules that
+  this could break. That check is proved exact.
+- A new task's id isn't in use.
+- The plan that a decision, an edit or a split changes is the one that was on the screen.
 
 ## What's only tested
 
-- All that's drawn, and the handlers. That includes the part of rule 3 that puts the names on the
-  screen, and accepts only those whose boxes you ticked.
-- That a preview isn't refused without cause, so that taking each offer ends the review.
-- Which day a pushed task gets, the order of the queue and of each list, and refusing a circle of waits.
-- Splitting, reconsidering, editing, ticking off, what counts as overdue, and what a new day changes.
-- Which weekday's minutes a date gets, reading a pasted list, saving, Undo, and two tabs at once.
+- All that's drawn, and the handlers. That includes putting each late task's name and day beside its
+  box, and passing the editor's fields to the rules.
+- Which pushed task gets first pick of the room, and so whether it can use minutes that another has just
+  left. Also the queue's order by deadline and age, that a split or a tick isn't refused without cause,
+  and that taking each offer ends the review. For these, site/src/rules/moves.tests draws runs of
+  changes, on uneven days, and compares each with a plain model.
+- Midnight and a second tab, even one whose change this tab hasn't heard of (site/src/session.tests).
+- Which weekday's minutes a date gets, reading a pasted list, saving and Undo.
 
 ## Stet's parts
 
