@@ -71,3 +71,17 @@ test "a long task is offered steps that each fit a day" {
   tab.click("Split it into smaller steps")
   expect [1, 2, 3, 4].map(step => tab.value("Minutes for step {step}")) == ["15", "41", "42", "42"]
 }
+
+test "what's left of a split task keeps its deadline and its followers, once the last step is done" {
+  tab = open_with([job("Return", 40, 0, deadline: 1), job("Filing", 10, 1, waits_on: [0])])
+  tab.click("Split")
+  tab.type("Step 1", "Fill it in")
+  tab.type("Step 2", "Find a stamp")
+  tab.click("Split into 2 steps")
+  tab.click("Skip")
+  tab.click("Do")
+  settle(tab, "It’s already done")
+  expect tab.texts(css(".pushes .title")) == ["Filing"]
+  expect tab.texts(css(".missed p"))
+    == ["“Fill it in” is due by Mon, Mar 1, and would be 1 day late."]
+}
