@@ -116,6 +116,18 @@ pub fn split(edit reckoning: Reckoning, id: Id, steps: [Step]) {
     }
   }
 
+  // Whichever steps are done or dropped first, the rest still have the task's deadline, and still
+  // hold up all that waited on it.
+  claim every part_id, part in reckoning.plan.agenda.tasks {
+    if succeeds and (part_id == id or not before.tasks.has(part_id)) {
+      part.deadline == before.tasks[id].deadline and every other, follower in before.tasks {
+        if other != id and follower.waits_on.has(id) {
+          reckoning.task(other) is some(now) and now.waits_on.has(part_id)
+        }
+      }
+    }
+  }
+
   task = reckoning.task(id) else fail Refusal.gone
   if steps.size < 2 or steps.any(step => step.minutes >= task.minutes) { fail Refusal.not_smaller }
   if steps.any(step => unicode.trim(step.title).is_empty()) { fail Refusal.left_blank }
