@@ -86,8 +86,8 @@ has no circle of waits.
 
 **Other changes**
 - A split's steps are shorter than the task, and on its day. Each waits on all that the task did, and on
-  the steps before it. The last has the deadline, and no open task that waited on the whole is dated
-  before any step. No other task is lost or made late.
+  the steps before it. Each has the deadline, and whatever waited on the whole waits on every step.
+  Nothing else changes about another task, or about the free time.
 - A later day always starts. It removes only tasks that were ticked off on a day that has passed. A
   task that you chose to do and didn't is counted as put off, once, and no other task changes.
 - Ticking a task, or taking that back, changes nothing else about it.
@@ -97,8 +97,8 @@ Each has a task once, and never has an open task before one that it waits on.
 
 ## What's checked as it runs
 
-- A plan that's loaded, turned to another day or given other free time is checked against the rules that
-  this could break. That check is proved exact.
+- A plan that's loaded, turned to another day, given other free time or given a split's steps is checked
+  against the rules that this could break. That check is proved exact.
 - A new task's id isn't in use.
 - The plan that a decision, an edit or a split changes is the one that was on the screen.
 

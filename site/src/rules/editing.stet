@@ -4,12 +4,10 @@ import ./agenda { Agenda }
 import ./consent { Consent }
 import ./days { Day, FreeMinutes }
 import ./knock_on { Outlook, only_pushed }
-import ./plan { has_consent }
+import ./plan { Plan, has_consent }
 import ./reckoning { Reckoning }
 import ./refusals { Refusal }
 import ./tasks { Id, Minutes, Task }
-
-part proofs/editing
 
 pub data Step { title: Text, minutes: Minutes }
 
@@ -75,21 +73,24 @@ pub fn reconsider(edit reckoning: Reckoning, id: Id, typed: Str) {
   reckoning.plan.put(id, Task { ..task, reason, is_reconsidered: true })
 }
 
-// Replaces a task with smaller steps on the same day. The first gets the next id. The last keeps
-// the task's id and deadline, so whatever waited on the task now waits on all of its steps.
+// Replaces a task with smaller steps on the same day. The last keeps the task's id, and the others
+// get the next ones.
 pub fn split(edit reckoning: Reckoning, id: Id, steps: [Step]) {
+  // A step never takes the place of another task.
+  require reckoning.plan.agenda.tasks.all((other, _) => other < reckoning.next_id)
+
   spec before = (old reckoning).plan.agenda
   spec first = (old reckoning).next_id
   claim if fails { identical(reckoning, old reckoning) }
+  claim reckoning.plan.agenda.has_calendar_of(before)
 
-  // There are at least two steps, each shorter than the task, and the last has its deadline.
+  // There are at least two steps, each shorter than the task, and the last takes its place.
   claim if succeeds {
     before.tasks.get(id) is some(whole)
       and steps.size >= 2
       and every step in steps { step.minutes < whole.minutes }
       and reckoning.task(id) is some(ending)
       and is_step(ending, whole, steps[steps.size - 1], first, steps.size - 1)
-      and ending.deadline == whole.deadline
   }
 
   // The other steps are new tasks, and they're the only new ones.
@@ -103,16 +104,10 @@ pub fn split(edit reckoning: Reckoning, id: Id, steps: [Step]) {
     before.tasks.has(other) or first <= other < reckoning.next_id
   }
 
-  claim keeps_others(before, reckoning.plan.agenda, id)
-
-  // Nothing that waited on the task is left dated before any of its steps.
-  claim every other, follower in before.tasks {
-    if succeeds and other != id and follower.status != :ticked and follower.waits_on.has(id) {
-      every part_id, part in reckoning.plan.agenda.tasks {
-        if part_id == id or not before.tasks.has(part_id) {
-          reckoning.task(other) is some(now) and part.day <= now.day
-        }
-      }
+  // No other task changes, except that those that waited on the task wait on the new steps too.
+  claim every other, was in before.tasks {
+    if succeeds and other != id {
+      reckoning.task(other) is some(now) and follows_steps(now, was, id, first, steps.size - 1)
     }
   }
 
@@ -122,50 +117,53 @@ pub fn split(edit reckoning: Reckoning, id: Id, steps: [Step]) {
     if succeeds and (part_id == id or not before.tasks.has(part_id)) {
       part.deadline == before.tasks[id].deadline and every other, follower in before.tasks {
         if other != id and follower.waits_on.has(id) {
-          reckoning.task(other) is some(now) and now.waits_on.has(part_id)
+          reckoning.task(other) is some(now)
+            and now.waits_on.has(part_id)
+            and (follower.status == :ticked or part.day <= now.day)
         }
       }
     }
   }
 
-  task = reckoning.task(id) else fail Refusal.gone
+  if not reckoning.plan.agenda.is_open(id) { fail Refusal.gone }
+  task = copy reckoning.plan.agenda.tasks[id]
   if steps.size < 2 or steps.any(step => step.minutes >= task.minutes) { fail Refusal.not_smaller }
   if steps.any(step => unicode.trim(step.title).is_empty()) { fail Refusal.left_blank }
 
-  // The task shrinks to its last step first, which makes room for the others.
-  var changed = reckoning
-  var last = Task { ..step_of(task, steps[steps.size - 1]), deadline: task.deadline }
-  changed.plan.put(id, last)
-  for done, step in steps[..steps.size - 1] {
-    invariant changed.next_id == first + done and keeps_others(before, changed.plan.agenda, id)
-    invariant is_step(last, task, steps[steps.size - 1], first, done)
-      and last.deadline == task.deadline
-    invariant every other, _ in changed.plan.agenda.tasks {
-      before.tasks.has(other) or first <= other < first + done
-    }
-
-    invariant changed.plan.agenda.tasks.has(id)
-    invariant every new_id in first..first + done { not before.tasks.has(new_id) }
-    invariant has_steps(changed.plan.agenda, task, steps, first, done)
-
-    spec earlier = changed.plan.agenda
-    added = add(edit changed, Task { ..step_of(task, step), waits_on: copy last.waits_on })
-    proof steps_stay(earlier, changed.plan.agenda, added, task, steps, first, done)
-    prove is_step(changed.plan.agenda.tasks[added], task, step, first, done)
-    last.waits_on.push(added)
+  added = List.filled_by(steps.size - 1, at => reckoning.next_id + at)
+  prove added == range_list(first, first + steps.size - 1)
+  var after = reckoning.plan.agenda
+  for _, edit other in after.tasks {
+    if other.waits_on.has(id) { other.waits_on.extend(added) }
   }
 
-  spec nearly = changed.plan.agenda
-  changed.plan.put(id, last)
-  proof steps_stay(nearly, changed.plan.agenda, id, task, steps, first, steps.size - 1)
-  reckoning = changed
+  after.tasks[id] = step_of(task, steps[added.size], added)
+  spec shrunk = after
+  for at, new_id in added {
+    invariant has_steps(after, task, steps, first, at)
+    invariant every other: Id {
+      first <= other < first + at or after.tasks.get(other) == shrunk.tasks.get(other)
+    }
+
+    after.tasks[new_id] = step_of(task, steps[at], added[..at])
+  }
+
+  if after.overfull_day() is some(day) {
+    fail Refusal.no_room(day, reckoning.plan.agenda.room_for(id, day))
+  }
+
+  reckoning.plan =
+    Plan.checked(after) else panic("the steps are on the task's day, so they're in order")
+  reckoning.next_id += added.size
 }
 
 // A step starts afresh on the task's day. It waits on all that the task did, and on the `earlier`
 // steps, whose ids count up from `first`.
 spec fn is_step(part: Task, whole: Task, step: Step, first: Id, earlier: Int) -> Bool {
-  part.minutes == step.minutes
+  part.title == unicode.trim(step.title)
+    and part.minutes == step.minutes
     and part.day == whole.day
+    and part.deadline == whole.deadline
     and part.missed_day == whole.missed_day
     and part.status == :to_do
     and part.times_put_off == 0
@@ -179,23 +177,27 @@ spec fn has_steps(agenda: Agenda, whole: Task, steps: [Step], first: Id, count: 
   }
 }
 
-spec fn keeps_others(before: Agenda, after: Agenda, id: Id) -> Bool {
-  every other, was in before.tasks {
-    other == id
-      or (after.tasks.get(other) is some(now)
-        and now.is_same_work(was)
-        and now.status == was.status
-        and now.times_put_off == was.times_put_off
-        and (now.day == was.day or now.day <= (was.deadline else now.day)))
+spec fn follows_steps(now: Task, was: Task, id: Id, first: Id, count: Int) -> Bool {
+  claim every new_id in first..first + count {
+    if result and was.waits_on.has(id) { now.waits_on.has(new_id) }
+  } by {
+    prove if result and was.waits_on.has(id) {
+      now.waits_on[was.waits_on.size + new_id - first] == new_id
+    }
   }
+
+  gained = if was.waits_on.has(id) { count } else { 0 }
+  now == Task { ..was, waits_on: now.waits_on }
+    and now.waits_on == was.waits_on + range_list(first, first + gained)
 }
 
-fn step_of(task: Task, step: Step) -> Task {
+fn step_of(task: Task, step: Step, earlier: [Id]) -> Task {
   Task {
     title: unicode.trim(step.title),
     minutes: step.minutes,
     day: task.day,
-    waits_on: task.waits_on,
+    waits_on: task.waits_on + earlier,
+    deadline: task.deadline,
     missed_day: task.missed_day,
   }
 }

@@ -22,9 +22,15 @@ test "a split needs two smaller steps, and room for them" {
   var review = reckoning_of([chore(60, monday + 1)])
   expect split(edit review, 0, steps_of([20])) fails Refusal.not_smaller
   expect split(edit review, 0, steps_of([1, 60])) fails Refusal.not_smaller
-  expect split(edit review, 0, steps_of([30, 31])) fails Refusal.no_room(monday + 1, 29)
+  expect split(edit review, 0, steps_of([30, 31])) fails Refusal.no_room(monday + 1, 60)
   split(edit review, 0, steps_of([30, 30]))
   expect review.plan.agenda.room(monday + 1) == 0
+}
+
+test "a task that's already late can be split" {
+  var review = reckoning_of([chore(60, monday + 1, deadline: monday)])
+  split(edit review, 0, steps_of([30, 30]))
+  expect review.plan.agenda.tasks.count((_, step) => step.is_past_deadline()) == 2
 }
 
 test "a reason allows just one more deferral" {

@@ -135,10 +135,14 @@ pub fn split(take week: Agenda, id: Id, next_id: Id, lengths: [Minutes]) -> Agen
       day: whole.day,
       waits_on,
       missed_day: whole.missed_day,
-      deadline: if is_last { whole.deadline } else { none },
+      deadline: whole.deadline,
     }
 
     if minutes >= whole.minutes or not suits(week, step_id, step, step.day) { return none }
+    for _, edit other in week.tasks {
+      if other.waits_on.has(id) and not is_last { other.waits_on.push(step_id) }
+    }
+
     week.tasks[step_id] = step
     waits_on.push(step_id)
   }
