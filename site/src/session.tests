@@ -144,3 +144,37 @@ test "a promise that's broken overnight counts once, however often the page is o
     morning.close()
   }
 }
+
+test "clearing the example doesn't erase the real tasks that another tab has put in its place" {
+  tab = open_tab("/")
+  tab.click("Tasks")
+  tab.click("Paste a list")
+  tab.type("One task on each line", "Try it out")
+  tab.click("Add 1 task")
+  tab.click("Clear it and use my own tasks")
+
+  other = open_tab("/")
+  other.click("Clear it and use my own tasks")
+  other.click("Clear it")
+  other.type("One task on each line", "Sand\nPaint")
+  other.click("Add 2 tasks")
+
+  tab.click("Clear it")
+  expect saved_in(tab).plan.agenda.tasks.map((_, task) => task.title) == ["Sand", "Paint"]
+  expect tab.count(css("dialog")) == 0
+}
+
+test "a tick doesn't erase who another tab has handed the task to" {
+  tab = open_with([job("Sand", 10, 1)])
+  change_unheard(tab, it => it.decide(0, :delegate("Sam", march_first + 3)))
+  tab.click("Sand")
+  expect saved_in(tab).task(0)?.status == :delegated("Sam")
+}
+
+test "a reason doesn't replace one that another tab has given" {
+  tab = open_with([Task { ..job("Garage", 50, 0), times_put_off: 3 }])
+  tab.type("Or say why it still deserves your time", "Hm")
+  change_unheard(tab, it => editing.reconsider(edit it, 0, "The car won’t fit"))
+  tab.click("Keep it, and allow one more deferral")
+  expect saved_in(tab).task(0)?.reason == "The car won’t fit"
+}
