@@ -10,6 +10,7 @@ import ./rules/editing
 import ./rules/plan { Plan }
 import ./rules/reckoning { Reckoning }
 import ./screens { Screen }
+import ./session
 import ./views/consequences
 import ./views/desk { Desk }
 import ./views/free_time { FreeTimeScreen }
@@ -31,6 +32,14 @@ claim never uses Plan.put except [
   editing.split,
   editing.tick,
   editing.reconsider,
+]
+
+// A change is only made to the plan that the person saw, unless it can't touch a task that's there.
+claim never uses session.change except [
+  session.change_as_shown,
+  starting.add,
+  free_time.set_free,
+  free_time.set_usual,
 ]
 
 view Page() {
