@@ -42,8 +42,8 @@ The page is written in Stet, whose pages are experimental. It has been tried onl
   matters, and allows one more deferral. The steps of a split start again from none.
 - Free time can't be set below what's already planned. Move a task first.
 - A pasted task counts as due yesterday, and as 30 minutes long if it doesn't say.
-- If midnight or another tab has changed the plan and the screen doesn't show that yet, a decision, an
-  edit or a split is refused, and you see the new preview. An open editor starts over if another tab
+- If midnight or another tab has changed the plan and the screen doesn't show that yet, any change to
+  a task is refused, and you see the new plan. An open editor starts over if another tab
   changes one of its fields.
 - A tick can't be taken back if that would break a rule, or push another task past its deadline.
 
@@ -100,7 +100,8 @@ Each has a task once, and never has an open task before one that it waits on.
 - A plan that's loaded, turned to another day, given other free time or given a split's steps is checked
   against the rules that this could break. That check is proved exact.
 - A new task's id isn't in use.
-- The plan that a decision, an edit or a split changes is the one that was on the screen.
+- The plan that's changed is the one that was on the screen. By a claim in site/src/app.stet, only
+  pasting a list and setting free time skip this check.
 
 ## What's only tested
 

@@ -61,9 +61,12 @@ pub fn change(make: pure fn(edit Reckoning) fails Refusal, report: Str = "") -> 
   true
 }
 
-// Makes a change that was previewed, unless the plan is no longer the one that the preview showed.
-// Midnight may have passed, or this tab may not have heard of another's change.
-pub fn change_as_shown(make: pure fn(edit Reckoning) fails Refusal, report: Str = "") -> Bool {
+// Makes a change, unless the plan is no longer the one that's on the screen. Midnight may have
+// passed, or this tab may not have heard of another's change.
+pub fn change_as_shown(
+  make: pure fn(edit Reckoning) fails Refusal,
+  report: Str = "",
+) -> ignorable Bool {
   shown = copy @agenda
   change(
     it => if it.plan.agenda == shown { make(edit it) } else { fail Refusal.out_of_date },

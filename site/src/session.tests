@@ -98,11 +98,12 @@ test "a split doesn't reopen a task that another tab has ticked off" {
 
 test "Undo keeps another tab's change, even one that this tab hadn't heard of" {
   tab = open_with([job("Sand", 10, 1), job("Weed", 10, 0)])
-  tab.click("Day lists")
+  tab.click("Free time")
   change_unheard(tab, it => it.decide(1, :defer(march_first + 1)))
-  tab.click("Sand")
+  tab.type("Free minutes on Fri, Mar 5", "0")
+  tab.press("enter")
   tab.click("Undo")
-  expect not tab.is_checked("Sand")
+  expect tab.value("Free minutes on Fri, Mar 5") == "60"
   expect saved_in(tab).task(1)?.day == march_first + 1
 }
 

@@ -3,6 +3,7 @@ import ./days { Day, FreeMinutes, FreeTime }
 import ./editing
 import ./plan { Plan }
 import ./reckoning { Reckoning }
+import ./refusals { Refusal }
 import ./tasks { Id, Minutes, Task }
 
 // The days are counted from today. A task that `follows` waits on the one above it.
@@ -93,6 +94,17 @@ pub fn example(today: Day) -> Reckoning {
 // How many tasks the visitor has added to the example, and would lose by clearing it.
 pub fn added_count(tried: Reckoning) -> Int {
   tried.plan.agenda.tasks.count((id, _) => id >= samples.size)
+}
+
+// `tried` is what the visitor agreed to lose. Another tab may have changed it while they were asked.
+pub fn clear(edit reckoning: Reckoning, tried: Reckoning) {
+  claim succeeds == (old reckoning == tried)
+  claim if fails { identical(reckoning, old reckoning) } else { reckoning.plan.agenda.tasks.is_empty() }
+
+  if reckoning != tried { fail Refusal.out_of_date }
+
+  // The ids go on from the example's, so that no new task is taken for one that was skipped there.
+  reckoning = Reckoning { plan: Plan(reckoning.today()), next_id: reckoning.next_id }
 }
 
 fn build(today: Day) -> Reckoning {

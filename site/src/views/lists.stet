@@ -70,7 +70,7 @@ view Item(id: Id, task: Task) {
           <input
             type="checkbox"
             checked={not task.is_open()}
-            on.change={session.change(it => editing.tick(edit it, id, checked))}
+            on.change={session.change_as_shown(it => editing.tick(edit it, id, checked))}
           />
           <span class="title">{task.title}</span>
         </label>

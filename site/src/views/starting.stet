@@ -3,8 +3,6 @@ import icons { Icon }
 import widgets/dialog
 import ../rules/example
 import ../rules/pasting { Pasted }
-import ../rules/plan { Plan }
-import ../rules/reckoning { Reckoning }
 import ../rules/tasks { usual_minutes }
 import ../screens
 import ../session
@@ -17,7 +15,8 @@ pub fn begin_pasting() { @is_pasting = true }
 action leave_example() {
   skip if running
 
-  added = example.added_count(session.reckoning)
+  tried = copy session.reckoning
+  added = example.added_count(tried)
   detail = "The {added.with_noun("task", "tasks")} that you added to it will go too."
   if added > 0
       and not await dialog.confirm(
@@ -29,8 +28,7 @@ action leave_example() {
     return
   }
 
-  // The ids go on from the example's, so that no new task is taken for one that was skipped there.
-  session.change(it => it = Reckoning { plan: Plan(it.today()), next_id: it.next_id })
+  if not session.change_as_shown(it => example.clear(edit it, tried)) { return }
   screens.show(:tasks)
   begin_pasting()
 }
