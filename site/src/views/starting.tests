@@ -51,3 +51,22 @@ test "saved text that can't be read is reported, and set aside" {
   settle(tab, css(".confirm"))
   expect tab.stored(:local, "reckoning.unread") == "damaged"
 }
+
+test "clearing the example asks first if that would lose free time or an edit" {
+  tab = open_tab("/")
+  if each(true, false) {
+    tab.click("Free time")
+    tab.type("Free minutes on a usual Sunday", "45")
+    tab.press("enter")
+  } else {
+    tab.click("Edit")
+    tab.type("What needs doing?", "Renew my visa")
+    tab.click("Save")
+  }
+
+  entered = tab.stored(:local, "reckoning")
+  tab.click("Clear it and use my own tasks")
+  expect tab.stored(:local, "reckoning") == entered and tab.is_visible("Clear the example?")
+  tab.click("Clear it")
+  expect tab.is_visible("Paste your overdue tasks")
+}
