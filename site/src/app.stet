@@ -7,6 +7,7 @@ import widgets/tooltips
 import ./commands
 import ./rules/consent { Consent }
 import ./rules/editing
+import ./rules/example
 import ./rules/plan { Plan }
 import ./rules/reckoning { Reckoning }
 import ./screens { Screen }
@@ -41,6 +42,11 @@ claim never uses session.change except [
   free_time.set_free,
   free_time.set_usual,
 ]
+
+// The example is only cleared unasked if there's nothing of the visitor's in it.
+claim before example.clear(_, cleared) {
+  example.is_untouched(cleared) returned true or dialog.confirm returned true
+}
 
 view Page() {
   var listener = shortcuts.Listener()

@@ -160,7 +160,9 @@ pub fn split(id: Id, steps: [Step]) -> Bool {
 }
 
 pub fn reconsider(id: Id, reason: Str) {
-  if session.change_as_shown(it => editing.reconsider(edit it, id, reason)) { Window.focus("headline") }
+  if session.change_as_shown(it => editing.reconsider(edit it, id, reason)) {
+    Window.focus("headline")
+  }
 }
 
 fn move_on() {

@@ -91,15 +91,22 @@ pub fn example(today: Day) -> Reckoning {
   build(today) catch _ { panic("the example breaks a rule") }
 }
 
+pub fn is_untouched(tried: Reckoning) -> Bool { tried == example(tried.today()) }
+
 // How many tasks the visitor has added to the example, and would lose by clearing it.
 pub fn added_count(tried: Reckoning) -> Int {
   tried.plan.agenda.tasks.count((id, _) => id >= samples.size)
 }
 
-// `tried` is what the visitor agreed to lose. Another tab may have changed it while they were asked.
+// `tried` is what the visitor agreed to lose. Another tab may have changed it while they were
+// asked.
 pub fn clear(edit reckoning: Reckoning, tried: Reckoning) {
   claim succeeds == (old reckoning == tried)
-  claim if fails { identical(reckoning, old reckoning) } else { reckoning.plan.agenda.tasks.is_empty() }
+  claim if fails {
+    identical(reckoning, old reckoning)
+  } else {
+    reckoning.plan.agenda.tasks.is_empty()
+  }
 
   if reckoning != tried { fail Refusal.out_of_date }
 
