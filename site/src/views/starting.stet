@@ -16,12 +16,10 @@ action leave_example() {
   skip if running
 
   tried = copy session.reckoning
-  added = example.added_count(tried)
-  detail = "The {added.with_noun("task", "tasks")} that you added to it will go too."
-  if added > 0
+  if not example.is_untouched(tried)
       and not await dialog.confirm(
         "Clear the example?",
-        detail,
+        what_goes(example.added_count(tried)),
         accept: "Clear it",
         is_destructive: true,
       ) {
@@ -31,6 +29,12 @@ action leave_example() {
   if not session.change_as_shown(it => example.clear(edit it, tried)) { return }
   screens.show(:tasks)
   begin_pasting()
+}
+
+fn what_goes(added: Int) -> Text {
+  changes = "Any changes that you made to its tasks or free time will be lost."
+  if added == 0 { return changes }
+  "{changes} The {added.with_noun("task", "tasks")} that you added to it will go too."
 }
 
 fn add(list: [Pasted]) {

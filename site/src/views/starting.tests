@@ -38,7 +38,7 @@ test "clearing the example asks first if that would lose the visitor's own tasks
   tab.type("One task on each line", "Sand\nPaint")
   tab.click("Add 2 tasks")
   tab.click("Clear it and use my own tasks")
-  expect tab.is_visible("The 2 tasks that you added to it will go too.")
+  expect tab.has_text(css("dialog"), "The 2 tasks that you added to it will go too.")
   tab.click("Cancel")
   expect tab.is_visible("Review 42 overdue")
 }
