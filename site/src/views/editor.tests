@@ -83,3 +83,17 @@ test "a form that was left open doesn't erase a deadline that another tab has se
   tab.click("Save")
   expect saved_in(tab).task(0) == job("Rent", 15, 0, deadline: 5)
 }
+
+test "a wait outlasts a mistaken tick, even if another wait is added meanwhile" {
+  tab = open_with([job("Sand", 10, 1), job("Paint", 10, 1, waits_on: [0]), job("Shop", 10, 1)])
+  tab.click("Sand")
+  tab.click("Tasks")
+  tab.click("Edit Paint")
+  tab.type("Waits on", "Shop")
+  tab.click(role(:option, "Shop"))
+  tab.click("Save")
+  tab.click("Day lists")
+  tab.click("Sand")
+  tab.click("Review Sand")
+  expect tab.texts(css(".pushes .title")) == ["Paint"]
+}
