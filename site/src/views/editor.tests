@@ -97,3 +97,25 @@ test "a wait outlasts a mistaken tick, even if another wait is added meanwhile" 
   tab.click("Review Sand")
   expect tab.texts(css(".pushes .title")) == ["Paint"]
 }
+
+test "adding or removing a wait leaves the others, whatever has become of their tasks" {
+  status = each(tasks.Status.to_do, :ticked, :delegated("Sam"))
+  is_adding = each(true, false)
+  tab = open_with([
+    Task { ..job("Sand", 10, 1), status },
+    job("Shop", 10, 1),
+    job("Paint", 10, 1, waits_on: if is_adding { [0] } else { [0, 1] }),
+  ])
+  tab.click("Tasks")
+  tab.click("Edit Paint")
+  if is_adding {
+    tab.type("Waits on", "Shop")
+    tab.click(role(:option, "Shop"))
+  } else {
+    tab.press_in("Waits on", "backspace")
+  }
+
+  tab.click("Save")
+  wanted: List<Id> = if is_adding { [0, 1] } else { [0] }
+  expect saved_in(tab).task(2) == job("Paint", 10, 1, waits_on: wanted)
+}
