@@ -109,6 +109,8 @@ fn option_for(id: Id) -> combobox.Option {
 view WaitsOn(id: Id, edit chosen: List<Id>) {
   var search = ""
 
+  // A wait on a task that's ticked off isn't shown, but counts again if the tick is taken back.
+  live hidden = @chosen.filter(other => not session.agenda.is_open(other))
   live ruled_out = chains.followers(session.agenda, id) + [id]
   live matches = session.agenda.tasks.filter(
     (other, task) => task.is_open()
@@ -126,7 +128,7 @@ view WaitsOn(id: Id, edit chosen: List<Id>) {
         .map(other => option_for(other))}
       options={@matches.map((other, _) => option_for(other))}
       on.search={@search = value}
-      on.change={@chosen = value.filter_map(option => option.value.to_int())}
+      on.change={@chosen = @hidden + value.filter_map(option => option.value.to_int())}
     />
   </div>
 }
