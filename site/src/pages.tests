@@ -47,11 +47,20 @@ pub fn saved_in(tab: BrowserTab) -> Reckoning {
   json.try_decode<Reckoning>(tab.stored(:local, "reckoning") else "") else panic("nothing is saved")
 }
 
+// Another tab makes a change.
+pub fn change_heard(tab: BrowserTab, make: fn(edit Reckoning) fails Refusal) {
+  tab.store(:local, "reckoning", changed_text(tab, make))
+}
+
 // Another tab makes a change that this one doesn't hear of, as happens while a tab is frozen.
 pub fn change_unheard(tab: BrowserTab, make: fn(edit Reckoning) fails Refusal) {
+  tab.store(:local, "reckoning", changed_text(tab, make), is_heard: false)
+}
+
+fn changed_text(tab: BrowserTab, make: fn(edit Reckoning) fails Refusal) -> Text {
   var saved = saved_in(tab)
   make(edit saved)
-  tab.store(:local, "reckoning", json.encode(saved), is_heard: false)
+  json.encode(saved)
 }
 
 // The page reads the date once a minute. After this it next does so at 00:00:30, so waiting for 40

@@ -1,6 +1,8 @@
 // What's being typed outlasts midnight, and whatever another tab does meanwhile.
 import test_tabs { open_tab, wait }
-import ./pages { job, march_first, open_with, saved_in }
+import ./pages { change_heard, job, march_first, open_with, saved_in }
+import ./rules/editing
+import ./rules/tasks { Task }
 
 with test_tabs
 
@@ -34,4 +36,46 @@ test "free minutes that are typed as a week ends go to their own day" {
   wait(2m)
   tab.press("enter")
   expect saved_in(tab).plan.agenda.free.exceptions.keys() == [march_first + 9]
+}
+
+// Each field on the card, with the button that shows it and something to type there.
+table Field | button: Str | label: Str                               | typed: Str {
+  title     | "Edit"      | "What needs doing?"                      | "Loft"
+  minutes   | "Edit"      | "Minutes it takes"                       | "25"
+  deadline  | "Edit"      | "Firm deadline, if any"                  | "2027-03-20"
+  step      | "Split"     | "Step 1"                                 | "One box"
+  reason    | "Defer"     | "Or say why it still deserves your time" | "It leaks"
+  person    | "Delegate"  | "Who will do it?"                        | "Sam"
+}
+
+type Interruption = midnight | more_pressing_task | same_task_edited
+
+test "no interruption empties a field on the card" {
+  field = each(Field.all)
+  tab = open_with([
+    Task { ..job("Attic", 50, 0), times_put_off: 3 },
+    job("Rent", 10, 1, deadline: 5),
+  ])
+  pages.reload_just_before_midnight(tab)
+  tab.click(field.button)
+  tab.type(field.label, field.typed)
+  match each(Interruption.all) {
+    :midnight => wait(2m)
+    :more_pressing_task => change_heard(tab, it => _ = editing.add(edit it, job("Tax", 10, -9)))
+    :same_task_edited => {
+      edited = Task { ..job("Roof", 40, 0, deadline: 9), times_put_off: 3 }
+      change_heard(tab, it => it.plan.put(0, edited))
+    }
+  }
+
+  expect tab.value(field.label) == field.typed
+}
+
+test "saving an untouched editor undoes nothing that another tab did" {
+  tab = open_with([job("Attic", 50, 0), job("Ladder", 10, 0)])
+  tab.click("Edit")
+  edited = job("Roof", 40, 0, waits_on: [1], deadline: 9)
+  change_heard(tab, it => it.plan.put(0, edited))
+  tab.click("Save")
+  expect saved_in(tab).task(0) == edited
 }
