@@ -43,8 +43,8 @@ The page is written in Stet, whose pages are experimental. It has been tried onl
 - Free time can't be set below what's already planned. Move a task first.
 - A pasted task counts as due yesterday, and as 30 minutes long if it doesn't say.
 - If midnight or another tab has changed the plan and the screen doesn't show that yet, any change to
-  a task is refused, and you see the new plan. An open editor starts over if another tab
-  changes one of its fields.
+  a task is refused, and you see the new plan. What you're typing stays, unless another tab deals with
+  that very task. In an open editor, the fields that you haven't changed follow the other tab.
 - A tick can't be taken back if that would break a rule, or push another task past its deadline.
 
 ## What's proved

@@ -31,9 +31,16 @@ var requested: Id? = none
 var skipped: List<Id> = []
 var last_choice = Choice { id: none }
 
+// The task that `hold` keeps on the card, and how many changes this tab had made by then.
+var held: (Id, Int)? = none
+
 pub live queue = session.reckoning.queue().sorted_by(id => @skipped.find(id) else -1)
 
 live current_id = if @requested is some(id) and session.agenda.is_open(id) {
+  some(id)
+} else if @held is some((id, changes))
+    and changes == session.changes_made
+    and session.agenda.is_open(id) {
   some(id)
 } else {
   copy @queue.first()
@@ -106,6 +113,10 @@ pub fn neighbor(direction: Int) -> Day? {
   none
 }
 
+// Keeps this task on the card until the person changes the plan or moves on. Otherwise midnight or
+// another tab could reorder the queue, and take away what's being typed.
+pub fn hold() { @held = @current_id.map(id => (id, session.changes_made)) }
+
 pub fn choose(verb: Verb) {
   @last_choice = Choice { id: @current_id, verb, person: @choice.person }
 }
@@ -167,6 +178,7 @@ pub fn reconsider(id: Id, reason: Str) {
 
 fn move_on() {
   @requested = none
+  @held = none
   @last_choice = Choice { id: none }
   Window.focus("headline")
 }

@@ -16,6 +16,9 @@ var history = History<Reckoning>.new(max_steps: 200)
 // A sentence about the last change, if it was a decision.
 pub var news = ""
 
+// How many changes this tab has made, undone or redone.
+pub var changes_made = 0
+
 live saved = storage.slot("reckoning", example(@device_day), on.outside_change: forget_history())
 
 pub live reckoning = turned(@saved.value, @device_day)
@@ -57,7 +60,7 @@ pub fn change(make: pure fn(edit Reckoning) fails Refusal, report: Str = "") -> 
   }
 
   if @reckoning != before { @history.record(before) }
-  @news = report
+  note_change(report)
   true
 }
 
@@ -79,7 +82,7 @@ pub fn undo() {
   var restored = copy @saved.value
   if not @history.undo(edit restored) { return }
   @saved.set(restored)
-  @news = "Undone."
+  note_change("Undone.")
 }
 
 pub fn redo() {
@@ -87,7 +90,12 @@ pub fn redo() {
   var restored = copy @saved.value
   if not @history.redo(edit restored) { return }
   @saved.set(restored)
-  @news = "Redone."
+  note_change("Redone.")
+}
+
+fn note_change(report: Str) {
+  @changes_made += 1
+  @news = report
 }
 
 // Undo would otherwise erase what another tab has done. This tab may not have heard of that yet,

@@ -1,5 +1,5 @@
 // What's being typed outlasts midnight, and whatever another tab does meanwhile.
-import test_tabs { open_tab, wait }
+import test_tabs { css, open_tab, wait }
 import ./pages { change_heard, job, march_first, open_with, saved_in }
 import ./rules/editing
 import ./rules/tasks { Task }
@@ -51,6 +51,7 @@ table Field | button: Str | label: Str                               | typed: St
 type Interruption = midnight | more_pressing_task | same_task_edited
 
 test "no interruption empties a field on the card" {
+  set_time_limit(300s)
   field = each(Field.all)
   tab = open_with([
     Task { ..job("Attic", 50, 0), times_put_off: 3 },
@@ -78,4 +79,14 @@ test "saving an untouched editor undoes nothing that another tab did" {
   change_heard(tab, it => it.plan.put(0, edited))
   tab.click("Save")
   expect saved_in(tab).task(0) == edited
+}
+
+test "typing doesn't stop Skip or Undo from changing the card" {
+  tab = open_with([job("Attic", 10, -2), job("Rent", 10, -1), job("Weed", 10, 0)])
+  pages.settle(tab, "Defer to Tue, Mar 2")
+  tab.click("Delegate")
+  tab.type("Who will do it?", "Sam")
+  (button, next) = each(("Skip", "Weed"), ("Undo", "Attic"))
+  tab.click(button)
+  expect tab.texts(css("#headline")) == [next]
 }

@@ -14,10 +14,16 @@ import ../rules/chains
 pub view Card(id: Id, task: Task) {
   var is_editing = false
 
-  <article class="task-card sheet" class.on-pile={review.queue.size > 1}>
+  // Picking a task to wait on isn't an input event.
+  fn begin_editing() {
+    review.hold()
+    @is_editing = true
+  }
+
+  <article class="task-card sheet" class.on-pile={review.queue.size > 1} on.input={review.hold()}>
     <header>
       <p class="due">{due_line(task)}</p>
-      <button class="ghost small" on.click={@is_editing = true}>
+      <button class="ghost small" on.click={begin_editing()}>
         <Icon name={icons.pencil}/>"Edit"
       </button>
       <SplitButton id={id} task={task} class="ghost small">"Split"</SplitButton>

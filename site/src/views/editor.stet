@@ -20,30 +20,34 @@ fn save(id: Id?, task: Task, agreed: Consent) -> Bool {
   session.change_as_shown(it => editing.save(edit it, id, task, agreed))
 }
 
+fn deadline_of(task: Task) -> Date? { task.deadline.map(day => Date.from_day_number(day)) }
+
 // `id` is none for a new task. Only then can its day and its history be typed, or this form would
 // be a way round the review.
 pub view Editor(id: Id?, task: Task, on.close) {
-  // The form starts over if another tab changes one of its fields, or saving would undo that.
-  <Form
-    key={(task.title, task.minutes, task.deadline, copy task.waits_on)}
-    id={id}
-    task={task}
-    on.close={on.close()}
-  />
-}
-
-view Form(id: Id?, task: Task, on.close) {
   var title = task.title
   var minutes: Minutes? = task.minutes
   var due: Date? = Date.from_day_number(task.day)
   var times_put_off: Size? = task.times_put_off
-  var deadline = task.deadline.map(day => Date.from_day_number(day))
+  var deadline = deadline_of(task)
   var waits_on = task.waits_on
   var agreed = Consent()
+  var last_seen = task
 
   live place = id else session.reckoning.next_id
   live draft = read_fields()
   live outlook = @draft.map(filled => editing.outlook_of_saving(session.reckoning, @place, filled))
+
+  // A field that's untouched follows another tab's changes, or saving would undo them.
+  task follow_other_tabs {
+    restart on task
+
+    if @title == @last_seen.title { @title = task.title }
+    if @minutes == @last_seen.minutes { @minutes = task.minutes }
+    if @deadline == deadline_of(@last_seen) { @deadline = deadline_of(task) }
+    if @waits_on == @last_seen.waits_on { @waits_on = task.waits_on }
+    @last_seen = task
+  }
 
   fn read_fields() -> Task? {
     if unicode.trim(@title).is_empty() { return none }

@@ -43,7 +43,7 @@ pub view FreeTimeScreen() {
   <section class="sheet">
     <h3>"Particular days"</h3>
     <div class="week">
-      for offset in 0..@weeks * 7 { <DayField day={@monday + offset}/> }
+      for day in @monday..@monday + @weeks * 7 { <DayField day={day}/> }
     </div>
     <button class="ghost small" on.click={@weeks += 1}>"Show another week"</button>
   </section>
