@@ -39,3 +39,22 @@ test "a new task can arrive already stuck" {
   tab.click("Review Loft")
   expect tab.is_visible("1 day overdue") and tab.is_visible("Split it into smaller steps")
 }
+
+test "the page opens the day after a broken promise, even with the largest count of put-offs" {
+  tab = open_taxes()
+  tab.click("Tasks")
+  tab.click("Add a task")
+  tab.type("What needs doing?", "Attic")
+  tab.type("Times put off so far", "72057594037927936")
+  tab.click("Save")
+  tab.click("Review Attic")
+  tab.click("Do")
+  pages.settle(tab, "Put it on today’s list")
+  tab.close()
+  test_tabs.wait(24h)
+
+  morning = test_tabs.open_tab("/")
+  morning.click("Tasks")
+  morning.click("Review Attic")
+  expect morning.is_visible("Split it into smaller steps")
+}
