@@ -7,6 +7,7 @@ import ./chains { has_no_circle }
 // A day's tasks in an order that they can be done in, since a task has more followers than any
 // that waits on it.
 pub fn list_for(agenda: Agenda, day: Day) -> List<Id> {
+  claim never panics
   claim every id: Id { result.has(id) == (agenda.tasks.get(id)?.day == day) }
   claim result.all_distinct(id => id)
 
@@ -39,6 +40,7 @@ fn awaited_first(agenda: Agenda, ids: [Id]) -> List<Id> {
 
 // Today, and each later day that has a task.
 pub fn listed_days(agenda: Agenda) -> List<Day> {
+  claim never panics
   claim every _, task in agenda.tasks { task.day < agenda.today or result.has(task.day) }
   claim every at in 1..result.size { result[at - 1] < result[at] }
 

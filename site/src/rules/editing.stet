@@ -222,6 +222,8 @@ pub fn set_usually_free(edit reckoning: Reckoning, weekday: Int, minutes: FreeMi
 
 // What saving a new or corrected task would do, without saving it.
 pub fn outlook_of_saving(reckoning: Reckoning, id: Id, task: Task) -> Outlook {
+  claim never panics
+
   before = reckoning.plan.agenda
   :possible(knock_on.preview(before, id, fitted(before, id, task)) catch why {
     return :refused(why)

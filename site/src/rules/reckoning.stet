@@ -30,6 +30,7 @@ pub fn Reckoning.task(self, id: Id) -> Task? { copy @plan.agenda.tasks.get(id) }
 
 // What a decision would do, without making it.
 pub fn Reckoning.outlook(self, id: Id, decision: Decision) -> Outlook {
+  claim never panics
   claim if result is :refused(why) {
     match @task(id) {
       some(task) => is_cause(@plan.agenda, id, task, decision, why)
@@ -68,6 +69,7 @@ spec fn puts_off(task: Task, day: Day, today: Day) -> Bool {
 // The plan may have changed since `agreed` was given, so it's checked against the plan as it is
 // now.
 pub fn Reckoning.decide(edit self, id: Id, decision: Decision, agreed: Consent = Consent()) {
+  claim never panics
   claim if fails { identical(self, old self) }
 
   // What happens is just what was previewed, and nothing else stops a decision.
@@ -153,6 +155,7 @@ spec fn is_as_decided(task: Task, decision: Decision, today: Day) -> Bool {
 // keeps a task after those that it waits on, which have more followers.
 pub fn Reckoning.queue(self) -> List<Id> {
   spec tasks = @plan.agenda.tasks
+  claim never panics
   claim every id: Id {
     result.has(id) == (tasks.has(id) and tasks[id].is_overdue(@today()))
   }
@@ -169,6 +172,7 @@ pub fn Reckoning.queue(self) -> List<Id> {
 // day that its tasks would overfill, the plan stays on the later one.
 pub fn Reckoning.turn_to(edit self, today: Day) {
   spec before = (old self).plan.agenda
+  claim never panics
 
   // A later day always starts. If the day doesn't change then nothing does.
   claim @today() == today or (today < before.today and identical(self, old self))
