@@ -50,7 +50,8 @@ The page is written in Stet, whose pages are experimental. It has been tried onl
 ## What's proved
 
 These claims are in site/src/rules, which has no state or views. They cover the calls that return.
-Working out a move's pushes is proved to end, but it isn't proved that the code never panics.
+Working out a move's pushes is proved to end. Starting a new day, previewing a decision or an edit,
+deciding, and making the queue and the lists are proved never to panic. The rest of the code isn't.
 
 **Every plan** keeps rule 1 from today on. Among the tasks that aren't ticked off, it keeps rule 2 and
 has no circle of waits.
@@ -70,9 +71,9 @@ has no circle of waits.
   back. It keeps its title, minutes, waits and deadline, and the free time stays as it was.
 - The day that deferring offers has room, and no earlier one would do, counting from tomorrow, or from
   the day after a planned task's.
-- A decision to put off a task adds one to its count, and is refused from three on unless the task is
-  marked as reconsidered. It uses up that mark, and no other decision changes either. Reconsidering
-  needs a reason, and keeps the count.
+- A deferral that puts off a task adds one to its count, up to 2^56, and is refused from three on unless
+  the task is marked as reconsidered. It uses up that mark, and no other decision changes either.
+  Reconsidering needs a reason, and keeps the count.
 - A decision's preview is only refused for a reason that's true: the task is gone or stuck, the name is
   blank, the day is too soon, too full or before what the task waits on, or a task that it pushes finds
   no room in 365 days. That last doesn't say that no other order of pushes would have found room.

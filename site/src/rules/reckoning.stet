@@ -102,7 +102,7 @@ pub fn Reckoning.decide(edit self, id: Id, decision: Decision, agreed: Consent =
     if succeeds and puts_off(was, day, @today()) {
       (was.times_put_off < 3 or was.is_reconsidered)
         and @task(id) is some(now)
-        and now.times_put_off == was.times_put_off + 1
+        and now.times_put_off == min(was.times_put_off + 1, Size.largest())
         and not now.is_reconsidered
     }
   }
@@ -210,6 +210,6 @@ pub fn Reckoning.turn_to(edit self, today: Day) {
 
 spec fn is_counted(was: Task, now: Task) -> Bool {
   count = now.times_put_off
-  count == was.times_put_off + 1
+  count == min(was.times_put_off + 1, Size.largest())
     and now == Task { ..was, times_put_off: count, is_promised: false, is_reconsidered: false }
 }

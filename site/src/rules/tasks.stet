@@ -82,5 +82,10 @@ pub fn Task.pushed_to(self, day: Day, today: Day) -> Task {
 pub fn Task.is_stuck(self) -> Bool { @times_put_off >= put_off_limit and not @is_reconsidered }
 
 pub fn Task.put_off(take self) -> Task {
-  Task { ..self, times_put_off: @times_put_off + 1, is_promised: false, is_reconsidered: false }
+  Task {
+    ..self,
+    times_put_off: @times_put_off.plus_capped(1),
+    is_promised: false,
+    is_reconsidered: false,
+  }
 }
