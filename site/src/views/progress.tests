@@ -36,3 +36,12 @@ test "each task's piece of the strip is as wide as the task is long" {
   decided = tab.bounding_box(css(".strip .verdict-deferred")).width
   expect (decided / tab.bounding_box(css(".strip .current")).width * 20.0).round() == 60.0
 }
+
+test "the keyboard can find out which task was dropped" {
+  tab = open_with([job("Paint", 45, -2), job("Weed", 20, -1), job("Knit", 5, 0)])
+  tab.click("Drop")
+  settle(tab, "Drop it for good")
+  settle(tab, "Defer to Tue, Mar 2")
+  tab.press_in("Decided so far", "enter")
+  expect tab.is_visible("Dropped: Paint")
+}
