@@ -45,3 +45,20 @@ test "the keyboard can find out which task was dropped" {
   tab.press_in("Decided so far", "enter")
   expect tab.is_visible("Dropped: Paint")
 }
+
+test "every kind of decision that the strip shows to a mouse is listed for the keyboard" {
+  tab = open_with(List.filled_by(6, at => job("Chore {at}", 10, 0)))
+  pages.change_heard(tab, it => {
+    it.decide(0, :do_today)
+    it.decide(1, :defer(it.today() + 1))
+    it.decide(2, :delegate("Sam", it.today()))
+    it.decide(3, :drop)
+    it.decide(4, :finish)
+  })
+
+  tips = Verdict.all.filter_map(
+    verdict => tab.attribute(css(".strip .verdict-{verdict.name}"), "data-tip")
+  )
+  tab.press_in("Decided so far", "enter")
+  expect tab.texts(css(".decided li")) == tips and tips.size == Verdict.all.size
+}
