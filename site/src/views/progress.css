@@ -13,6 +13,9 @@
 .strip span { border-radius: 3px; background: var(--color, light-dark(#dccfb6, #454037)); box-shadow: 0 0 0 2px var(--desk) }
 .strip .current { --color: var(--late) }
 
+.decided { width: 100%; margin: 0; padding: 0; border: 0; color: var(--muted-foreground); font-size: 0.85rem }
+.decided summary { width: fit-content; padding: 0 }
+
 .summary { display: flex; flex-wrap: wrap; justify-content: space-between; align-items: end; gap: 1.25rem 3rem; padding: 1.5rem clamp(1rem, 3vw, 2rem) }
 .verdict { display: grid; justify-items: start; gap: 0.3rem }
 h2 { font-size: clamp(1.8rem, 6vw, 2.4rem); outline: none; scroll-margin-top: 6rem }

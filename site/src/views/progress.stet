@@ -36,7 +36,21 @@ pub view Progress() {
         ></span>
       }
     </div>
+    <Decided/>
   </section>
+}
+
+// What the strip's tooltips say, for someone without a mouse.
+view Decided() {
+  if session.reckoning.log.is_empty() { return }
+  <details class="decided">
+    <summary>"Decided so far"</summary>
+    <ol>
+      for id, entry in session.reckoning.log key id {
+        <li>"{entry.verdict.label}: {entry.title}"</li>
+      }
+    </ol>
+  </details>
 }
 
 pub view Summary() {
