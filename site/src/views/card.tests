@@ -103,3 +103,10 @@ test "a skipped task comes round again" {
   settle(tab, "Defer to Tue, Mar 2")
   expect tab.texts(css("#headline")) == ["Receipts"] and tab.is_disabled("Skip")
 }
+
+test "splitting a delegated task says that it takes it back" {
+  tab = open_with([Task { ..job("Mow", 40, 3), status: :delegated("Sam") }])
+  tab.click("Review Mow")
+  tab.click("Split")
+  expect tab.has_text(css("dialog"), "This takes it back from Sam.")
+}
