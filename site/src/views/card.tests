@@ -104,9 +104,10 @@ test "a skipped task comes round again" {
   expect tab.texts(css("#headline")) == ["Receipts"] and tab.is_disabled("Skip")
 }
 
-test "splitting a delegated task says that it takes it back" {
+test "whatever makes a delegated task the person's own says that it takes it back" {
   tab = open_with([Task { ..job("Mow", 40, 3), status: :delegated("Sam") }])
   tab.click("Review Mow")
-  tab.click("Split")
-  expect tab.has_text(css("dialog"), "This takes it back from Sam.")
+  (button, form) = each(("Do", ".choices"), ("Defer", ".choices"), ("Split", "dialog"))
+  tab.click(button)
+  expect tab.has_text(css(form), "This takes it back from Sam.")
 }
