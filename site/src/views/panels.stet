@@ -8,6 +8,7 @@ import ../session
 import ../words
 import ./consequences { Consequences }
 import ./free_time
+import ./parts { TakenBack }
 import ./stuck { SplitButton, StuckPanel }
 import ../rules/chains
 
@@ -17,6 +18,7 @@ pub view DoPanel(id: Id, task: Task) {
 
   <DecisionForm label="Put it on today’s list">
     <p>"It takes {words.length(task.minutes)}, and today has {words.length(@room)} left for it."</p>
+    <TakenBack task={task}/>
     if @room < task.minutes and @enough is some(minutes) {
       <button type="button" class="detour" on.click={free_time.set_free(session.today, minutes)}>
         "I can find {words.length(task.minutes - @room)} more today"
@@ -41,7 +43,7 @@ pub view DeferPanel(id: Id, task: Task) {
         day={day}
         caption={if review.offer == day { offered } else { "Your choice of day" }}
       />
-      if task.status is :delegated(person) { <p>"This takes it back from {person}."</p> }
+      <TakenBack task={task}/>
     </DecisionForm>
   } else {
     <p class="alert warning">

@@ -15,6 +15,10 @@ pub view DeadlineBadge(task: Task) {
   </span>
 }
 
+pub view TakenBack(task: Task) {
+  if task.status is :delegated(person) { <p>"This takes it back from {person}."</p> }
+}
+
 // Puts any open task on the review's card, whether it's overdue or not.
 pub view ReviewButton(id: Id, title: Str, ...button) {
   <button

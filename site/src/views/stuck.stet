@@ -7,6 +7,7 @@ import ../rules/editing { Step }
 import ../rules/tasks { Id, Minutes, Task }
 import ../session
 import ../words
+import ./parts { TakenBack }
 
 pub view StuckPanel(id: Id, task: Task) {
   var reason = ""
@@ -77,6 +78,7 @@ view SplitDialog(id: Id, task: Task, on.close) {
       <p class="muted">
         "Make the first step too small to put off. Each waits on the one before it."
       </p>
+      <TakenBack task={task}/>
       for at, _ in @drafts key at {
         <div class="step">
           <input
