@@ -35,6 +35,16 @@ claim never uses Plan.put except [
   editing.reconsider,
 ]
 
+// Nor does one build a plan of its own, or win room by changing the free time.
+claim never uses Plan.checked except [Plan.from_stand_in, Reckoning.turn_to, editing.split]
+claim never uses Plan.new except [example.example, example.clear]
+
+claim never uses Plan.set_free except [
+  editing.set_free_on,
+  editing.set_usually_free,
+  example.example,
+]
+
 // A change is only made to the plan that the person saw, unless it can't touch a task that's there.
 claim never uses session.change except [
   session.change_as_shown,

@@ -32,6 +32,7 @@ pub fn add(edit reckoning: Reckoning, task: Task, agreed: Consent = Consent()) -
   }
 
   claim if succeeds { reckoning.task(result) == task }
+  claim reckoning.plan.agenda.has_calendar_of(old reckoning.plan.agenda)
   claim only_pushed(old reckoning.plan.agenda, reckoning.plan.agenda, old reckoning.next_id)
   claim has_consent(old reckoning.plan.agenda, reckoning.plan.agenda, agreed)
 
@@ -43,6 +44,7 @@ pub fn add(edit reckoning: Reckoning, task: Task, agreed: Consent = Consent()) -
 
 pub fn tick(edit reckoning: Reckoning, id: Id, is_done: Bool) {
   claim if fails { identical(reckoning, old reckoning) }
+  claim reckoning.plan.agenda.has_calendar_of(old reckoning.plan.agenda)
   claim only_pushed(old reckoning.plan.agenda, reckoning.plan.agenda, id)
   claim has_consent(old reckoning.plan.agenda, reckoning.plan.agenda, Consent())
   claim if succeeds {
@@ -56,6 +58,7 @@ pub fn tick(edit reckoning: Reckoning, id: Id, is_done: Bool) {
 
 pub fn reconsider(edit reckoning: Reckoning, id: Id, typed: Str) {
   claim if fails { identical(reckoning, old reckoning) }
+  claim reckoning.plan.agenda.has_calendar_of(old reckoning.plan.agenda)
   claim only_pushed(old reckoning.plan.agenda, reckoning.plan.agenda, id)
 
   // It takes a reason, and leaves the task's day and its count of put-offs as they were.
@@ -209,12 +212,26 @@ pub fn split_refusal(take trial: Reckoning, id: Id, steps: [Step]) -> Refusal? {
 }
 
 pub fn set_free_on(edit reckoning: Reckoning, day: Day, minutes: FreeMinutes) {
+  spec before = (old reckoning).plan.agenda
+  claim identical(reckoning.plan.agenda.tasks, before.tasks)
+  claim every other: Day {
+    reckoning.plan.agenda.free.on(other)
+      == if succeeds and other == day { minutes } else { before.free.on(other) }
+  }
+
   var free = copy reckoning.plan.agenda.free
   free.set(day, minutes)
   reckoning.plan.set_free(free)
 }
 
 pub fn set_usually_free(edit reckoning: Reckoning, weekday: Int, minutes: FreeMinutes) {
+  spec before = (old reckoning).plan.agenda
+  claim identical(reckoning.plan.agenda.tasks, before.tasks)
+  claim every day: Day {
+    is_set = succeeds and days.weekday(day) == weekday and not before.free.exceptions.has(day)
+    reckoning.plan.agenda.free.on(day) == if is_set { minutes } else { before.free.on(day) }
+  }
+
   var free = copy reckoning.plan.agenda.free
   free.usual[weekday] = minutes
   reckoning.plan.set_free(free)
@@ -234,6 +251,7 @@ pub fn outlook_of_saving(reckoning: Reckoning, id: Id, task: Task) -> Outlook {
 pub fn save(edit reckoning: Reckoning, id: Id?, task: Task, agreed: Consent) {
   spec place = id else old reckoning.next_id
   claim if fails { identical(reckoning, old reckoning) }
+  claim reckoning.plan.agenda.has_calendar_of(old reckoning.plan.agenda)
   claim only_pushed(old reckoning.plan.agenda, reckoning.plan.agenda, place)
   claim has_consent(old reckoning.plan.agenda, reckoning.plan.agenda, agreed)
 

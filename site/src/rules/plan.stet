@@ -50,7 +50,7 @@ pub fn Plan.put(edit self, id: Id, task: Task, agreed: Consent = Consent()) {
 }
 
 // The third rule: no task is put past its firm deadline without consent for that very day. That
-// goes for a new task too, and for one whose deadline is changed.
+// goes for a new task too, and for one that a new deadline makes late.
 pub spec fn has_consent(before: Agenda, after: Agenda, agreed: Consent) -> Bool {
   every id, now in after.tasks {
     if now.deadline is some(deadline) and now.day > deadline {
