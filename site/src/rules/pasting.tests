@@ -24,3 +24,11 @@ test "only a line that has one before it can follow" {
 test "no text gives a task without a title" (text: Text) {
   expect read_list(text + each("", "5m", " 1h)")).all(pasted => not pasted.title.is_blank())
 }
+
+test "a zero-width character makes no task, and doesn't hide a wait or a length" {
+  mark = each("\u{200b}", "\u{200d}", "\u{2060}")
+  expect read_list("Sand 5m{mark}\n{mark}\n- {mark}\n{mark}then Paint") == [
+    Pasted { title: "Sand", minutes: 5, follows: false },
+    Pasted { title: "Paint", minutes: none, follows: true },
+  ]
+}

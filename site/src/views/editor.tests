@@ -14,7 +14,7 @@ test "a shorter estimate gets an earlier offer" {
 test "a half filled form can't be saved, and Cancel forgets it" {
   tab = open_taxes()
   tab.click("Edit")
-  tab.type(each("What needs doing?", "Minutes it takes"), " ")
+  tab.type(each("What needs doing?", "Minutes it takes"), each(" ", "\u{200b}"))
   expect tab.is_disabled("Save")
   tab.click("Cancel")
   tab.click("Edit")
