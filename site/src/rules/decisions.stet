@@ -39,7 +39,7 @@ pub fn decided(task: Task, decision: Decision, today: Day) -> Task? {
     }
     :delegate(person, back) => {
       name = unicode.trim(person)
-      if name.is_empty() { fail Refusal.left_blank }
+      if name.is_blank() { fail Refusal.left_blank }
       if back < today { fail Refusal.too_soon }
       Task { ..mine, day: back, status: :delegated(name) }
     }

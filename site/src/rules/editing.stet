@@ -67,12 +67,12 @@ pub fn reconsider(edit reckoning: Reckoning, id: Id, typed: Str) {
       and reckoning.task(id) is some(now)
       and now == Task { ..was, reason: now.reason, is_reconsidered: true }
       and now.reason == unicode.trim(typed)
-      and now.reason != ""
+      and not now.reason.is_blank()
   }
 
   task = reckoning.task(id) else fail Refusal.gone
   reason = unicode.trim(typed)
-  if reason.is_empty() { fail Refusal.left_blank }
+  if reason.is_blank() { fail Refusal.left_blank }
   reckoning.plan.put(id, Task { ..task, reason, is_reconsidered: true })
 }
 
@@ -131,7 +131,7 @@ pub fn split(edit reckoning: Reckoning, id: Id, steps: [Step]) {
   if not reckoning.plan.agenda.is_open(id) { fail Refusal.gone }
   task = copy reckoning.plan.agenda.tasks[id]
   if steps.size < 2 or steps.any(step => step.minutes >= task.minutes) { fail Refusal.not_smaller }
-  if steps.any(step => unicode.trim(step.title).is_empty()) { fail Refusal.left_blank }
+  if steps.any(step => step.title.is_blank()) { fail Refusal.left_blank }
 
   added = List.filled_by(steps.size - 1, at => reckoning.next_id + at)
   prove added == range_list(first, first + steps.size - 1)

@@ -14,19 +14,22 @@ const hour_units: List<Text> = ["hours", "hour", "hrs", "hr", "h"]
 pub fn read_list(text: Str) -> List<Pasted> {
   var found = List<Pasted>()
   for line in text.lines() {
-    bare = without_bullet(unicode.trim(line.replace("\t", " ")))
+    bare = without_bullet(trim_blanks(line.replace("\t", " ")))
     if bare.is_empty() { continue }
     after_then = bare.strip_prefix("then ") else bare.strip_prefix("Then ")
-    (title, minutes) = cut_length(unicode.trim(after_then else bare))
+    (title, minutes) = cut_length(trim_blanks(after_then else bare))
     found.push(Pasted { title, minutes, follows: after_then is not none and not found.is_empty() })
   }
 
   found
 }
 
+// `unicode.trim` would leave the zero-width characters that copied text often has.
+fn trim_blanks(text: Str) -> Str { unicode.trim_where(text, char => "{char}".is_blank()) }
+
 fn without_bullet(line: Str) -> Text {
   for bullet in bullets {
-    if line.strip_prefix(bullet) is some(rest) { return unicode.trim(rest) }
+    if line.strip_prefix(bullet) is some(rest) { return trim_blanks(rest) }
   }
 
   line

@@ -56,7 +56,7 @@ spec fn is_cause(agenda: Agenda, id: Id, task: Task, decision: Decision, why: Re
     (:defer(day), :stuck) =>
       task.times_put_off >= 3 and not task.is_reconsidered and puts_off(task, day, agenda.today)
     (:delegate(_, back), :too_soon) => back < agenda.today
-    (:delegate(person, _), :left_blank) => unicode.trim(person) == ""
+    (:delegate(person, _), :left_blank) => unicode.trim(person).is_blank()
     else => decisions.decided(task, decision, agenda.today) returns some(moved)
       and knock_on.is_cause(agenda, id, moved, why)
   }

@@ -50,7 +50,7 @@ pub view Editor(id: Id?, task: Task, on.close) {
   }
 
   fn read_fields() -> Task? {
-    if unicode.trim(@title).is_empty() { return none }
+    if @title.is_blank() { return none }
     corrected = Task {
       ..task,
       title: unicode.trim(@title),
