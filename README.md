@@ -20,6 +20,22 @@ The page is written in Stet, whose pages are experimental. It has been tried onl
     stet test
     stet release        # writes the site to site/dist
 
+## Open questions for the owner
+
+1. **Should a task get the minutes of one that it pushes away?** It doesn't, which can cost a deadline.
+   With an hour a day, take a chain of A (10m, overdue), B (30m, Monday) and C (40m, Tuesday, due by
+   Wednesday). Deferring A to Tuesday puts B on Wednesday and names C as late on Thursday, though B on
+   Tuesday and C on Wednesday would fit. The alternative is to lift out all that must move first.
+2. **Should rule 4 stop more than deferring?** A stuck task can be put on today's list every morning,
+   delegated to ever later days, or moved by making it longer and then shorter again. Each of those could
+   ask for a split or a reason, at the cost of stopping some honest corrections.
+3. **Should "It's already done" keep the minutes of a task on today's list?** It frees them, where a
+   tick keeps them spent. So a day of an hour can be given a second hour after the first is worked.
+4. **Should a clock that goes back always be followed?** If the overdue tasks would then overfill a day,
+   the plan stays on the later date and doesn't say so. After a wrong year on the device, that lasts
+   until they're dealt with. The alternative is to move their dates back too.
+5. **Should a half-typed form outlast Escape or a reload?** Both discard it, even a long pasted list.
+
 ## The rules
 
 1. No day is given more minutes than it has free.
@@ -36,7 +52,8 @@ The page is written in Stet, whose pages are experimental. It has been tried onl
 - A task may share a day with what it waits on, and is listed after it. One that's ticked off, done or
   dropped holds nothing up, and a ticked one stays where it is.
 - An overdue task that gets pushed is *penciled in*. It takes room, but is still to be reviewed.
-- A delegated task takes none of your minutes, and what waits on it waits until it's due back.
+- A delegated task takes none of your minutes, and what waits on it waits until it's due back. Doing,
+  deferring or splitting it takes it back.
 - **Putting off** is deferring a task, or choosing to do it today and not ticking it off. Being pushed
   doesn't count, nor does moving because of an edit. Reconsidering means writing down why the task
   matters, and allows one more deferral. The steps of a split start again from none.
@@ -61,8 +78,8 @@ has no circle of waits.
   very day. One that's already late, and doesn't move, needs none.
 - Consent starts empty, and a box gives or takes back that of one task on one day. By the claims in
   site/src/app.stet, only the view that names missed deadlines can give it, and no handler puts a task
-  in a plan or takes one out except by the changes below. Undo and clearing the example replace the
-  whole plan, and are only tested.
+  in a plan or takes one out except by the changes below. Undo, which is only tested, replaces the
+  whole plan. So does clearing the example, which needs a yes unless the example is untouched.
 
 **Decisions**
 - A decision or an edit does just what its preview of the same plan says. One that's refused changes
@@ -92,6 +109,8 @@ has no circle of waits.
 - A later day always starts. It removes only tasks that were ticked off on a day that has passed. A
   task that you chose to do and didn't is counted as put off, once, and no other task changes.
 - Ticking a task, or taking that back, changes nothing else about it.
+- Setting free time changes only that day, or those of that weekday that have no minutes of their own.
+  It changes no task, and no change to a task changes the free time.
 
 **Lists.** The queue has every overdue task and no other, and each day's list has just that day's tasks.
 Each has a task once, and never has an open task before one that it waits on.
@@ -112,7 +131,8 @@ Each has a task once, and never has an open task before one that it waits on.
   left. Also the queue's order by deadline and age, that a split or a tick isn't refused without cause,
   and that taking each offer ends the review. For these, site/src/rules/moves.tests draws runs of
   changes, on uneven days, and compares each with a plain model.
-- Midnight and a second tab, even one whose change this tab hasn't heard of (site/src/session.tests).
+- Midnight and a second tab, even one whose change this tab hasn't heard of (site/src/session.tests),
+  and that typing outlasts them (site/src/typing.tests).
 - Which weekday's minutes a date gets, reading a pasted list, saving and Undo.
 
 ## Stet's parts
