@@ -53,14 +53,15 @@ type Interruption = midnight | more_pressing_task | same_task_edited
 test "no interruption empties a field on the card" {
   set_time_limit(300s)
   field = each(Field.all)
+  interruption = each(Interruption.all)
   tab = open_with([
     Task { ..job("Attic", 50, 0), times_put_off: 3 },
     job("Rent", 10, 1, deadline: 5),
   ])
-  pages.reload_just_before_midnight(tab)
+  if interruption == :midnight { pages.reload_just_before_midnight(tab) }
   tab.click(field.button)
   tab.type(field.label, field.typed)
-  match each(Interruption.all) {
+  match interruption {
     :midnight => wait(2m)
     :more_pressing_task => change_heard(tab, it => _ = editing.add(edit it, job("Tax", 10, -9)))
     :same_task_edited => {
