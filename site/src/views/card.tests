@@ -111,3 +111,57 @@ test "whatever makes a delegated task the person's own says that it takes it bac
   tab.click(button)
   expect tab.has_text(css(form), "This takes it back from Sam.")
 }
+
+test "a task is offered the minutes of one that waits on it" {
+  tab = open_with([job("Receipts", 40, 0), job("Return", 40, 2, waits_on: [0], deadline: 3)])
+  expect tab.texts(css(".pushes .title, .pushes .move")) == ["Return", "Tue, Mar 2 → Wed, Mar 3"]
+  expect tab.count(css(".missed")) == 0
+  settle(tab, "Defer to Tue, Mar 2")
+  expect tab.texts(css(".day h3, .day .title"))
+    == ["Today Mar 1", "Tomorrow Mar 2", "Receipts", "Wednesday Mar 3", "Return"]
+}
+
+test "a task that's pushed only for room is named if that makes it late" {
+  tab = open_with([job("Receipts", 40, 0), job("Return", 40, 2, waits_on: [0], deadline: 2)])
+  expect tab.texts(css(".missed p")) == ["“Return” is due by Tue, Mar 2, and would be 1 day late."]
+  expect tab.is_disabled("Defer to Tue, Mar 2")
+  tab.click("Let “Return” be late")
+  settle(tab, "Defer to Tue, Mar 2")
+  expect tab.is_visible("Past its deadline of Tue, Mar 2")
+}
+
+test "a task isn't offered the minutes of one that doesn't wait on it" {
+  tab = open_with([job("Receipts", 40, 0), job("Return", 40, 2, deadline: 3)])
+  expect tab.is_enabled("Defer to Wed, Mar 3") and tab.is_visible("Nothing else has to move.")
+}
+
+test "a pushed task gets the minutes of one that waits on it in turn" {
+  tab = open_with([
+    job("Sand", 10, 0),
+    job("Prime", 30, 1, waits_on: [0]),
+    job("Paint", 40, 2, waits_on: [1], deadline: 3),
+  ])
+  expect tab.texts(css(".pushes .title, .pushes .move"))
+    == ["Prime", "Mon, Mar 1 → Tue, Mar 2", "Paint", "Tue, Mar 2 → Wed, Mar 3"]
+  expect tab.count(css(".missed")) == 0 and tab.is_enabled("Defer to Tue, Mar 2")
+}
+
+test "of the tasks that wait on it there, the one with the nearest deadline stays" {
+  tab = open_with([
+    job("Measure", 30, 0),
+    job("Sketch", 25, 2, waits_on: [0]),
+    job("Order", 25, 2, waits_on: [0], deadline: 5),
+  ])
+  expect tab.texts(css(".pushes .title, .pushes .move")) == ["Sketch", "Tue, Mar 2 → Wed, Mar 3"]
+  expect tab.is_enabled("Defer to Tue, Mar 2")
+}
+
+test "doing a task today counts the minutes of those that wait on it" {
+  tab = open_with([job("Sand", 50, 0), job("Paint", 30, 1, waits_on: [0]), job("Shop", 20, 1)])
+  tab.click("Do")
+  expect tab.is_visible("It takes 50m, and today has 40m left for it.")
+  tab.click("I can find 10m more today")
+  expect tab.texts(css(".pushes .title, .pushes .move")) == ["Paint", "Mon, Mar 1 → Tue, Mar 2"]
+  settle(tab, "Put it on today’s list")
+  expect tab.texts(css(".day .load")) == ["1h 10m of 1h 10m", "30m of 1h"]
+}
