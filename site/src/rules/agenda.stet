@@ -1,6 +1,7 @@
 // Tasks on a calendar, and the questions that can be asked of them. An Agenda may break the rules,
 // as it does halfway through a change. A Plan is one that keeps them.
 import json { Json }
+import ./chains { leads_to }
 import ./days { Day, FreeTime }
 import ./tasks { Id, Task }
 
@@ -51,8 +52,10 @@ pub fn Agenda.room(self, day: Day) -> Int { @free.on(day) - @load(day) }
 
 // The minutes that a day could give to one task, which include those that it already has there.
 pub fn Agenda.room_for(self, id: Id, day: Day) -> Int {
-  spec own = if @tasks.get(id) is some(task) { minutes_given(task, day) } else { 0 }
-  claim result == @free.on(day) - @tasks.values().sum(task => minutes_given(task, day)) + own
+  // Only the tasks that are ticked off, or don't wait on it, keep their minutes from it.
+  claim result == @free.on(day) - @tasks.entry_list().sum(
+    entry => if leads_to(self, id, entry.key) { 0 } else { minutes_given(entry.value, day) }
+  )
 
   @room(day) + (@tasks.get(id)?.minutes_on(day) else 0)
 }

@@ -64,19 +64,21 @@ pub spec fn only_pushed(before: Agenda, after: Agenda, id: Id) -> Bool {
   }
 }
 
-// No task is pushed further than it has to be. Each day that it skips is before something that it
-// waits on, or hasn't room for it.
+// No task is pushed further than it has to be. Once all the pushes are made, its own day and each
+// that it skips is before something that it waits on, or hasn't room for it.
 pub spec fn pushes_are_least(before: Agenda, after: Agenda, id: Id) -> Bool {
   every other, was in before.tasks {
     every day: Day {
       if other != id and after.tasks.get(other) is some(now) and was.day <= day < now.day {
-        is_blocked(after, was, day)
-          or (day >= before.today
-            and was.status == :to_do
-            and minutes_held(before, after, id, day) + was.minutes > before.free.on(day))
+        is_blocked(after, was, day) or is_too_full(after, was, day)
       }
     }
   }
+}
+
+spec fn is_too_full(agenda: Agenda, task: Task, day: Day) -> Bool {
+  given = agenda.tasks.values().sum(other => minutes_given(other, day))
+  day >= agenda.today and task.status == :to_do and given + task.minutes > agenda.free.on(day)
 }
 
 spec fn is_blocked(agenda: Agenda, task: Task, day: Day) -> Bool {

@@ -18,14 +18,14 @@ fn is_overdue(week: Agenda, task: Task) -> Bool {
   task.status != :ticked and (task.day < week.today or task.missed_day is not none)
 }
 
-fn is_ready(week: Agenda, task: Task, day: Day) -> Bool {
+pub fn is_ready(week: Agenda, task: Task, day: Day) -> Bool {
   task.status == :ticked
     or week.tasks.all(
       (id, other) => not task.waits_on.has(id) or other.status == :ticked or other.day <= day
     )
 }
 
-fn suits(week: Agenda, id: Id, task: Task, day: Day) -> Bool {
+pub fn suits(week: Agenda, id: Id, task: Task, day: Day) -> Bool {
   var total = minutes_taken(task)
   for other, beside in week.tasks {
     if other != id and beside.day == day { total += minutes_taken(beside) }
@@ -35,7 +35,7 @@ fn suits(week: Agenda, id: Id, task: Task, day: Day) -> Bool {
 }
 
 // The task and all that it holds up.
-fn chain_of(week: Agenda, id: Id) -> List<Id> {
+pub fn chain_of(week: Agenda, id: Id) -> List<Id> {
   var chain: List<Id> = [id], known = 0
   while known < chain.size {
     known = chain.size
