@@ -22,10 +22,6 @@ The page is written in Stet, whose pages are experimental. It has been tried onl
 
 ## Open questions for the owner
 
-1. **Should a task get the minutes of one that it pushes away?** It doesn't, which can cost a deadline.
-   With an hour a day, take a chain of A (10m, overdue), B (30m, Monday) and C (40m, Tuesday, due by
-   Wednesday). Deferring A to Tuesday puts B on Wednesday and names C as late on Thursday, though B on
-   Tuesday and C on Wednesday would fit. The alternative is to lift out all that must move first.
 2. **Should rule 4 stop more than deferring?** A stuck task can be put on today's list every morning,
    delegated to ever later days, or moved by making it longer and then shorter again. Each of those could
    ask for a split or a reason, at the cost of stopping some honest corrections.
@@ -46,9 +42,13 @@ The page is written in Stet, whose pages are experimental. It has been tried onl
 
 ## Where the brief was silent
 
-- **Room** is what a day has left before the move. A task never takes another's minutes, even those of
-  one that it's about to push. A pushed task goes to the first day with room, and those with the nearest
-  deadlines go first, so it isn't always the best packing. The search stops after 365 days.
+- **A day's room for a task** includes the minutes of the open tasks that wait on it, directly or through
+  others. That goes for the offer, a day that you pick, doing today, an edit and each pushed task. Of those
+  that wait on it there, the ones that still fit stay, nearest deadline first, and the rest are pushed. No
+  task takes the minutes of one that's ticked off, or that doesn't wait on it. A split moves nothing.
+- **A pushed task** goes to the first day with room, which includes minutes that another has left. Those
+  with the nearest deadlines pick first, counting the deadlines of what waits on them, so it isn't always
+  the best packing. The search stops after 365 days.
 - A task may share a day with what it waits on, and is listed after it. One that's ticked off, done or
   dropped holds nothing up, and a ticked one stays where it is.
 - An overdue task that gets pushed is *penciled in*. It takes room, but is still to be reviewed.
@@ -97,10 +97,12 @@ has no circle of waits.
 
 **Pushes**
 - A decision or an edit loses no other task and adds none, and its preview lists every one that would
-  move. Those only move later, and only if they'd otherwise be too early. They keep their minutes,
-  waits, deadlines and counts, and stay overdue if they were.
-- A pushed task only skips a day that's before something that it waits on, or hasn't room for it. Here a
-  day's minutes count as taken both by the tasks that end up on it and by those that were pushed off it.
+  move. Those wait on the moved task, and only move later. They keep their minutes, waits, deadlines and
+  counts, and stay overdue if they were.
+- In the finished plan, a pushed task's old day and each day that it skips is before something that it
+  waits on, or hasn't room for it.
+- The room that a day offers a task is its free time, less the minutes of the tasks there that are ticked
+  off or don't wait on it.
 
 **Other changes**
 - A split's steps are shorter than the task, and on its day. Each waits on all that the task did, and on
@@ -127,8 +129,9 @@ Each has a task once, and never has an open task before one that it waits on.
 
 - All that's drawn, and the handlers. That includes putting each late task's name and day beside its
   box, and passing the editor's fields to the rules.
-- Which pushed task gets first pick of the room, and so whether it can use minutes that another has just
-  left. Also the queue's order by deadline and age, that a split or a tick isn't refused without cause,
+- Among the tasks that wait on the moved one: which stay on a day, which gets first pick of the room, and
+  that one only takes another's minutes if that other waits on it (site/src/rules/crowding.tests).
+- The queue's order by deadline and age, that a split or a tick isn't refused without cause,
   and that taking each offer ends the review. For these, site/src/rules/moves.tests draws runs of
   changes, on uneven days, and compares each with a plain model.
 - Midnight and a second tab, even one whose change this tab hasn't heard of (site/src/session.tests),

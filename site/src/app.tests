@@ -5,6 +5,7 @@ with test_tabs
 
 test "Undo takes back a deferral with all of its pushes, and Redo makes them again" {
   tab = open_taxes()
+  tab.click("Later day")
   settle(tab, "Defer to Wed, Mar 3")
   tab.click("Day lists")
   tab.click("Undo")
@@ -16,6 +17,7 @@ test "Undo takes back a deferral with all of its pushes, and Redo makes them aga
 
 test "the keys run the review, and can't get round a deadline" {
   tab = open_taxes()
+  tab.press("j")
   tab.press("j")
   tab.press("ctrl+enter")
   expect tab.is_disabled("Defer to Thu, Mar 4")

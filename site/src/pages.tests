@@ -76,7 +76,7 @@ pub fn settle(tab: BrowserTab, button: Str) {
   wait(1s)
 }
 
-// Tuesday is too full for the receipts, and the filing is due on Thursday.
+// The receipts and the return can't share a day, and the filing is due on Thursday.
 pub fn open_taxes() -> BrowserTab {
   open_with([
     job("Receipts", 30, -2),

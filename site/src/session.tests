@@ -9,6 +9,7 @@ with test_tabs
 test "a ticked box is cleared when another tab makes that task later still" {
   tab = open_taxes()
   tab.click("Later day")
+  tab.click("Later day")
   tab.click("Let “Filing” be late")
   expect tab.is_enabled("Defer to Thu, Mar 4")
 
@@ -22,6 +23,7 @@ test "a ticked box is cleared when another tab makes that task later still" {
 
 test "a ticked box doesn't cover a later day, even if this tab hasn't heard of the change" {
   tab = open_taxes()
+  tab.click("Later day")
   tab.click("Later day")
   tab.click("Let “Filing” be late")
   change_unheard(tab, it => editing.set_free_on(edit it, march_first + 4, 0))
@@ -56,11 +58,11 @@ test "a box that's ticked in the editor doesn't cover a later day either" {
   tab.click("Edit")
   tab.type("Minutes it takes", "31")
   tab.click(css("dialog .missed input"))
-  change_unheard(tab, it => editing.set_free_on(edit it, march_first + 3, 0))
+  change_unheard(tab, it => editing.set_free_on(edit it, march_first + 2, 0))
   tab.click("Save")
   expect saved_in(tab).task(1)?.day == march_first + 1
   expect tab.texts(css("dialog .missed p"))
-    == ["“Send” is due by Tue, Mar 2, and would be 3 days late."]
+    == ["“Send” is due by Tue, Mar 2, and would be 2 days late."]
   expect tab.is_disabled("Save")
 }
 

@@ -50,14 +50,21 @@ pub fn Agenda.load(self, day: Day) -> Int {
 // The minutes that a day has left.
 pub fn Agenda.room(self, day: Day) -> Int { @free.on(day) - @load(day) }
 
-// The minutes that a day could give to one task, which include those that it already has there.
+// The minutes that a day could give to one task. They include those that it already has there, and
+// those of its followers, which it would push off that day anyway by passing it.
 pub fn Agenda.room_for(self, id: Id, day: Day) -> Int {
   // Only the tasks that are ticked off, or don't wait on it, keep their minutes from it.
-  claim result == @free.on(day) - @tasks.entry_list().sum(
-    entry => if leads_to(self, id, entry.key) { 0 } else { minutes_given(entry.value, day) }
-  )
+  claim result
+    == @free.on(day) - @tasks.entry_list()
+      .sum(entry => if leads_to(self, id, entry.key) { 0 } else { minutes_given(entry.value, day) })
 
-  @room(day) + (@tasks.get(id)?.minutes_on(day) else 0)
+  chain = chains.chain_from(self, id)
+  var kept = 0
+  for other, task in @tasks {
+    if task.day == day and not chain.has(other) { kept += task.minutes_on(day) }
+  }
+
+  @free.on(day) - kept
 }
 
 // Of the open tasks that this one waits on, returns the one that's dated last.

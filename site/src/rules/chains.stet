@@ -64,6 +64,13 @@ pub fn followers(agenda: Agenda, id: Id) -> List<Id> {
   Index(agenda).reach(id)[1..]
 }
 
+// The task itself, and then its followers.
+pub fn chain_from(agenda: Agenda, id: Id) -> List<Id> {
+  claim every other: Id { result.has(other) == leads_to(agenda, id, other) }
+
+  Index(agenda).reach(id)
+}
+
 pub fn urgencies(agenda: Agenda, ids: [Id]) -> Map<Id, Urgency> {
   claim every id in ids {
     result.get(id) is some(urgency) and is_urgency_of(agenda, id, urgency)

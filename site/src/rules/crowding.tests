@@ -70,3 +70,16 @@ test "no task is pushed without cause, or further than it has to be" (seed: u32)
     }
   }
 }
+
+test "the same tasks stay, and the rest go to the same days, as in the model" (seed: u32) {
+  week = crowded(seed).agenda
+  for id, task in week.tasks {
+    for day in monday..monday + 4 {
+      moved = Task { ..task, day }
+      match model.put(week, id, moved) {
+        some(wanted) => expect knock_on.preview(week, id, moved).after == wanted
+        none => expect knock_on.preview(week, id, moved) fails _
+      }
+    }
+  }
+}

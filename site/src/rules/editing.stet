@@ -152,7 +152,7 @@ pub fn split(edit reckoning: Reckoning, id: Id, steps: [Step]) {
   }
 
   if after.overfull_day() is some(day) {
-    fail Refusal.no_room(day, reckoning.plan.agenda.room_for(id, day))
+    fail Refusal.no_room(day, reckoning.plan.agenda.room(day) + task.minutes_on(day))
   }
 
   reckoning.plan =

@@ -1,7 +1,8 @@
 // Works out what moving one task would do to the others, and changes nothing.
-import ./agenda { Agenda, minutes_given }
+import ./agenda { Agenda, days_searched, minutes_given }
 import ./days { Day }
 import ./refusals { Refusal }
+import ./residents { Residents }
 import ./tasks { Id, Task }
 import ./chains { has_no_circle, leads_to }
 
@@ -51,7 +52,8 @@ pub fn preview(before: Agenda, id: Id, task: Task) -> Preview {
   }
 }
 
-// No other task is lost or added, and each is either as it was, or is later because it had to be.
+// No other task is lost or added. Each is as it was, or else it waits on the moved task, and is
+// later because it would be too early or no longer fits its day.
 pub spec fn only_pushed(before: Agenda, after: Agenda, id: Id) -> Bool {
   adds_none = every other, _ in after.tasks { other == id or before.tasks.has(other) }
   adds_none and every other, was in before.tasks {
@@ -60,7 +62,9 @@ pub spec fn only_pushed(before: Agenda, after: Agenda, id: Id) -> Bool {
         and (now == was
           or (now.day > was.day
             and now == was.pushed_to(now.day, before.today)
-            and after.is_too_early(was))))
+            and was.status != :ticked
+            and leads_to(before, id, other)
+            and (is_blocked(after, was, was.day) or is_too_full(after, was, was.day)))))
   }
 }
 
@@ -77,8 +81,13 @@ pub spec fn pushes_are_least(before: Agenda, after: Agenda, id: Id) -> Bool {
 }
 
 spec fn is_too_full(agenda: Agenda, task: Task, day: Day) -> Bool {
-  given = agenda.tasks.values().sum(other => minutes_given(other, day))
-  day >= agenda.today and task.status == :to_do and given + task.minutes > agenda.free.on(day)
+  day >= agenda.today
+    and task.status is not :delegated(_)
+    and given_on(agenda, day) + task.minutes > agenda.free.on(day)
+}
+
+spec fn given_on(agenda: Agenda, day: Day) -> Int {
+  agenda.tasks.values().sum(task => minutes_given(task, day))
 }
 
 spec fn is_blocked(agenda: Agenda, task: Task, day: Day) -> Bool {
@@ -87,22 +96,6 @@ spec fn is_blocked(agenda: Agenda, task: Task, day: Day) -> Bool {
 
 spec fn is_open_after(agenda: Agenda, id: Id, day: Day) -> Bool {
   agenda.tasks.get(id) is some(task) and task.status != :ticked and task.day > day
-}
-
-// A day's minutes are held by the tasks that end up on it, and by those that were pushed off it,
-// which may not have had their turn yet.
-spec fn minutes_held(before: Agenda, after: Agenda, id: Id, day: Day) -> Int {
-  after.tasks.entry_list().sum(entry => held_by(before, id, entry.key, entry.value, day))
-}
-
-spec fn held_by(before: Agenda, id: Id, other: Id, now: Task, day: Day) -> Int {
-  had = if other != id and before.tasks.get(other) is some(was) {
-    minutes_given(was, day)
-  } else {
-    0
-  }
-
-  max(had, minutes_given(now, day))
 }
 
 // A move is only refused for one of these four reasons, and the one that's given is true.
@@ -121,16 +114,46 @@ pub spec fn is_cause(before: Agenda, id: Id, task: Task, why: Refusal) -> Bool {
   }
 }
 
-// Pushes that kept the rules led to `midway`, where `other` has to move and no day in a year will
-// do.
+// Pushes that kept the rules led to `midway`, which has all that `other` waits on but not `other`
+// itself, and no day in a year has room for it.
 spec fn is_stranded(before: Agenda, id: Id, task: Task, midway: Agenda, other: Id) -> Bool {
+  has_settled(before, id, task, midway)
+    and before.tasks.get(other) is some(was)
+    and is_lifted(before, midway, other)
+    and not awaits_lifted(before, midway, was)
+    and every day: Day {
+      ready = midway.ready_from(was, was.day)
+      if ready <= day < ready + 365 { is_too_full(midway, was, day) }
+    }
+}
+
+// The task is on its day. Each of the others is a follower that's still lifted, or is as it was, or
+// has been pushed no further than it had to be.
+spec fn has_settled(before: Agenda, id: Id, task: Task, midway: Agenda) -> Bool {
   midway.has_calendar_of(before)
+    and midway.fits()
+    and midway.is_in_order()
     and midway.tasks.get(id) == task
-    and only_pushed(before, midway, id)
+    and every other, _ in midway.tasks { other == id or before.tasks.has(other) }
+    and every other, was in before.tasks {
+      if other != id and midway.tasks.get(other) != was {
+        was.status != :ticked and leads_to(before, id, other)
+      }
+    }
+    and every other, was in before.tasks {
+      if other != id and midway.tasks.get(other) is some(now) {
+        now == was or (now.day > was.day and now == was.pushed_to(now.day, before.today))
+      }
+    }
     and pushes_are_least(before, midway, id)
-    and midway.tasks.get(other) is some(waiting)
-    and midway.is_too_early(waiting)
-    and midway.earliest_day(other, waiting, waiting.day) is none
+}
+
+spec fn is_lifted(before: Agenda, midway: Agenda, id: Id) -> Bool {
+  before.tasks.has(id) and not midway.tasks.has(id)
+}
+
+spec fn awaits_lifted(before: Agenda, midway: Agenda, task: Task) -> Bool {
+  any id in task.waits_on { is_lifted(before, midway, id) }
 }
 
 // A task that was already late needs naming again only if it moves.
@@ -139,8 +162,8 @@ fn is_made_late(before: Agenda, id: Id, now: Task) -> Bool {
   now.is_past_deadline() and not was_as_late
 }
 
-// Puts the task on its day, and then moves each task that's too early to the first day with room.
-// A push never takes room from another task.
+// Puts the task on its day. If that breaks a rule, its followers are lifted out of the plan, and
+// put back a day at a time. So what a day has left is known before any task is pushed past it.
 fn settle(before: Agenda, id: Id, task: Task) -> Agenda {
   proved require before.fits(), before.is_in_order(), has_no_circle(before)
   claim if succeeds { result.has_calendar_of(before) }
@@ -155,57 +178,50 @@ fn settle(before: Agenda, id: Id, task: Task) -> Agenda {
   claim if succeeds { pushes_are_least(before, result, id) }
   claim if fails Refusal(why) { is_cause(before, id, task, why) }
   claim terminates
+  claim never panics
 
-  var after = placed(before, id, task)
-  while most_pressing(after) is some(next) {
-    invariant after.has_calendar_of(before) and after.fits() and has_no_circle(after)
-    invariant after.tasks.get(id) == task and only_pushed(before, after, id)
-    invariant pushes_are_least(before, after, id) and moves_are_final(before, after, id)
-    decreases unmoved(before, after)
+  unpushed = placed(before, id, task)
+  if not needs_pushes(unpushed) { return unpushed }
 
-    spec midway = after
-    prove next != id and after.tasks.get(next) == before.tasks.get(next) by {
-      prove leads_to(after, next, next)
-    }
+  var lifted = followers_by_urgency(before, id), settled = without_followers(before, id, task)
+  var reached = Int.min_value()
+  proof lifting_begins(before, id, task, settled, lifted)
+  while first_ready(settled, lifted) is some(next) {
+    invariant is_midway(before, id, task, settled, lifted, reached)
+    decreases Int.max_value() - reached
 
-    waiting = after.tasks[next]
-    prove if midway.earliest_day(next, waiting, waiting.day) is none {
-      is_stranded(before, id, task, midway, next)
-    }
+    ready = settled.ready_from(lifted[next], lifted[next].day)
+    number = max(reached, ready)
+    prove is_midway(before, id, task, settled, lifted, number)
+    proof a_year_strands(before, id, task, settled, lifted, number, next)
+    day = Day.of(number) else fail Refusal.nowhere_to_go(next)
+    if day >= ready + days_searched { fail Refusal.nowhere_to_go(next) }
 
-    day = after.earliest_day(next, waiting, waiting.day) else fail Refusal.nowhere_to_go(next)
-    push(edit after, next, day)
-    proof push_keeps_only_pushed(before, id, midway, after, next, day)
-    proof push_keeps_least(before, id, midway, after, next, day)
-    proof push_is_final(before, id, midway, after, next, day)
+    spec start = settled
+    spec were_lifted = lifted
+    fill(edit settled, edit lifted, day)
+    proof filling_moves_on(before, id, task, start, were_lifted, settled, lifted, day)
+    reached = day + 1
   }
 
+  proof none_is_left(before, id, task, settled, lifted, reached)
+  after = in_order_of(unpushed, settled)
+  proof settling_ends(before, id, task, settled, after)
+  proof chains.old_waits_make_no_new_chain(unpushed, after)
   after
-}
-
-fn push(edit agenda: Agenda, next: Id, day: Day) {
-  proved require agenda.fits(),
-    agenda.tasks.get(next) is some(task) and task.day < day and agenda.has_room(next, task, day)
-  claim agenda.fits() and is_push(old agenda, agenda, next, day)
-  claim every before: Agenda {
-    every id: Id {
-      if next != id and before.tasks.get(next) == (old agenda).tasks.get(next) {
-        holds_as_much(before, id, old agenda, agenda)
-          and unmoved(before, agenda) < unmoved(before, old agenda)
-      }
-    }
-  }
-
-  agenda.tasks[next] = agenda.tasks[next].pushed_to(day, agenda.today)
 }
 
 // The agenda with the task on its day, before anything is pushed.
 fn placed(agenda: Agenda, id: Id, task: Task) -> Agenda {
-  proved require agenda.fits(), agenda.is_in_order(), has_no_circle(agenda)
+  proved require has_no_circle(agenda)
   claim if fails Refusal(why) { is_cause(agenda, id, task, why) }
-  claim if succeeds { moves_are_final(agenda, result, id) }
+  claim if succeeds { result.has_calendar_of(agenda) and has_no_circle(result) }
   claim if succeeds {
-    result.has_calendar_of(agenda) and result.fits() and has_no_circle(result)
+    not agenda.is_too_early(task) and agenda.has_room(id, task, task.day)
+  }
+
+  claim if succeeds {
+    every awaited in task.waits_on { not leads_to(agenda, id, awaited) }
   }
 
   claim if succeeds {
@@ -214,7 +230,7 @@ fn placed(agenda: Agenda, id: Id, task: Task) -> Agenda {
     }
   }
 
-  chain = [id] + chains.followers(agenda, id)
+  chain = chains.chain_from(agenda, id)
   if chain.any(other => task.waits_on.has(other)) { fail Refusal.waits_on_itself }
 
   if agenda.is_too_early(task) and agenda.last_awaited(task) is some(awaited) {
@@ -228,32 +244,154 @@ fn placed(agenda: Agenda, id: Id, task: Task) -> Agenda {
   var after = agenda
   after.tasks[id] = task
   proof chains.new_waits_make_no_circle(agenda, after, id, chain)
-  prove every early: Id {
-    if is_early(after, early) { chains.waits(after, early, id) }
-  }
-
   after
 }
 
-// Of the tasks that have to be pushed, the one with the nearest deadline gets first pick of the
-// room. None goes before one that it waits on, so none has to move twice.
-fn most_pressing(agenda: Agenda) -> Id? {
+fn needs_pushes(agenda: Agenda) -> Bool {
+  claim result == not (agenda.fits() and agenda.is_in_order())
+
+  agenda.overfull_day() is not none or agenda.tasks.any((_, task) => agenda.is_too_early(task))
+}
+
+// Those with the nearest deadlines come first, and none comes before one that it waits on.
+fn followers_by_urgency(agenda: Agenda, id: Id) -> Map<Id, Task> {
+  claim are_followers(agenda, id, result)
+
+  followers = chains.followers(agenda, id)
+  urgency = chains.urgencies(agenda, followers)
+  turns = agenda.tasks.keys()
+    .filter(other => followers.has(other))
+    .sorted_by(
+      other => (urgency[other].needed_by, -urgency[other].held_up, agenda.tasks[other].day)
+    )
+  prove every other: Id {
+    turns.has(other) == (agenda.tasks.has(other) and followers.has(other))
+  }
+
+  Map.of(turns, other => (other, agenda.tasks[other]))
+}
+
+fn without_followers(before: Agenda, id: Id, task: Task) -> Agenda {
+  proved require before.fits(), before.has_room(id, task, task.day)
+  claim is_cleared_for(before, id, task, result)
+
+  chain = chains.chain_from(before, id)
+  var rest = before
+  rest.tasks.retain((other, _) => not chain.has(other))
+  prove every day: Day { given_on(rest, day) <= given_on(before, day) }
+  prove given_on(rest, task.day) == before.free.on(task.day) - before.room_for(id, task.day)
+  rest.tasks[id] = task
+  rest
+}
+
+// The tasks keep their order in the plan, since it breaks ties.
+fn in_order_of(original: Agenda, settled: Agenda) -> Agenda {
+  proved require every id: Id { original.tasks.has(id) == settled.tasks.has(id) }
+  claim result.has_calendar_of(original) and has_tasks_of(result, settled)
+
+  var ordered = original
+  for id, edit task in ordered.tasks { task = settled.tasks[id] }
+  proof permutation_of_equal_maps(ordered.tasks, settled.tasks)
+  ordered
+}
+
+// The lifted task that could go back soonest if there were room.
+fn first_ready(settled: Agenda, lifted: Map<Id, Task>) -> Id? {
   claim if result is some(id) {
-    agenda.tasks.get(id) is some(task) and agenda.is_too_early(task)
+    lifted.get(id) is some(task) and not awaits_any(task, lifted)
+  }
+
+  claim every _, task in lifted {
+    awaits_any(task, lifted)
+      or (result is some(id)
+        and settled.ready_from(lifted[id], lifted[id].day) <= settled.ready_from(task, task.day))
+  }
+
+  lifted.keys()
+    .filter(id => not awaits_any(lifted[id], lifted))
+    .min_by(id => settled.ready_from(lifted[id], lifted[id].day))
+}
+
+fn awaits_any(task: Task, lifted: Map<Id, Task>) -> Bool { task.waits_on.any(id => lifted.has(id)) }
+
+// Gives a day to the lifted tasks that it suits, with the most pressing first, until it suits none.
+// One that found no room tries again whenever a resident leaves some.
+fn fill(edit settled: Agenda, edit lifted: Map<Id, Task>, day: Day) {
+  proved require settled.fits(), every id, _ in lifted { not settled.tasks.has(id) }
+  claim is_filling(old settled, old lifted, settled, lifted, day)
+  claim every _, task in lifted { task.day > day or is_passed_over(settled, lifted, task, day) }
+  claim terminates
+  claim never panics
+
+  var room = settled.room(day)
+  var residents = Residents(lifted, day, room)
+  loop {
+    invariant is_filling(old settled, old lifted, settled, lifted, day)
+    invariant room == settled.free.on(day) - given_on(settled, day)
+    invariant every id, _ in residents.undecided { lifted.has(id) }
+    decreases lifted.size + residents.undecided.size
+
+    next = whose_turn(settled, lifted, residents, day, room) else return
+    if suits(settled, lifted, lifted[next], day, residents.room_for(next, room)) {
+      put_back(edit settled, edit lifted, next, day)
+      room = settled.room(day)
+    } else {
+      residents.release_followers(next)
+    }
+
+    residents.end_turn(next, room)
+  }
+}
+
+fn whose_turn(
+  settled: Agenda,
+  lifted: Map<Id, Task>,
+  residents: Residents,
+  day: Day,
+  room: Int,
+) -> Id? {
+  proved require every id, _ in residents.undecided { lifted.has(id) }
+  claim if result is some(id) {
+    lifted.get(id) is some(task)
+      and (residents.undecided.has(id)
+        or suits(settled, lifted, task, day, residents.room_for(id, room)))
   } else {
-    agenda.is_in_order()
+    every _, task in lifted { not suits(settled, lifted, task, day, room) }
   }
 
-  claim if result is some(id) and has_no_circle(agenda) { is_foremost(agenda, id) }
-
-  early = agenda.tasks.keys().filter(id => agenda.is_too_early(agenda.tasks[id]))
-
-  urgency = chains.urgencies(agenda, early)
-  first = early.min_by(id => (urgency[id].needed_by, -urgency[id].held_up, agenda.tasks[id].day))
-  prove every id: Id { early.has(id) == is_early(agenda, id) }
-  prove if first is some(id) {
-    every other in early { not chains.outranks(urgency[other], urgency[id]) }
+  for id, task in lifted {
+    if residents.undecided.has(id) { return id }
+    if suits(settled, lifted, task, day, residents.room_for(id, room)) { return id }
   }
 
-  first
+  none
+}
+
+fn suits(settled: Agenda, lifted: Map<Id, Task>, task: Task, day: Day, room: Int) -> Bool {
+  claim if not result
+      and task.day <= day
+      and room == settled.free.on(day) - given_on(settled, day) {
+    is_passed_over(settled, lifted, task, day)
+  }
+
+  task.day <= day
+    and (day < settled.today or task.status is :delegated(_) or task.minutes <= room)
+    and not awaits_any(task, lifted)
+    and settled.ready_from(task, day) == day
+}
+
+fn put_back(edit settled: Agenda, edit lifted: Map<Id, Task>, id: Id, day: Day) {
+  proved require settled.fits(), not settled.tasks.has(id), lifted.has(id)
+  proved require suits(settled, lifted, lifted[id], day, settled.room(day))
+  claim is_filling(old settled, old lifted, settled, lifted, day) and lifted.size < old lifted.size
+  claim every other: Id {
+    lifted.has(other) == (other != id and (old lifted).has(other))
+  }
+
+  settled.tasks[id] = on_day(lifted[id], day, settled.today)
+  lifted.retain((other, _) => other != id)
+}
+
+fn on_day(task: Task, day: Day, today: Day) -> Task {
+  if task.day == day { task } else { task.pushed_to(day, today) }
 }

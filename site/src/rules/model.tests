@@ -58,11 +58,23 @@ pub fn queue(week: Agenda) -> List<Id> {
   overdue.sorted_by(id => (needed_by(week, id), week.tasks[id].day, -chain_of(week, id).size))
 }
 
-fn on_first_day_that_suits(week: Agenda, id: Id, task: Task) -> Task? {
-  if suits(week, id, task, task.day) { return task }
+fn moved_to(week: Agenda, task: Task, day: Day) -> Task {
+  if day == task.day { return task }
   missed_day = if is_overdue(week, task) { some(task.missed_day else task.day) } else { none }
+  Task { ..task, day, missed_day, is_promised: false }
+}
+
+// A task may take the minutes of all that it holds up.
+fn without_chain(take week: Agenda, id: Id) -> Agenda {
+  chain = chain_of(week, id)
+  week.tasks.retain((other, _) => not chain.has(other))
+  week
+}
+
+fn on_first_day_that_suits(week: Agenda, id: Id, task: Task) -> Task? {
+  rest = without_chain(week, id)
   for day in task.day..task.day + 400 {
-    if suits(week, id, task, day) { return Task { ..task, day, missed_day, is_promised: false } }
+    if suits(rest, id, task, day) { return moved_to(week, task, day) }
   }
 
   none
@@ -70,16 +82,78 @@ fn on_first_day_that_suits(week: Agenda, id: Id, task: Task) -> Task? {
 
 pub fn put(take week: Agenda, id: Id, task: Task) -> Agenda? {
   if chain_of(week, id).any(other => task.waits_on.has(other)) { return none }
-  if not suits(week, id, task, task.day) { return none }
+  var done = without_chain(week, id)
+  if not suits(done, id, task, task.day) { return none }
   week.tasks[id] = task
-  loop {
-    early = week.tasks.keys()
-      .filter(other => not is_ready(week, week.tasks[other], week.tasks[other].day))
-    next = early.min_by(
+  done.tasks[id] = task
+
+  turns = week.tasks.keys()
+    .filter(other => not done.tasks.has(other))
+    .sorted_by(
       other => (needed_by(week, other), -chain_of(week, other).size, week.tasks[other].day)
-    ) else return week
-    week.tasks[next] = try on_first_day_that_suits(week, next, week.tasks[next])
+    )
+  first = turns.map(other => week.tasks[other].day).min() else return week
+  for day in first..first + 800 {
+    left = turns.filter(other => not done.tasks.has(other))
+    if left.is_empty() { break }
+    share_out(week, edit done, left.filter(other => week.tasks[other].day <= day), day)
   }
+
+  for other in turns { week.tasks[other] = try done.tasks.get(other) }
+  week
+}
+
+// The tasks that were on the day keep their places, if they still fit, until their turns come.
+fn share_out(week: Agenda, edit done: Agenda, turns: [Id], day: Day) {
+  var to_ask = turns.filter(id => week.tasks[id].day == day), keeping = List<Id>()
+  loop {
+    keeping.clear()
+    for id in to_ask {
+      var minutes = minutes_taken(week.tasks[id]), loses_awaited = false
+      for other, task in week.tasks {
+        if keeping.has(other) or done.tasks.get(other)?.day == day {
+          minutes += minutes_taken(task)
+        } else if task.day == day and week.tasks[id].waits_on.has(other) {
+          loses_awaited = true
+        }
+      }
+
+      if minutes <= free_on(week, day) and not loses_awaited { keeping.push(id) }
+    }
+
+    next =
+      turns.first_where(id => to_ask.has(id) or can_go(week, done, keeping, id, day)) else return
+    if can_go(week, done, keeping, next, day) {
+      done.tasks[next] = moved_to(week, week.tasks[next], day)
+      to_ask.retain(id => id != next)
+    } else {
+      to_ask.retain(id => not chain_of(week, next).has(id))
+    }
+
+    // Those that wait on it give way first, though not to one that had lost its place already.
+    to_ask.sort_by(
+      id => (
+        not keeping.has(id),
+        keeping.has(id) and chain_of(week, next).has(id),
+        turns.find(id) else 0,
+      )
+    )
+  }
+}
+
+fn can_go(week: Agenda, done: Agenda, keeping: [Id], id: Id, day: Day) -> Bool {
+  task = week.tasks[id]
+  if done.tasks.has(id) { return false }
+  if task.waits_on.any(other => week.tasks.has(other) and not done.tasks.has(other)) {
+    return false
+  }
+
+  var trial = copy done
+  for other in keeping {
+    if not chain_of(week, id).has(other) { trial.tasks[other] = week.tasks[other] }
+  }
+
+  suits(trial, id, task, day)
 }
 
 pub fn save(week: Agenda, id: Id, task: Task) -> Agenda? {

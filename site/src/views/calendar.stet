@@ -82,7 +82,7 @@ view DayRow(row: Row, widest: Int, after: Agenda) {
     </span>
     <span class="room">
       <span class="left">{room_left(row)}</span>
-      if @is_open { <Cost day={row.day}/> } else { <Obstacle row={row}/> }
+      if @is_open { <Cost day={row.day}/> } else { <Obstacle day={row.day}/> }
     </span>
   </button>
 }
@@ -134,20 +134,13 @@ view Cost(day: Day) {
   }
 }
 
-// Why the task can't be deferred to this day. The row may look empty enough, if the preview has
-// pushed its tasks away, and then this gives the room that it has now.
-view Obstacle(row: Row) {
+// Why the task can't be deferred to this day.
+view Obstacle(day: Day) {
   (_, task) = review.current else return
 
-  if review.choice.verb != :defer or row.day == session.today { return }
+  if review.choice.verb != :defer or day == session.today { return }
   <small class="cost">
-    if row.day < session.agenda.ready_from(task, row.day) {
-      "too early"
-    } else if row.room >= task.minutes {
-      "but {words.length(session.agenda.room(row.day))} now"
-    } else {
-      "no room"
-    }
+    if day < session.agenda.ready_from(task, day) { "too early" } else { "no room" }
   </small>
 }
 

@@ -7,8 +7,9 @@ fn in_march(date: Int, selector: Str = "") -> Text { css(".day-row:nth-child({da
 
 test "each day shows the room that it would have left, and what picking it would cost" {
   tab = open_taxes()
+  tab.click(in_march(3))
   expect tab.texts(css(".left"))[..5] == ["1h left", "1h left", "30m left", "10m left", "1h left"]
-  expect tab.texts(css(".cost"))[..3] == ["but 20m now", "pushes 2", "1 too late"]
+  expect tab.texts(css(".cost"))[..3] == ["pushes 1", "pushes 2", "1 too late"]
   expect tab.texts(in_march(2, ".kind-vacated")) == ["Return"]
   expect tab.texts(in_march(3, ".kind-chosen")) == ["Receipts"]
   expect tab.texts(in_march(4, ".kind-pushed")) == ["Return", "Filing"]
@@ -17,12 +18,14 @@ test "each day shows the room that it would have left, and what picking it would
 
 test "a curve leads from the middle of each vacated block to the middle of the new one" {
   tab = open_taxes()
+  tab.click(in_march(3))
   expect tab.attribute(css("g:nth-child(1) .curve"), "d") == "M 20 76 C 20 105 20 105 20 134"
   expect tab.attribute(css("g:nth-child(2) .curve"), "d") == "M 35 118 C 35 126 45 126 45 134"
 }
 
 test "a block's place and width are its share of the day" {
   tab = open_taxes()
+  tab.click(in_march(3))
   track = tab.bounding_box(in_march(4, ".track"))
   filing = tab.bounding_box(in_march(4, ".block:nth-child(2)"))
   expect ((filing.x - track.x) / track.width * 60.0).round() == 40.0
@@ -31,6 +34,12 @@ test "a block's place and width are its share of the day" {
 
 test "only a day with room can be picked" {
   tab = open_taxes()
+  expect tab.is_enabled(in_march(2))
+  pages.change_heard(tab, it => {
+    it.plan.put(0, job("Receipts", 41, -2))
+    it.plan.put(3, job("Dentist", 20, 2))
+  })
+
   expect tab.is_disabled(in_march(1)) and tab.is_disabled(in_march(2))
   tab.click(in_march(4))
   expect tab.is_visible("Defer to Thu, Mar 4")

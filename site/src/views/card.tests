@@ -7,11 +7,13 @@ test "deferring offers the earliest day with room, and does what it previews" {
   tab = open_taxes()
   expect tab.texts(css(".due, h2#headline, .facts .badge"))
     == ["3 days overdue", "Receipts", "30m", "Holds up 2 tasks"]
+  expect tab.is_enabled("Defer to Tue, Mar 2") and tab.is_disabled("Earlier day")
+  tab.click("Later day")
   expect tab.texts(css(".pushes .title")) == ["Return", "Filing"]
   expect tab.texts(css(".pushes .move")) == ["Tue, Mar 2 → Thu, Mar 4", "Wed, Mar 3 → Thu, Mar 4"]
   expect tab.texts(css(".pushes .delay")) == ["+2 days", "+1 day"]
   expect tab.texts(css(".pushes li:last-child .tight")) == ["That’s the very day of its deadline."]
-  expect tab.is_disabled("Earlier day") and tab.count(css(".missed")) == 0
+  expect tab.count(css(".missed")) == 0
   settle(tab, "Defer to Wed, Mar 3")
   expect tab.is_focused(css("#headline", text: "Dentist"))
   tab.click("Day lists")
@@ -21,6 +23,7 @@ test "deferring offers the earliest day with room, and does what it previews" {
 
 test "a missed deadline is named, and has to be accepted again for a later day" {
   tab = open_taxes()
+  tab.click("Later day")
   tab.click("Later day")
   expect tab.texts(css(".missed p")) == ["“Filing” is due by Thu, Mar 4, and would be 1 day late."]
   expect tab.is_disabled("Defer to Thu, Mar 4")

@@ -31,11 +31,28 @@ test "a task can be made to wait, but not on itself or its followers" {
   expect tab.texts(css("#headline")) == ["Dentist"] and tab.is_visible("Holds up 3 tasks")
 }
 
-test "an edit that would cost a deadline names it too" {
+test "a task that has grown keeps its day, if only one that waits on it is in the way" {
   tab = open_with([job("Draft", 10, 2), job("Send", 30, 2, waits_on: [0], deadline: 2)])
   tab.click("Review Draft")
   tab.click("Edit")
   tab.type("Minutes it takes", "31")
+  expect tab.texts(css("dialog .missed p"))
+    == ["“Send” is due by Tue, Mar 2, and would be 1 day late."]
+  expect tab.is_disabled("Save")
+  tab.click(css("dialog .missed input"))
+  tab.click("Save")
+  expect saved_in(tab).plan.agenda.tasks.map((_, task) => task.day - march_first) == [1, 2]
+}
+
+test "an edit that would cost a deadline names it too" {
+  tab = open_with([
+    job("Draft", 10, 2),
+    job("Send", 30, 2, waits_on: [0], deadline: 2),
+    job("Shop", 20, 2),
+  ])
+  tab.click("Review Draft")
+  tab.click("Edit")
+  tab.type("Minutes it takes", "41")
   expect tab.has_text(css("dialog .alert"), "It will go on Wed, Mar 3,")
   expect tab.texts(css("dialog .missed p"))
     == ["“Send” is due by Tue, Mar 2, and would be 2 days late."]
@@ -43,7 +60,7 @@ test "an edit that would cost a deadline names it too" {
   tab.click(css("dialog .missed input"))
   tab.click("Save")
   tab.click("Day lists")
-  expect tab.texts(css(".day .load")) == ["0m of 1h", "31m of 1h", "30m of 1h"]
+  expect tab.texts(css(".day .load")) == ["0m of 1h", "20m of 1h", "41m of 1h", "30m of 1h"]
 }
 
 test "an edit changes only the field that was typed in" {

@@ -69,9 +69,9 @@ proof fn awaited_is_more_urgent(
   chains_run_one_way(agenda, first, later)
 }
 
-proof fn chains_run_one_way(agenda: Agenda, first: Id, later: Id) {
+pub proof fn chains_run_one_way(agenda: Agenda, first: Id, later: Id) {
   require has_no_circle(agenda), first != later, leads_to(agenda, first, later)
-  claim agenda.tasks.has(later) and not leads_to(agenda, later, first)
+  claim agenda.is_open(later) and not leads_to(agenda, later, first)
 
   // The chain without `later` can't be closed, so `later` waits on something in it.
   spec rest = Group {
@@ -82,4 +82,26 @@ proof fn chains_run_one_way(agenda: Agenda, first: Id, later: Id) {
   prove any awaited in rest.ids {
     waits(agenda, later, awaited) and leads_to(agenda, first, awaited)
   }
+}
+
+// The one with the most followers waits on none of the others.
+pub proof fn one_waits_on_no_other(agenda: Agenda, ids: [Id]) {
+  require has_no_circle(agenda)
+  claim ids.is_empty() or any id in ids {
+    every other in ids { not waits(agenda, id, other) }
+  }
+
+  if ids.max_by(id => follower_count(agenda, id)) is some(first) {
+    prove every other in ids {
+      if waits(agenda, first, other) {
+        follower_count(agenda, other) > follower_count(agenda, first)
+      }
+    } by {
+      chains_run_one_way(agenda, other, first)
+    }
+  }
+}
+
+spec fn follower_count(agenda: Agenda, id: Id) -> Int {
+  agenda.tasks.keys().count(other => other != id and leads_to(agenda, id, other))
 }

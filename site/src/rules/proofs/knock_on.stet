@@ -1,108 +1,230 @@
-// What stays true from one push to the next in `settle`.
+// What stays true from one day to the next in `settle`.
 part of knock_on
 
-spec fn is_push(midway: Agenda, after: Agenda, next: Id, day: Day) -> Bool {
-  after.has_calendar_of(midway)
-    and midway.tasks.get(next) is some(waiting)
-    and waiting.day < day
-    and after.tasks.get(next) == waiting.pushed_to(day, midway.today)
-    and every other: Id {
-      other == next or after.tasks.get(other) == midway.tasks.get(other)
-    }
-}
-
-spec fn holds_as_much(before: Agenda, id: Id, midway: Agenda, after: Agenda) -> Bool {
-  every day: Day {
-    minutes_held(before, after, id, day) >= minutes_held(before, midway, id, day)
-  }
-}
-
-spec fn unmoved(before: Agenda, after: Agenda) -> Int {
-  after.tasks.entry_list().count(entry => before.tasks.get(entry.key)?.day == entry.value.day)
-}
-
-spec fn is_early(agenda: Agenda, id: Id) -> Bool {
-  agenda.tasks.get(id) is some(task)
-    and task.status != :ticked
-    and is_blocked(agenda, task, task.day)
-}
-
-// No task that has yet to move leads to one that has moved.
-spec fn moves_are_final(before: Agenda, after: Agenda, id: Id) -> Bool {
-  every early: Id {
-    every later: Id {
-      if is_early(after, early) and leads_to(after, early, later) {
-        later != id and after.tasks.get(later) == before.tasks.get(later)
+// The days before `reached` have been shared out, and none of them suited a task that's still
+// lifted.
+spec fn is_midway(
+  before: Agenda,
+  id: Id,
+  task: Task,
+  settled: Agenda,
+  lifted: Map<Id, Task>,
+  reached: Int,
+) -> Bool {
+  has_settled(before, id, task, settled)
+    and every other: Id { lifted.has(other) == is_lifted(before, settled, other) }
+    and every other, was in lifted { before.tasks.get(other) == was }
+    and every _, now in settled.tasks { now.status == :ticked or not awaits_any(now, lifted) }
+    and every _, was in lifted {
+      every day: Day {
+        if was.day <= day < reached { is_passed_over(settled, lifted, was, day) }
       }
     }
-  }
 }
 
-spec fn is_foremost(agenda: Agenda, id: Id) -> Bool {
-  is_early(agenda, id) and every other: Id {
-    if other != id and is_early(agenda, other) { not leads_to(agenda, other, id) }
-  }
+spec fn is_passed_over(settled: Agenda, lifted: Map<Id, Task>, task: Task, day: Day) -> Bool {
+  awaits_any(task, lifted) or is_blocked(settled, task, day) or is_too_full(settled, task, day)
 }
 
-proof fn push_keeps_only_pushed(
+// Some lifted tasks have gone back on `day`, each after all that it waits on.
+spec fn is_filling(
+  start: Agenda,
+  were_lifted: Map<Id, Task>,
+  settled: Agenda,
+  lifted: Map<Id, Task>,
+  day: Day,
+) -> Bool {
+  settled.has_calendar_of(start)
+    and settled.fits()
+    and frees_nothing(start, settled)
+    and every id: Id {
+      if were_lifted.get(id) is some(was) and not lifted.has(id) {
+        was.day <= day
+          and settled.tasks.get(id) == on_day(was, day, start.today)
+          and not awaits_any(was, lifted)
+          and not is_blocked(start, was, day)
+      } else {
+        lifted.get(id) == were_lifted.get(id) and settled.tasks.get(id) == start.tasks.get(id)
+      }
+    }
+}
+
+spec fn frees_nothing(start: Agenda, settled: Agenda) -> Bool {
+  every day: Day { given_on(settled, day) >= given_on(start, day) }
+}
+
+proof fn filling_moves_on(
   before: Agenda,
   id: Id,
-  midway: Agenda,
-  after: Agenda,
-  next: Id,
+  task: Task,
+  start: Agenda,
+  were_lifted: Map<Id, Task>,
+  settled: Agenda,
+  lifted: Map<Id, Task>,
   day: Day,
 ) {
-  require is_push(midway, after, next, day), is_early(midway, next), midway.has_calendar_of(before)
-  require only_pushed(before, midway, id), midway.tasks.get(next) == before.tasks.get(next)
-  claim only_pushed(before, after, id)
-}
-
-proof fn push_keeps_least(
-  before: Agenda,
-  id: Id,
-  midway: Agenda,
-  after: Agenda,
-  next: Id,
-  day: Day,
-) {
-  require is_push(midway, after, next, day),
-    midway.has_calendar_of(before),
-    holds_as_much(before, id, midway, after)
-  require midway.tasks.get(next) is some(waiting)
-    and waiting.status != :ticked
-    and midway.earliest_day(next, waiting, waiting.day) == day
-  require pushes_are_least(before, midway, id), midway.tasks.get(next) == before.tasks.get(next)
-  claim pushes_are_least(before, after, id)
+  require is_midway(before, id, task, start, were_lifted, day)
+  require is_filling(start, were_lifted, settled, lifted, day)
+  require every _, was in lifted { was.day > day or is_passed_over(settled, lifted, was, day) }
+  claim is_midway(before, id, task, settled, lifted, day + 1)
 
   prove every _, was in before.tasks {
     every skipped: Day {
-      if is_blocked(midway, was, skipped) { is_blocked(after, was, skipped) }
+      if is_blocked(start, was, skipped) { is_blocked(settled, was, skipped) }
     }
   }
 
-  prove every skipped: Day {
-    minutes_held(before, midway, id, skipped)
-      >= midway.tasks.values().sum(task => minutes_given(task, skipped))
+  prove every _, was in before.tasks {
+    every skipped: Day {
+      if is_too_full(start, was, skipped) { is_too_full(settled, was, skipped) }
+    }
   }
+
+  prove every _, was in were_lifted {
+    every skipped: Day {
+      if was.day <= skipped < day { is_passed_over(settled, lifted, was, skipped) }
+    }
+  }
+
+  prove settled.is_in_order()
+  prove pushes_are_least(before, settled, id)
 }
 
-proof fn push_is_final(before: Agenda, id: Id, midway: Agenda, after: Agenda, next: Id, day: Day) {
-  require is_push(midway, after, next, day), is_foremost(midway, next), has_no_circle(midway)
-  require moves_are_final(before, midway, id), not is_blocked(midway, midway.tasks[next], day)
-  claim moves_are_final(before, after, id) and has_no_circle(after)
+proof fn lifting_begins(
+  before: Agenda,
+  id: Id,
+  task: Task,
+  settled: Agenda,
+  lifted: Map<Id, Task>,
+) {
+  require before.is_in_order(), has_no_circle(before), not before.is_too_early(task)
+  require every awaited in task.waits_on { not leads_to(before, id, awaited) }
+  require is_cleared_for(before, id, task, settled), are_followers(before, id, lifted)
+  claim is_midway(before, id, task, settled, lifted, Int.min_value())
 
-  chains.old_waits_make_no_new_chain(midway, after)
-  prove every early: Id {
-    if is_early(after, early) {
-      chains.waits(midway, early, next) or (early != next and is_early(midway, early))
-    }
+  prove every other, was in lifted { was.status != :ticked } by {
+    chains.chains_run_one_way(before, id, other)
   }
 
-  prove every early: Id {
-    every later: Id {
-      if chains.waits(midway, early, next) and leads_to(midway, early, later) {
-        later != next and leads_to(midway, next, later)
+  prove every other: Id {
+    every awaited: Id {
+      if chains.waits(before, other, awaited) and leads_to(before, id, awaited) {
+        leads_to(before, id, other)
       }
     }
   }
+
+  prove every other, now in settled.tasks {
+    every awaited in now.waits_on {
+      if other != id and now.status != :ticked {
+        chains.waits(before, other, awaited) and not lifted.has(awaited)
+      }
+    }
+  }
+}
+
+spec fn is_cleared_for(before: Agenda, id: Id, task: Task, settled: Agenda) -> Bool {
+  settled.has_calendar_of(before)
+    and settled.fits()
+    and settled.tasks.get(id) == task
+    and every other: Id {
+      if other != id {
+        if leads_to(before, id, other) {
+          not settled.tasks.has(other)
+        } else {
+          settled.tasks.get(other) == before.tasks.get(other)
+        }
+      }
+    }
+}
+
+spec fn are_followers(agenda: Agenda, id: Id, lifted: Map<Id, Task>) -> Bool {
+  every other: Id {
+    if other != id and leads_to(agenda, id, other) {
+      lifted.get(other) == agenda.tasks.get(other)
+    } else {
+      not lifted.has(other)
+    }
+  }
+}
+
+proof fn a_year_strands(
+  before: Agenda,
+  id: Id,
+  task: Task,
+  settled: Agenda,
+  lifted: Map<Id, Task>,
+  reached: Int,
+  next: Id,
+) {
+  require is_midway(before, id, task, settled, lifted, reached)
+  require lifted.has(next), not awaits_any(lifted[next], lifted)
+
+  spec was = lifted[next]
+  spec ready = settled.ready_from(was, was.day)
+
+  require reached >= ready
+
+  claim if Day.of(reached) is none or reached >= ready + 365 {
+    is_stranded(before, id, task, settled, next)
+  }
+
+  prove before.tasks.get(next) == was
+  prove every day: Day {
+    if ready <= day { not is_blocked(settled, was, day) }
+  }
+
+  prove every day: Day {
+    if ready <= day < reached {
+      is_passed_over(settled, lifted, was, day) and is_too_full(settled, was, day)
+    }
+  }
+}
+
+proof fn none_is_left(
+  before: Agenda,
+  id: Id,
+  task: Task,
+  settled: Agenda,
+  lifted: Map<Id, Task>,
+  reached: Int,
+) {
+  require has_no_circle(before), is_midway(before, id, task, settled, lifted, reached)
+  require every _, was in lifted { awaits_any(was, lifted) }
+  claim every other: Id {
+    settled.tasks.has(other) == (other == id or before.tasks.has(other))
+  }
+
+  prove every other, was in lifted {
+    any awaited in was.waits_on {
+      lifted.keys().has(awaited) and chains.waits(before, other, awaited)
+    }
+  }
+
+  chains.one_waits_on_no_other(before, lifted.keys())
+  prove lifted.keys().is_empty()
+  prove every other: Id { not lifted.has(other) }
+}
+
+proof fn settling_ends(before: Agenda, id: Id, task: Task, settled: Agenda, after: Agenda) {
+  require has_settled(before, id, task, settled),
+    after.has_calendar_of(before),
+    has_tasks_of(after, settled)
+  require every other, _ in before.tasks { settled.tasks.has(other) }
+  claim after.fits() and after.is_in_order()
+  claim pushes_are_least(before, after, id) and only_pushed(before, after, id)
+  claim every other: Id {
+    every awaited: Id {
+      other == id or chains.waits(after, other, awaited) == chains.waits(before, other, awaited)
+    }
+  }
+
+  prove every day: Day { given_on(after, day) == given_on(settled, day) }
+  prove every other, now in after.tasks { settled.tasks.get(other) == now }
+  prove pushes_are_least(before, after, id)
+}
+
+spec fn has_tasks_of(agenda: Agenda, other: Agenda) -> Bool {
+  every id: Id { agenda.tasks.get(id) == other.tasks.get(id) }
+    and every day: Day { given_on(agenda, day) == given_on(other, day) }
 }
