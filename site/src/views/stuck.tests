@@ -1,5 +1,5 @@
-import test_tabs { BrowserTab, css }
-import ../pages { job, open_with, settle }
+import test_tabs { BrowserTab, css, open_tab, wait }
+import ../pages { job, march_first, open_with, saved_in, settle }
 
 with test_tabs
 
@@ -84,4 +84,60 @@ test "what's left of a split task keeps its deadline and its followers, once the
   expect tab.texts(css(".pushes .title")) == ["Filing"]
   expect tab.texts(css(".missed p"))
     == ["“Fill it in” is due by Mon, Mar 1, and would be 1 day late."]
+}
+
+fn give_a_reason(tab: BrowserTab) {
+  expect tab.count(css(".confirm")) == 0 and tab.is_visible("Split it into smaller steps")
+  tab.type("Or say why it still deserves your time", "It matters")
+  tab.press("enter")
+}
+
+fn next_morning(tab: BrowserTab) -> BrowserTab {
+  tab.close()
+  wait(24h)
+  open_tab("/")
+}
+
+test "a stuck task goes on today's list unasked just once" {
+  var tab = open_with([Task { ..job("Garage", 40, 0), times_put_off: 3 }])
+  tab.click("Do")
+  for count in [4, 5] {
+    settle(tab, "Put it on today’s list")
+    tab = next_morning(tab)
+    tab.click("Do")
+    expect tab.is_visible("Put off {count} times") and tab.is_enabled("It’s already done")
+    give_a_reason(tab)
+  }
+}
+
+// The quote was due back on Saturday, and is now due back on Tuesday.
+fn open_quote() -> BrowserTab {
+  tab = open_with([Task { ..job("Quote", 20, -1), status: :delegated("Sam"), times_put_off: 2 }])
+  tab.click("Delegate")
+  tab.type("Who will do it?", "Sam")
+  settle(tab, "Hand it over")
+  tab.click("Review Quote")
+  tab.click("Delegate")
+  tab
+}
+
+test "giving a delegated task a later day puts it off, whoever it goes to" {
+  tab = open_quote()
+  expect tab.is_visible("Put off 3 times")
+  tab.type("Who will do it?", each("Sam", "Kim"))
+  tab.click("Later day")
+  give_a_reason(tab)
+  settle(tab, "Hand it over")
+  quote = saved_in(tab).task(0)
+  expect quote?.times_put_off == 4 and quote?.day == march_first + 2
+}
+
+test "changing only who has a task doesn't put it off, even after trying a later day" {
+  tab = open_quote()
+  tab.type("Who will do it?", "Kim")
+  tab.click("Later day")
+  tab.click("Earlier day")
+  settle(tab, "Hand it over")
+  expect saved_in(tab).task(0)
+    == Task { ..job("Quote", 20, 2), status: :delegated("Kim"), times_put_off: 3 }
 }
