@@ -176,22 +176,31 @@ pub fn tick(week: Agenda, id: Id, is_done: Bool) -> Agenda? {
 pub fn decide(take week: Agenda, id: Id, decision: Decision) -> Agenda? {
   was = copy week.tasks[id]
   var task = Task { ..was, status: :to_do, missed_day: none, is_promised: decision == :do_today }
+  var is_put_off = false
   match decision {
-    :do_today => task.day = week.today
+    :do_today => {
+      if is_overdue(week, was) and was.times_put_off >= 4 and not was.is_reconsidered { return none }
+      task.day = week.today
+    }
     :defer(day) => {
       if day <= week.today { return none }
       task.day = day
-      if day > was.day or is_overdue(week, was) or was.status is :delegated(_) {
-        if was.times_put_off >= 3 and not was.is_reconsidered { return none }
-        task.times_put_off += 1
-        task.is_reconsidered = false
-      }
+      is_put_off = day > was.day or is_overdue(week, was) or was.status is :delegated(_)
     }
-    :delegate(person, back) => (task.day, task.status) = (back, :delegated(person))
+    :delegate(person, back) => {
+      (task.day, task.status) = (back, :delegated(person))
+      is_put_off = was.status is :delegated(_) and (is_overdue(week, was) or back > was.day)
+    }
     :drop | :finish => {
       week.tasks.swap_remove(id)
       return week
     }
+  }
+
+  if is_put_off {
+    if was.times_put_off >= 3 and not was.is_reconsidered { return none }
+    task.times_put_off += 1
+    task.is_reconsidered = false
   }
 
   put(week, id, task)

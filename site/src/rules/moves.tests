@@ -158,6 +158,7 @@ fn tangle() -> Reckoning {
     chore(20, monday, waits_on: [0]),
     chore(25, monday, waits_on: [0], deadline: monday + 4),
     Task { ..chore(10, monday + 1, waits_on: [0, 1, 2], deadline: monday + 3), times_put_off: 3 },
+    Task { ..chore(10, monday - 1), times_put_off: 4 },
   ])
   review.plan.set_free(FreeTime { usual: [60, 30, 90, 0, 45, 20, 50] })
   review

@@ -53,8 +53,7 @@ pub fn Reckoning.outlook(self, id: Id, decision: Decision) -> Outlook {
 spec fn is_cause(agenda: Agenda, id: Id, task: Task, decision: Decision, why: Refusal) -> Bool {
   match (decision, why) {
     (:defer(day), :too_soon) => day <= agenda.today
-    (:defer(day), :stuck) =>
-      task.times_put_off >= 3 and not task.is_reconsidered and puts_off(task, day, agenda.today)
+    (_, :stuck) => lacks_reason(task, decision, agenda.today)
     (:delegate(_, back), :too_soon) => back < agenda.today
     (:delegate(person, _), :left_blank) => unicode.trim(person).is_blank()
     else => decisions.decided(task, decision, agenda.today) returns some(moved)
@@ -62,8 +61,19 @@ spec fn is_cause(agenda: Agenda, id: Id, task: Task, decision: Decision, why: Re
   }
 }
 
-spec fn puts_off(task: Task, day: Day, today: Day) -> Bool {
-  day > task.day or task.is_overdue(today) or task.status is :delegated(_)
+spec fn puts_off(task: Task, decision: Decision, today: Day) -> Bool {
+  is_delegated = task.status is :delegated(_)
+  match decision {
+    :defer(day) => day > task.day or task.is_overdue(today) or is_delegated
+    :delegate(_, back) => is_delegated and (back > task.day or task.is_overdue(today))
+    :do_today | :drop | :finish => false
+  }
+}
+
+spec fn lacks_reason(task: Task, decision: Decision, today: Day) -> Bool {
+  not task.is_reconsidered
+    and ((task.times_put_off >= 3 and puts_off(task, decision, today))
+      or (task.times_put_off >= 4 and decision == :do_today and task.is_overdue(today)))
 }
 
 // The plan may have changed since `agreed` was given, so it's checked against the plan as it is
@@ -97,20 +107,27 @@ pub fn Reckoning.decide(edit self, id: Id, decision: Decision, agreed: Consent =
   claim @plan.agenda.has_calendar_of((old self).plan.agenda) and @next_id == old @next_id
   claim knock_on.only_pushed((old self).plan.agenda, @plan.agenda, id)
 
-  // A task that has been put off three times is never put off again without being reconsidered.
-  claim if decision is :defer(day) and (old self).task(id) is some(was) {
-    if succeeds and puts_off(was, day, @today()) {
-      (was.times_put_off < 3 or was.is_reconsidered)
-        and @task(id) is some(now)
-        and now.times_put_off == min(was.times_put_off + 1, Size.largest())
-        and not now.is_reconsidered
+  // Without a fresh reason, no task is put off a fourth time, or chosen for today once it has been.
+  claim if (old self).task(id) is some(was) and lacks_reason(was, decision, @today()) { fails }
+
+  // Nor does any decision, about any task, make it the person's planned work some other way.
+  claim every other, was in (old self).plan.agenda.tasks {
+    if was.is_overdue(@today()) and was.times_put_off >= 4 and not was.is_reconsidered {
+      if @task(other) is some(now) and now.status == :to_do { now.is_overdue(@today()) }
     }
+  }
+
+  // Each put-off is counted, and uses up the reason.
+  claim if succeeds and (old self).task(id) is some(was) and puts_off(was, decision, @today()) {
+    @task(id) is some(now)
+      and now.times_put_off == min(was.times_put_off + 1, Size.largest())
+      and not now.is_reconsidered
   }
 
   // No other decision changes its count, or its mark of having been reconsidered.
   claim if (old self).task(id) is some(was) and @task(id) is some(now) {
     (now.times_put_off == was.times_put_off and now.is_reconsidered == was.is_reconsidered)
-      or (decision is :defer(day) and puts_off(was, day, @today()))
+      or puts_off(was, decision, @today())
   }
 
   // Nobody finds out afterward that a decision lost another task, or cost them a deadline.
