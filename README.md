@@ -22,9 +22,6 @@ The page is written in Stet, whose pages are experimental. It has been tried onl
 
 ## Open questions for the owner
 
-2. **Should rule 4 stop more than deferring?** A stuck task can be put on today's list every morning,
-   delegated to ever later days, or moved by making it longer and then shorter again. Each of those could
-   ask for a split or a reason, at the cost of stopping some honest corrections.
 3. **Should "It's already done" keep the minutes of a task on today's list?** It frees them, where a
    tick keeps them spent. So a day of an hour can be given a second hour after the first is worked.
 4. **Should a clock that goes back always be followed?** If the overdue tasks would then overfill a day,
@@ -38,7 +35,9 @@ The page is written in Stet, whose pages are experimental. It has been tried onl
 2. A task is never dated before something that it waits on.
 3. A deferral that would push a task past a firm deadline names that task first. You tick a box for
    each one, and tick it again if you try another day. Doing, delegating and editing ask too.
-4. A task that has been put off three times has to be split or reconsidered before it's deferred again.
+4. A task that has been put off three times has to be split or reconsidered before it's deferred again,
+   or given more time while it's delegated. From four on, an overdue one needs the same before it goes on
+   today's list. Ticking, dropping and "It's already done" never need a reason.
 
 ## Where the brief was silent
 
@@ -54,9 +53,11 @@ The page is written in Stet, whose pages are experimental. It has been tried onl
 - An overdue task that gets pushed is *penciled in*. It takes room, but is still to be reviewed.
 - A delegated task takes none of your minutes, and what waits on it waits until it's due back. Doing,
   deferring or splitting it takes it back.
-- **Putting off** is deferring a task, or choosing to do it today and not ticking it off. Being pushed
-  doesn't count, nor does moving because of an edit. Reconsidering means writing down why the task
-  matters, and allows one more deferral. The steps of a split start again from none.
+- **Putting off** is deferring a task, or choosing to do it today and not ticking it off. So is delegating
+  one that's already delegated, to anyone, if it's overdue or the new day is later. Delegating a task of
+  your own doesn't count, nor does being pushed, or moving because of an edit.
+- **Reconsidering** means writing down why the task matters. That lasts until the next put-off, of any
+  kind. The steps of a split start again from none.
 - Free time can't be set below what's already planned. Move a task first.
 - A pasted task counts as due yesterday, and as 30 minutes long if it doesn't say.
 - If midnight or another tab has changed the plan and the screen doesn't show that yet, any change to
@@ -88,9 +89,11 @@ has no circle of waits.
   back. It keeps its title, minutes, waits and deadline, and the free time stays as it was.
 - The day that deferring offers has room, and no earlier one would do, counting from tomorrow, or from
   the day after a planned task's.
-- A deferral that puts off a task adds one to its count, up to 2^56, and is refused from three on unless
-  the task is marked as reconsidered. It uses up that mark, and no other decision changes either.
-  Reconsidering needs a reason, and keeps the count.
+- A deferral or a delegation that puts off a task adds one to its count, up to 2^56, and is refused from
+  three on unless the task is marked as reconsidered. It uses up that mark, and no other decision changes
+  either. Reconsidering needs a reason, and keeps the count.
+- From four on, an overdue task without that mark can't be chosen for today. Whatever is decided, about it
+  or another, it stays overdue until it's done, dropped or delegated.
 - A decision's preview is only refused for a reason that's true: the task is gone or stuck, the name is
   blank, the day is too soon, too full or before what the task waits on, or a task that it pushes finds
   no room in 365 days. That last doesn't say that no other order of pushes would have found room.

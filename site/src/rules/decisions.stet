@@ -30,27 +30,40 @@ pub table verdict_of(decision: Decision) -> Verdict {
 pub fn decided(task: Task, decision: Decision, today: Day) -> Task? {
   mine = Task { ..task, status: :to_do, missed_day: none, is_promised: false }
   match decision {
-    :do_today => Task { ..mine, day: today, is_promised: true }
+    :do_today => {
+      if task.is_overdue(today) and task.has_had_last_chance() { fail Refusal.stuck }
+      Task { ..mine, day: today, is_promised: true }
+    }
     :defer(day) => {
       if day <= today { fail Refusal.too_soon }
-      if not is_postponed(task, day, today) { return Task { ..mine, day } }
-      if task.is_stuck() { fail Refusal.stuck }
-      Task { ..mine.put_off(), day }
+      moved = Task { ..mine, day }
+      if is_postponed(task, day, today) { put_off_again(moved) } else { moved }
     }
     :delegate(person, back) => {
       name = unicode.trim(person)
       if name.is_blank() { fail Refusal.left_blank }
       if back < today { fail Refusal.too_soon }
-      Task { ..mine, day: back, status: :delegated(name) }
+      handed = Task { ..mine, day: back, status: :delegated(name) }
+      if is_extended(task, back, today) { put_off_again(handed) } else { handed }
     }
     :drop | :finish => none
   }
+}
+
+fn put_off_again(task: Task) -> Task {
+  if task.is_stuck() { fail Refusal.stuck }
+  task.put_off()
 }
 
 // Bringing a planned task forward isn't putting it off. Taking back a delegated one for another day
 // is, or delegating would be a way round the limit.
 pub fn is_postponed(task: Task, day: Day, today: Day) -> Bool {
   task.is_overdue(today) or day > task.day or task.status is :delegated(_)
+}
+
+// Handing a task over is free, but giving more time to one that's already delegated puts it off.
+pub fn is_extended(task: Task, back: Day, today: Day) -> Bool {
+  task.status is :delegated(_) and (task.is_overdue(today) or back > task.day)
 }
 
 // The day that deferring offers: the earliest with room after today, or after a planned task's day.

@@ -61,3 +61,23 @@ test "nor can it be taken back if that would push another task past its deadline
   ])
   expect tick(edit review, 0, false) fails Refusal.misses_deadline
 }
+
+test "a reason outlasts choosing today, and is used up by the next put-off of any kind" {
+  var review = reckoning_of([Task { ..chore(10, monday - 1), times_put_off: 4 }])
+  reconsider(edit review, 0, "I promised Gran")
+  review.decide(0, :do_today)
+  review.decide(0, :delegate("Sam", monday + 1))
+  review.decide(0, :delegate("Sam", monday + 2))
+  expect review.decide(0, :defer(monday + 3)) fails Refusal.stuck
+}
+
+test "ticking, dropping, finishing and a first handing over never need a reason" {
+  penciled = Task { ..chore(10, monday), missed_day: monday - 1, times_put_off: 9 }
+  var review = reckoning_of(List.filled(4, penciled))
+  expect review.decide(0, :do_today) fails Refusal.stuck
+  tick(edit review, 0, true)
+  review.decide(1, :drop)
+  review.decide(2, :finish)
+  review.decide(3, :delegate("Sam", monday + 5))
+  expect review.queue() == [] and review.task(3)?.times_put_off == 9
+}

@@ -25,7 +25,7 @@ pub data Task {
   times_put_off: Size = 0,
   // The person chose to do it on its day, so letting that day pass counts as putting it off.
   is_promised: Bool = false,
-  // Giving a reason to keep a stuck task allows one more deferral. The reason stays after that.
+  // Giving a reason to keep a stuck task counts until its next put-off. The words stay after that.
   reason: Text = "",
   is_reconsidered: Bool = false,
 }
@@ -80,6 +80,9 @@ pub fn Task.pushed_to(self, day: Day, today: Day) -> Task {
 
 // A stuck task has to be split or reconsidered before it can be put off again.
 pub fn Task.is_stuck(self) -> Bool { @times_put_off >= put_off_limit and not @is_reconsidered }
+
+// A task that has only just become stuck can still be chosen for today.
+pub fn Task.has_had_last_chance(self) -> Bool { @is_stuck() and @times_put_off > put_off_limit }
 
 pub fn Task.put_off(take self) -> Task {
   Task {

@@ -48,7 +48,7 @@ pub view Card(id: Id, task: Task) {
         match review.choice.verb {
           :do => <DoPanel id={id} task={task}/>
           :defer => <DeferPanel id={id} task={task}/>
-          :delegate => <DelegatePanel/>
+          :delegate => <DelegatePanel id={id} task={task}/>
           :drop => <DropPanel id={id} task={task}/>
         }
       </tabs.Panel>

@@ -16,21 +16,27 @@ pub view DoPanel(id: Id, task: Task) {
   live room = session.agenda.room_for(id, session.today)
   live enough = FreeMinutes.of(session.agenda.free.on(session.today) + task.minutes - @room)
 
-  <DecisionForm label="Put it on today’s list">
-    <p>"It takes {words.length(task.minutes)}, and today has {words.length(@room)} left for it."</p>
-    <TakenBack task={task}/>
-    if @room < task.minutes and @enough is some(minutes) {
-      <button type="button" class="detour" on.click={free_time.set_free(session.today, minutes)}>
-        "I can find {words.length(task.minutes - @room)} more today"
-      </button>
-    }
-  </DecisionForm>
+  if review.outlook is :refused(:stuck) {
+    <StuckPanel id={id} task={task} wish="go on today’s list" allowance="try"/>
+  } else {
+    <DecisionForm label="Put it on today’s list">
+      <p>
+        "It takes {words.length(task.minutes)}, and today has {words.length(@room)} left for it."
+      </p>
+      <TakenBack task={task}/>
+      if @room < task.minutes and @enough is some(minutes) {
+        <button type="button" class="detour" on.click={free_time.set_free(session.today, minutes)}>
+          "I can find {words.length(task.minutes - @room)} more today"
+        </button>
+      }
+    </DecisionForm>
+  }
   <button on.click={review.decide(:finish)}><Icon name={icons.check}/>"It’s already done"</button>
 }
 
 pub view DeferPanel(id: Id, task: Task) {
   if review.outlook is :refused(:stuck) or (task.is_stuck() and review.day is none) {
-    <StuckPanel id={id} task={task}/>
+    <StuckPanel id={id} task={task} wish="be deferred again" allowance="deferral"/>
   } else if review.day is some(day) {
     offered = if task.is_overdue(session.today) {
       "Earliest day with room"
@@ -53,7 +59,8 @@ pub view DeferPanel(id: Id, task: Task) {
   }
 }
 
-pub view DelegatePanel() {
+// The form stays for a stuck task, since its own day or an earlier one may need no reason.
+pub view DelegatePanel(id: Id, task: Task) {
   <DecisionForm label="Hand it over">
     <label>
       "Who will do it?"
@@ -64,8 +71,16 @@ pub view DelegatePanel() {
         on.input={review.set_person(value)}
       />
     </label>
-    if review.day is some(day) { <DayStepper day={day} caption="Expect it back by"/> }
+    if review.day is some(day) {
+      <DayStepper day={day} caption="Expect it back by"/>
+      if decisions.is_extended(task, day, session.today) {
+        <p>"Giving it more time counts as putting it off."</p>
+      }
+    }
   </DecisionForm>
+  if review.outlook is :refused(:stuck) {
+    <StuckPanel id={id} task={task} wish="be given more time" allowance="delay"/>
+  }
 }
 
 pub view DropPanel(id: Id, task: Task) {
@@ -85,17 +100,19 @@ pub view DropPanel(id: Id, task: Task) {
 view DecisionForm(label: Str, children: view()) {
   <form on.submit={review.confirm()}>
     children()
-    <Consequences
-      outlook={review.outlook}
-      consent={review.choice.consent}
-      on.consent={review.set_consent(value)}
-    />
-    if review.outlook is :refused(:nowhere_to_go(other) | :too_early(other)) {
-      <button type="button" class="detour" on.click={review.open(other)}>
-        "Review {words.title(other, session.agenda)} first"
-      </button>
+    if review.outlook is not :refused(:stuck) {
+      <Consequences
+        outlook={review.outlook}
+        consent={review.choice.consent}
+        on.consent={review.set_consent(value)}
+      />
+      if review.outlook is :refused(:nowhere_to_go(other) | :too_early(other)) {
+        <button type="button" class="detour" on.click={review.open(other)}>
+          "Review {words.title(other, session.agenda)} first"
+        </button>
+      }
+      <button class="primary confirm" disabled={not review.can_confirm}>{label}</button>
     }
-    <button class="primary confirm" disabled={not review.can_confirm}>{label}</button>
   </form>
 }
 

@@ -9,14 +9,15 @@ import ../session
 import ../words
 import ./parts { TakenBack }
 
-pub view StuckPanel(id: Id, task: Task) {
+// `wish` is what the task can't do yet, and `allowance` is what a reason would buy.
+pub view StuckPanel(id: Id, task: Task, wish: Str, allowance: Str) {
   var reason = ""
 
   <div class="stuck">
     <Tally count={task.times_put_off}/>
     <p>
       <strong>"You’ve put this off {words.times(task.times_put_off)}. "</strong>
-      "A new date won’t fix that. Before it can be deferred again, split it or reconsider it."
+      "A new date won’t fix that. Before it can {wish}, split it or reconsider it."
     </p>
   </div>
   <SplitButton id={id} task={task} class="primary">"Split it into smaller steps"</SplitButton>
@@ -25,7 +26,7 @@ pub view StuckPanel(id: Id, task: Task) {
       "Or say why it still deserves your time"
       <input autocomplete="off" value={edit @reason}/>
     </label>
-    <button disabled={@reason.is_blank()}>"Keep it, and allow one more deferral"</button>
+    <button disabled={@reason.is_blank()}>"Keep it, and allow one more {allowance}"</button>
     <small>"If nothing comes to mind, it may be one to drop."</small>
   </form>
 }

@@ -126,6 +126,7 @@ test "giving a delegated task a later day puts it off, whoever it goes to" {
   expect tab.is_visible("Put off 3 times")
   tab.type("Who will do it?", each("Sam", "Kim"))
   tab.click("Later day")
+  expect tab.is_visible("Giving it more time counts as putting it off.")
   give_a_reason(tab)
   settle(tab, "Hand it over")
   quote = saved_in(tab).task(0)
