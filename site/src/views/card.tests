@@ -168,3 +168,16 @@ test "doing a task today counts the minutes of those that wait on it" {
   settle(tab, "Put it on today’s list")
   expect tab.texts(css(".day .load")) == ["1h 10m of 1h 10m", "30m of 1h"]
 }
+
+test "a task on today's list that's already done keeps its minutes, and an overdue one takes none" {
+  tab = open_with([job("Mow", 60, 1), job("Weed", 60, 0)])
+  tab.click("Day lists")
+  tab.click("Review Mow")
+  tab.click("Do")
+  settle(tab, "It’s already done")
+  tab.click("Do")
+  expect tab.texts(css("#headline")) == ["Weed"] and tab.is_disabled("Put it on today’s list")
+  settle(tab, "It’s already done")
+  expect tab.texts(css(".day .load, .day .title")) == ["1h of 1h", "Mow"]
+  expect tab.is_checked("Mow") and pages.saved_in(tab).task(1) is none
+}
