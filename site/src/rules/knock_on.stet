@@ -68,6 +68,10 @@ pub spec fn only_pushed(before: Agenda, after: Agenda, id: Id) -> Bool {
   }
 }
 
+pub spec fn moves_no_other(before: Agenda, after: Agenda, id: Id) -> Bool {
+  every other: Id { other == id or after.tasks.get(other) == before.tasks.get(other) }
+}
+
 // No task is pushed further than it has to be. Once all the pushes are made, its own day and each
 // that it skips is before something that it waits on, or hasn't room for it.
 pub spec fn pushes_are_least(before: Agenda, after: Agenda, id: Id) -> Bool {

@@ -100,6 +100,16 @@ pub fn Reckoning.decide(edit self, id: Id, decision: Decision, agreed: Consent =
     }
   }
 
+  // Work that was planned for today and is done stays on the list, so its minutes stay spent. Any
+  // other task that's done leaves the plan.
+  claim if decision == :finish and (old self).task(id) is some(was) and was.status != :ticked {
+    is_planned = was.status == :to_do and was.day == @today() and was.missed_day is none
+    if is_planned { @task(id) == Task { ..was, status: :ticked } } else { @task(id) is none }
+  }
+
+  // The page shows no preview of that, so it can't touch another task.
+  claim if decision == :finish { knock_on.moves_no_other((old self).plan.agenda, @plan.agenda, id) }
+
   // It's still the same task, so room and order aren't won by shortening it or forgetting a wait.
   claim if (old self).task(id) is some(was) and @task(id) is some(now) { now.is_same_work(was) }
 
