@@ -22,8 +22,6 @@ The page is written in Stet, whose pages are experimental. It has been tried onl
 
 ## Open questions for the owner
 
-3. **Should "It's already done" keep the minutes of a task on today's list?** It frees them, where a
-   tick keeps them spent. So a day of an hour can be given a second hour after the first is worked.
 4. **Should a clock that goes back always be followed?** If the overdue tasks would then overfill a day,
    the plan stays on the later date and doesn't say so. After a wrong year on the device, that lasts
    until they're dealt with. The alternative is to move their dates back too.
@@ -58,6 +56,8 @@ The page is written in Stet, whose pages are experimental. It has been tried onl
   your own doesn't count, nor does being pushed, or moving because of an edit.
 - **Reconsidering** means writing down why the task matters. That lasts until the next put-off, of any
   kind. The steps of a split start again from none.
+- **"It's already done"** ticks off a task of your own that's planned for today, so it stays on the list
+  and its minutes stay spent. Any other task leaves the plan, even one that's penciled in for today.
 - Free time can't be set below what's already planned. Move a task first.
 - A pasted task counts as due yesterday, and as 30 minutes long if it doesn't say.
 - If midnight or another tab has changed the plan and the screen doesn't show that yet, any change to
@@ -87,6 +87,8 @@ has no circle of waits.
   nothing.
 - Doing puts the task on today, deferring on the chosen day, and delegating on the day that it's due
   back. It keeps its title, minutes, waits and deadline, and the free time stays as it was.
+- "It's already done" ticks off an open task of your own that's planned for today, and removes any other
+  open task. It moves nothing.
 - The day that deferring offers has room, and no earlier one would do, counting from tomorrow, or from
   the day after a planned task's.
 - A deferral or a delegation that puts off a task adds one to its count, up to 2^56, and is refused from

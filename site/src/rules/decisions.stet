@@ -46,6 +46,7 @@ pub fn decided(task: Task, decision: Decision, today: Day) -> Task? {
       handed = Task { ..mine, day: back, status: :delegated(name) }
       if is_extended(task, back, today) { put_off_again(handed) } else { handed }
     }
+    :finish if task.is_mine_today(today) => Task { ..task, status: :ticked }
     :drop | :finish => none
   }
 }

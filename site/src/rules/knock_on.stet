@@ -38,6 +38,10 @@ pub fn preview(before: Agenda, id: Id, task: Task) -> Preview {
   }
 
   claim if succeeds { pushes_are_least(before, result.after, id) }
+  claim if keeps_its_place(before, id, task) {
+    if succeeds { moves_no_other(before, result.after, id) } else { not before.is_open(id) }
+  }
+
   claim if fails Refusal(why) { is_cause(before, id, task, why) }
   claim terminates
 
@@ -68,8 +72,18 @@ pub spec fn only_pushed(before: Agenda, after: Agenda, id: Id) -> Bool {
   }
 }
 
+// The task is at most ticked off, and asks for nothing that it didn't have.
+pub spec fn keeps_its_place(before: Agenda, id: Id, task: Task) -> Bool {
+  before.tasks.get(id) is some(was)
+    and (task.status == was.status or (was.status == :to_do and task.status == :ticked))
+    and (task.day, task.minutes, task.deadline) == (was.day, was.minutes, was.deadline)
+    and task.waits_on == was.waits_on
+}
+
 pub spec fn moves_no_other(before: Agenda, after: Agenda, id: Id) -> Bool {
-  every other: Id { other == id or after.tasks.get(other) == before.tasks.get(other) }
+  every other: Id {
+    other == id or after.tasks.get(other) == before.tasks.get(other)
+  }
 }
 
 // No task is pushed further than it has to be. Once all the pushes are made, its own day and each
@@ -180,6 +194,10 @@ fn settle(before: Agenda, id: Id, task: Task) -> Agenda {
   }
 
   claim if succeeds { pushes_are_least(before, result, id) }
+  claim if keeps_its_place(before, id, task) {
+    if succeeds { moves_no_other(before, result, id) } else { not before.is_open(id) }
+  }
+
   claim if fails Refusal(why) { is_cause(before, id, task, why) }
   claim terminates
   claim never panics
@@ -217,7 +235,11 @@ fn settle(before: Agenda, id: Id, task: Task) -> Agenda {
 
 // The agenda with the task on its day, before anything is pushed.
 fn placed(agenda: Agenda, id: Id, task: Task) -> Agenda {
-  proved require has_no_circle(agenda)
+  proved require agenda.fits(), agenda.is_in_order(), has_no_circle(agenda)
+  claim if keeps_its_place(agenda, id, task) {
+    if succeeds { result.fits() and result.is_in_order() } else { not agenda.is_open(id) }
+  }
+
   claim if fails Refusal(why) { is_cause(agenda, id, task, why) }
   claim if succeeds { result.has_calendar_of(agenda) and has_no_circle(result) }
   claim if succeeds {

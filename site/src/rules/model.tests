@@ -194,7 +194,8 @@ pub fn decide(take week: Agenda, id: Id, decision: Decision) -> Agenda? {
       (task.day, task.status) = (back, :delegated(person))
       is_put_off = was.status is :delegated(_) and (is_overdue(week, was) or back > was.day)
     }
-    :finish if was.status == :to_do and was.day == week.today and not is_overdue(week, was) => return tick(week, id, true)
+    :finish if was.status == :to_do and was.day == week.today and not is_overdue(week, was) =>
+      return tick(week, id, true)
     :drop | :finish => {
       week.tasks.swap_remove(id)
       return week

@@ -43,6 +43,13 @@ pub fn Plan.put(edit self, id: Id, task: Task, agreed: Consent = Consent()) {
   }
 
   claim has_consent(old @agenda, @agenda, agreed)
+  claim if knock_on.keeps_its_place(old @agenda, id, task) {
+    if succeeds {
+      knock_on.moves_no_other(old @agenda, @agenda, id)
+    } else {
+      not (old @agenda).is_open(id)
+    }
+  }
 
   preview = knock_on.preview(@agenda, id, task)
   if not agreed.covers(preview) { fail Refusal.misses_deadline }

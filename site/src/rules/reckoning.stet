@@ -108,7 +108,9 @@ pub fn Reckoning.decide(edit self, id: Id, decision: Decision, agreed: Consent =
   }
 
   // The page shows no preview of that, so it can't touch another task.
-  claim if decision == :finish { knock_on.moves_no_other((old self).plan.agenda, @plan.agenda, id) }
+  claim if decision == :finish {
+    knock_on.moves_no_other((old self).plan.agenda, @plan.agenda, id)
+  }
 
   // It's still the same task, so room and order aren't won by shortening it or forgetting a wait.
   claim if (old self).task(id) is some(was) and @task(id) is some(now) { now.is_same_work(was) }
@@ -174,7 +176,8 @@ spec fn is_as_decided(task: Task, decision: Decision, today: Day) -> Bool {
       task.day == day and day > today and task.status == :to_do and not task.is_promised
     :delegate(person, back) =>
       task.day == back and task.status == :delegated(unicode.trim(person)) and not task.is_promised
-    :drop | :finish => false
+    :finish => task.day == today and task.status == :ticked
+    :drop => false
   }
 }
 

@@ -59,6 +59,11 @@ pub fn Task.is_overdue(self, today: Day) -> Bool {
   @is_open() and (@day < today or @missed_day is not none)
 }
 
+// Whether it's the person's own work for today, and isn't just penciled in.
+pub fn Task.is_mine_today(self, today: Day) -> Bool {
+  @day == today and @missed_day is none and @status is not :delegated(_)
+}
+
 // The day that the task was given before any penciling in.
 pub fn Task.due(self) -> Day { @missed_day else @day }
 
