@@ -58,3 +58,19 @@ test "random use never breaks the page" {
   tab = if each(true, false) { open_taxes() } else { open_tab("/") }
   tab.run_random_steps(100)
 }
+
+test "every screen says that the plan is ahead of the clock, until it can go back" {
+  tab = open_with([job("Mow", 60, 365), job("Weed", 60, 365)], saved_on: pages.march_first + 365)
+  dates = "The plan is on February 29, 2028, but this device is on March 1, 2027."
+  for screen in Screen.all {
+    tab.click(screen.label)
+    expect tab.has_text(css("main"), dates)
+    expect tab.has_text(css("main"), "February 28, 2028 has 2h of tasks and 1h free")
+  }
+
+  tab.click("Review")
+  tab.click("Drop")
+  settle(tab, "Drop it for good")
+  tab.reload()
+  expect tab.texts(css(".today h3")) == ["Today Mar 1"] and tab.count(css(".alert")) == 0
+}

@@ -29,16 +29,16 @@ pub fn job(
 }
 
 // Every day has an hour free, and each task's id is its place in the list.
-fn saved_text(jobs: [Task]) -> Text {
-  var week = Agenda { today: march_first, free: FreeTime { usual: [60; 7] } }
+fn saved_text(jobs: [Task], today: Day) -> Text {
+  var week = Agenda { today, free: FreeTime { usual: [60; 7] } }
   for id, task in jobs { week.tasks[id] = task }
   checked = Plan.checked(week) else panic("these tasks break a rule")
   json.encode(Reckoning { plan: checked, next_id: jobs.size })
 }
 
-pub fn open_with(jobs: [Task]) -> BrowserTab {
+pub fn open_with(jobs: [Task], saved_on: Day = march_first) -> BrowserTab {
   tab = open_blank_tab()
-  tab.store(:local, "reckoning", saved_text(jobs))
+  tab.store(:local, "reckoning", saved_text(jobs, saved_on))
   tab.visit("/")
   tab
 }
