@@ -74,3 +74,15 @@ test "every screen says that the plan is ahead of the clock, until it can go bac
   tab.reload()
   expect tab.texts(css(".today h3")) == ["Today Mar 1"] and tab.count(css(".alert")) == 0
 }
+
+test "whichever way the clock has gone, today is the device's day or the page says that it isn't" {
+  set_time_limit(120s)
+  ahead = each(-2, 0, 1, 40)
+  (minutes, age) = each((30, 1), (31, 1), (31, 2), (31, 50))
+  jobs = List.filled(2, job("Mow", minutes, 1 + ahead - age))
+  tab = open_with(jobs, saved_on: pages.march_first + ahead)
+  tab.click("Day lists")
+  is_stranded = minutes > 30 and age <= ahead
+  expect (tab.texts(css(".today h3")) != ["Today Mar 1"]) == is_stranded
+  expect tab.has_text(css("main"), "this device is on March 1, 2027.") == is_stranded
+}

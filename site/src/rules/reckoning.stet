@@ -209,6 +209,9 @@ pub fn Reckoning.turn_to(edit self, today: Day) {
   claim if @today() == before.today { identical(self, old self) } else { @log.is_empty() }
   claim identical(@plan.agenda.free, before.free) and @next_id == old @next_id
 
+  // Only an overfull day keeps the plan from going back.
+  claim @today() == today or not Agenda { ..before, today }.fits()
+
   // No task appears, and the only ones that go were ticked off on a day that has passed.
   claim every id, _ in @plan.agenda.tasks { before.tasks.has(id) }
   claim every id, was in before.tasks {
