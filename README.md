@@ -20,13 +20,6 @@ The page is written in Stet, whose pages are experimental. It has been tried onl
     stet test
     stet release        # writes the site to site/dist
 
-## Open questions for the owner
-
-4. **Should a clock that goes back always be followed?** If the overdue tasks would then overfill a day,
-   the plan stays on the later date and doesn't say so. After a wrong year on the device, that lasts
-   until they're dealt with. The alternative is to move their dates back too.
-5. **Should a half-typed form outlast Escape or a reload?** Both discard it, even a long pasted list.
-
 ## The rules
 
 1. No day is given more minutes than it has free.
@@ -60,6 +53,9 @@ The page is written in Stet, whose pages are experimental. It has been tried onl
   and its minutes stay spent. Any other task leaves the plan, even one that's penciled in for today.
 - Free time can't be set below what's already planned. Move a task first.
 - A pasted task counts as due yesterday, and as 30 minutes long if it doesn't say.
+- If the clock goes back, the plan follows it, unless overdue tasks would then overfill a day. Until they
+  fit it stays on the later date, and every screen gives both dates and a day that's in the way.
+- Escape or a reload discards a half-typed form.
 - If midnight or another tab has changed the plan and the screen doesn't show that yet, any change to
   a task is refused, and you see the new plan. What you're typing stays, unless another tab deals with
   that very task. In an open editor, the fields that you haven't changed follow the other tab.
@@ -113,8 +109,9 @@ has no circle of waits.
 - A split's steps are shorter than the task, and on its day. Each waits on all that the task did, and on
   the steps before it. Each has the deadline, and whatever waited on the whole waits on every step.
   Nothing else changes about another task, or about the free time.
-- A later day always starts. It removes only tasks that were ticked off on a day that has passed. A
-  task that you chose to do and didn't is counted as put off, once, and no other task changes.
+- A later day always starts, and so does an earlier one unless a day would be overfull. That removes only
+  tasks that were ticked off on a day that has passed. A task that you chose to do and didn't is counted as
+  put off, once, and no other task changes.
 - Ticking a task, or taking that back, changes nothing else about it.
 - Setting free time changes only that day, or those of that weekday that have no minutes of their own.
   It changes no task, and no change to a task changes the free time.

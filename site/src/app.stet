@@ -12,6 +12,7 @@ import ./rules/plan { Plan }
 import ./rules/reckoning { Reckoning }
 import ./screens { Screen }
 import ./session
+import ./views/clock_notice { ClockNotice }
 import ./views/consequences
 import ./views/desk { Desk }
 import ./views/free_time { FreeTimeScreen }
@@ -81,6 +82,7 @@ view Page() {
       <Tools/>
     </header>
     <main>
+      <ClockNotice/>
       <Starting/>
       <tabs.Panel id="screens" class="screen">
         match screens.shown {

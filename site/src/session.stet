@@ -10,7 +10,7 @@ import ./rules/reckoning { Reckoning }
 import ./rules/refusals { Refusal }
 import ./words
 
-var device_day = read_day()
+pub var device_day = read_day()
 var history = History<Reckoning>.new(max_steps: 200)
 
 // A sentence about the last change, if it was a decision.

@@ -22,6 +22,9 @@ pub fn weekday(day: Day) -> Text { locale.date(Date.from_day_number(day), :short
 // As in "Wed, Mar 3".
 pub fn date(day: Day) -> Text { "{weekday(day)}, {month_and_day(day)}" }
 
+// As in "March 3, 2027".
+pub fn full_date(day: Day) -> Text { locale.date(Date.from_day_number(day), :long) }
+
 // As in "Tomorrow" or "Wednesday".
 pub fn day_name(day: Day, today: Day) -> Text {
   match day - today {
