@@ -69,3 +69,16 @@ test "a day's gauge is as full as the day" {
     tab.bounding_box(css(".today .gauge div")).width / tab.bounding_box(css(".today .gauge")).width
   expect (share * 60.0).round() == 45.0
 }
+
+test "a tick can't be taken back if that would move another task" {
+  jobs = [
+    Task { ..job("Sand", 10, 1), status: :ticked },
+    job("Paint", each(55, 90), 0, waits_on: [0]),
+  ]
+  tab = open_with(jobs)
+  tab.click("Day lists")
+  tab.click("Sand")
+  expect pages.saved_in(tab).plan.agenda.tasks.values() == jobs
+  expect tab.is_visible("Taking that tick back would move “Paint”.")
+  expect tab.is_checked("Sand") and tab.is_disabled("Undo")
+}
