@@ -3,10 +3,12 @@ import random
 import ./agenda { Agenda }
 import ./days { Day }
 import ./decisions
+import ./editing
 import ./fixtures { chore, monday, plan_of }
 import ./knock_on
 import ./model
 import ./plan { Plan }
+import ./reckoning { Reckoning }
 import ./tasks { Id, Status, Task }
 
 fn crowded(seed: u32) -> Plan {
@@ -81,5 +83,17 @@ test "the same tasks stay, and the rest go to the same days, as in the model" (s
         none => expect knock_on.preview(week, id, moved) fails _
       }
     }
+  }
+}
+
+test "a tick, or taking one back, is refused just if it would move a task or break a rule" (
+  seed: u32,
+) {
+  plan = crowded(seed)
+  for id, task in plan.agenda.tasks {
+    var review = Reckoning { plan }
+    wanted = model.tick(plan.agenda, id, task.is_open())
+    editing.tick(edit review, id, task.is_open()) catch _ { expect wanted is none }
+    expect review.plan.agenda == (wanted else plan.agenda)
   }
 }

@@ -3,7 +3,7 @@ import unicode
 import ./agenda { Agenda }
 import ./consent { Consent }
 import ./days { Day, FreeMinutes }
-import ./knock_on { Outlook, only_pushed }
+import ./knock_on { Outlook, moves_no_other, only_pushed }
 import ./plan { Plan, has_consent }
 import ./reckoning { Reckoning }
 import ./refusals { Refusal }
@@ -42,10 +42,11 @@ pub fn add(edit reckoning: Reckoning, task: Task, agreed: Consent = Consent()) -
   id
 }
 
+// A tick has no preview, so it mustn't move another task. Nor must a reason.
 pub fn tick(edit reckoning: Reckoning, id: Id, is_done: Bool) {
   claim if fails { identical(reckoning, old reckoning) }
   claim reckoning.plan.agenda.has_calendar_of(old reckoning.plan.agenda)
-  claim only_pushed(old reckoning.plan.agenda, reckoning.plan.agenda, id)
+  claim moves_no_other(old reckoning.plan.agenda, reckoning.plan.agenda, id)
   claim has_consent(old reckoning.plan.agenda, reckoning.plan.agenda, Consent())
   claim if succeeds {
     (old reckoning).task(id) is some(was)
@@ -59,7 +60,7 @@ pub fn tick(edit reckoning: Reckoning, id: Id, is_done: Bool) {
 pub fn reconsider(edit reckoning: Reckoning, id: Id, typed: Str) {
   claim if fails { identical(reckoning, old reckoning) }
   claim reckoning.plan.agenda.has_calendar_of(old reckoning.plan.agenda)
-  claim only_pushed(old reckoning.plan.agenda, reckoning.plan.agenda, id)
+  claim moves_no_other(old reckoning.plan.agenda, reckoning.plan.agenda, id)
 
   // It takes a reason, and leaves the task's day and its count of put-offs as they were.
   claim if succeeds {

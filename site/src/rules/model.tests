@@ -160,17 +160,11 @@ pub fn save(week: Agenda, id: Id, task: Task) -> Agenda? {
   put(week, id, try on_first_day_that_suits(week, id, task))
 }
 
-// A tick has no box for missing a deadline, so it's refused if it would cost one.
+// A tick is refused if it would move another task.
 pub fn tick(week: Agenda, id: Id, is_done: Bool) -> Agenda? {
   after =
     try put(week, id, Task { ..week.tasks[id], status: if is_done { :ticked } else { :to_do } })
-  for other, task in after.tasks {
-    if task.day != week.tasks[other].day and task.day > (task.deadline else task.day) {
-      return none
-    }
-  }
-
-  after
+  if after.tasks.any((other, task) => task.day != week.tasks[other].day) { none } else { after }
 }
 
 pub fn decide(take week: Agenda, id: Id, decision: Decision) -> Agenda? {
