@@ -59,7 +59,7 @@ The page is written in Stet, whose pages are experimental. It has been tried onl
 - If midnight or another tab has changed the plan and the screen doesn't show that yet, any change to
   a task is refused, and you see the new plan. What you're typing stays, unless another tab deals with
   that very task. In an open editor, the fields that you haven't changed follow the other tab.
-- A tick can't be taken back if that would break a rule, or push another task past its deadline.
+- A tick can't be taken back if that would break a rule, or move another task, which is then named.
 
 ## What's proved
 
@@ -112,7 +112,8 @@ has no circle of waits.
 - A later day always starts, and so does an earlier one unless a day would be overfull. That removes only
   tasks that were ticked off on a day that has passed. A task that you chose to do and didn't is counted as
   put off, once, and no other task changes.
-- Ticking a task, or taking that back, changes nothing else about it.
+- Ticking a task, or taking that back, changes nothing else about it, and no other task. Nor does giving a
+  reason change another.
 - Setting free time changes only that day, or those of that weekday that have no minutes of their own.
   It changes no task, and no change to a task changes the free time.
 

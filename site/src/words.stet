@@ -48,6 +48,7 @@ pub fn refusal(why: Refusal, agenda: Agenda) -> Text {
     :nowhere_to_go(id) => "No day in the coming year has room for {title(id, agenda)}."
     :waits_on_itself => "A task can’t wait on itself, even by way of others."
     :misses_deadline => "That would miss a firm deadline that you haven’t agreed to miss."
+    :would_move(ids) => "Taking that tick back would move {titles(ids, agenda)}."
     :stuck => "It has been put off too often. Split it or reconsider it first."
     :too_soon => "Choose a later day."
     :not_smaller => "Each step has to be shorter than the whole task."

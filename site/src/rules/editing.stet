@@ -54,7 +54,13 @@ pub fn tick(edit reckoning: Reckoning, id: Id, is_done: Bool) {
   }
 
   task = reckoning.task(id) else fail Refusal.gone
-  reckoning.plan.put(id, Task { ..task, status: if is_done { :ticked } else { :to_do } })
+  changed = Task { ..task, status: if is_done { :ticked } else { :to_do } }
+  shown = knock_on.preview(reckoning.plan.agenda, id, changed) catch :nowhere_to_go(other) {
+    fail Refusal.would_move([other])
+  }
+
+  if not shown.pushed.is_empty() { fail Refusal.would_move(shown.pushed) }
+  reckoning.plan.put(id, changed)
 }
 
 pub fn reconsider(edit reckoning: Reckoning, id: Id, typed: Str) {

@@ -59,7 +59,7 @@ test "nor can it be taken back if that would push another task past its deadline
     Task { ..chore(10, monday), status: :ticked },
     chore(10, monday - 2, waits_on: [0], deadline: monday - 1),
   ])
-  expect tick(edit review, 0, false) fails Refusal.misses_deadline
+  expect tick(edit review, 0, false) fails Refusal.would_move([1])
 }
 
 test "a reason outlasts choosing today, and is used up by the next put-off of any kind" {

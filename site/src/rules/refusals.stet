@@ -8,6 +8,7 @@ pub type Refusal =
   | nowhere_to_go(id: Id)
   | waits_on_itself
   | misses_deadline
+  | would_move(ids: List<Id>)
   | stuck
   | too_soon
   | not_smaller
