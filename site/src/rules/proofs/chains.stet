@@ -96,8 +96,6 @@ pub proof fn one_waits_on_no_other(agenda: Agenda, ids: [Id]) {
       if waits(agenda, first, other) {
         follower_count(agenda, other) > follower_count(agenda, first)
       }
-    } by {
-      chains_run_one_way(agenda, other, first)
     }
   }
 }

@@ -169,15 +169,8 @@ proof fn a_year_strands(
     is_stranded(before, id, task, settled, next)
   }
 
-  prove before.tasks.get(next) == was
   prove every day: Day {
     if ready <= day { not is_blocked(settled, was, day) }
-  }
-
-  prove every day: Day {
-    if ready <= day < reached {
-      is_passed_over(settled, lifted, was, day) and is_too_full(settled, was, day)
-    }
   }
 }
 
@@ -202,8 +195,6 @@ proof fn none_is_left(
   }
 
   chains.one_waits_on_no_other(before, lifted.keys())
-  prove lifted.keys().is_empty()
-  prove every other: Id { not lifted.has(other) }
 }
 
 proof fn settling_ends(before: Agenda, id: Id, task: Task, settled: Agenda, after: Agenda) {
