@@ -20,6 +20,12 @@ The page is written in Stet, whose pages are experimental. It has been tried onl
     stet test
     stet release        # writes the site to site/dist
 
+## Open question for the owner
+
+**Should taking a stuck task back for today need a reason?** Delegating your own task is free, and then it
+isn't overdue, so it can go on today's list unasked. Leaving it there still counts as a put-off. The
+alternative is to ask from four on, as for an overdue task.
+
 ## The rules
 
 1. No day is given more minutes than it has free.
@@ -41,7 +47,8 @@ The page is written in Stet, whose pages are experimental. It has been tried onl
   the best packing. The search stops after 365 days.
 - A task may share a day with what it waits on, and is listed after it. One that's ticked off, done or
   dropped holds nothing up, and a ticked one stays where it is.
-- An overdue task that gets pushed is *penciled in*. It takes room, but is still to be reviewed.
+- An overdue task that gets pushed is *penciled in*. It takes room, but is still to be reviewed. So a
+  stuck one can be penciled in, even for today, and still needs its reason when you decide about it.
 - A delegated task takes none of your minutes, and what waits on it waits until it's due back. Doing,
   deferring or splitting it takes it back.
 - **Putting off** is deferring a task, or choosing to do it today and not ticking it off. So is delegating
@@ -90,8 +97,8 @@ has no circle of waits.
 - A deferral or a delegation that puts off a task adds one to its count, up to 2^56, and is refused from
   three on unless the task is marked as reconsidered. It uses up that mark, and no other decision changes
   either. Reconsidering needs a reason, and keeps the count.
-- From four on, an overdue task without that mark can't be chosen for today. Whatever is decided, about it
-  or another, it stays overdue until it's done, dropped or delegated.
+- From four on, an overdue task without that mark can't be chosen for today. No decision, about it or
+  another, takes it out of the review, except finishing, dropping or delegating it.
 - A decision's preview is only refused for a reason that's true: the task is gone or stuck, the name is
   blank, the day is too soon, too full or before what the task waits on, or a task that it pushes finds
   no room in 365 days. That last doesn't say that no other order of pushes would have found room.
@@ -131,12 +138,13 @@ Each has a task once, and never has an open task before one that it waits on.
 ## What's only tested
 
 - All that's drawn, and the handlers. That includes putting each late task's name and day beside its
-  box, and passing the editor's fields to the rules.
+  box, the notice about the clock, naming what an untick would move, and passing the editor's fields to
+  the rules.
 - Among the tasks that wait on the moved one: which stay on a day, which gets first pick of the room, and
   that one only takes another's minutes if that other waits on it (site/src/rules/crowding.tests).
-- The queue's order by deadline and age, that a split or a tick isn't refused without cause,
-  and that taking each offer ends the review. For these, site/src/rules/moves.tests draws runs of
-  changes, on uneven days, and compares each with a plain model.
+- The queue's order by deadline and age, that a split or a tick isn't refused without cause, and that
+  taking each offer ends the review. For these, site/src/rules/moves.tests draws runs of changes, on
+  uneven days, and compares each with a plain model.
 - Midnight and a second tab, even one whose change this tab hasn't heard of (site/src/session.tests),
   and that typing outlasts them (site/src/typing.tests).
 - Which weekday's minutes a date gets, reading a pasted list, saving and Undo.
