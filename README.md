@@ -22,9 +22,9 @@ The page is written in Stet, whose pages are experimental. It has been tried onl
 
 ## Open question for the owner
 
-**Should taking a stuck task back for today need a reason?** Delegating your own task is free, and then it
-isn't overdue, so it can go on today's list unasked. Leaving it there still counts as a put-off. The
-alternative is to ask from four on, as for an overdue task.
+**When making room, should a task's put-offs also protect what it waits on?** For now they don't. If the two
+share a day, the one that's awaited takes its turn by its own count and length, and the other comes after
+it. So a task that's often been put off can give way to one that hasn't. The alternative is to move both up.
 
 ## The rules
 
@@ -34,7 +34,41 @@ alternative is to ask from four on, as for an overdue task.
    each one, and tick it again if you try another day. Doing, delegating and editing ask too.
 4. A task that has been put off three times has to be split or reconsidered before it's deferred again,
    or given more time while it's delegated. From four on, an overdue one needs the same before it goes on
-   today's list. Ticking, dropping and "It's already done" never need a reason.
+   today's list, and so does a delegated one, overdue or not. Ticking, dropping and "It's already done"
+   never need a reason.
+5. A task gives way only if it can wait, only if it no longer fits its day or would be too early, and only
+   after you've seen it listed and confirmed.
+
+## Making room
+
+An open task **can wait** if neither it nor any open task that waits on it, directly or through others, has
+a deadline or was chosen for today with Do. When the day that deferring offers would miss a deadline, the
+warning has up to two ways out:
+
+- **Make room** defers the task to the day that would be offered without the tasks that can wait. It counts
+  as a put-off, and needs a reason when any deferral would.
+- **Do it today** is Do, for an overdue task. It makes room only if plain Do would be refused for room, its
+  own or a pushed task's, or would leave more days late than making room does.
+
+A way is offered only if it's possible, and leaves fewer days late than the plain offer, added up over all
+tasks. Choosing one shows what it would move, and clears the boxes. You then confirm it, or leave it by going
+back or picking another day or verb.
+
+The task, and those that it pushes which can't wait, are placed as if the tasks that can wait weren't there.
+Those then fit around them, a day at a time:
+
+- **Who stays.** The ones that still fit their day, and aren't too early: the most often put off first, then
+  the longest, then the first entered. None has its turn before a task that it waits on.
+- **Who picks first.** The rest give way, each to the first later day with room for it, like any pushed task.
+  The one from the earliest day picks first, and those from the same day go in the order above.
+- Giving way isn't a put-off, and needs no reason. An overdue task stays overdue.
+
+Three things that the ticket left open:
+
+- A stuck task shows its ways out before you give a reason, since Do may need none. A way that does need one
+  asks for it when it's chosen.
+- A task that's already late, and doesn't move, needs no box, as with any change. Each way says that it's late.
+- If the plan changes while a way is chosen, the card shows that way for the new plan, or else the plain offer.
 
 ## Where the brief was silent
 
