@@ -31,7 +31,8 @@ pub fn decided(task: Task, decision: Decision, today: Day) -> Task? {
   mine = Task { ..task, status: :to_do, missed_day: none, is_promised: false }
   match decision {
     :do_today => {
-      if task.is_overdue(today) and task.has_had_last_chance() { fail Refusal.stuck }
+      is_coming_back = task.is_overdue(today) or task.status is :delegated(_)
+      if is_coming_back and task.has_had_last_chance() { fail Refusal.stuck }
       Task { ..mine, day: today, is_promised: true }
     }
     :defer(day) => {

@@ -173,10 +173,8 @@ pub fn decide(take week: Agenda, id: Id, decision: Decision) -> Agenda? {
   var is_put_off = false
   match decision {
     :do_today => {
-      if is_overdue(week, was) and was.times_put_off >= 4 and not was.is_reconsidered {
-        return none
-      }
-
+      is_asked = is_overdue(week, was) or was.status is :delegated(_)
+      if is_asked and was.times_put_off >= 4 and not was.is_reconsidered { return none }
       task.day = week.today
     }
     :defer(day) => {

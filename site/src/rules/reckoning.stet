@@ -73,7 +73,9 @@ spec fn puts_off(task: Task, decision: Decision, today: Day) -> Bool {
 spec fn lacks_reason(task: Task, decision: Decision, today: Day) -> Bool {
   not task.is_reconsidered
     and ((task.times_put_off >= 3 and puts_off(task, decision, today))
-      or (task.times_put_off >= 4 and decision == :do_today and task.is_overdue(today)))
+      or (task.times_put_off >= 4
+        and decision == :do_today
+        and (task.is_overdue(today) or task.status is :delegated(_))))
 }
 
 // The plan may have changed since `agreed` was given, so it's checked against the plan as it is
@@ -126,6 +128,13 @@ pub fn Reckoning.decide(edit self, id: Id, decision: Decision, agreed: Consent =
   claim every other, was in (old self).plan.agenda.tasks {
     if was.is_overdue(@today()) and was.times_put_off >= 4 and not was.is_reconsidered {
       if @task(other) is some(now) and now.status == :to_do { now.is_overdue(@today()) }
+    }
+  }
+
+  // If it's delegated, no decision takes it back, whether it's overdue or not.
+  claim every other, was in (old self).plan.agenda.tasks {
+    if was.status is :delegated(_) and was.times_put_off >= 4 and not was.is_reconsidered {
+      if @task(other) is some(now) { now.status is :delegated(_) }
     }
   }
 

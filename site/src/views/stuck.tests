@@ -142,3 +142,17 @@ test "changing only who has a task doesn't put it off, even after trying a later
   expect saved_in(tab).task(0)
     == Task { ..job("Quote", 20, 2), status: :delegated("Kim"), times_put_off: 3 }
 }
+
+test "from four put-offs on, taking a delegated task back for today needs a reason" {
+  count = each(3, 4)
+  tab = open_with([Task { ..job("Garage", 40, 0), times_put_off: count }])
+  tab.click("Delegate")
+  tab.type("Who will do it?", "Sam")
+  settle(tab, "Hand it over")
+  tab.click("Review Garage")
+  tab.click("Do")
+  if count == 4 { give_a_reason(tab) }
+  settle(tab, "Put it on today’s list")
+  garage = saved_in(tab).task(0)
+  expect garage?.status == :to_do and garage?.day == march_first and garage?.times_put_off == count
+}
