@@ -13,6 +13,11 @@ pub type Kind = planned | penciled | chosen | pushed | late | vacated
 pub data Block { key id: Id, title: Text, kind: Kind, start: Int, minutes: Int }
 pub data Row { key day: Day, free: Int, room: Int, blocks: List<Block> }
 
+// Whether a task is drawn over any of this block, and so would hide the start of its label.
+pub fn Row.covers(self, block: Block) -> Bool {
+  block.kind == :vacated and block.start < @free - @room
+}
+
 // The middle of a block.
 pub data Point { row: Int, minute: F64 }
 pub data Arrow { key id: Id, from: Point, to: Point, kind: Kind }

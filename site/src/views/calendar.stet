@@ -76,7 +76,7 @@ view DayRow(row: Row, widest: Int, after: Agenda) {
           style.width="{percent(block.minutes, row.free)}%"
           data-tip="{block.title}, {words.length(block.minutes)}"
         >
-          {block.title}
+          if not row.covers(block) { {block.title} }
         </span>
       }
     </span>

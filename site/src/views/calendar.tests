@@ -1,4 +1,4 @@
-import test_tabs { css }
+import test_tabs { css, open_tab }
 import ../pages { job, march_first, open_taxes, open_with }
 
 with test_tabs
@@ -90,4 +90,12 @@ test "a delegated task is marked on the day that it's due back, and holds up wha
   expect tab.name_of(in_march(3, ".back")) == "“Quote” due back"
   expect tab.texts(css(".cost"))[..4] == ["too early", "fits", "fits", "pushes 1"]
   expect tab.texts(in_march(4, ".kind-penciled")) == ["Fit"]
+}
+
+test "a task's old place has a label only if nothing is drawn over it" {
+  tab = open_tab("/")
+  expect tab.texts(css(".kind-vacated")) == ["", ""]
+  tab.click(in_march(4))
+  expect tab.texts(css(".kind-vacated"))
+    == ["Fill in the tax return", "Call the accountant", "File the tax return"]
 }
