@@ -45,7 +45,11 @@ pub fn preview(before: Agenda, id: Id, task: Task) -> Preview {
   claim if fails Refusal(why) { is_cause(before, id, task, why) }
   claim terminates
 
-  after = settle(before, id, task)
+  compared(before, id, settle(before, id, task))
+}
+
+// Lists what a change to one task would move, and what it would make late.
+pub fn compared(before: Agenda, id: Id, take after: Agenda) -> Preview {
   ids = after.tasks.keys().sorted_by(other => after.tasks[other].day)
   Preview {
     pushed: ids.filter(
@@ -127,8 +131,18 @@ pub spec fn is_cause(before: Agenda, id: Id, task: Task, why: Refusal) -> Bool {
       and day >= before.today
       and room == before.room_for(id, day)
       and minutes_given(task, day) > room
-    :nowhere_to_go(other) => any midway: Agenda { is_stranded(before, id, task, midway, other) }
+    :nowhere_to_go(other) => any midway: Agenda {
+      is_stranded(before, id, task, midway, other) and touches_only_followers(before, id, midway)
+    }
     else => false
+  }
+}
+
+spec fn touches_only_followers(before: Agenda, id: Id, midway: Agenda) -> Bool {
+  every other, was in before.tasks {
+    if other != id and midway.tasks.get(other) != was {
+      was.status != :ticked and leads_to(before, id, other)
+    }
   }
 }
 
@@ -145,8 +159,8 @@ spec fn is_stranded(before: Agenda, id: Id, task: Task, midway: Agenda, other: I
     }
 }
 
-// The task is on its day. Each of the others is a follower that's still lifted, or is as it was, or
-// has been pushed no further than it had to be.
+// The task is on its day. Each of the others is still lifted, or is as it was, or has been pushed
+// no further than it had to be.
 spec fn has_settled(before: Agenda, id: Id, task: Task, midway: Agenda) -> Bool {
   midway.has_calendar_of(before)
     and midway.fits()
@@ -154,9 +168,7 @@ spec fn has_settled(before: Agenda, id: Id, task: Task, midway: Agenda) -> Bool 
     and midway.tasks.get(id) == task
     and every other, _ in midway.tasks { other == id or before.tasks.has(other) }
     and every other, was in before.tasks {
-      if other != id and midway.tasks.get(other) != was {
-        was.status != :ticked and leads_to(before, id, other)
-      }
+      if other != id and midway.tasks.get(other) != was { was.status != :ticked }
     }
     and every other, was in before.tasks {
       if other != id and midway.tasks.get(other) is some(now) {
@@ -181,7 +193,7 @@ fn is_made_late(before: Agenda, id: Id, now: Task) -> Bool {
 }
 
 // Puts the task on its day. If that breaks a rule, its followers are lifted out of the plan, and
-// put back a day at a time. So what a day has left is known before any task is pushed past it.
+// put back.
 fn settle(before: Agenda, id: Id, task: Task) -> Agenda {
   proved require before.fits(), before.is_in_order(), has_no_circle(before)
   claim if succeeds { result.has_calendar_of(before) }
@@ -205,11 +217,46 @@ fn settle(before: Agenda, id: Id, task: Task) -> Agenda {
   unpushed = placed(before, id, task)
   if not needs_pushes(unpushed) { return unpushed }
 
-  var lifted = followers_by_urgency(before, id), settled = without_followers(before, id, task)
-  var reached = Int.min_value()
+  lifted = followers_by_urgency(before, id)
+  settled = without_followers(before, id, task)
   proof lifting_begins(before, id, task, settled, lifted)
+  after = put_all_back(before, id, task, settled, lifted)
+  proof chains.old_waits_make_no_new_chain(unpushed, after)
+  after
+}
+
+// Fits the lifted tasks around the settled ones, a day at a time. So what a day has left is known
+// before any task is pushed past it. They take turns in the order that they're given.
+pub fn put_all_back(
+  before: Agenda,
+  id: Id,
+  task: Task,
+  take settled: Agenda,
+  take lifted: Map<Id, Task>,
+) -> Agenda {
+  proved require has_no_circle(before),
+    is_midway(before, id, task, settled, lifted, Int.min_value())
+  claim if succeeds {
+    has_settled(before, id, task, result) and keeps_all(old settled, result)
+  }
+
+  claim if succeeds {
+    every other, _ in before.tasks { result.tasks.has(other) }
+  }
+
+  claim if fails Refusal(why) {
+    why is :nowhere_to_go(other) and any midway: Agenda {
+      is_stranded(before, id, task, midway, other) and keeps_all(old settled, midway)
+    }
+  }
+
+  claim terminates
+  claim never panics
+
+  var reached = Int.min_value()
   while first_ready(settled, lifted) is some(next) {
     invariant is_midway(before, id, task, settled, lifted, reached)
+    invariant keeps_all(old settled, settled)
     decreases Int.max_value() - reached
 
     ready = settled.ready_from(lifted[next], lifted[next].day)
@@ -227,10 +274,15 @@ fn settle(before: Agenda, id: Id, task: Task) -> Agenda {
   }
 
   proof none_is_left(before, id, task, settled, lifted, reached)
+  var unpushed = before
+  unpushed.tasks[id] = task
   after = in_order_of(unpushed, settled)
   proof settling_ends(before, id, task, settled, after)
-  proof chains.old_waits_make_no_new_chain(unpushed, after)
   after
+}
+
+pub spec fn keeps_all(part: Agenda, whole: Agenda) -> Bool {
+  every id, task in part.tasks { whole.tasks.get(id) == task }
 }
 
 // The agenda with the task on its day, before anything is pushed.
@@ -311,9 +363,9 @@ fn without_followers(before: Agenda, id: Id, task: Task) -> Agenda {
 }
 
 // The tasks keep their order in the plan, since it breaks ties.
-fn in_order_of(original: Agenda, settled: Agenda) -> Agenda {
+fn in_order_of(take original: Agenda, settled: Agenda) -> Agenda {
   proved require every id: Id { original.tasks.has(id) == settled.tasks.has(id) }
-  claim result.has_calendar_of(original) and has_tasks_of(result, settled)
+  claim result.has_calendar_of(old original) and has_tasks_of(result, settled)
 
   var ordered = original
   for id, edit task in ordered.tasks { task = settled.tasks[id] }

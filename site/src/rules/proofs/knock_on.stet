@@ -1,4 +1,4 @@
-// What stays true from one day to the next in `settle`.
+// What stays true from one day to the next in `put_all_back`.
 part of knock_on
 
 // The days before `reached` have been shared out, and none of them suited a task that's still
@@ -201,14 +201,7 @@ proof fn settling_ends(before: Agenda, id: Id, task: Task, settled: Agenda, afte
   require has_settled(before, id, task, settled),
     after.has_calendar_of(before),
     has_tasks_of(after, settled)
-  require every other, _ in before.tasks { settled.tasks.has(other) }
-  claim after.fits() and after.is_in_order()
-  claim pushes_are_least(before, after, id) and only_pushed(before, after, id)
-  claim every other: Id {
-    every awaited: Id {
-      other == id or chains.waits(after, other, awaited) == chains.waits(before, other, awaited)
-    }
-  }
+  claim has_settled(before, id, task, after)
 
   prove every day: Day { given_on(after, day) == given_on(settled, day) }
   prove every other, now in after.tasks { settled.tasks.get(other) == now }
