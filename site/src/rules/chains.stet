@@ -71,6 +71,12 @@ pub fn chain_from(agenda: Agenda, id: Id) -> List<Id> {
   Index(agenda).reach(id)
 }
 
+// The tasks that are among `ends`, or that one of those waits on, directly or through others.
+pub fn leading_to(agenda: Agenda, ends: Set<Id>) -> List<Id> {
+  index = Index(agenda)
+  agenda.tasks.keys().filter(id => index.reach(id).any(later => ends.has(later)))
+}
+
 pub fn urgencies(agenda: Agenda, ids: [Id]) -> Map<Id, Urgency> {
   claim every id in ids {
     result.get(id) is some(urgency) and is_urgency_of(agenda, id, urgency)

@@ -9,8 +9,9 @@ import ./chains { has_no_circle, leads_to }
 part proofs/knock_on
 
 // `pushed` has the other tasks that would move. `late` has those that would miss a firm deadline
-// because of the change, which may include the task itself.
-pub data Preview { after: Agenda, pushed: List<Id>, late: List<Id> }
+// because of the change, which may include the task itself. `giving_way` has those in `pushed` that
+// don't wait on the task, and is empty unless room is being made for it.
+pub data Preview { after: Agenda, pushed: List<Id>, late: List<Id>, giving_way: List<Id> = [] }
 
 pub type Outlook = possible(Preview) | refused(Refusal)
 
