@@ -227,13 +227,15 @@ fn settle(before: Agenda, id: Id, task: Task) -> Agenda {
 }
 
 // Fits the lifted tasks around the settled ones, a day at a time. So what a day has left is known
-// before any task is pushed past it. They take turns in the order that they're given.
+// before any task is pushed past it. They take turns in the order that they're given. Making room
+// can crowd several days at once, so it `looks_ahead` to see who will be too early for each.
 pub fn put_all_back(
   before: Agenda,
   id: Id,
   task: Task,
   take settled: Agenda,
   take lifted: Map<Id, Task>,
+  looks_ahead: Bool = false,
 ) -> Agenda {
   proved require has_no_circle(before),
     is_midway(before, id, task, settled, lifted, Int.min_value())
@@ -269,7 +271,7 @@ pub fn put_all_back(
 
     spec start = settled
     spec were_lifted = lifted
-    fill(edit settled, edit lifted, day)
+    fill(edit settled, edit lifted, day, looks_ahead)
     proof filling_moves_on(before, id, task, start, were_lifted, settled, lifted, day)
     reached = day + 1
   }
@@ -395,7 +397,7 @@ fn awaits_any(task: Task, lifted: Map<Id, Task>) -> Bool { task.waits_on.any(id 
 
 // Gives a day to the lifted tasks that it suits, with the most pressing first, until it suits none.
 // One that found no room tries again whenever a resident leaves some.
-fn fill(edit settled: Agenda, edit lifted: Map<Id, Task>, day: Day) {
+fn fill(edit settled: Agenda, edit lifted: Map<Id, Task>, day: Day, looks_ahead: Bool) {
   proved require settled.fits(), every id, _ in lifted { not settled.tasks.has(id) }
   claim is_filling(old settled, old lifted, settled, lifted, day)
   claim every _, task in lifted { task.day > day or is_passed_over(settled, lifted, task, day) }
@@ -404,6 +406,7 @@ fn fill(edit settled: Agenda, edit lifted: Map<Id, Task>, day: Day) {
 
   var room = settled.room(day)
   var residents = Residents(lifted, day, room)
+  if looks_ahead { residents.drop_too_early(settled, lifted, day) }
   loop {
     invariant is_filling(old settled, old lifted, settled, lifted, day)
     invariant room == settled.free.on(day) - given_on(settled, day)

@@ -14,8 +14,9 @@ pub fn preview(before: Agenda, id: Id, task: Task) -> Preview {
   firm = firm_part(before, id, task)
   settled = knock_on.preview(firm, id, task).after
   lifted = in_turn(before, before.tasks.keys().filter(other => not firm.tasks.has(other)))
-  var shown =
-    knock_on.compared(before, id, knock_on.put_all_back(before, id, task, settled, lifted))
+  after = knock_on.put_all_back(before, id, task, settled, lifted, looks_ahead: true)
+
+  var shown = knock_on.compared(before, id, after)
   shown.giving_way = shown.pushed.filter(other => not chain.has(other))
   shown
 }

@@ -78,3 +78,16 @@ test "room can't be made if a task that gives way finds no day in a year" {
   plan.set_free(free)
   expect preview(plan.agenda, 0, chore(20, monday + 1)).after.tasks[1].day == monday + 365
 }
+
+test "a task that will be too early doesn't cost another its place" {
+  // Wednesday is left with 30m. Task 3 would have first claim, but task 2 has to go past it.
+  days = days_after([
+    urgent(60),
+    chore(30, monday, waits_on: [0], deadline: monday + 2),
+    each(chore(50, monday + 1), chore(50, monday + 1, waits_on: [1], deadline: monday + 9)),
+    put_off(2, chore(10, monday + 2, waits_on: [2])),
+    chore(30, monday + 2),
+    each(chore(20, monday + 2), put_off(2, chore(10, monday + 1))),
+  ])
+  expect days[2] == 3 and days[4] == 2 and days[5] > 2
+}

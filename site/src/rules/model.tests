@@ -96,16 +96,83 @@ pub fn put(take week: Agenda, id: Id, task: Task) -> Agenda? {
   for day in first..first + 800 {
     left = turns.filter(other => not done.tasks.has(other))
     if left.is_empty() { break }
-    share_out(week, edit done, left.filter(other => week.tasks[other].day <= day), day)
+    share_out(week, edit done, left.filter(other => week.tasks[other].day <= day), day, [])
   }
 
   for other in turns { week.tasks[other] = try done.tasks.get(other) }
   week
 }
 
+pub fn can_wait(week: Agenda, id: Id) -> Bool {
+  week.tasks[id].status != :ticked
+    and chain_of(week, id)
+      .all(other => week.tasks[other].deadline is none and not week.tasks[other].is_promised)
+}
+
+pub fn without_those_that_can_wait(week: Agenda) -> Agenda {
+  var firm = week
+  firm.tasks.retain((id, _) => not can_wait(week, id))
+  firm
+}
+
+pub fn in_turn(week: Agenda, take left: List<Id>) -> List<Id> {
+  free = left.filter(id => not week.tasks[id].waits_on.any(other => left.has(other)))
+  first = free.min_by(id => {
+    task = week.tasks[id]
+    (task.day, min(minutes_taken(task), 1), -task.times_put_off, -task.minutes, id)
+  }) else return []
+
+  [first] + in_turn(week, left.filter(id => id != first))
+}
+
+// This is for a task that can't wait itself, since no other is offered a way out.
+pub fn make_room(take week: Agenda, id: Id, task: Task) -> Agenda? {
+  var done = try put(without_those_that_can_wait(week), id, task)
+  turns = in_turn(week, week.tasks.keys().filter(other => not done.tasks.has(other)))
+  for other, placed in done.tasks { week.tasks[other] = placed }
+
+  first = turns.map(other => week.tasks[other].day).min() else return week
+  for day in first..first + 800 {
+    left = turns.filter(other => not done.tasks.has(other))
+    if left.is_empty() { break }
+    due = left.filter(other => week.tasks[other].day <= day)
+    share_out(week, edit done, due, day, too_early_for(week, done, due, day))
+  }
+
+  for other in turns { week.tasks[other] = try done.tasks.get(other) }
+  week
+}
+
+// A task is too early if it waits on one that's on a later day already, or that gives way from an
+// earlier day and finds no room on this one when it has its pick.
+fn too_early_for(week: Agenda, done: Agenda, turns: [Id], day: Day) -> List<Id> {
+  var too_early = done.tasks.keys()
+    .filter(id => done.tasks[id].status != :ticked and done.tasks[id].day > day)
+    .flat_map(id => chain_of(week, id))
+  loop {
+    var trial = copy done
+    share_out(week, edit trial, turns, day, too_early, only_arrivals: true)
+    passer = turns.first_where(
+      id => week.tasks[id].day < day
+        and not trial.tasks.has(id)
+        and chain_of(week, id)
+          .any(other => week.tasks[other].day == day and not too_early.has(other))
+    ) else return too_early
+    too_early += chain_of(week, passer)
+  }
+}
+
 // The tasks that were on the day keep their places, if they still fit, until their turns come.
-fn share_out(week: Agenda, edit done: Agenda, turns: [Id], day: Day) {
-  var to_ask = turns.filter(id => week.tasks[id].day == day), keeping = List<Id>()
+fn share_out(
+  week: Agenda,
+  edit done: Agenda,
+  turns: [Id],
+  day: Day,
+  too_early: [Id],
+  only_arrivals: Bool = false,
+) {
+  var to_ask = turns.filter(id => week.tasks[id].day == day and not too_early.has(id))
+  var keeping = List<Id>()
   loop {
     keeping.clear()
     for id in to_ask {
@@ -123,6 +190,7 @@ fn share_out(week: Agenda, edit done: Agenda, turns: [Id], day: Day) {
 
     next =
       turns.first_where(id => to_ask.has(id) or can_go(week, done, keeping, id, day)) else return
+    if only_arrivals and week.tasks[next].day == day { return }
     if can_go(week, done, keeping, next, day) {
       done.tasks[next] = moved_to(week, week.tasks[next], day)
       to_ask.retain(id => id != next)

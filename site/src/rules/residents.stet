@@ -1,5 +1,6 @@
 // While a day is being shared out, its residents are the lifted tasks that were on it. Each holds
 // its minutes until its own turn, if it still fits, and only a task that it waits on can take them.
+import ./agenda { Agenda }
 import ./days { Day, FreeMinutes }
 import ./tasks { Id, Task }
 
@@ -71,6 +72,46 @@ pub fn Residents.release_followers(edit self, leaver: Id) {
   claim every id, _ in @undecided { (old @undecided).has(id) }
 
   @undecided.retain((_, resident) => not resident.awaited.has(leaver))
+}
+
+// Before any has had its turn, drops those that will be too early for the day. Otherwise the
+// minutes that they hold could cost another resident its place.
+pub fn Residents.drop_too_early(edit self, settled: Agenda, lifted: Map<Id, Task>, day: Day) {
+  claim every id, _ in @undecided { (old @undecided).has(id) }
+
+  room = settled.room(day)
+  @undecided.retain(
+    (_, resident) => not resident.awaited.any(
+      id => settled.is_open(id) and settled.tasks[id].day > day
+    )
+  )
+
+  for _ in 0..@undecided.size {
+    @keep_what_fits(@undecided.keys(), room)
+    @release_followers(first_to_pass(copy self, settled, lifted, day) else return)
+  }
+}
+
+// Tries out the turns of the tasks that come from earlier days, which `lifted` has first. Returns
+// the first that would go past this day with a resident waiting on it.
+fn first_to_pass(take trial: Residents, settled: Agenda, lifted: Map<Id, Task>, day: Day) -> Id? {
+  var passing = lifted.keys().filter(id => lifted[id].day < day), room = settled.room(day)
+  loop {
+    decreases passing.size
+
+    at = passing.find_where(id => {
+      task = lifted[id]
+      (task.status is :delegated(_) or task.minutes <= trial.room_for(id, room))
+        and not task.waits_on.any(other => passing.has(other))
+        and settled.ready_from(task, day) == day
+    }) else break
+
+    comer = passing.remove(at)
+    if lifted[comer].status == :to_do { room -= lifted[comer].minutes }
+    trial.end_turn(comer, room)
+  }
+
+  passing.first_where(id => trial.undecided.any((_, resident) => resident.awaited.has(id)))
 }
 
 fn Residents.keep_what_fits(edit self, turns: [Id], room: Int) {

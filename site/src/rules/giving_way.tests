@@ -1,0 +1,137 @@
+// Draws full weeks in which most tasks can wait, and makes room for the overdue one on nearby days.
+import random
+import ./agenda { Agenda }
+import ./days { Day }
+import ./fixtures { chore, monday, plan_of }
+import ./making_room
+import ./model
+import ./plan { Plan }
+import ./tasks { Id, Status, Task }
+
+// Task 0 is overdue and has a deadline, as do the two that wait on it, so room is taken on several
+// days at once.
+pub fn full_week(seed: u32) -> Plan {
+  var rng = random.new(seed)
+  var plan = plan_of(
+    List.filled_by(
+      3,
+      id => chore(
+        10 + 5 * rng.below(8),
+        monday - 1,
+        waits_on: List.filled_by(min(id, 1), _ => rng.below(id)),
+        deadline: Day(monday + rng.below(5)),
+      ),
+    )
+  )
+
+  for _ in 0..30 {
+    var week = plan.agenda
+    id = week.tasks.size
+    day = Day(monday - 1 + rng.below(6))
+    status: Status = match rng.below(15) {
+      0 => :ticked
+      1 => :delegated("Sam")
+      else => :to_do
+    }
+
+    week.tasks[id] = Task {
+      ..chore(5 + 5 * rng.below(7), day),
+      waits_on: List.filled_by(rng.below(3), _ => rng.below(id)),
+      deadline: if rng.chance(0.05) { some(Day(monday + rng.below(6))) } else { none },
+      status,
+      missed_day: if day > monday and rng.chance(0.1) { some(Day(monday - 2)) } else { none },
+      times_put_off: rng.below(3),
+      is_promised: day == monday and status == :to_do and rng.chance(0.2),
+    }
+
+    plan = Plan.checked(week) else continue
+  }
+
+  plan
+}
+
+fn made_room(week: Agenda, day: Day) -> Agenda? {
+  shown = making_room.preview(week, 0, Task { ..week.tasks[0], day }) catch _ { return none }
+  shown.after
+}
+
+test "a task gives way only if it can wait and has to, and goes no further than it must" (
+  seed: u32,
+) {
+  week = full_week(seed).agenda
+  firm = model.without_those_that_can_wait(week)
+  for day in monday..monday + 3 {
+    wanted = model.put(firm, 0, Task { ..week.tasks[0], day })
+    after = made_room(week, day) else {
+      expect wanted is none
+      continue
+    }
+
+    expect Plan.checked(after) is not none and after.tasks.keys() == week.tasks.keys()
+    for id, was in week.tasks {
+      if firm.tasks.has(id) {
+        expect wanted is some(placed) and after.tasks[id] == placed.tasks[id]
+      } else {
+        for skipped in was.day..after.tasks[id].day {
+          expect not model.suits(after, id, was, skipped)
+        }
+      }
+    }
+  }
+}
+
+// Who should stay on a day, going by where the tasks from other days have ended up.
+fn stayers(week: Agenda, after: Agenda, residents: [Id], day: Day) -> List<Id> {
+  var trial = after, staying = List<Id>()
+  for id, was in week.tasks {
+    if model.can_wait(week, id) and (was.day == day or after.tasks[id].day == day) {
+      trial.tasks[id].day = day + 1
+    }
+  }
+
+  for id in model.in_turn(week, residents) {
+    if model.suits(trial, id, week.tasks[id], day) {
+      trial.tasks[id].day = day
+      staying.push(id)
+    }
+  }
+
+  staying.sorted()
+}
+
+test "the right tasks stay, unless one that they wait on has given way to their day" (seed: u32) {
+  week = full_week(seed).agenda
+  waiting = week.tasks.keys().filter(id => model.can_wait(week, id))
+  for landing in monday..monday + 3 {
+    after = made_room(week, landing) else continue
+    for day in monday - 1..monday + 5 {
+      residents = waiting.filter(id => week.tasks[id].day == day)
+      arrivals = waiting.filter(id => week.tasks[id].day < day and after.tasks[id].day == day)
+      if residents.any(id => week.tasks[id].waits_on.any(other => arrivals.has(other))) { continue }
+      expect residents.filter(id => after.tasks[id].day == day)
+        == stayers(week, after, residents, day)
+    }
+  }
+}
+
+test "a task that gives way displaces only what waits on it" (seed: u32) {
+  week = full_week(seed).agenda
+  for day in monday..monday + 3 {
+    after = made_room(week, day) else continue
+    for id, was in week.tasks {
+      if id == 0 or after.tasks[id] == was or not model.is_ready(after, was, was.day) { continue }
+      expect after.tasks.any(
+        (taker, now) => now.day == was.day
+          and now != week.tasks[taker]
+          and (not model.can_wait(week, taker) or model.chain_of(week, taker).has(id))
+      )
+    }
+  }
+}
+
+test "every task goes to the same day as in the model" (seed: u32) {
+  week = full_week(seed).agenda
+  for day in monday..monday + 3 {
+    expect made_room(week, day) == model.make_room(week, 0, Task { ..week.tasks[0], day })
+  }
+}
