@@ -72,8 +72,8 @@ pub fn day_count(count: Int) -> Text { count.with_noun("day", "days") }
 
 pub fn news(task: Task, decision: Decision) -> Text {
   match decision {
-    :do_today => "“{task.title}” is on today’s list."
-    :defer(day) => "“{task.title}” is now on {date(day)}."
+    :do_today | :do_making_room => "“{task.title}” is on today’s list."
+    :defer(day) | :defer_making_room(day) => "“{task.title}” is now on {date(day)}."
     :delegate(person, _) => "“{task.title}” is with {person.trim()}."
     :drop => "“{task.title}” is dropped."
     :finish => "“{task.title}” is done."

@@ -6,7 +6,16 @@ import ./days { Day }
 import ./refusals { Refusal }
 import ./tasks { Id, Task }
 
-pub type Decision = do_today | defer(day: Day) | delegate(person: Text, back: Day) | drop | finish
+pub type Decision =
+  | do_today
+  | do_making_room
+  | defer(day: Day)
+  | defer_making_room(day: Day)
+  | delegate(person: Text, back: Day)
+  | drop
+  | finish
+
+pub fn Decision.makes_room(self) -> Bool { self is :do_making_room | :defer_making_room(_) }
 
 pub table Verdict | label: Str {
   today           | "To do today"
@@ -19,23 +28,23 @@ pub table Verdict | label: Str {
 Verdict is Json
 
 pub table verdict_of(decision: Decision) -> Verdict {
-  :do_today       => :today
-  :defer(_)       => :deferred
-  :delegate(_, _) => :delegated
-  :drop           => :dropped
-  :finish         => :finished
+  :do_today or :do_making_room       => :today
+  :defer(_) or :defer_making_room(_) => :deferred
+  :delegate(_, _)                    => :delegated
+  :drop                              => :dropped
+  :finish                            => :finished
 }
 
 // Returns the task as the decision would leave it, or none if it would leave the plan.
 pub fn decided(task: Task, decision: Decision, today: Day) -> Task? {
   mine = Task { ..task, status: :to_do, missed_day: none, is_promised: false }
   match decision {
-    :do_today => {
+    :do_today | :do_making_room => {
       is_coming_back = task.is_overdue(today) or task.status is :delegated(_)
       if is_coming_back and task.has_had_last_chance() { fail Refusal.stuck }
       Task { ..mine, day: today, is_promised: true }
     }
-    :defer(day) => {
+    :defer(day) | :defer_making_room(day) => {
       if day <= today { fail Refusal.too_soon }
       moved = Task { ..mine, day }
       if is_postponed(task, day, today) { put_off_again(moved) } else { moved }

@@ -237,15 +237,21 @@ pub fn tick(week: Agenda, id: Id, is_done: Bool) -> Agenda? {
 
 pub fn decide(take week: Agenda, id: Id, decision: Decision) -> Agenda? {
   was = copy week.tasks[id]
-  var task = Task { ..was, status: :to_do, missed_day: none, is_promised: decision == :do_today }
+  var task = Task {
+    ..was,
+    status: :to_do,
+    missed_day: none,
+    is_promised: decision is :do_today | :do_making_room,
+  }
+
   var is_put_off = false
   match decision {
-    :do_today => {
+    :do_today | :do_making_room => {
       is_asked = is_overdue(week, was) or was.status is :delegated(_)
       if is_asked and was.times_put_off >= 4 and not was.is_reconsidered { return none }
       task.day = week.today
     }
-    :defer(day) => {
+    :defer(day) | :defer_making_room(day) => {
       if day <= week.today { return none }
       task.day = day
       is_put_off = day > was.day or is_overdue(week, was) or was.status is :delegated(_)
@@ -268,6 +274,7 @@ pub fn decide(take week: Agenda, id: Id, decision: Decision) -> Agenda? {
     task.is_reconsidered = false
   }
 
+  if decision is :do_making_room | :defer_making_room(_) { return make_room(week, id, task) }
   put(week, id, task)
 }
 

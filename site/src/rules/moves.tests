@@ -32,6 +32,7 @@ type Change =
   | defer(days: Small)
   | delegate(days: Small)
   | do_today
+  | make_room(days: Small)
   | drop
   | finish
   | correct(form: Form)
@@ -95,6 +96,10 @@ fn change_task(edit review: Reckoning, id: Id, change: Change) {
     :defer(days) => decide(edit review, id, :defer(week.today + days))
     :delegate(days) => decide(edit review, id, :delegate("Sam", week.today + days))
     :do_today => decide(edit review, id, :do_today)
+    // The page only makes room to save a deadline, and so never for a task that can wait.
+    :make_room(_) if model.can_wait(week, id) => {}
+    :make_room(0) => decide(edit review, id, :do_making_room)
+    :make_room(days) => decide(edit review, id, :defer_making_room(week.today + days))
     :drop => decide(edit review, id, :drop)
     :finish => decide(edit review, id, :finish)
     :correct(form) => save(edit review, id, filled_in(week, task, form))

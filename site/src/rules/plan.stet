@@ -4,6 +4,7 @@ import ./chains { has_no_circle }
 import ./consent { Consent }
 import ./days { Day, FreeTime }
 import ./knock_on
+import ./making_room
 import ./refusals { Refusal }
 import ./tasks { Id, Task }
 
@@ -52,6 +53,13 @@ pub fn Plan.put(edit self, id: Id, task: Task, agreed: Consent = Consent()) {
   }
 
   preview = knock_on.preview(@agenda, id, task)
+  if not agreed.covers(preview) { fail Refusal.misses_deadline }
+  @agenda = preview.after
+}
+
+// Moves a task, and has those that can wait give way, just as `making_room.preview` shows.
+pub fn Plan.make_room(edit self, id: Id, task: Task, agreed: Consent) {
+  preview = making_room.preview(@agenda, id, task)
   if not agreed.covers(preview) { fail Refusal.misses_deadline }
   @agenda = preview.after
 }

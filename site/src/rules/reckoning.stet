@@ -6,6 +6,7 @@ import ./consent { Consent }
 import ./days { Day }
 import ./decisions { Decision, Verdict }
 import ./knock_on { Outlook, Preview }
+import ./making_room
 import ./plan { Plan }
 import ./refusals { Refusal }
 import ./tasks { Id, Minutes, Task }
@@ -41,7 +42,15 @@ pub fn Reckoning.outlook(self, id: Id, decision: Decision) -> Outlook {
   task = @task(id) else return :refused(:gone)
   outcome = decisions.decided(task, decision, @today()) catch why { return :refused(why) }
   if outcome is some(changed) {
-    return :possible(knock_on.preview(@plan.agenda, id, changed) catch why { return :refused(why) })
+    shown = (if decision.makes_room() {
+      making_room.preview(@plan.agenda, id, changed)
+    } else {
+      knock_on.preview(@plan.agenda, id, changed)
+    }) catch why {
+      return :refused(why)
+    }
+
+    return :possible(shown)
   }
 
   var after = @plan.agenda
@@ -52,7 +61,7 @@ pub fn Reckoning.outlook(self, id: Id, decision: Decision) -> Outlook {
 // A decision is only refused if it can't be made of that task, or if the move would break a rule.
 spec fn is_cause(agenda: Agenda, id: Id, task: Task, decision: Decision, why: Refusal) -> Bool {
   match (decision, why) {
-    (:defer(day), :too_soon) => day <= agenda.today
+    (:defer(day) | :defer_making_room(day), :too_soon) => day <= agenda.today
     (_, :stuck) => lacks_reason(task, decision, agenda.today)
     (:delegate(_, back), :too_soon) => back < agenda.today
     (:delegate(person, _), :left_blank) => unicode.trim(person).is_blank()
@@ -64,9 +73,10 @@ spec fn is_cause(agenda: Agenda, id: Id, task: Task, decision: Decision, why: Re
 spec fn puts_off(task: Task, decision: Decision, today: Day) -> Bool {
   is_delegated = task.status is :delegated(_)
   match decision {
-    :defer(day) => day > task.day or task.is_overdue(today) or is_delegated
+    :defer(day) | :defer_making_room(day) =>
+      day > task.day or task.is_overdue(today) or is_delegated
     :delegate(_, back) => is_delegated and (back > task.day or task.is_overdue(today))
-    :do_today | :drop | :finish => false
+    :do_today | :do_making_room | :drop | :finish => false
   }
 }
 
@@ -74,7 +84,7 @@ spec fn lacks_reason(task: Task, decision: Decision, today: Day) -> Bool {
   not task.is_reconsidered
     and ((task.times_put_off >= 3 and puts_off(task, decision, today))
       or (task.times_put_off >= 4
-        and decision == :do_today
+        and decision is :do_today | :do_making_room
         and (task.is_overdue(today) or task.status is :delegated(_))))
 }
 
@@ -119,7 +129,7 @@ pub fn Reckoning.decide(edit self, id: Id, decision: Decision, agreed: Consent =
 
   // Nor are they won by changing the calendar, or by doing more to another task than pushing it.
   claim @plan.agenda.has_calendar_of((old self).plan.agenda) and @next_id == old @next_id
-  claim knock_on.only_pushed((old self).plan.agenda, @plan.agenda, id)
+  claim decision.makes_room() or knock_on.only_pushed((old self).plan.agenda, @plan.agenda, id)
 
   // Without a fresh reason, no task is put off a fourth time, or chosen for today once it has been.
   claim if (old self).task(id) is some(was) and lacks_reason(was, decision, @today()) { fails }
@@ -165,6 +175,7 @@ pub fn Reckoning.decide(edit self, id: Id, decision: Decision, agreed: Consent =
 
   task = @task(id) else fail Refusal.gone
   match decisions.decided(task, decision, @today()) {
+    some(changed) if decision.makes_room() => @plan.make_room(id, changed, agreed)
     some(changed) => @plan.put(id, changed, agreed)
     none => @plan.remove(id)
   }
@@ -180,8 +191,8 @@ pub fn Reckoning.decide(edit self, id: Id, decision: Decision, agreed: Consent =
 
 spec fn is_as_decided(task: Task, decision: Decision, today: Day) -> Bool {
   match decision {
-    :do_today => task.day == today and task.status == :to_do and task.is_promised
-    :defer(day) =>
+    :do_today | :do_making_room => task.day == today and task.status == :to_do and task.is_promised
+    :defer(day) | :defer_making_room(day) =>
       task.day == day and day > today and task.status == :to_do and not task.is_promised
     :delegate(person, back) =>
       task.day == back and task.status == :delegated(unicode.trim(person)) and not task.is_promised

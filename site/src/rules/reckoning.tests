@@ -80,3 +80,17 @@ test "saved text that breaks a rule isn't read" {
   expect json.try_decode<Reckoning>(saved.replace("59", "60")) is not none
   expect json.try_decode<Reckoning>(saved.replace("59", "61")) is none
 }
+
+test "making room is a deferral or a promise like any other, and needs the same consent" {
+  tax = Task { ..chore(40, monday - 1, deadline: monday), times_put_off: 2 }
+  var review = reckoning_of([tax, chore(60, monday), chore(60, monday + 1)])
+  decision: Decision = :defer_making_room(monday + 1)
+  expect review.decide(0, decision) fails Refusal.misses_deadline
+  review.decide(0, decision, fixtures.agreeing_to(review.outlook(0, decision)))
+  expect review.task(0)?.times_put_off == 3 and review.task(2) == chore(60, monday + 2)
+  expect review.decide(0, :defer_making_room(monday + 2)) fails Refusal.stuck
+
+  review.decide(0, :do_making_room)
+  expect review.task(0) == Task { ..tax, day: monday, times_put_off: 3, is_promised: true }
+  expect review.task(1) == chore(60, monday + 1)
+}
