@@ -6,6 +6,7 @@ import ./rules/decisions { Decision }
 import ./rules/editing { Step }
 import ./rules/knock_on { Outlook }
 import ./rules/tasks { Id, Task }
+import ./rules/ways_out { Way, WayOut }
 import ./screens
 import ./session
 import ./words
@@ -22,6 +23,7 @@ pub data Choice {
   id: Id?,
   verb: Verb = :defer,
   day: Day? = none,
+  way: Way? = none,
   person: Text = "",
   consent: Consent = Consent(),
 }
@@ -61,7 +63,30 @@ pub live choice = if @last_choice.id == @current_id {
 }
 
 pub live offer = find_offer()
-pub live day = if @choice.day is some(picked) and is_open(picked) { some(picked) } else { @offer }
+live plain_day = if @choice.day is some(picked) and is_open(picked) { some(picked) } else { @offer }
+
+// This doesn't read the choice, so it isn't worked out again when a box is ticked.
+live ways_from_offer = if @current_id is some(id) {
+  ways_out.offered(session.reckoning, id)
+} else {
+  none
+}
+
+pub live ways = if @choice.verb == :defer and @plain_day == @offer {
+  @ways_from_offer
+} else {
+  none
+}
+
+pub live way = find_way()
+
+live way_day = if @way is some(out) and @current_id is some(id) {
+  some(out.preview.after.tasks[id].day)
+} else {
+  none
+}
+
+pub live day = if @way is none { @plain_day } else { @way_day }
 pub live outlook = outlook_on(@day)
 
 pub live can_confirm =
@@ -76,10 +101,17 @@ fn find_offer() -> Day? {
   }
 }
 
+// The chosen way out, for as long as the plan still offers it.
+fn find_way() -> WayOut? {
+  chosen = try @choice.way
+  copy (try @ways_from_offer).first_where(out => out.way == chosen)
+}
+
 // Whether the task could be deferred to this day, or be expected back on it.
 pub fn is_open(day: Day) -> Bool {
   (id, task) = @current else return false
   match @choice.verb {
+    :defer if day == @way_day => true
     :defer => day > session.today and decisions.can_land(session.agenda, id, task, day)
     :delegate => day >= session.agenda.ready_from(task, session.today)
     :do | :drop => false
@@ -89,7 +121,7 @@ pub fn is_open(day: Day) -> Bool {
 fn decision_on(day: Day?, person: Str) -> Decision? {
   match @choice.verb {
     :do => :do_today
-    :defer => :defer(try day)
+    :defer => if @way is some(out) and day == @way_day { out.decision } else { :defer(try day) }
     :delegate => :delegate(person, try day)
     :drop => :drop
   }
@@ -122,7 +154,14 @@ pub fn choose(verb: Verb) {
 }
 
 pub fn pick(picked: Day) {
-  @last_choice = Choice { ..@choice, day: picked, consent: Consent() }
+  if picked == @way_day { return }
+  @last_choice = Choice { ..@choice, day: picked, way: none, consent: Consent() }
+}
+
+// Chooses a way out, or with none goes back to the plain offer. Either clears the boxes.
+pub fn choose_way(chosen: Way?) {
+  @last_choice = Choice { id: @current_id, way: chosen, person: @choice.person }
+  Window.focus("headline")
 }
 
 pub fn step(direction: Int) { pick(neighbor(direction) else return) }

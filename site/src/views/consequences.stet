@@ -5,13 +5,16 @@ import ../rules/knock_on { Outlook, Preview }
 import ../session
 import ../words
 
-pub view Consequences(outlook: Outlook, consent: Consent, on.consent: Consent) {
+// The children go at the end of the warning, if there is one.
+pub view Consequences(outlook: Outlook, consent: Consent, on.consent: Consent, children: view()) {
   match outlook {
     :refused(why) => <p class="alert warning" role="alert">{words.refusal(why, session.agenda)}</p>
     :possible(preview) => {
       <Pushes preview={preview}/>
       if not preview.late.is_empty() {
-        <MissedDeadlines preview={preview} consent={consent} on.consent={on.consent(value)}/>
+        <MissedDeadlines preview={preview} consent={consent} on.consent={on.consent(value)}>
+          children()
+        </MissedDeadlines>
       }
     }
   }
@@ -24,13 +27,20 @@ view Pushes(preview: Preview) {
   }
 
   <div class="pushes">
-    <h3>"This pushes {preview.pushed.size.with_noun("later task", "later tasks")}"</h3>
+    if preview.giving_way.is_empty() {
+      <h3>"This pushes {preview.pushed.size.with_noun("later task", "later tasks")}"</h3>
+    } else {
+      <h3>"This moves {preview.pushed.size.with_noun("other task", "other tasks")}"</h3>
+    }
     <ol>
       for id in preview.pushed {
         was = session.agenda.tasks.get(id) else continue
         now = preview.after.tasks[id]
         <li>
-          <span class="title">{was.title}</span>
+          <span>
+            <span class="title">{was.title}</span>
+            if preview.giving_way.has(id) { " " <span class="badge warning">"gives way"</span> }
+          </span>
           <small class="move">
             "{if was.day < session.today { "Overdue" } else { words.date(was.day) }} → {words.date(now.day)}"
           </small>
@@ -48,7 +58,7 @@ view Pushes(preview: Preview) {
   </div>
 }
 
-view MissedDeadlines(preview: Preview, consent: Consent, on.consent: Consent) {
+view MissedDeadlines(preview: Preview, consent: Consent, on.consent: Consent, children: view()) {
   <div class="missed" role="alert">
     <h3>
       <Icon name={icons.flag}/>
@@ -69,5 +79,6 @@ view MissedDeadlines(preview: Preview, consent: Consent, on.consent: Consent) {
         "Let “{task.title}” be late"
       </label>
     }
+    children()
   </div>
 }

@@ -10,6 +10,7 @@ import ./consequences { Consequences }
 import ./free_time
 import ./parts { TakenBack }
 import ./stuck { SplitButton, StuckPanel }
+import ./ways { Ways }
 import ../rules/chains
 
 pub view DoPanel(id: Id, task: Task) {
@@ -35,6 +36,8 @@ pub view DoPanel(id: Id, task: Task) {
 }
 
 pub view DeferPanel(id: Id, task: Task) {
+  way = review.way?.way
+
   if review.outlook is :refused(:stuck) or (task.is_stuck() and review.day is none) {
     <StuckPanel id={id} task={task} wish="be deferred again" allowance="deferral"/>
   } else if review.day is some(day) {
@@ -44,11 +47,14 @@ pub view DeferPanel(id: Id, task: Task) {
       "Next day with room"
     }
     is_later = decisions.is_postponed(task, day, session.today)
-    <DecisionForm label="{if is_later { "Defer" } else { "Move" }} to {words.date(day)}">
-      <DayStepper
-        day={day}
-        caption={if review.offer == day { offered } else { "Your choice of day" }}
-      />
+    deferral = "{if is_later { "Defer" } else { "Move" }} to {words.date(day)}"
+    caption = match way {
+      some(:make_room) => "Making room"
+      some(:do_today) => "Doing it today"
+      none => if review.offer == day { offered } else { "Your choice of day" }
+    }
+    <DecisionForm label={if way == :do_today { "Put it on today’s list" } else { deferral }}>
+      <DayStepper day={day} caption={caption}/>
       <TakenBack task={task}/>
     </DecisionForm>
   } else {
@@ -56,6 +62,11 @@ pub view DeferPanel(id: Id, task: Task) {
       "No day in the coming year has {words.length(task.minutes)} to spare."
     </p>
     <SplitButton id={id} task={task} class="primary">"Split it into smaller steps"</SplitButton>
+  }
+  if way is not none {
+    <button on.click={review.choose_way(none)}>
+      <Icon name={icons.arrow_left}/>"Back to the plain offer"
+    </button>
   }
 }
 
@@ -105,7 +116,9 @@ view DecisionForm(label: Str, children: view()) {
         outlook={review.outlook}
         consent={review.choice.consent}
         on.consent={review.set_consent(value)}
-      />
+      >
+        <Ways/>
+      </Consequences>
       if review.outlook is :refused(:nowhere_to_go(other) | :too_early(other)) {
         <button type="button" class="detour" on.click={review.open(other)}>
           "Review {words.title(other, session.agenda)} first"

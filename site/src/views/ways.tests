@@ -1,0 +1,179 @@
+import test_tabs { BrowserTab, css }
+import ../pages { job, march_first, open_with, saved_in, settle }
+import ../rules/tasks { Task }
+
+with test_tabs
+
+// Monday has an hour's work that was chosen with Do. It comes last, after `jobs`.
+fn open_with_monday_taken(jobs: [Task]) -> BrowserTab {
+  open_with(jobs + [Task { ..job("Work", 60, 1), is_promised: true }])
+}
+
+fn tax_photos_and_shed(due_by: Int = 3) -> List<Task> {
+  [job("Tax", 40, 0, deadline: due_by), job("Photos", 45, 2), job("Shed", 40, 3)]
+}
+
+fn passport() -> Task { job("Passport", 30, 5, waits_on: [1], deadline: 12) }
+
+fn offers(tab: BrowserTab) -> List<Text> { tab.texts(css(".ways button, .ways small")) }
+
+fn listed(tab: BrowserTab) -> List<Text> {
+  tab.texts(css(".pushes .title, .pushes .badge, .pushes .move"))
+}
+
+// Each saved task's date in March.
+fn dates(tab: BrowserTab) -> List<Int> {
+  saved_in(tab).plan.agenda.tasks.map((_, task) => task.day - march_first + 1)
+}
+
+fn put_offs(tab: BrowserTab) -> List<Int> {
+  saved_in(tab).plan.agenda.tasks.map((_, task) => task.times_put_off)
+}
+
+test "making room is shown first, can be left, and is taken back by one Undo" {
+  tab = open_with_monday_taken(tax_photos_and_shed())
+  before = saved_in(tab)
+  expect tab.texts(css(".missed p")) == ["“Tax” is due by Wed, Mar 3, and would be 1 day late."]
+  expect offers(tab) == ["Make room", "Tue, Mar 2. 1 other task moves. Nothing is late."]
+  tab.click("Make room")
+  expect listed(tab) == ["Photos", "gives way", "Tue, Mar 2 → Thu, Mar 4"]
+  expect tab.count(css(".missed")) == 0
+  tab.click("Back to the plain offer")
+  expect tab.is_disabled("Defer to Thu, Mar 4") and listed(tab) == [] and saved_in(tab) == before
+
+  tab.click("Make room")
+  settle(tab, "Defer to Tue, Mar 2")
+  expect dates(tab) == [2, 4, 3, 1] and put_offs(tab) == [1, 0, 0, 0]
+  tab.click("Undo")
+  expect saved_in(tab) == before and tab.is_disabled("Defer to Thu, Mar 4")
+}
+
+test "doing it today makes room only if it has to" {
+  minutes = each(60, 20)
+  tab = open_with([
+    job("Tax", 40, 0, deadline: 1),
+    Task { ..job("Mow", minutes, 1), times_put_off: 1 },
+  ])
+  others = if minutes == 60 { "1 other task moves." } else { "Nothing else moves." }
+  expect offers(tab) == ["Do it today", "Mon, Mar 1. {others} Nothing is late."]
+  tab.click("Do it today")
+  settle(tab, "Put it on today’s list")
+  expect dates(tab) == [1, if minutes == 60 { 2 } else { 1 }] and put_offs(tab) == [0, 1]
+  expect saved_in(tab).task(0)?.is_promised == true
+}
+
+test "a task that's ticked off, or was chosen with Do, doesn't give way" {
+  mow = job("Mow", 60, 1)
+  tab = open_with([
+    job("Tax", 40, 0, deadline: 1),
+    each(Task { ..mow, status: :ticked }, Task { ..mow, is_promised: true }),
+  ])
+  expect offers(tab) == ["Making room won’t help."]
+}
+
+test "the most often put off stay, and giving way is no put-off" {
+  (iron, sweep, leaver) = each((0, 0, "Iron"), (4, 3, "Sweep"))
+  tab = open_with_monday_taken([
+    job("Tax", 20, 0, deadline: 2),
+    job("Call", 10, 2),
+    Task { ..job("Iron", 20, 2), times_put_off: iron },
+    Task { ..job("Sweep", 30, 2), times_put_off: sweep },
+  ])
+  tab.click("Make room")
+  expect listed(tab) == [leaver, "gives way", "Tue, Mar 2 → Wed, Mar 3"]
+  settle(tab, "Defer to Tue, Mar 2")
+  expect dates(tab) == if leaver == "Iron" { [2, 2, 3, 2, 1] } else { [2, 2, 2, 3, 1] }
+  expect put_offs(tab) == [1, 0, iron, sweep, 0]
+}
+
+fn open_receipts() -> BrowserTab {
+  open_with_monday_taken([
+    job("Receipts", 40, 0),
+    job("Return", 40, 2, waits_on: [0], deadline: 3),
+    job("Sand", 50, 3),
+    job("Paint", 50, 4, waits_on: [2]),
+  ])
+}
+
+test "room is made for a pushed task too, and only those that don't wait on it are marked" {
+  tab = open_receipts()
+  expect listed(tab) == ["Return", "Tue, Mar 2 → Fri, Mar 5"]
+  expect offers(tab) == ["Make room", "Tue, Mar 2. 3 other tasks move. Nothing is late."]
+  tab.click("Make room")
+  expect tab.texts(css(".pushes h3")) == ["This moves 3 other tasks"]
+  expect listed(tab)[..2] == ["Return", "Tue, Mar 2 → Wed, Mar 3"]
+  expect listed(tab)[2..5] == ["Sand", "gives way", "Wed, Mar 3 → Thu, Mar 4"]
+  expect listed(tab)[5..] == ["Paint", "gives way", "Thu, Mar 4 → Fri, Mar 5"]
+  settle(tab, "Defer to Tue, Mar 2")
+  expect dates(tab) == [2, 3, 4, 5, 1]
+}
+
+test "the chart draws the way that's chosen" {
+  tab = open_receipts()
+  tab.click("Make room")
+  expect tab.texts(css(".block.kind-pushed")) == ["Return", "Sand", "Paint"]
+  expect tab.texts(css(".left"))[..5] == ["Full", "20m left", "20m left", "10m left", "10m left"]
+  expect tab.texts(css("[aria-pressed=true] .cost")) == ["pushes 3"]
+    and tab.count(css(".curve")) == 3
+}
+
+test "a task can't wait if one with a deadline waits on it" {
+  tab = open_with_monday_taken(tax_photos_and_shed() + [passport()])
+  tab.click("Make room")
+  expect listed(tab) == ["Shed", "gives way", "Wed, Mar 3 → Thu, Mar 4"]
+  settle(tab, "Defer to Wed, Mar 3")
+  expect dates(tab) == [3, 2, 4, 5, 1]
+}
+
+test "nor can one with a deadline of its own, however far off" {
+  var jobs = tax_photos_and_shed() + [passport()]
+  jobs[2] = job("Shed", 40, 3, deadline: 12)
+  expect offers(open_with_monday_taken(jobs)) == ["Making room won’t help."]
+}
+
+test "what's still late needs its box ticked afresh, and so does going back" {
+  tab = open_with_monday_taken(tax_photos_and_shed(due_by: 2) + [passport()])
+  expect tab.texts(css(".missed p")) == ["“Tax” is due by Tue, Mar 2, and would be 2 days late."]
+  expect offers(tab) == ["Make room", "Wed, Mar 3. 1 other task moves. “Tax” is still late."]
+  for button in ["Make room", "Back to the plain offer", "Make room"] {
+    tab.click("Let “Tax” be late")
+    tab.click(button)
+    expect not tab.is_checked("Let “Tax” be late") and tab.is_disabled(css(".confirm"))
+  }
+
+  expect tab.texts(css(".missed p")) == ["“Tax” is due by Tue, Mar 2, and would be 1 day late."]
+  tab.click("Let “Tax” be late")
+  settle(tab, "Defer to Wed, Mar 3")
+  expect dates(tab) == [3, 2, 4, 5, 1]
+}
+
+test "a box is cleared even if its task would be late on the same day" {
+  tab = open_with_monday_taken([
+    job("Draft", 40, 0, deadline: 1),
+    job("Send", 40, 2, waits_on: [0], deadline: 3),
+    job("Sand", 50, 3),
+  ])
+  tab.click("Let “Draft” be late")
+  tab.click("Make room")
+  expect not tab.is_checked("Let “Draft” be late") and tab.is_disabled("Defer to Tue, Mar 2")
+}
+
+test "a way doesn't say that nothing is late if a task already was" {
+  tab = open_with_monday_taken(tax_photos_and_shed() + [job("Rent", 10, 3, deadline: 2)])
+  expect offers(tab) == ["Make room", "Tue, Mar 2. 1 other task moves. “Rent” was late already."]
+}
+
+test "picking another day or verb leaves the way, and only the plain offer has ways out" {
+  tab = open_with_monday_taken(tax_photos_and_shed())
+  tab.click("Make room")
+  tab.click(css(".day-row:nth-child(2)"))
+  expect tab.is_enabled("Defer to Tue, Mar 2")
+  tab.click(css(".day-row:nth-child(5)"))
+  expect tab.is_disabled("Defer to Fri, Mar 5") and listed(tab) == [] and offers(tab) == []
+  tab.click("Earlier day")
+  tab.click("Make room")
+  tab.click("Do")
+  expect tab.is_disabled("Put it on today’s list") and listed(tab) == []
+  tab.click("Defer")
+  expect tab.is_disabled("Defer to Thu, Mar 4")
+}
