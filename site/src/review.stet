@@ -66,11 +66,7 @@ pub live offer = find_offer()
 live plain_day = if @choice.day is some(picked) and is_open(picked) { some(picked) } else { @offer }
 
 // This doesn't read the choice, so it isn't worked out again when a box is ticked.
-live ways_from_offer = if @current_id is some(id) {
-  ways_out.offered(session.reckoning, id)
-} else {
-  none
-}
+live ways_from_offer = find_ways()
 
 pub live ways = if @choice.verb == :defer and @plain_day == @offer {
   @ways_from_offer
@@ -99,6 +95,12 @@ fn find_offer() -> Day? {
     :delegate => session.agenda.ready_from(task, max(task.day, session.today + 1))
     :do | :drop => none
   }
+}
+
+fn find_ways() -> List<WayOut>? {
+  (id, task) = try @current
+  if task.is_stuck() { return ways_out.offered(ways_out.excused(session.reckoning, id), id) }
+  ways_out.offered(session.reckoning, id)
 }
 
 // The chosen way out, for as long as the plan still offers it.

@@ -10,7 +10,7 @@ import ./consequences { Consequences }
 import ./free_time
 import ./parts { TakenBack }
 import ./stuck { SplitButton, StuckPanel }
-import ./ways { Ways }
+import ./ways { Ways, WaysWhileStuck }
 import ../rules/chains
 
 pub view DoPanel(id: Id, task: Task) {
@@ -39,7 +39,9 @@ pub view DeferPanel(id: Id, task: Task) {
   way = review.way?.way
 
   if review.outlook is :refused(:stuck) or (task.is_stuck() and review.day is none) {
-    <StuckPanel id={id} task={task} wish="be deferred again" allowance="deferral"/>
+    (wish, allowance) = if way == :do_today { ("go on today’s list", "try") } else { ("be deferred again", "deferral") }
+    <StuckPanel id={id} task={task} wish={wish} allowance={allowance}/>
+    <WaysWhileStuck/>
   } else if review.day is some(day) {
     offered = if task.is_overdue(session.today) {
       "Earliest day with room"

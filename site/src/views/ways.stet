@@ -30,6 +30,20 @@ pub view Ways() {
   </div>
 }
 
+// A stuck task has no preview, and so no warning. It gets this, since Do may need no reason.
+pub view WaysWhileStuck() {
+  offer = review.offer else return
+
+  if review.way is some(out) {
+    <p class="alert warning">"“{out.way.label}” needs a split or a reason first."</p>
+  } else if review.ways is not none {
+    <div class="forewarning">
+      <p>"Deferring it to {words.date(offer)} would miss a firm deadline."</p>
+      <Ways/>
+    </div>
+  }
+}
+
 fn moves(count: Int) -> Text {
   if count == 0 { return "Nothing else moves." }
   "{count.with_noun("other task moves", "other tasks move")}."

@@ -177,3 +177,38 @@ test "picking another day or verb leaves the way, and only the plain offer has w
   tab.click("Defer")
   expect tab.is_disabled("Defer to Thu, Mar 4")
 }
+
+test "a task that isn't overdue can have room made, but isn't offered today" {
+  tab = open_with([job("Tax", 40, 2, deadline: 3), job("Shed", 40, 3)])
+  tab.click("Review Tax")
+  expect tab.is_disabled("Defer to Thu, Mar 4")
+  expect offers(tab) == ["Make room", "Wed, Mar 3. 1 other task moves. Nothing is late."]
+  tab.click("Make room")
+  settle(tab, "Defer to Wed, Mar 3")
+  expect dates(tab) == [3, 4] and put_offs(tab) == [1, 0]
+}
+
+test "each way needs a reason just when deferring or doing would" {
+  count = each(2, 3, 4)
+  (way, limit, button, counted) = each(
+    ("Make room", 3, "Defer to Tue, Mar 2", 1),
+    ("Do it today", 4, "Put it on today’s list", 0),
+  )
+  tab = open_with([
+    Task { ..job("Tax", 40, 0, deadline: 2), times_put_off: count },
+    job("Mow", 60, 1),
+    job("Shed", 40, 2),
+  ])
+  tab.click(way)
+  if count >= limit {
+    expect tab.is_visible("“{way}” needs a split or a reason first.")
+    tab.press("ctrl+enter")
+    expect tab.count(css(".confirm")) == 0 and dates(tab) == [0, 1, 2]
+    tab.type("Or say why it still deserves your time", "There’s a fine")
+    tab.press("enter")
+  }
+
+  expect listed(tab)[0] == if way == "Make room" { "Shed" } else { "Mow" }
+  settle(tab, button)
+  expect put_offs(tab) == [count + counted, 0, 0]
+}
