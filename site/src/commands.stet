@@ -1,10 +1,11 @@
 // What the keyboard and the toolbar can do.
 import widgets/shortcuts { Keys }
 import ./review { Verb }
+import ./rules/ways_out { Way }
 import ./screens
 import ./session
 
-pub type Command = choose(Verb) | step(direction: Int) | confirm | skip | undo | redo | help
+pub type Command = choose(Verb) | step(direction: Int) | take_way(Way) | leave_way | confirm | skip | undo | redo | help
 
 pub var shows_help = false
 
@@ -18,6 +19,9 @@ pub fn everything() -> List<shortcuts.Command<Command>> {
     bind("4", :choose(:drop), "Drop it"),
     bind("j", :step(1), "Try a later day"),
     bind("k", :step(-1), "Try an earlier day"),
+    bind("m", :take_way(:make_room), "Make room, to save a deadline"),
+    bind("t", :take_way(:do_today), "Do it today, to save a deadline"),
+    bind("b", :leave_way, "Go back to the plain offer"),
     bind("mod+enter", :confirm, "Confirm"),
     bind("s", :skip, "Skip it for now"),
   ] + general()
@@ -41,6 +45,8 @@ pub fn run(command: Command) {
       if verb == :delegate { Window.focus("person") }
     }
     :step(direction) => review.step(direction)
+    :take_way(way) => if review.ways is some(ways) and ways.any(out => out.way == way) { review.choose_way(way) }
+    :leave_way => if review.way is not none { review.choose_way(none) }
     :confirm => review.confirm()
     :skip => review.skip()
     :undo => session.undo()

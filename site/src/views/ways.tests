@@ -1,5 +1,6 @@
-import test_tabs { BrowserTab, css }
+import test_tabs { BrowserTab, css, wait }
 import ../pages { job, march_first, open_with, saved_in, settle }
+import ../rules/editing
 import ../rules/tasks { Task }
 
 with test_tabs
@@ -211,4 +212,72 @@ test "each way needs a reason just when deferring or doing would" {
   expect listed(tab)[0] == if way == "Make room" { "Shed" } else { "Mow" }
   settle(tab, button)
   expect put_offs(tab) == [count + counted, 0, 0]
+}
+
+test "the keys choose a way, leave it and confirm it" {
+  tab = open_with_monday_taken(tax_photos_and_shed())
+  tab.click("Let “Tax” be late")
+  for key in ["t", "b"] { tab.press(key) }
+  expect tab.is_enabled("Defer to Thu, Mar 4")
+  tab.press("m")
+  expect tab.is_enabled("Defer to Tue, Mar 2") and tab.is_focused(css("#headline"))
+  tab.press(each("b", "j"))
+  expect tab.is_disabled("Defer to Thu, Mar 4")
+  tab.press_in("Make room", "enter")
+  tab.press("enter")
+  expect dates(tab) == [0, 2, 3, 1]
+  tab.press("ctrl+enter")
+  expect dates(tab) == [2, 4, 3, 1]
+}
+
+test "no task gives way unseen if another tab has changed the plan" {
+  tab = open_with_monday_taken(tax_photos_and_shed())
+  tab.click("Make room")
+  pages.change_unheard(tab, it => { editing.add(edit it, job("Album", 10, 3, waits_on: [1])) })
+  settle(tab, "Defer to Tue, Mar 2")
+  expect tab.is_visible("The date or the plan has changed. Look again before you confirm.")
+  expect dates(tab) == [0, 2, 3, 1, 3] and tab.texts(css(".pushes .title")) == ["Photos", "Album"]
+}
+
+test "nor does one if midnight has passed" {
+  tab = open_with([job("Tax", 40, 0, deadline: 2), job("Mow", 60, 1), job("Shed", 40, 2)])
+  pages.reload_just_before_midnight(tab)
+  tab.click("Do it today")
+  wait(40s)
+  settle(tab, "Put it on today’s list")
+  expect dates(tab) == [0, 1, 2] and listed(tab)[0] == "Shed"
+}
+
+test "the card goes back to the plain offer if the way no longer helps" {
+  tab = open_with_monday_taken(tax_photos_and_shed())
+  tab.click("Make room")
+  pages.change_heard(tab, it => it.decide(2, :drop))
+  expect tab.is_enabled("Defer to Wed, Mar 3") and listed(tab) == []
+}
+
+test "the ways out fit a phone" {
+  set_time_limit(120s)
+  title = "Photograph" + "s".repeat(60)
+  tab = open_with([job(title, 40, 0, deadline: 0), job(title, 60, 1), job(title, 40, 2)])
+  tab.resize(320, 740)
+  for button in ["Make room", "Back to the plain offer", "Do it today"] {
+    tab.click(button)
+    expect not tab.overflows_horizontally(css("html"))
+  }
+}
+
+test "a double click on a way out doesn't confirm it" {
+  set_time_limit(120s)
+  tab = open_with_monday_taken([
+    job("Tax", 60, 0, deadline: 2),
+    job("Iron", 20, 2),
+    job("Sweep", 30, 2),
+  ])
+  tab.resize(1280, 1000)
+  wait(1s)
+  way = tab.bounding_box("Make room")
+  tab.double_click("Make room")
+  confirm = tab.bounding_box("Defer to Tue, Mar 2")
+  expect confirm.y < way.y + way.height / 2.0 < confirm.y + confirm.height
+  expect dates(tab) == [0, 2, 2, 1]
 }
