@@ -281,3 +281,15 @@ test "a double click on a way out doesn't confirm it" {
   expect confirm.y < way.y + way.height / 2.0 < confirm.y + confirm.height
   expect dates(tab) == [0, 2, 2, 1]
 }
+
+test "room can be made among 200 tasks, even if they all have to move" {
+  set_time_limit(120s)
+  chores =
+    List.filled_by(198, at => job("Chore {at}", 60, at + 2, waits_on: List.filled(min(at, 1), at)))
+  tab = open_with_monday_taken([job("Tax", 40, 0, deadline: 2)] + chores)
+  expect offers(tab) == ["Make room", "Tue, Mar 2. 198 other tasks move. Nothing is late."]
+  tab.click("Make room")
+  expect tab.count(css(".pushes .badge")) == 198
+  settle(tab, "Defer to Tue, Mar 2")
+  expect dates(tab) == List.filled_by(199, at => at + 2) + [1]
+}
