@@ -5,7 +5,16 @@ import ./rules/ways_out { Way }
 import ./screens
 import ./session
 
-pub type Command = choose(Verb) | step(direction: Int) | take_way(Way) | leave_way | confirm | skip | undo | redo | help
+pub type Command =
+  | choose(Verb)
+  | step(direction: Int)
+  | take_way(Way)
+  | leave_way
+  | confirm
+  | skip
+  | undo
+  | redo
+  | help
 
 pub var shows_help = false
 
@@ -45,7 +54,9 @@ pub fn run(command: Command) {
       if verb == :delegate { Window.focus("person") }
     }
     :step(direction) => review.step(direction)
-    :take_way(way) => if review.ways is some(ways) and ways.any(out => out.way == way) { review.choose_way(way) }
+    :take_way(way) => if review.ways is some(ways) and ways.any(out => out.way == way) {
+      review.choose_way(way)
+    }
     :leave_way => if review.way is not none { review.choose_way(none) }
     :confirm => review.confirm()
     :skip => review.skip()

@@ -99,7 +99,10 @@ fn find_offer() -> Day? {
 
 fn find_ways() -> List<WayOut>? {
   (id, task) = try @current
-  if task.is_stuck() { return ways_out.offered(ways_out.excused(session.reckoning, id), id) }
+  if task.is_stuck() {
+    return ways_out.offered(ways_out.excused(session.reckoning, id), id)
+  }
+
   ways_out.offered(session.reckoning, id)
 }
 

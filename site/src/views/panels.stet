@@ -39,7 +39,11 @@ pub view DeferPanel(id: Id, task: Task) {
   way = review.way?.way
 
   if review.outlook is :refused(:stuck) or (task.is_stuck() and review.day is none) {
-    (wish, allowance) = if way == :do_today { ("go on today’s list", "try") } else { ("be deferred again", "deferral") }
+    (wish, allowance) = if way == :do_today {
+      ("go on today’s list", "try")
+    } else {
+      ("be deferred again", "deferral")
+    }
     <StuckPanel id={id} task={task} wish={wish} allowance={allowance}/>
     <WaysWhileStuck/>
   } else if review.day is some(day) {
