@@ -73,6 +73,10 @@ pub fn chain_from(agenda: Agenda, id: Id) -> List<Id> {
 
 // The tasks that are among `ends`, or that one of those waits on, directly or through others.
 pub fn leading_to(agenda: Agenda, ends: Set<Id>) -> List<Id> {
+  claim every id, _ in agenda.tasks {
+    result.has(id) == any end: Id { ends.has(end) and leads_to(agenda, id, end) }
+  }
+
   index = Index(agenda)
   agenda.tasks.keys().filter(id => index.reach(id).any(later => ends.has(later)))
 }

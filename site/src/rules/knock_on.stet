@@ -51,6 +51,16 @@ pub fn preview(before: Agenda, id: Id, task: Task) -> Preview {
 
 // Lists what a change to one task would move, and what it would make late.
 pub fn compared(before: Agenda, id: Id, take after: Agenda) -> Preview {
+  proved require every other, _ in before.tasks { after.tasks.has(other) }
+  claim identical(result.after, old after)
+  claim every other, was in before.tasks {
+    result.pushed.has(other) == (other != id and result.after.tasks[other].day != was.day)
+  }
+
+  claim every other, now in result.after.tasks {
+    result.late.has(other) == is_made_late(before, other, now)
+  }
+
   ids = after.tasks.keys().sorted_by(other => after.tasks[other].day)
   Preview {
     pushed: ids.filter(
@@ -103,17 +113,17 @@ pub spec fn pushes_are_least(before: Agenda, after: Agenda, id: Id) -> Bool {
   }
 }
 
-spec fn is_too_full(agenda: Agenda, task: Task, day: Day) -> Bool {
+pub spec fn is_too_full(agenda: Agenda, task: Task, day: Day) -> Bool {
   day >= agenda.today
     and task.status is not :delegated(_)
     and given_on(agenda, day) + task.minutes > agenda.free.on(day)
 }
 
-spec fn given_on(agenda: Agenda, day: Day) -> Int {
+pub spec fn given_on(agenda: Agenda, day: Day) -> Int {
   agenda.tasks.values().sum(task => minutes_given(task, day))
 }
 
-spec fn is_blocked(agenda: Agenda, task: Task, day: Day) -> Bool {
+pub spec fn is_blocked(agenda: Agenda, task: Task, day: Day) -> Bool {
   any id in task.waits_on { is_open_after(agenda, id, day) }
 }
 
@@ -149,7 +159,7 @@ spec fn touches_only_followers(before: Agenda, id: Id, midway: Agenda) -> Bool {
 
 // Pushes that kept the rules led to `midway`, which has all that `other` waits on but not `other`
 // itself, and no day in a year has room for it.
-spec fn is_stranded(before: Agenda, id: Id, task: Task, midway: Agenda, other: Id) -> Bool {
+pub spec fn is_stranded(before: Agenda, id: Id, task: Task, midway: Agenda, other: Id) -> Bool {
   has_settled(before, id, task, midway)
     and before.tasks.get(other) is some(was)
     and is_lifted(before, midway, other)
@@ -162,7 +172,7 @@ spec fn is_stranded(before: Agenda, id: Id, task: Task, midway: Agenda, other: I
 
 // The task is on its day. Each of the others is still lifted, or is as it was, or has been pushed
 // no further than it had to be.
-spec fn has_settled(before: Agenda, id: Id, task: Task, midway: Agenda) -> Bool {
+pub spec fn has_settled(before: Agenda, id: Id, task: Task, midway: Agenda) -> Bool {
   midway.has_calendar_of(before)
     and midway.fits()
     and midway.is_in_order()
@@ -188,7 +198,7 @@ spec fn awaits_lifted(before: Agenda, midway: Agenda, task: Task) -> Bool {
 }
 
 // A task that was already late needs naming again only if it moves.
-fn is_made_late(before: Agenda, id: Id, now: Task) -> Bool {
+pub fn is_made_late(before: Agenda, id: Id, now: Task) -> Bool {
   was_as_late = before.tasks.get(id) is some(was) and was.is_past_deadline() and was.day == now.day
   now.is_past_deadline() and not was_as_late
 }

@@ -59,6 +59,14 @@ pub fn Plan.put(edit self, id: Id, task: Task, agreed: Consent = Consent()) {
 
 // Moves a task, and has those that can wait give way, just as `making_room.preview` shows.
 pub fn Plan.make_room(edit self, id: Id, task: Task, agreed: Consent) {
+  claim if fails { identical(self, old self) } else { @agenda.tasks.get(id) == task }
+  claim if succeeds {
+    identical(@agenda, making_room.preview(old @agenda, id, task).after)
+  }
+
+  claim @agenda.has_calendar_of(old @agenda) and making_room.only_gave_way(old @agenda, @agenda, id)
+  claim has_consent(old @agenda, @agenda, agreed)
+
   preview = making_room.preview(@agenda, id, task)
   if not agreed.covers(preview) { fail Refusal.misses_deadline }
   @agenda = preview.after

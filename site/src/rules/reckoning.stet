@@ -66,7 +66,11 @@ spec fn is_cause(agenda: Agenda, id: Id, task: Task, decision: Decision, why: Re
     (:delegate(_, back), :too_soon) => back < agenda.today
     (:delegate(person, _), :left_blank) => unicode.trim(person).is_blank()
     else => decisions.decided(task, decision, agenda.today) returns some(moved)
-      and knock_on.is_cause(agenda, id, moved, why)
+      and if decision.makes_room() {
+        making_room.is_cause(agenda, id, moved, why)
+      } else {
+        knock_on.is_cause(agenda, id, moved, why)
+      }
   }
 }
 
@@ -129,7 +133,19 @@ pub fn Reckoning.decide(edit self, id: Id, decision: Decision, agreed: Consent =
 
   // Nor are they won by changing the calendar, or by doing more to another task than pushing it.
   claim @plan.agenda.has_calendar_of((old self).plan.agenda) and @next_id == old @next_id
-  claim decision.makes_room() or knock_on.only_pushed((old self).plan.agenda, @plan.agenda, id)
+  claim if decision is :do_making_room | :defer_making_room(_) {
+    making_room.only_gave_way((old self).plan.agenda, @plan.agenda, id)
+  } else {
+    knock_on.only_pushed((old self).plan.agenda, @plan.agenda, id)
+  }
+
+  // Saving one deadline never touches an unrelated one, or work that's done or was chosen for
+  // today.
+  claim every other, was in (old self).plan.agenda.tasks {
+    if was.deadline is not none or was.is_promised or was.status == :ticked {
+      @task(other) == was or chains.leads_to((old self).plan.agenda, id, other)
+    }
+  }
 
   // Without a fresh reason, no task is put off a fourth time, or chosen for today once it has been.
   claim if (old self).task(id) is some(was) and lacks_reason(was, decision, @today()) { fails }

@@ -97,6 +97,7 @@ pub fn Residents.drop_too_early(edit self, settled: Agenda, lifted: Map<Id, Task
 fn first_to_pass(take trial: Residents, settled: Agenda, lifted: Map<Id, Task>, day: Day) -> Id? {
   var passing = lifted.keys().filter(id => lifted[id].day < day), room = settled.room(day)
   loop {
+    invariant every id in passing { lifted.has(id) }
     decreases passing.size
 
     at = passing.find_where(id => {

@@ -16,6 +16,13 @@ pub data WayOut { key way: Way, decision: Decision, preview: Preview }
 
 // Returns the ways that would help, or none if the plain offer has no missed deadline to warn of.
 pub fn offered(reckoning: Reckoning, id: Id) -> List<WayOut>? {
+  claim never panics
+  claim if result is some(ways) {
+    every out in ways {
+      is_as_shown(reckoning, id, out) and beats_offer(reckoning, id, out.preview.after)
+    }
+  }
+
   task = try reckoning.task(id)
   if not task.is_open() { return none }
   day = try decisions.offer(reckoning.plan.agenda, id, task)
@@ -27,6 +34,32 @@ pub fn offered(reckoning: Reckoning, id: Id) -> List<WayOut>? {
   if doing(reckoning, id, task) is some(out) { ways.push(out) }
   ways.retain(out => days_late(out.preview.after) < days_late(plain.after))
   ways
+}
+
+// The way is possible, and what it says of itself is what its decision would do.
+spec fn is_as_shown(reckoning: Reckoning, id: Id, out: WayOut) -> Bool {
+  reckoning.outlook(id, out.decision) is :possible(shown)
+    and identical(shown, out.preview)
+    and reckoning.task(id) is some(task)
+    and match out.way {
+      :make_room => out.decision is :defer_making_room(_)
+      :do_today =>
+        out.decision is :do_today | :do_making_room and task.is_overdue(reckoning.today())
+    }
+}
+
+// The plain offer would miss a deadline, and would leave more days late than `after` does.
+spec fn beats_offer(reckoning: Reckoning, id: Id, after: Agenda) -> Bool {
+  reckoning.task(id) is some(task)
+    and task.is_open()
+    and decisions.offer(reckoning.plan.agenda, id, task) is some(day)
+    and reckoning.outlook(id, :defer(day)) is :possible(plain)
+    and not plain.late.is_empty()
+    and after.tasks.values().sum(days_over) < plain.after.tasks.values().sum(days_over)
+}
+
+spec fn days_over(task: Task) -> Int {
+  if task.deadline is some(deadline) and task.day > deadline { task.day - deadline } else { 0 }
 }
 
 fn deferring(reckoning: Reckoning, id: Id, task: Task) -> WayOut? {
@@ -54,6 +87,8 @@ fn tried(reckoning: Reckoning, id: Id, way: Way, decision: Decision) -> WayOut? 
 }
 
 fn days_late(agenda: Agenda) -> Int {
+  claim result == agenda.tasks.values().sum(days_over)
+
   var total = 0
   for _, task in agenda.tasks { total += max(task.day - (task.deadline else task.day), 0) }
   total

@@ -24,7 +24,9 @@ pub proof fn old_waits_make_no_new_chain(before: Agenda, after: Agenda) {
 pub proof fn new_waits_make_no_circle(before: Agenda, after: Agenda, id: Id, chain: [Id]) {
   require has_no_circle(before)
   require every other: Id {
-    other == id or after.tasks.get(other) == before.tasks.get(other)
+    every awaited: Id {
+      other == id or waits(after, other, awaited) == waits(before, other, awaited)
+    }
   }
 
   require every other: Id { chain.has(other) == leads_to(before, id, other) }

@@ -123,6 +123,41 @@ proof fn lifting_begins(
   }
 }
 
+// `firm` leaves out only open tasks, and none that the task or the rest of it waits on.
+pub spec fn stands_alone(before: Agenda, id: Id, task: Task, firm: Agenda) -> Bool {
+  firm.has_calendar_of(before)
+    and not is_lifted(before, firm, id)
+    and not awaits_lifted(before, firm, task)
+    and every other, was in before.tasks { firm.tasks.has(other) or was.status != :ticked }
+    and every other, kept in firm.tasks {
+      before.tasks.get(other) == kept
+        and (kept.status == :ticked or not awaits_lifted(before, firm, kept))
+    }
+}
+
+// Once the move has been made in such a part, the tasks that it left out are ready to be put back.
+pub proof fn lifting_resumes(
+  before: Agenda,
+  id: Id,
+  task: Task,
+  firm: Agenda,
+  settled: Agenda,
+  lifted: Map<Id, Task>,
+) {
+  require stands_alone(before, id, task, firm)
+  require every other: Id { lifted.has(other) == is_lifted(before, firm, other) }
+  require every other, was in lifted { before.tasks.get(other) == was }
+  require settled.has_calendar_of(firm), settled.fits(), settled.is_in_order()
+  require settled.tasks.get(id) == task,
+    only_pushed(firm, settled, id),
+    pushes_are_least(firm, settled, id)
+  claim is_midway(before, id, task, settled, lifted, Int.min_value())
+
+  prove every other: Id {
+    settled.tasks.has(other) == (other == id or firm.tasks.has(other))
+  }
+}
+
 spec fn is_cleared_for(before: Agenda, id: Id, task: Task, settled: Agenda) -> Bool {
   settled.has_calendar_of(before)
     and settled.fits()
