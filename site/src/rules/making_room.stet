@@ -161,7 +161,6 @@ fn in_turn(agenda: Agenda, ids: [Id]) -> Map<Id, Task> {
   while left.find_where(id => not agenda.tasks[id].waits_on.any(other => left.has(other)))
       is some(at) {
     invariant every other: Id { ids.has(other) == (turns.has(other) or left.has(other)) }
-    invariant every other, task in turns { agenda.tasks.get(other) == task }
 
     id = left.remove(at)
     turns[id] = agenda.tasks[id]

@@ -33,7 +33,6 @@ pub proof fn new_waits_make_no_circle(before: Agenda, after: Agenda, id: Id, cha
   require every other in chain { not waits(after, id, other) }
   claim has_no_circle(after)
 
-  prove chain.has(id) and is_closed(before, chain)
   prove is_closed(after, Group { ids: chain }.ids)
   prove every waiter: Id {
     every awaited: Id {

@@ -238,8 +238,6 @@ proof fn settling_ends(before: Agenda, id: Id, task: Task, settled: Agenda, afte
     has_tasks_of(after, settled)
   claim has_settled(before, id, task, after)
 
-  prove every day: Day { given_on(after, day) == given_on(settled, day) }
-  prove every other, now in after.tasks { settled.tasks.get(other) == now }
   prove pushes_are_least(before, after, id)
 }
 

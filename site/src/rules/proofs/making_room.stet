@@ -31,15 +31,7 @@ proof fn giving_way_ends(
   claim only_gave_way(before, after, id)
 
   chains.old_waits_make_no_new_chain(before, firm)
-  prove every other, _ in before.tasks { firm.tasks.has(other) or can_wait(before, other) }
   prove every other, was in firm.tasks {
     other == id or after.tasks.get(other) == was or leads_to(firm, id, other)
-  }
-
-  prove every other, was in before.tasks {
-    other == id
-      or after.tasks.get(other) == was
-      or can_wait(before, other)
-      or leads_to(before, id, other)
   }
 }
