@@ -52,13 +52,14 @@ warning has up to two ways out:
 
 A way is offered only if it's possible, and leaves fewer days late than the plain offer, added up over all
 tasks. Choosing one shows what it would move, and clears the boxes. You then confirm it, or leave it by going
-back or picking another day or verb.
+back or picking another day or verb. The keys are `m`, `t` and `b`.
 
 The task, and those that it pushes which can't wait, are placed as if the tasks that can wait weren't there.
 Those then fit around them, a day at a time:
 
 - **Who stays.** The ones that still fit their day, and aren't too early: the most often put off first, then
-  the longest, then the first entered. None has its turn before a task that it waits on.
+  the longest, then the first entered. None has its turn before a task that it waits on, and a delegated
+  one, which needs no room, goes ahead of the rest.
 - **Who picks first.** The rest give way, each to the first later day with room for it, like any pushed task.
   The one from the earliest day picks first, and those from the same day go in the order above.
 - Giving way isn't a put-off, and needs no reason. An overdue task stays overdue.
@@ -75,7 +76,8 @@ Three things that the ticket left open:
 - **A day's room for a task** includes the minutes of the open tasks that wait on it, directly or through
   others. That goes for the offer, a day that you pick, doing today, an edit and each pushed task. Of those
   that wait on it there, the ones that still fit stay, nearest deadline first, and the rest are pushed. No
-  task takes the minutes of one that's ticked off, or that doesn't wait on it. A split moves nothing.
+  task takes the minutes of one that's ticked off, nor, unless you make room, of one that doesn't wait on it.
+  A split moves nothing.
 - **A pushed task** goes to the first day with room, which includes minutes that another has left. Those
   with the nearest deadlines pick first, counting the deadlines of what waits on them, so it isn't always
   the best packing. The search stops after 365 days.
@@ -96,6 +98,8 @@ Three things that the ticket left open:
 - A pasted task counts as due yesterday, and as 30 minutes long if it doesn't say.
 - If the clock goes back, the plan follows it, unless overdue tasks would then overfill a day. Until they
   fit it stays on the later date, and every screen gives both dates and a day that's in the way.
+- The chart outlines a moved task's old place, with no label if another task covers any of it. It runs on to
+  the last move, up to eight weeks, and you can ask for more.
 - Escape or a reload discards a half-typed form.
 - If midnight or another tab has changed the plan and the screen doesn't show that yet, any change to
   a task is refused, and you see the new plan. What you're typing stays, unless another tab deals with
@@ -105,8 +109,9 @@ Three things that the ticket left open:
 ## What's proved
 
 These claims are in site/src/rules, which has no state or views. They cover the calls that return.
-Working out a move's pushes is proved to end. Starting a new day, previewing a decision or an edit,
-deciding, and making the queue and the lists are proved never to panic. The rest of the code isn't.
+Working out a move's pushes, and who gives way, is proved to end. Starting a new day, previewing a decision
+or an edit, deciding, comparing the ways out, and making the queue and the lists are proved never to panic.
+The rest of the code isn't. A way out is a decision, so what's said of deferring and doing goes for it too.
 
 **Every plan** keeps rule 1 from today on. Among the tasks that aren't ticked off, it keeps rule 2 and
 has no circle of waits.
@@ -132,19 +137,28 @@ has no circle of waits.
   three on unless the task is marked as reconsidered. It uses up that mark, and no other decision changes
   either. Reconsidering needs a reason, and keeps the count.
 - From four on, an overdue task without that mark can't be chosen for today. No decision, about it or
-  another, takes it out of the review, except finishing, dropping or delegating it.
+  another, takes it out of the review, except finishing, dropping or delegating it. Nor does any decision
+  take back a delegated task with that count and no mark, overdue or not.
 - A decision's preview is only refused for a reason that's true: the task is gone or stuck, the name is
-  blank, the day is too soon, too full or before what the task waits on, or a task that it pushes finds
+  blank, the day is too soon, too full or before what the task waits on, or a task that it moves finds
   no room in 365 days. That last doesn't say that no other order of pushes would have found room.
 
 **Pushes**
 - A decision or an edit loses no other task and adds none, and its preview lists every one that would
-  move. Those wait on the moved task, and only move later. They keep their minutes, waits, deadlines and
-  counts, and stay overdue if they were.
+  move. Unless room is being made, those wait on the moved task. They only move later, keep their minutes,
+  waits, deadlines and counts, and stay overdue if they were.
 - In the finished plan, a pushed task's old day and each day that it skips is before something that it
   waits on, or hasn't room for it.
 - The room that a day offers a task is its free time, less the minutes of the tasks there that are ticked
   off or don't wait on it.
+
+**Making room**
+- Another task moves only if it can wait, or waits on the one under review. In the finished plan, its old day
+  and each day that it skips is before something that it waits on, or hasn't room for it.
+- The tasks that can't wait go just where they would if the others weren't in the plan.
+- The preview marks just those moved tasks that don't wait on the one under review.
+- A way is offered only if the plain offer misses a deadline, and the way is possible and leaves fewer days
+  late. What it's offered with is its decision's own preview. Do it today is only for an overdue task.
 
 **Other changes**
 - A split's steps are shorter than the task, and on its day. Each waits on all that the task did, and on
@@ -176,6 +190,12 @@ Each has a task once, and never has an open task before one that it waits on.
   the rules.
 - Among the tasks that wait on the moved one: which stay on a day, which gets first pick of the room, and
   that one only takes another's minutes if that other waits on it (site/src/rules/crowding.tests).
+- In making room: who stays, who picks first, and that one which gives way displaces only what waits on it
+  (site/src/rules/giving_way.tests).
+- That every way that helps is offered, which day Make room picks, and when Do it today makes room
+  (site/src/rules/ways_out.tests).
+- That a way is listed before it can be confirmed, that it clears the boxes, and finding a stuck task's ways
+  as if it had its reason (site/src/views/ways.tests).
 - The queue's order by deadline and age, that a split or a tick isn't refused without cause, and that
   taking each offer ends the review. For these, site/src/rules/moves.tests draws runs of changes, on
   uneven days, and compares each with a plain model.
