@@ -22,22 +22,23 @@ The page is written in Stet, whose pages are experimental. It has been tried onl
 
 ## Open question for the owner
 
-**When making room, should a task's put-offs also protect what it waits on?** For now they don't. If the two
-share a day, the one that's awaited takes its turn by its own count and length, and the other comes after
-it. So a task that's often been put off can give way to one that hasn't. The alternative is to move both up.
+**Should taking a day off ask before it misses a firm deadline?** For now it does, since rule 3 outranks the
+ticket's "one press". Any other day off takes one press. The alternative is to name the late tasks only afterward.
 
 ## The rules
 
 1. No day is given more minutes than it has free.
 2. A task is never dated before something that it waits on.
 3. A deferral that would push a task past a firm deadline names that task first. You tick a box for
-   each one, and tick it again if you try another day. Doing, delegating and editing ask too.
+   each one, and tick it again if you try another day. Doing, delegating, editing and taking a day off ask too.
 4. A task that has been put off three times has to be split or reconsidered before it's deferred again,
    or given more time while it's delegated. From four on, an overdue one needs the same before it goes on
    today's list, and so does a delegated one, overdue or not. Ticking, dropping and "It's already done"
    never need a reason.
 5. A task gives way only if it can wait, only if it no longer fits its day or would be too early, and only
    after you've seen it listed and confirmed.
+6. Once a day is off, none of your own work is left on it, and no task is lost.
+7. Taking a day off changes no task's count of put-offs, and no other day's free time.
 
 ## Making room
 
@@ -62,6 +63,7 @@ Those then fit around them, a day at a time:
   one, which needs no room, goes ahead of the rest.
 - **Who picks first.** The rest give way, each to the first later day with room for it, like any pushed task.
   The one from the earliest day picks first, and those from the same day go in the order above.
+- A task's put-offs don't protect what it waits on, which takes its turn by its own count and length.
 - Giving way isn't a put-off, and needs no reason. An overdue task stays overdue.
 
 Three things that the ticket left open:
@@ -70,6 +72,27 @@ Three things that the ticket left open:
   asks for it when it's chosen.
 - A task that's already late, and doesn't move, needs no box, as with any change. Each way says that it's late.
 - If the plan changes while a way is chosen, the card shows that way for the new plan, or else the plain offer.
+
+## Taking a day off
+
+From tomorrow on, each day's list has **Take the day off**, unless the day has no free minutes. It isn't printed.
+
+- That date gets 0 free minutes, as if you'd typed them. The usual week stays as it is.
+- Each of your own tasks on it is pushed to the first later day with room, and pushes what waits on it. They
+  and what waits on them pick in the order that pushed tasks do. Nothing else moves.
+- It isn't a put-off, and needs no reason. A penciled-in task is still to be reviewed.
+- A delegated task that's due back that day stays, unless it waits on one that moves.
+- A message says which day is off and where each task went, or how many moved if that's more than five.
+- If a task finds no day in a year, nothing changes, and the message names it.
+- One Undo takes it all back. Giving the day its minutes again moves nothing.
+
+Three things that the ticket left open:
+
+- If a task would move to a day past its firm deadline, the press first shows what would move, with a box for
+  each late task (rule 3). Nothing changes until you've ticked them all and confirmed.
+- A day that has a ticked-off task can't be taken off, since that task stays and its minutes are spent (rule 1).
+  The message names it. A later day only has one if the clock has gone back.
+- The lists that end the review are the same lists, so they have the button too.
 
 ## Where the brief was silent
 
@@ -94,7 +117,7 @@ Three things that the ticket left open:
   kind. The steps of a split start again from none.
 - **"It's already done"** ticks off a task of your own that's planned for today, so it stays on the list
   and its minutes stay spent. Any other task leaves the plan, even one that's penciled in for today.
-- Free time can't be set below what's already planned. Move a task first.
+- Free time can't be set below what's already planned. Move a task first, or take the day off.
 - A pasted task counts as due yesterday, and as 30 minutes long if it doesn't say.
 - If the clock goes back, the plan follows it, unless overdue tasks would then overfill a day. Until they
   fit it stays on the later date, and every screen gives both dates and a day that's in the way.
