@@ -38,6 +38,12 @@ pub spec fn Agenda.has_calendar_of(self, other: Agenda) -> Bool {
   @today == other.today and identical(@free, other.free)
 }
 
+// Adds a task or replaces one, whatever that does to the rules.
+pub fn Agenda.with_task(take self, id: Id, task: Task) -> Agenda {
+  @tasks[id] = task
+  self
+}
+
 // The minutes that a day has been given.
 pub fn Agenda.load(self, day: Day) -> Int {
   claim result == @tasks.values().sum(task => task.minutes_on(day))

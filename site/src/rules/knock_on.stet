@@ -49,8 +49,8 @@ pub fn preview(before: Agenda, id: Id, task: Task) -> Preview {
   compared(before, id, settle(before, id, task))
 }
 
-// Lists what a change to one task would move, and what it would make late.
-pub fn compared(before: Agenda, id: Id, take after: Agenda) -> Preview {
+// Lists what a change would move, apart from any task that it's about, and what it would make late.
+pub fn compared(before: Agenda, id: Id?, take after: Agenda) -> Preview {
   proved require every other, _ in before.tasks { after.tasks.has(other) }
   claim identical(result.after, old after)
   claim every other, was in before.tasks {
@@ -103,7 +103,7 @@ pub spec fn moves_no_other(before: Agenda, after: Agenda, id: Id) -> Bool {
 
 // No task is pushed further than it has to be. Once all the pushes are made, its own day and each
 // that it skips is before something that it waits on, or hasn't room for it.
-pub spec fn pushes_are_least(before: Agenda, after: Agenda, id: Id) -> Bool {
+pub spec fn pushes_are_least(before: Agenda, after: Agenda, id: Id?) -> Bool {
   every other, was in before.tasks {
     every day: Day {
       if other != id and after.tasks.get(other) is some(now) and was.day <= day < now.day {
@@ -143,7 +143,9 @@ pub spec fn is_cause(before: Agenda, id: Id, task: Task, why: Refusal) -> Bool {
       and room == before.room_for(id, day)
       and minutes_given(task, day) > room
     :nowhere_to_go(other) => any midway: Agenda {
-      is_stranded(before, id, task, midway, other) and touches_only_followers(before, id, midway)
+      is_stranded(before.with_task(id, task), midway, other)
+        and midway.tasks.get(id) == task
+        and touches_only_followers(before, id, midway)
     }
     else => false
   }
@@ -159,8 +161,8 @@ spec fn touches_only_followers(before: Agenda, id: Id, midway: Agenda) -> Bool {
 
 // Pushes that kept the rules led to `midway`, which has all that `other` waits on but not `other`
 // itself, and no day in a year has room for it.
-pub spec fn is_stranded(before: Agenda, id: Id, task: Task, midway: Agenda, other: Id) -> Bool {
-  has_settled(before, id, task, midway)
+pub spec fn is_stranded(before: Agenda, midway: Agenda, other: Id) -> Bool {
+  has_settled(before, midway)
     and before.tasks.get(other) is some(was)
     and is_lifted(before, midway, other)
     and not awaits_lifted(before, midway, was)
@@ -170,23 +172,21 @@ pub spec fn is_stranded(before: Agenda, id: Id, task: Task, midway: Agenda, othe
     }
 }
 
-// The task is on its day. Each of the others is still lifted, or is as it was, or has been pushed
-// no further than it had to be.
-pub spec fn has_settled(before: Agenda, id: Id, task: Task, midway: Agenda) -> Bool {
+// Each task is still lifted, or is as it was, or has been pushed no further than it had to be.
+pub spec fn has_settled(before: Agenda, midway: Agenda) -> Bool {
   midway.has_calendar_of(before)
     and midway.fits()
     and midway.is_in_order()
-    and midway.tasks.get(id) == task
-    and every other, _ in midway.tasks { other == id or before.tasks.has(other) }
+    and every other, _ in midway.tasks { before.tasks.has(other) }
     and every other, was in before.tasks {
-      if other != id and midway.tasks.get(other) != was { was.status != :ticked }
+      if midway.tasks.get(other) != was { was.status != :ticked }
     }
     and every other, was in before.tasks {
-      if other != id and midway.tasks.get(other) is some(now) {
+      if midway.tasks.get(other) is some(now) {
         now == was or (now.day > was.day and now == was.pushed_to(now.day, before.today))
       }
     }
-    and pushes_are_least(before, midway, id)
+    and pushes_are_least(before, midway, none)
 }
 
 spec fn is_lifted(before: Agenda, midway: Agenda, id: Id) -> Bool {
@@ -228,10 +228,10 @@ fn settle(before: Agenda, id: Id, task: Task) -> Agenda {
   unpushed = placed(before, id, task)
   if not needs_pushes(unpushed) { return unpushed }
 
-  lifted = followers_by_urgency(before, id)
+  lifted = by_urgency(before, chains.followers(before, id))
   settled = without_followers(before, id, task)
   proof lifting_begins(before, id, task, settled, lifted)
-  after = put_all_back(before, id, task, settled, lifted)
+  after = put_all_back(unpushed, settled, lifted)
   proof chains.old_waits_make_no_new_chain(unpushed, after)
   after
 }
@@ -239,27 +239,25 @@ fn settle(before: Agenda, id: Id, task: Task) -> Agenda {
 // Fits the lifted tasks around the settled ones, a day at a time. So what a day has left is known
 // before any task is pushed past it. They take turns in the order that they're given. Making room
 // can crowd several days at once, so it `looks_ahead` to see who will be too early for each.
+// `unpushed` has the change that calls for this, and every task still on its day.
 pub fn put_all_back(
-  before: Agenda,
-  id: Id,
-  task: Task,
+  unpushed: Agenda,
   take settled: Agenda,
   take lifted: Map<Id, Task>,
   looks_ahead: Bool = false,
 ) -> Agenda {
-  proved require has_no_circle(before),
-    is_midway(before, id, task, settled, lifted, Int.min_value())
+  proved require has_no_circle(unpushed), is_midway(unpushed, settled, lifted, Int.min_value())
   claim if succeeds {
-    has_settled(before, id, task, result) and keeps_all(old settled, result)
+    has_settled(unpushed, result) and keeps_all(old settled, result)
   }
 
   claim if succeeds {
-    every other, _ in before.tasks { result.tasks.has(other) }
+    every other, _ in unpushed.tasks { result.tasks.has(other) }
   }
 
   claim if fails Refusal(why) {
     why is :nowhere_to_go(other) and any midway: Agenda {
-      is_stranded(before, id, task, midway, other) and keeps_all(old settled, midway)
+      is_stranded(unpushed, midway, other) and keeps_all(old settled, midway)
     }
   }
 
@@ -268,29 +266,27 @@ pub fn put_all_back(
 
   var reached = Int.min_value()
   while first_ready(settled, lifted) is some(next) {
-    invariant is_midway(before, id, task, settled, lifted, reached)
+    invariant is_midway(unpushed, settled, lifted, reached)
     invariant keeps_all(old settled, settled)
     decreases Int.max_value() - reached
 
     ready = settled.ready_from(lifted[next], lifted[next].day)
     number = max(reached, ready)
-    prove is_midway(before, id, task, settled, lifted, number)
-    proof a_year_strands(before, id, task, settled, lifted, number, next)
+    prove is_midway(unpushed, settled, lifted, number)
+    proof a_year_strands(unpushed, settled, lifted, number, next)
     day = Day.of(number) else fail Refusal.nowhere_to_go(next)
     if day >= ready + days_searched { fail Refusal.nowhere_to_go(next) }
 
     spec start = settled
     spec were_lifted = lifted
     fill(edit settled, edit lifted, day, looks_ahead)
-    proof filling_moves_on(before, id, task, start, were_lifted, settled, lifted, day)
+    proof filling_moves_on(unpushed, start, were_lifted, settled, lifted, day)
     reached = day + 1
   }
 
-  proof none_is_left(before, id, task, settled, lifted, reached)
-  var unpushed = before
-  unpushed.tasks[id] = task
+  proof none_is_left(unpushed, settled, lifted, reached)
   after = in_order_of(unpushed, settled)
-  proof settling_ends(before, id, task, settled, after)
+  proof settling_ends(unpushed, settled, after)
   after
 }
 
@@ -332,8 +328,7 @@ fn placed(agenda: Agenda, id: Id, task: Task) -> Agenda {
     fail Refusal.no_room(task.day, agenda.room_for(id, task.day))
   }
 
-  var after = agenda
-  after.tasks[id] = task
+  after = agenda.with_task(id, task)
   proof chains.new_waits_make_no_circle(agenda, after, id, chain)
   after
 }
@@ -345,18 +340,19 @@ fn needs_pushes(agenda: Agenda) -> Bool {
 }
 
 // Those with the nearest deadlines come first, and none comes before one that it waits on.
-fn followers_by_urgency(agenda: Agenda, id: Id) -> Map<Id, Task> {
-  claim are_followers(agenda, id, result)
+pub fn by_urgency(agenda: Agenda, ids: [Id]) -> Map<Id, Task> {
+  claim every id: Id {
+    if ids.has(id) { result.get(id) == agenda.tasks.get(id) } else { not result.has(id) }
+  }
 
-  followers = chains.followers(agenda, id)
-  urgency = chains.urgencies(agenda, followers)
+  urgency = chains.urgencies(agenda, ids)
   turns = agenda.tasks.keys()
-    .filter(other => followers.has(other))
+    .filter(other => ids.has(other))
     .sorted_by(
       other => (urgency[other].needed_by, -urgency[other].held_up, agenda.tasks[other].day)
     )
   prove every other: Id {
-    turns.has(other) == (agenda.tasks.has(other) and followers.has(other))
+    turns.has(other) == (agenda.tasks.has(other) and ids.has(other))
   }
 
   Map.of(turns, other => (other, agenda.tasks[other]))

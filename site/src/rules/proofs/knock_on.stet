@@ -3,15 +3,8 @@ part of knock_on
 
 // The days before `reached` have been shared out, and none of them suited a task that's still
 // lifted.
-spec fn is_midway(
-  before: Agenda,
-  id: Id,
-  task: Task,
-  settled: Agenda,
-  lifted: Map<Id, Task>,
-  reached: Int,
-) -> Bool {
-  has_settled(before, id, task, settled)
+spec fn is_midway(before: Agenda, settled: Agenda, lifted: Map<Id, Task>, reached: Int) -> Bool {
+  has_settled(before, settled)
     and every other: Id { lifted.has(other) == is_lifted(before, settled, other) }
     and every other, was in lifted { before.tasks.get(other) == was }
     and every _, now in settled.tasks { now.status == :ticked or not awaits_any(now, lifted) }
@@ -55,18 +48,16 @@ spec fn frees_nothing(start: Agenda, settled: Agenda) -> Bool {
 
 proof fn filling_moves_on(
   before: Agenda,
-  id: Id,
-  task: Task,
   start: Agenda,
   were_lifted: Map<Id, Task>,
   settled: Agenda,
   lifted: Map<Id, Task>,
   day: Day,
 ) {
-  require is_midway(before, id, task, start, were_lifted, day)
+  require is_midway(before, start, were_lifted, day)
   require is_filling(start, were_lifted, settled, lifted, day)
   require every _, was in lifted { was.day > day or is_passed_over(settled, lifted, was, day) }
-  claim is_midway(before, id, task, settled, lifted, day + 1)
+  claim is_midway(before, settled, lifted, day + 1)
 
   prove every _, was in before.tasks {
     every skipped: Day {
@@ -87,7 +78,7 @@ proof fn filling_moves_on(
   }
 
   prove settled.is_in_order()
-  prove pushes_are_least(before, settled, id)
+  prove pushes_are_least(before, settled, none)
 }
 
 proof fn lifting_begins(
@@ -100,7 +91,7 @@ proof fn lifting_begins(
   require before.is_in_order(), has_no_circle(before), not before.is_too_early(task)
   require every awaited in task.waits_on { not leads_to(before, id, awaited) }
   require is_cleared_for(before, id, task, settled), are_followers(before, id, lifted)
-  claim is_midway(before, id, task, settled, lifted, Int.min_value())
+  claim is_midway(before.with_task(id, task), settled, lifted, Int.min_value())
 
   prove every other, was in lifted { was.status != :ticked } by {
     chains.chains_run_one_way(before, id, other)
@@ -151,7 +142,7 @@ pub proof fn lifting_resumes(
   require settled.tasks.get(id) == task,
     only_pushed(firm, settled, id),
     pushes_are_least(firm, settled, id)
-  claim is_midway(before, id, task, settled, lifted, Int.min_value())
+  claim is_midway(before.with_task(id, task), settled, lifted, Int.min_value())
 
   prove every other: Id {
     settled.tasks.has(other) == (other == id or firm.tasks.has(other))
@@ -185,14 +176,12 @@ spec fn are_followers(agenda: Agenda, id: Id, lifted: Map<Id, Task>) -> Bool {
 
 proof fn a_year_strands(
   before: Agenda,
-  id: Id,
-  task: Task,
   settled: Agenda,
   lifted: Map<Id, Task>,
   reached: Int,
   next: Id,
 ) {
-  require is_midway(before, id, task, settled, lifted, reached)
+  require is_midway(before, settled, lifted, reached)
   require lifted.has(next), not awaits_any(lifted[next], lifted)
 
   spec was = lifted[next]
@@ -200,28 +189,17 @@ proof fn a_year_strands(
 
   require reached >= ready
 
-  claim if Day.of(reached) is none or reached >= ready + 365 {
-    is_stranded(before, id, task, settled, next)
-  }
+  claim if Day.of(reached) is none or reached >= ready + 365 { is_stranded(before, settled, next) }
 
   prove every day: Day {
     if ready <= day { not is_blocked(settled, was, day) }
   }
 }
 
-proof fn none_is_left(
-  before: Agenda,
-  id: Id,
-  task: Task,
-  settled: Agenda,
-  lifted: Map<Id, Task>,
-  reached: Int,
-) {
-  require has_no_circle(before), is_midway(before, id, task, settled, lifted, reached)
+proof fn none_is_left(before: Agenda, settled: Agenda, lifted: Map<Id, Task>, reached: Int) {
+  require has_no_circle(before), is_midway(before, settled, lifted, reached)
   require every _, was in lifted { awaits_any(was, lifted) }
-  claim every other: Id {
-    settled.tasks.has(other) == (other == id or before.tasks.has(other))
-  }
+  claim every other: Id { settled.tasks.has(other) == before.tasks.has(other) }
 
   prove every other, was in lifted {
     any awaited in was.waits_on {
@@ -232,13 +210,11 @@ proof fn none_is_left(
   chains.one_waits_on_no_other(before, lifted.keys())
 }
 
-proof fn settling_ends(before: Agenda, id: Id, task: Task, settled: Agenda, after: Agenda) {
-  require has_settled(before, id, task, settled),
-    after.has_calendar_of(before),
-    has_tasks_of(after, settled)
-  claim has_settled(before, id, task, after)
+proof fn settling_ends(before: Agenda, settled: Agenda, after: Agenda) {
+  require has_settled(before, settled), after.has_calendar_of(before), has_tasks_of(after, settled)
+  claim has_settled(before, after)
 
-  prove pushes_are_least(before, after, id)
+  prove pushes_are_least(before, after, none)
 }
 
 spec fn has_tasks_of(agenda: Agenda, other: Agenda) -> Bool {

@@ -26,7 +26,9 @@ proof fn giving_way_ends(
   after: Agenda,
 ) {
   require is_firm_part(before, id, task, firm), knock_on.only_pushed(firm, settled, id)
-  require knock_on.has_settled(before, id, task, after), knock_on.keeps_all(settled, after)
+  require knock_on.has_settled(before.with_task(id, task), after),
+    after.tasks.get(id) == task,
+    knock_on.keeps_all(settled, after)
   require every other, _ in before.tasks { after.tasks.has(other) }
   claim only_gave_way(before, after, id)
 
