@@ -27,6 +27,7 @@ claim never uses Consent.toggled except [consequences.MissedDeadlines]
 // No handler moves or removes a task by itself, which would go round the claims on these changes.
 claim never uses Plan.remove except [Reckoning.decide]
 claim never uses Plan.make_room except [Reckoning.decide]
+claim never uses Plan.take_day_off except [editing.take_day_off]
 
 claim never uses Plan.put except [
   Reckoning.decide,

@@ -49,6 +49,7 @@ pub fn refusal(why: Refusal, agenda: Agenda) -> Text {
     :waits_on_itself => "A task can’t wait on itself, even by way of others."
     :misses_deadline => "That would miss a firm deadline that you haven’t agreed to miss."
     :would_move(ids) => "Taking that tick back would move {titles(ids, agenda)}."
+    :ticked_off(id) => "{title(id, agenda)} is ticked off on that day, so its minutes are spent."
     :stuck => "It has been put off too often. Split it or reconsider it first."
     :too_soon => "Choose a later day."
     :not_smaller => "Each step has to be shorter than the whole task."

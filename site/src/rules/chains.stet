@@ -71,6 +71,13 @@ pub fn chain_from(agenda: Agenda, id: Id) -> List<Id> {
   Index(agenda).reach(id)
 }
 
+// The tasks that are among `firsts`, or that wait on one of those, directly or through others.
+pub fn chains_from(agenda: Agenda, firsts: [Id]) -> List<Id> {
+  index = Index(agenda)
+  reached = Set.of(firsts.flat_map(id => index.reach(id)))
+  agenda.tasks.keys().filter(id => reached.has(id))
+}
+
 // The tasks that are among `ends`, or that one of those waits on, directly or through others.
 pub fn leading_to(agenda: Agenda, ends: Set<Id>) -> List<Id> {
   claim every id, _ in agenda.tasks {

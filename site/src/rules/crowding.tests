@@ -1,6 +1,7 @@
 // Draws crowded plans in which most tasks wait on others, and tries each task on each nearby day.
 import random
 import ./agenda { Agenda }
+import ./day_off
 import ./days { Day }
 import ./decisions
 import ./editing
@@ -82,6 +83,32 @@ test "the same tasks stay, and the rest go to the same days, as in the model" (s
         some(wanted) => expect knock_on.preview(week, id, moved).after == wanted
         none => expect knock_on.preview(week, id, moved) fails _
       }
+    }
+  }
+}
+
+test "a day off moves the same tasks, to the same days, as in the model" (seed: u32) {
+  week = crowded(seed).agenda
+  for day in monday..monday + 4 {
+    match model.take_day_off(week, day) {
+      some(wanted) => expect day_off.preview(week, day).after == wanted
+      none => expect day_off.preview(week, day) fails _
+    }
+  }
+}
+
+test "a day off only pushes a task from another day for one that it waits on" (seed: u32) {
+  week = crowded(seed).agenda
+  for day in monday + 1..monday + 4 {
+    shown = day_off.preview(week, day) catch :ticked_off(_) { continue }
+    for id in shown.pushed {
+      was = week.tasks[id]
+      expect (was.day == day and was.status == :to_do)
+        or shown.pushed.any(
+          taker => taker != id
+            and model.chain_of(week, taker).has(id)
+            and shown.after.tasks[taker].day >= was.day
+        )
     }
   }
 }

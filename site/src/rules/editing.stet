@@ -2,6 +2,7 @@
 import unicode
 import ./agenda { Agenda }
 import ./consent { Consent }
+import ./day_off
 import ./days { Day, FreeMinutes }
 import ./knock_on { Outlook, moves_no_other, only_pushed }
 import ./plan { Plan, has_consent }
@@ -242,6 +243,15 @@ pub fn set_usually_free(edit reckoning: Reckoning, weekday: Int, minutes: FreeMi
   var free = copy reckoning.plan.agenda.free
   free.usual[weekday] = minutes
   reckoning.plan.set_free(free)
+}
+
+// What taking a day off would do, without taking it.
+pub fn outlook_of_day_off(reckoning: Reckoning, day: Day) -> Outlook {
+  :possible(day_off.preview(reckoning.plan.agenda, day) catch why { return :refused(why) })
+}
+
+pub fn take_day_off(edit reckoning: Reckoning, day: Day, agreed: Consent = Consent()) {
+  reckoning.plan.take_day_off(day, agreed)
 }
 
 // What saving a new or corrected task would do, without saving it.

@@ -86,7 +86,11 @@ pub fn put(take week: Agenda, id: Id, task: Task) -> Agenda? {
   if not suits(done, id, task, task.day) { return none }
   week.tasks[id] = task
   done.tasks[id] = task
+  push_the_rest(week, done)
+}
 
+// Finds a day for each task that isn't in `done`.
+fn push_the_rest(take week: Agenda, take done: Agenda) -> Agenda? {
   turns = week.tasks.keys()
     .filter(other => not done.tasks.has(other))
     .sorted_by(
@@ -101,6 +105,18 @@ pub fn put(take week: Agenda, id: Id, task: Task) -> Agenda? {
 
   for other in turns { week.tasks[other] = try done.tasks.get(other) }
   week
+}
+
+pub fn take_day_off(take week: Agenda, day: Day) -> Agenda? {
+  if day <= week.today { return none }
+  week.free.exceptions[day] = 0
+  var done = copy week
+  for id, task in week.tasks {
+    if task.day == day and task.status == :ticked { return none }
+    if task.day == day and task.status == :to_do { done = without_chain(done, id) }
+  }
+
+  push_the_rest(week, done)
 }
 
 pub fn can_wait(week: Agenda, id: Id) -> Bool {

@@ -23,6 +23,7 @@ type Move =
   | on_task(task: u8, change: Change)
   | free_on(days: Small, size: Small)
   | usually_free(weekday: u8, size: Small)
+  | day_off(days: Small)
   | turn(days: Small)
 
 // The model is too slow for hundreds of tasks.
@@ -147,6 +148,12 @@ fn make(edit review: Reckoning, move: Move) {
       free.usual[weekday] = minutes
       expected = model.set_free(week, free)
       compare(edit review, expected, it => editing.set_usually_free(edit it, weekday, minutes))
+    }
+    :day_off(days) => {
+      day = Day(week.today + days)
+      agreed = agreeing_to(editing.outlook_of_day_off(review, day))
+      expected = model.take_day_off(week, day)
+      compare(edit review, expected, it => editing.take_day_off(edit it, day, agreed))
     }
     :turn(days) => {
       today = Day(week.today + days - 2)

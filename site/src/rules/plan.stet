@@ -2,6 +2,7 @@
 import ./agenda { Agenda }
 import ./chains { has_no_circle }
 import ./consent { Consent }
+import ./day_off
 import ./days { Day, FreeTime }
 import ./knock_on
 import ./making_room
@@ -68,6 +69,13 @@ pub fn Plan.make_room(edit self, id: Id, task: Task, agreed: Consent) {
   claim has_consent(old @agenda, @agenda, agreed)
 
   preview = making_room.preview(@agenda, id, task)
+  if not agreed.covers(preview) { fail Refusal.misses_deadline }
+  @agenda = preview.after
+}
+
+// Gives a day no free time, and pushes the work that was on it, just as `day_off.preview` shows.
+pub fn Plan.take_day_off(edit self, day: Day, agreed: Consent) {
+  preview = day_off.preview(@agenda, day)
   if not agreed.covers(preview) { fail Refusal.misses_deadline }
   @agenda = preview.after
 }

@@ -9,6 +9,7 @@ pub type Refusal =
   | waits_on_itself
   | misses_deadline
   | would_move(ids: List<Id>)
+  | ticked_off(id: Id)
   | stuck
   | too_soon
   | not_smaller
