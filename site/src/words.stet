@@ -5,8 +5,11 @@ import ./rules/agenda { Agenda }
 import ./rules/day_lists
 import ./rules/days { Day }
 import ./rules/decisions { Decision }
+import ./rules/knock_on { Preview }
 import ./rules/refusals { Refusal }
 import ./rules/tasks { Id, Task }
+
+const most_moves_named = 5
 
 pub fn length(minutes: Int) -> Text {
   if minutes < 60 { return "{minutes}m" }
@@ -79,6 +82,19 @@ pub fn news(task: Task, decision: Decision) -> Text {
     :drop => "“{task.title}” is dropped."
     :finish => "“{task.title}” is done."
   }
+}
+
+pub fn day_off(day: Day, preview: Preview) -> Text {
+  (moved, after) = (preview.pushed, preview.after)
+  outcome = if moved.is_empty() {
+    "Nothing had to move."
+  } else if moved.size > most_moves_named {
+    "{moved.size} tasks moved to later days."
+  } else {
+    moved.map(id => "{title(id, after)} is now on {date(after.tasks[id].day)}.").join(" ")
+  }
+
+  "{date(day)} is off. {outcome}"
 }
 
 // The lists as plain text, to paste somewhere else.

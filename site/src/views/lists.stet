@@ -8,6 +8,7 @@ import ../rules/editing
 import ../rules/tasks { Id, Task }
 import ../session
 import ../words
+import ./day_off_button { DayOffButton }
 import ./parts { DeadlineBadge, ReviewButton }
 
 action copy_lists() {
@@ -56,6 +57,7 @@ view DayList(day: Day) {
         <Item id={id} task={task}/>
       }
     </ul>
+    if day > session.today and @free > 0 { <DayOffButton day={day}/> }
   </section>
 }
 

@@ -1,0 +1,153 @@
+import test_tabs { BrowserTab, css, wait }
+import ../pages { job, march_first, open_with, saved_in, settle }
+import ../rules/tasks { Task }
+
+with test_tabs
+
+const tuesday_off = "Take the day off, Tue, Mar 2"
+const out_of_date = "The date or the plan has changed. Look again before you confirm."
+
+fn open_lists(jobs: [Task]) -> BrowserTab {
+  tab = open_with(jobs)
+  tab.click("Day lists")
+  tab
+}
+
+// Each task's date in March, as it's saved.
+fn dates(tab: BrowserTab) -> List<Int> {
+  saved_in(tab).plan.agenda.tasks.map((_, task) => task.day - march_first + 1)
+}
+
+fn free_on_tuesday(tab: BrowserTab) -> Int { saved_in(tab).plan.agenda.free.on(march_first + 1) }
+
+fn set_tuesday(tab: BrowserTab, minutes: Int) {
+  tab.click("Free time")
+  tab.type("Free minutes on Tue, Mar 2", "{minutes}")
+  tab.press("enter")
+  tab.click("Day lists")
+}
+
+fn with_sam(task: Task) -> Task { Task { ..task, status: :delegated("Sam") } }
+
+test "each task goes to the first later day with room, and one Undo takes it all back" {
+  jobs = [job("Photos", 45, 2), job("Call", 10, 2), job("Shed", 40, 3)]
+  tab = open_lists(jobs)
+  tab.click(tuesday_off)
+  expect saved_in(tab).plan.agenda.tasks.values()
+    == [job("Photos", 45, 4), job("Call", 10, 3), job("Shed", 40, 3)]
+  expect tab.is_visible(
+    "Tue, Mar 2 is off. “Call” is now on Wed, Mar 3. “Photos” is now on Thu, Mar 4."
+  )
+  expect tab.texts(css(".day h3")) == ["Today Mar 1", "Wednesday Mar 3", "Thursday Mar 4"]
+  expect tab.texts(css(".day .title")) == ["Call", "Shed", "Photos"]
+
+  tab.click("Free time")
+  expect tab.value("Free minutes on Tue, Mar 2") == "0"
+  expect tab.value("Free minutes on Tue, Mar 9") == "60"
+  expect tab.value("Free minutes on a usual Tuesday") == "60"
+
+  tab.click("Undo")
+  expect saved_in(tab).plan.agenda.tasks.values() == jobs and tab.is_disabled("Undo")
+  expect tab.value("Free minutes on Tue, Mar 2") == "60"
+}
+
+test "a task pushes what waits on it, and nothing else" {
+  tab = open_lists([job("Sand", 40, 2), job("Paint", 40, 3, waits_on: [0]), job("Shed", 40, 4)])
+  tab.click(tuesday_off)
+  expect dates(tab) == [3, 5, 4]
+  expect tab.is_visible(
+    "Tue, Mar 2 is off. “Sand” is now on Wed, Mar 3. “Paint” is now on Fri, Mar 5."
+  )
+}
+
+// Two such tasks only share a day that has 80 minutes.
+test "the task with a deadline picks first" {
+  tab = open_lists([job("Iron", 40, 2)])
+  pages.change_heard(tab, it => {
+    editing.set_free_on(edit it, march_first + 1, 80)
+    editing.add(edit it, job("Form", 40, 2, deadline: 12))
+  })
+
+  tab.click(tuesday_off)
+  expect dates(tab) == [4, 3]
+}
+
+test "it isn't a put-off, a penciled-in task is still reviewed, and a delegated one stays" {
+  tab = open_lists([
+    Task { ..job("Garage", 30, 2), times_put_off: 4 },
+    Task { ..job("Gutter", 20, 2), missed_day: march_first - 1 },
+    with_sam(job("Keys", 30, 2)),
+  ])
+  expect tab.texts(css(".day > button")) == ["Take the day off"]
+    and tab.count(css(".today button")) == 0
+  tab.click(tuesday_off)
+  expect dates(tab) == [3, 3, 2] and saved_in(tab).task(0)?.times_put_off == 4
+  expect tab.texts(css(".day .load")) == ["0m of 1h", "0m of 0m", "50m of 1h"]
+  expect tab.count(css(".day > button")) == 1 and tab.is_visible("Take the day off, Wed, Mar 3")
+
+  tab.click("Review")
+  expect tab.texts(css("#headline")) == ["Gutter"] and tab.is_visible("1 overdue")
+}
+
+test "a task skips a day that's off, and giving a day its minutes again moves nothing" {
+  tab = open_lists([job("Mow", 60, 2), job("Wash", 60, 3)])
+  settle(tab, "Take the day off, Wed, Mar 3")
+  expect dates(tab) == [2, 4]
+  tab.click(tuesday_off)
+  expect dates(tab) == [5, 4]
+  set_tuesday(tab, 60)
+  expect dates(tab) == [5, 4] and free_on_tuesday(tab) == 60
+}
+
+test "nothing changes if a task finds no day, and the message names it" {
+  tab = open_lists([job("Call", 10, 2)])
+  pages.change_heard(tab, it => {
+    editing.set_free_on(edit it, march_first + 1, 90)
+    editing.add(edit it, job("Piano", 80, 2))
+  })
+
+  tab.click(tuesday_off)
+  expect tab.is_visible("No day in the coming year has room for “Piano”.")
+  expect dates(tab) == [2, 2] and free_on_tuesday(tab) == 90 and tab.is_disabled("Undo")
+}
+
+test "typing too few minutes is still refused" {
+  tab = open_lists([job("Mow", 60, 2)])
+  set_tuesday(tab, 0)
+  expect dates(tab) == [2] and free_on_tuesday(tab) == 60
+}
+
+test "the message names five moves, and counts six" {
+  (count, outcome) = each(
+    (0, "Nothing had to move."),
+    (5, List.filled(5, "“Call” is now on Wed, Mar 3.").join(" ")),
+    (6, "6 tasks moved to later days."),
+  )
+  tab = open_lists(List.filled(count, job("Call", 10, 2)) + [with_sam(job("Keys", 30, 2))])
+  tab.click(tuesday_off)
+  expect tab.is_visible("Tue, Mar 2 is off. {outcome}") and free_on_tuesday(tab) == 0
+}
+
+test "a task that was ticked off before the clock went back keeps its day" {
+  tab = open_with([Task { ..job("Sand", 10, 2), status: :ticked }], saved_on: march_first + 1)
+  tab.click("Day lists")
+  tab.click(tuesday_off)
+  expect tab.is_visible("“Sand” is ticked off on that day, so its minutes are spent.")
+  expect dates(tab) == [2] and free_on_tuesday(tab) == 60
+}
+
+test "a day isn't taken off if another tab has changed the plan unseen" {
+  tab = open_lists([job("Mow", 30, 2)])
+  pages.change_unheard(tab, it => { editing.add(edit it, job("Wash", 10, 2)) })
+  tab.click(tuesday_off)
+  expect tab.is_visible(out_of_date) and dates(tab) == [2, 2] and free_on_tuesday(tab) == 60
+}
+
+test "nor if it has just become today" {
+  tab = open_with([job("Mow", 30, 2)])
+  pages.reload_just_before_midnight(tab)
+  tab.click("Day lists")
+  wait(40s)
+  tab.click(tuesday_off)
+  expect tab.is_visible(out_of_date) and dates(tab) == [2] and free_on_tuesday(tab) == 60
+}
