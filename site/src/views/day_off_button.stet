@@ -1,27 +1,56 @@
 // The button under a day's list that takes the day off.
 import icons { Icon }
+import widgets/dialog
 import widgets/toasts
+import ../rules/consent { Consent }
 import ../rules/days { Day }
 import ../rules/editing
 import ../session
 import ../words
+import ./consequences { Consequences }
 
 // There may be five moves to read.
 const time_to_read = 15s
 
-fn take_off(day: Day) {
+fn take_off(day: Day, agreed: Consent) {
   outlook = editing.outlook_of_day_off(session.reckoning, day)
-  if not session.change_as_shown(it => editing.take_day_off(edit it, day)) { return }
+  if not session.change_as_shown(it => editing.take_day_off(edit it, day, agreed)) { return }
   :possible(preview) = outlook else panic("a change that's made was possible")
   toasts.show(words.day_off(day, preview), kind: :success, duration: time_to_read)
 }
 
+// One press does it, unless a task would miss its deadline, which has to be named first.
 pub view DayOffButton(day: Day) {
-  <button
-    class="ghost small"
-    aria-label="Take the day off, {words.date(day)}"
-    on.click={take_off(day)}
-  >
+  var is_asking = false
+
+  fn press() {
+    outlook = editing.outlook_of_day_off(session.reckoning, day)
+    @is_asking = outlook is :possible(preview) and not preview.late.is_empty()
+    if not @is_asking { take_off(day, Consent()) }
+  }
+
+  <button class="ghost small" aria-label="Take the day off, {words.date(day)}" on.click={press()}>
     <Icon name={icons.calendar_off}/>"Take the day off"
   </button>
+  if @is_asking { <Question day={day} on.close={@is_asking = false}/> }
+}
+
+// Once the day is off it has no button, so this goes too.
+view Question(day: Day, on.close) {
+  var agreed = Consent()
+
+  live outlook = editing.outlook_of_day_off(session.reckoning, day)
+
+  heading = "Take {words.date(day)} off?"
+
+  <dialog.AlertDialog aria-label={heading} on.close={on.close()}>
+    <form on.submit={take_off(day, @agreed)}>
+      <h2>{heading}</h2>
+      <Consequences outlook={@outlook} consent={@agreed} on.consent={@agreed = value}/>
+      <footer>
+        <button type="button" on.click={on.close()}>"Cancel"</button>
+        <button class="primary" disabled={not @agreed.allows(@outlook)}>"Take the day off"</button>
+      </footer>
+    </form>
+  </dialog.AlertDialog>
 }

@@ -151,3 +151,71 @@ test "nor if it has just become today" {
   tab.click(tuesday_off)
   expect tab.is_visible(out_of_date) and dates(tab) == [2] and free_on_tuesday(tab) == 60
 }
+
+// Taking Tuesday off would put the form on Wednesday, and posting it on Thursday.
+fn open_question() -> BrowserTab {
+  tab = open_lists([
+    job("Form", 40, 2, deadline: 2),
+    job("Post", 30, 3, waits_on: [0], deadline: 3),
+  ])
+  tab.click(tuesday_off)
+  tab
+}
+
+test "each task that would miss its deadline is named first, and needs its box ticked" {
+  tab = open_question()
+  expect dates(tab) == [2, 3] and free_on_tuesday(tab) == 60
+  expect tab.texts(css("dialog .move")) == ["Tue, Mar 2 → Wed, Mar 3", "Wed, Mar 3 → Thu, Mar 4"]
+  expect tab.texts(css("dialog .missed p")) == [
+    "“Form” is due by Tue, Mar 2, and would be 1 day late.",
+    "“Post” is due by Wed, Mar 3, and would be 1 day late.",
+  ]
+
+  tab.click("Let “Form” be late")
+  expect tab.is_disabled("Take the day off")
+  tab.click("Let “Post” be late")
+  tab.click("Take the day off")
+  expect dates(tab) == [3, 4] and free_on_tuesday(tab) == 0 and tab.count(css("dialog")) == 0
+  expect tab.is_visible(
+    "Tue, Mar 2 is off. “Form” is now on Wed, Mar 3. “Post” is now on Thu, Mar 4."
+  )
+
+  tab.click("Undo")
+  expect dates(tab) == [2, 3] and free_on_tuesday(tab) == 60 and tab.count(css("dialog")) == 0
+}
+
+test "leaving the question changes nothing, and clears its boxes" {
+  tab = open_question()
+  tab.click("Let “Form” be late")
+  if each(true, false) { tab.click("Cancel") } else { tab.press("escape") }
+  expect dates(tab) == [2, 3] and free_on_tuesday(tab) == 60 and tab.is_disabled("Undo")
+  tab.click(tuesday_off)
+  expect not tab.is_checked("Let “Form” be late")
+}
+
+test "a late task is only asked about if it moves" {
+  late = job("Form", 40, 2, deadline: 1)
+  is_mine = each(true, false)
+  tab = open_lists([if is_mine { late } else { with_sam(late) }, job("Call", 5, 2, deadline: 3)])
+  tab.click(tuesday_off)
+  expect tab.texts(css(".missed label")) == if is_mine { ["Let “Form” be late"] } else { [] }
+  expect dates(tab) == if is_mine { [2, 2] } else { [2, 3] }
+}
+
+test "a box doesn't cover the later day that another tab's change would mean" {
+  tab = open_question()
+  tab.click("Let “Form” be late")
+  tab.click("Let “Post” be late")
+  pages.change_unheard(tab, it => editing.set_free_on(edit it, march_first + 3, 0))
+  tab.click("Take the day off")
+  expect tab.is_visible(out_of_date) and dates(tab) == [2, 3]
+  expect tab.is_checked("Let “Form” be late") and not tab.is_checked("Let “Post” be late")
+  expect tab.is_disabled("Take the day off")
+}
+
+test "the question goes when its day becomes today" {
+  tab = open_question()
+  expect tab.count(css("dialog")) == 1
+  wait(16h)
+  expect tab.count(css("dialog")) == 0 and dates(tab) == [2, 3]
+}
