@@ -3,6 +3,7 @@ import icons { Icon }
 import widgets/dialog
 import widgets/toasts
 import ../rules/consent { Consent }
+import ../rules/day_lists
 import ../rules/days { Day }
 import ../rules/editing
 import ../session
@@ -17,6 +18,12 @@ fn take_off(day: Day, agreed: Consent) {
   if not session.change_as_shown(it => editing.take_day_off(edit it, day, agreed)) { return }
   :possible(preview) = outlook else panic("a change that's made was possible")
   toasts.show(words.day_off(day, preview), kind: :success, duration: time_to_read)
+
+  // The button has gone, and perhaps its list too, so the focus goes to the one that's in its
+  // place.
+  if day_lists.listed_days(preview.after).first_where(listed => listed >= day) is some(next) {
+    Window.focus("day-{next}")
+  }
 }
 
 // One press does it, unless a task would miss its deadline, which has to be named first.

@@ -219,3 +219,77 @@ test "the question goes when its day becomes today" {
   wait(16h)
   expect tab.count(css("dialog")) == 0 and dates(tab) == [2, 3]
 }
+
+test "by keyboard, the focus goes to the list that's now in that place" {
+  (other, heading) =
+    each((job("Keys", 5, 9), "Wednesday Mar 3"), (with_sam(job("Keys", 5, 2)), "Tomorrow Mar 2"))
+  tab = open_lists([job("Mow", 60, 2), other])
+  tab.press_in(tuesday_off, "enter")
+  expect dates(tab)[0] == 3 and tab.is_focused(css("h3", text: heading))
+  tab.press("enter")
+  expect dates(tab)[0] == 3
+  tab.press("ctrl+z")
+  expect dates(tab)[0] == 2
+}
+
+test "the question can be answered by keyboard" {
+  set_time_limit(120s)
+  tab = open_lists([job("Form", 40, 2, deadline: 2)])
+  tab.resize(1280, 800)
+  expect not tab.overflows_horizontally(css("html"))
+  tab.press_in(tuesday_off, "enter")
+  tab.press("escape")
+  expect tab.is_focused(tuesday_off)
+  for key in ["enter", "space", "tab", "tab", "enter"] { tab.press(key) }
+  expect dates(tab) == [3] and tab.is_focused(css("h3", text: "Wednesday Mar 3"))
+}
+
+test "a double click doesn't also take off the day that comes into its place" {
+  set_time_limit(120s)
+  tab = open_lists([job("Mow", 60, 2), job("Wash", 60, 3)])
+  tab.resize(each(1280, 360), 1000)
+  wait(1s)
+  pressed = tab.bounding_box(tuesday_off)
+  tab.double_click(tuesday_off)
+  expect tab.bounding_box("Take the day off, Wed, Mar 3") == pressed and dates(tab) == [4, 3]
+}
+
+test "the question and the message fit a phone" {
+  set_time_limit(120s)
+  title = "Photograph" + "s".repeat(60)
+  tab = open_lists([job(title, 40, 2, deadline: 2)])
+  tab.resize(320, 740)
+  tab.click(tuesday_off)
+  expect not tab.overflows_horizontally(css("html"))
+    and not tab.overflows_horizontally(css("dialog"))
+  tab.click(css("dialog input"))
+  tab.click("Take the day off")
+  message = tab.bounding_box(css("[data-kind=success]"))
+  expect message.x >= 0.0 and message.x + message.width <= 320.0
+  expect not tab.overflows_horizontally(css("[data-kind=success]"))
+}
+
+test "neither the button nor the message is printed" {
+  set_time_limit(120s)
+  tab = open_lists([job("Mow", 60, 2)])
+  tab.click(tuesday_off)
+  for is_printing in [false, true] {
+    tab.set_printing(is_printing)
+    expect tab.is_visible("Mow")
+    expect tab.is_visible("Take the day off, Wed, Mar 3") == not is_printing
+    expect tab.is_visible("Tue, Mar 2 is off. “Mow” is now on Wed, Mar 3.") == not is_printing
+  }
+}
+
+test "a day can be taken off among 200 tasks, even if they all have to move" {
+  set_time_limit(120s)
+  tab = open_lists(
+    List.filled_by(
+      200,
+      at => job("Chore {at}", 60, at + 2, waits_on: List.filled_by(min(at, 1), _ => at - 1)),
+    )
+  )
+  tab.click(tuesday_off)
+  expect tab.is_visible("Tue, Mar 2 is off. 200 tasks moved to later days.")
+  expect dates(tab) == List.filled_by(200, at => at + 3)
+}
