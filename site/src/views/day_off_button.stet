@@ -6,6 +6,7 @@ import ../rules/consent { Consent }
 import ../rules/day_lists
 import ../rules/days { Day }
 import ../rules/editing
+import ../rules/knock_on { Outlook }
 import ../session
 import ../words
 import ./consequences { Consequences }
@@ -13,8 +14,7 @@ import ./consequences { Consequences }
 // There may be five moves to read.
 const time_to_read = 15s
 
-fn take_off(day: Day, agreed: Consent) {
-  outlook = editing.outlook_of_day_off(session.reckoning, day)
+fn take_off(day: Day, take outlook: Outlook, agreed: Consent) {
   if not session.change_as_shown(it => editing.take_day_off(edit it, day, agreed)) { return }
   :possible(preview) = outlook else panic("a change that's made was possible")
   toasts.show(words.day_off(day, preview), kind: :success, duration: time_to_read)
@@ -33,7 +33,7 @@ pub view DayOffButton(day: Day) {
   fn press() {
     outlook = editing.outlook_of_day_off(session.reckoning, day)
     @is_asking = outlook is :possible(preview) and not preview.late.is_empty()
-    if not @is_asking { take_off(day, Consent()) }
+    if not @is_asking { take_off(day, outlook, Consent()) }
   }
 
   <button class="ghost small" aria-label="Take the day off, {words.date(day)}" on.click={press()}>
@@ -51,7 +51,7 @@ view Question(day: Day, on.close) {
   heading = "Take {words.date(day)} off?"
 
   <dialog.AlertDialog aria-label={heading} on.close={on.close()}>
-    <form on.submit={take_off(day, @agreed)}>
+    <form on.submit={take_off(day, @outlook, @agreed)}>
       <h2>{heading}</h2>
       <Consequences outlook={@outlook} consent={@agreed} on.consent={@agreed = value}/>
       <footer>
