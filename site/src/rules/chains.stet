@@ -73,6 +73,10 @@ pub fn chain_from(agenda: Agenda, id: Id) -> List<Id> {
 
 // The tasks that are among `firsts`, or that wait on one of those, directly or through others.
 pub fn chains_from(agenda: Agenda, firsts: [Id]) -> List<Id> {
+  claim every id: Id {
+    result.has(id) == (agenda.tasks.has(id) and any first in firsts { leads_to(agenda, first, id) })
+  }
+
   index = Index(agenda)
   reached = Set.of(firsts.flat_map(id => index.reach(id)))
   agenda.tasks.keys().filter(id => reached.has(id))

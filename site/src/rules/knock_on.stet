@@ -142,7 +142,7 @@ pub spec fn is_cause(before: Agenda, id: Id, task: Task, why: Refusal) -> Bool {
       and day >= before.today
       and room == before.room_for(id, day)
       and minutes_given(task, day) > room
-    :nowhere_to_go(other) => any midway: Agenda {
+    :nowhere_to_go(other) => before.with_task(id, task) returns _ and any midway: Agenda {
       is_stranded(before.with_task(id, task), midway, other)
         and midway.tasks.get(id) == task
         and touches_only_followers(before, id, midway)
@@ -231,8 +231,15 @@ fn settle(before: Agenda, id: Id, task: Task) -> Agenda {
   lifted = by_urgency(before, chains.followers(before, id))
   settled = without_followers(before, id, task)
   proof lifting_begins(before, id, task, settled, lifted)
+  prove every midway: Agenda {
+    if keeps_all(settled, midway) {
+      midway.tasks.get(id) == task and touches_only_followers(before, id, midway)
+    }
+  }
+
+  spec start = settled
   after = put_all_back(unpushed, settled, lifted)
-  proof chains.old_waits_make_no_new_chain(unpushed, after)
+  proof pushing_ends(before, id, task, unpushed, start, after)
   after
 }
 
@@ -248,7 +255,7 @@ pub fn put_all_back(
 ) -> Agenda {
   proved require has_no_circle(unpushed), is_midway(unpushed, settled, lifted, Int.min_value())
   claim if succeeds {
-    has_settled(unpushed, result) and keeps_all(old settled, result)
+    has_settled(unpushed, result) and keeps_all(old settled, result) and has_no_circle(result)
   }
 
   claim if succeeds {
@@ -287,6 +294,7 @@ pub fn put_all_back(
   proof none_is_left(unpushed, settled, lifted, reached)
   after = in_order_of(unpushed, settled)
   proof settling_ends(unpushed, settled, after)
+  proof pushes_make_no_circle(unpushed, after)
   after
 }
 
@@ -309,6 +317,10 @@ fn placed(agenda: Agenda, id: Id, task: Task) -> Agenda {
 
   claim if succeeds {
     every awaited in task.waits_on { not leads_to(agenda, id, awaited) }
+  }
+
+  claim if succeeds {
+    agenda.with_task(id, task) returns _ and identical(result, agenda.with_task(id, task))
   }
 
   claim if succeeds {

@@ -72,7 +72,6 @@ pub fn preview(before: Agenda, id: Id, task: Task) -> Preview {
   proof chains.new_waits_make_no_circle(before, unpushed, id, chain)
   after = knock_on.put_all_back(unpushed, settled, lifted, looks_ahead: true)
   proof giving_way_ends(before, id, task, firm, settled, after)
-  proof chains.old_waits_make_no_new_chain(unpushed, after)
 
   var shown = knock_on.compared(before, id, after)
   shown.giving_way = shown.pushed.filter(other => not chain.has(other))
@@ -101,7 +100,7 @@ pub spec fn only_gave_way(before: Agenda, after: Agenda, id: Id) -> Bool {
 pub spec fn is_cause(before: Agenda, id: Id, task: Task, why: Refusal) -> Bool {
   knock_on.is_cause(firm_part(before, id, task), id, task, why) or match why {
     :waits_on_itself => knock_on.is_cause(before, id, task, why)
-    :nowhere_to_go(other) => any midway: Agenda {
+    :nowhere_to_go(other) => before.with_task(id, task) returns _ and any midway: Agenda {
       knock_on.is_stranded(before.with_task(id, task), midway, other)
         and midway.tasks.get(id) == task
     }

@@ -75,6 +75,15 @@ pub fn Plan.make_room(edit self, id: Id, task: Task, agreed: Consent) {
 
 // Gives a day no free time, and pushes the work that was on it, just as `day_off.preview` shows.
 pub fn Plan.take_day_off(edit self, day: Day, agreed: Consent) {
+  claim if fails {
+    identical(self, old self)
+  } else {
+    identical(@agenda, day_off.preview(old @agenda, day).after)
+  }
+
+  claim day_off.only_cleared(old @agenda, @agenda, day)
+  claim has_consent(old @agenda, @agenda, agreed)
+
   preview = day_off.preview(@agenda, day)
   if not agreed.covers(preview) { fail Refusal.misses_deadline }
   @agenda = preview.after

@@ -46,7 +46,9 @@ view DayList(day: Day) {
 
   <section class="day sheet" class.today={day == session.today} aria-label={words.date(day)}>
     <header>
-      <h3 id="day-{day}" tabindex="-1">"{words.day_name(day, session.today)} " <small>{words.month_and_day(day)}</small></h3>
+      <h3 id="day-{day}" tabindex="-1">
+        "{words.day_name(day, session.today)} " <small>{words.month_and_day(day)}</small>
+      </h3>
       <span class="load">"{words.length(@load)} of {words.length(@free)}"</span>
     </header>
     <div class="gauge"><div style.width="{@load * 100 / max(@free, 1)}%"></div></div>

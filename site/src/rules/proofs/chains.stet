@@ -85,6 +85,30 @@ pub proof fn chains_run_one_way(agenda: Agenda, first: Id, later: Id) {
   }
 }
 
+// A chain takes in each open task that waits on one of its own, and no other.
+pub proof fn chains_hold_their_waiters(agenda: Agenda) {
+  require has_no_circle(agenda)
+  claim every first: Id {
+    every later: Id {
+      if first != later and leads_to(agenda, first, later) { agenda.is_open(later) }
+    }
+  } by {
+    if first != later and leads_to(agenda, first, later) {
+      chains_run_one_way(agenda, first, later)
+    }
+  }
+
+  claim every first: Id {
+    every id, task in agenda.tasks {
+      every awaited in task.waits_on {
+        if task.status != :ticked and leads_to(agenda, first, awaited) {
+          waits(agenda, id, awaited) and leads_to(agenda, first, id)
+        }
+      }
+    }
+  }
+}
+
 // The one with the most followers waits on none of the others.
 pub proof fn one_waits_on_no_other(agenda: Agenda, ids: [Id]) {
   require has_no_circle(agenda)

@@ -149,6 +149,22 @@ pub proof fn lifting_resumes(
   }
 }
 
+// Any open tasks can be lifted out together, if all that waits on them is lifted too.
+pub proof fn lifting_many_begins(unpushed: Agenda, settled: Agenda, lifted: Map<Id, Task>) {
+  require unpushed.is_in_order(), settled.has_calendar_of(unpushed), settled.fits()
+  require every id, was in lifted { unpushed.tasks.get(id) == was and was.status != :ticked }
+  require every id: Id {
+    if lifted.has(id) {
+      not settled.tasks.has(id)
+    } else {
+      settled.tasks.get(id) == unpushed.tasks.get(id)
+    }
+  }
+
+  require every _, kept in settled.tasks { kept.status == :ticked or not awaits_any(kept, lifted) }
+  claim is_midway(unpushed, settled, lifted, Int.min_value())
+}
+
 spec fn is_cleared_for(before: Agenda, id: Id, task: Task, settled: Agenda) -> Bool {
   settled.has_calendar_of(before)
     and settled.fits()
@@ -215,6 +231,34 @@ proof fn settling_ends(before: Agenda, settled: Agenda, after: Agenda) {
   claim has_settled(before, after)
 
   prove pushes_are_least(before, after, none)
+}
+
+proof fn pushes_make_no_circle(before: Agenda, after: Agenda) {
+  require has_no_circle(before), has_settled(before, after)
+  claim has_no_circle(after)
+
+  chains.old_waits_make_no_new_chain(before, after)
+}
+
+// Only the task's followers were lifted, so only they can have been pushed.
+proof fn pushing_ends(
+  before: Agenda,
+  id: Id,
+  task: Task,
+  unpushed: Agenda,
+  settled: Agenda,
+  after: Agenda,
+) {
+  require unpushed.has_calendar_of(before), unpushed.tasks.get(id) == task
+  require every other: Id {
+    other == id or unpushed.tasks.get(other) == before.tasks.get(other)
+  }
+
+  require is_cleared_for(before, id, task, settled), keeps_all(settled, after)
+  require has_settled(unpushed, after), every other, _ in unpushed.tasks { after.tasks.has(other) }
+  claim pushes_are_least(before, after, id) and only_pushed(before, after, id)
+
+  prove pushes_are_least(before, after, id)
 }
 
 spec fn has_tasks_of(agenda: Agenda, other: Agenda) -> Bool {
