@@ -84,10 +84,6 @@ fn depending_on(agenda: Agenda, day: Day) -> List<Id> {
 
   own = agenda.tasks.keys()
     .filter(id => agenda.tasks[id].day == day and agenda.tasks[id].status == :to_do)
-  prove every first: Id {
-    own.has(first)
-      == (agenda.tasks.get(first) is some(task) and task.day == day and task.status == :to_do)
-  }
 
   proof chains.chains_hold_their_waiters(agenda)
   chains.chains_from(agenda, own)

@@ -293,7 +293,6 @@ pub fn put_all_back(
 
   proof none_is_left(unpushed, settled, lifted, reached)
   after = in_order_of(unpushed, settled)
-  proof settling_ends(unpushed, settled, after)
   proof pushes_make_no_circle(unpushed, after)
   after
 }

@@ -6,14 +6,4 @@ proof fn delegated_ones_only_follow(before: Agenda, after: Agenda, day: Day) {
     only_cleared(before, after, day),
     knock_on.pushes_are_least(before, after, none)
   claim delegated_stay(before, after)
-
-  prove every id, was in before.tasks {
-    if was.status is :delegated(_) and after.tasks.get(id) != was {
-      knock_on.is_blocked(after, was, was.day)
-    }
-  }
-
-  prove every _, was in before.tasks {
-    was.status == :ticked or not knock_on.is_blocked(before, was, was.day)
-  }
 }

@@ -226,13 +226,6 @@ proof fn none_is_left(before: Agenda, settled: Agenda, lifted: Map<Id, Task>, re
   chains.one_waits_on_no_other(before, lifted.keys())
 }
 
-proof fn settling_ends(before: Agenda, settled: Agenda, after: Agenda) {
-  require has_settled(before, settled), after.has_calendar_of(before), has_tasks_of(after, settled)
-  claim has_settled(before, after)
-
-  prove pushes_are_least(before, after, none)
-}
-
 proof fn pushes_make_no_circle(before: Agenda, after: Agenda) {
   require has_no_circle(before), has_settled(before, after)
   claim has_no_circle(after)
@@ -257,8 +250,6 @@ proof fn pushing_ends(
   require is_cleared_for(before, id, task, settled), keeps_all(settled, after)
   require has_settled(unpushed, after), every other, _ in unpushed.tasks { after.tasks.has(other) }
   claim pushes_are_least(before, after, id) and only_pushed(before, after, id)
-
-  prove pushes_are_least(before, after, id)
 }
 
 spec fn has_tasks_of(agenda: Agenda, other: Agenda) -> Bool {
