@@ -70,6 +70,7 @@ pub fn Plan.make_room(edit self, id: Id, task: Task, agreed: Consent) {
 
   preview = making_room.preview(@agenda, id, task)
   if not agreed.covers(preview) { fail Refusal.misses_deadline }
+  proof boxes_give_consent(@agenda, preview, agreed)
   @agenda = preview.after
 }
 
@@ -86,6 +87,7 @@ pub fn Plan.take_day_off(edit self, day: Day, agreed: Consent) {
 
   preview = day_off.preview(@agenda, day)
   if not agreed.covers(preview) { fail Refusal.misses_deadline }
+  proof boxes_give_consent(@agenda, preview, agreed)
   @agenda = preview.after
 }
 
@@ -100,6 +102,16 @@ pub spec fn has_consent(before: Agenda, after: Agenda, agreed: Consent) -> Bool 
           and was.day > (was.deadline else was.day))
     }
   }
+}
+
+// The prover can find this unaided, but only by a long search.
+proof fn boxes_give_consent(before: Agenda, shown: knock_on.Preview, agreed: Consent) {
+  require agreed.covers(shown)
+  require every id, now in shown.after.tasks {
+    shown.late.has(id) == knock_on.is_made_late(before, id, now)
+  }
+
+  claim has_consent(before, shown.after, agreed)
 }
 
 pub fn Plan.remove(edit self, id: Id) {
