@@ -132,16 +132,17 @@ Three things that the ticket left open:
 ## What's proved
 
 These claims are in site/src/rules, which has no state or views. They cover the calls that return.
-Working out a move's pushes, and who gives way, is proved to end. Starting a new day, previewing a decision
-or an edit, deciding, comparing the ways out, and making the queue and the lists are proved never to panic.
+Working out the pushes of a move or a day off, and who gives way, is proved to end. Starting a new day,
+previewing a decision, an edit or a day off, deciding, taking a day off, comparing the ways out, and making
+the queue and the lists are proved never to panic.
 The rest of the code isn't. A way out is a decision, so what's said of deferring and doing goes for it too.
 
 **Every plan** keeps rule 1 from today on. Among the tasks that aren't ticked off, it keeps rule 2 and
 has no circle of waits.
 
 **Deadlines**
-- No decision, edit or new task puts a task past its deadline without consent for that task on that
-  very day. One that's already late, and doesn't move, needs none.
+- No decision, edit, new task or day off puts a task past its deadline without consent for that task on
+  that very day. One that's already late, and doesn't move, needs none.
 - Consent starts empty, and a box gives or takes back that of one task on one day. By the claims in
   site/src/app.stet, only the view that names missed deadlines can give it, and no handler puts a task
   in a plan or takes one out except by the changes below. Undo, which is only tested, replaces the
@@ -183,6 +184,19 @@ has no circle of waits.
 - A way is offered only if the plain offer misses a deadline, and the way is possible and leaves fewer days
   late. What it's offered with is its decision's own preview. Do it today is only for an overdue task.
 
+**A day off**
+- It's for a day after today, which is left with no free minutes, and no task but delegated ones. Every other
+  day's free time stays as it was, and so does the usual week.
+- No task is lost or added. Each keeps its minutes, waits, deadline and count of put-offs, and is still to be
+  reviewed just if it was.
+- A task moves only if it's your own on that day, or waits on one that is, directly or through others. A
+  delegated one moves only if one that it waits on does.
+- It moves later, and in the finished plan its old day and each day that it skips is before something that
+  it waits on, or hasn't room for it.
+- It does just what its preview says, which lists every task that moves. One that's refused changes nothing.
+- It's only refused for a reason that's true: the day is too soon, a task there is ticked off, a deadline
+  lacks consent, or a task that it moves finds no room in 365 days, in the order that was tried.
+
 **Other changes**
 - A split's steps are shorter than the task, and on its day. Each waits on all that the task did, and on
   the steps before it. Each has the deadline, and whatever waited on the whole waits on every step.
@@ -193,7 +207,7 @@ has no circle of waits.
 - Ticking a task, or taking that back, changes nothing else about it, and no other task. Nor does giving a
   reason change another.
 - Setting free time changes only that day, or those of that weekday that have no minutes of their own.
-  It changes no task, and no change to a task changes the free time.
+  It changes no task, and no change to one task changes the free time.
 
 **Lists.** The queue has every overdue task and no other, and each day's list has just that day's tasks.
 Each has a task once, and never has an open task before one that it waits on.
@@ -219,6 +233,9 @@ Each has a task once, and never has an open task before one that it waits on.
   (site/src/rules/ways_out.tests).
 - That a way is listed before it can be confirmed, that it clears the boxes, and finding a stuck task's ways
   as if it had its reason (site/src/views/ways.tests).
+- On a day off: who picks first, who stays on a later day, and that a task there is only pushed for one that
+  it waits on (site/src/rules/day_off.tests and crowding.tests). Also which lists have the button, the message,
+  and naming late tasks first (site/src/views/day_off_button.tests).
 - The queue's order by deadline and age, that a split or a tick isn't refused without cause, and that
   taking each offer ends the review. For these, site/src/rules/moves.tests draws runs of changes, on
   uneven days, and compares each with a plain model.
