@@ -131,11 +131,24 @@ Three things that the ticket left open:
 
 ## What's proved
 
-These claims are in site/src/rules, which has no state or views. They cover the calls that return.
-Working out the pushes of a move or a day off, and who gives way, is proved to end. Starting a new day,
-previewing a decision, an edit or a day off, deciding, taking a day off, comparing the ways out, and making
-the queue and the lists are proved never to panic.
-The rest of the code isn't. A way out is a decision, so what's said of deferring and doing goes for it too.
+These claims are in site/src/rules, which has no state or views. Make room and Do it today are decisions,
+so what's said of deferring and doing goes for them too.
+
+The proofs leave out three things, wherever they come up below:
+
+- **Who gets the room.** When several pushed tasks want a day, nothing proves that the most urgent gets it, and
+  sometimes it doesn't (see REVIEWS.md). So a deadline that you're asked to miss might have been met.
+- **Whether another order would fit.** "Finds no room" means that, with the other tasks pushed in some order,
+  none of 365 days has room for it. Another order might have found some.
+- **The list of moves that you see.** The list that's worked out is proved to have every task that moves, and to
+  mark just those that give way. That it reaches the screen whole is only tested.
+
+A claim says nothing about a call that panics or never ends. Working out which tasks move is proved to end. These
+are proved never to panic, and the rest of the code isn't:
+
+- previewing a decision, an edit or a day off, and comparing the ways out
+- deciding, taking a day off and starting a new day
+- making the queue and the lists
 
 **Every plan** keeps rule 1 from today on. Among the tasks that aren't ticked off, it keeps rule 2 and
 has no circle of waits.
@@ -143,46 +156,45 @@ has no circle of waits.
 **Deadlines**
 - No decision, edit, new task or day off puts a task past its deadline without consent for that task on
   that very day. One that's already late, and doesn't move, needs none.
-- Consent starts empty, and a box gives or takes back that of one task on one day. By the claims in
-  site/src/app.stet, only the view that names missed deadlines can give it, and no handler puts a task
-  in a plan or takes one out except by the changes below. Undo, which is only tested, replaces the
-  whole plan. So does clearing the example, which needs a yes unless the example is untouched.
+- Consent starts empty. Ticking a box gives it for one task on one day, and unticking takes that back.
+- Only the warning about missed deadlines can give consent, and the page adds, moves or removes a task only
+  by the changes below. Those claims are in site/src/app.stet.
+- The exceptions replace the whole plan: Undo and Redo, which are only tested, and clearing the example, which
+  needs a yes unless the example is untouched.
 
 **Decisions**
-- A decision or an edit does just what its preview of the same plan says. One that's refused changes
-  nothing.
+- A decision or an edit gives just the plan that was previewed. One that's refused changes nothing.
 - Doing puts the task on today, deferring on the chosen day, and delegating on the day that it's due
   back. It keeps its title, minutes, waits and deadline, and the free time stays as it was.
 - "It's already done" ticks off an open task of your own that's planned for today, and removes any other
   open task. It moves nothing.
 - The day that deferring offers has room, and no earlier one would do, counting from tomorrow, or from
   the day after a planned task's.
-- A deferral or a delegation that puts off a task adds one to its count, up to 2^56, and is refused from
-  three on unless the task is marked as reconsidered. It uses up that mark, and no other decision changes
-  either. Reconsidering needs a reason, and keeps the count.
-- From four on, an overdue task without that mark can't be chosen for today. No decision, about it or
-  another, takes it out of the review, except finishing, dropping or delegating it. Nor does any decision
-  take back a delegated task with that count and no mark, overdue or not.
+- A deferral or a delegation that puts off a task adds one to its count. From three put-offs on, it's refused
+  unless the task has been reconsidered since the last one. No other decision changes the count, or whether
+  the task has been reconsidered. Reconsidering needs a reason, and keeps the count.
+- From four put-offs on, an overdue task that hasn't been reconsidered can't be chosen for today. No decision
+  takes it out of the review, except finishing, dropping or delegating it. If such a task is delegated, overdue
+  or not, no decision takes it back.
 - A decision's preview is only refused for a reason that's true: the task is gone or stuck, the name is
-  blank, the day is too soon, too full or before what the task waits on, or a task that it moves finds
-  no room in 365 days. That last doesn't say that no other order of pushes would have found room.
+  blank, the day is too soon, too full or before what the task waits on, or a task finds no room.
 
 **Pushes**
-- A decision or an edit loses no other task and adds none, and its preview lists every one that would
-  move. Unless room is being made, those wait on the moved task. They only move later, keep their minutes,
-  waits, deadlines and counts, and stay overdue if they were.
-- In the finished plan, a pushed task's old day and each day that it skips is before something that it
-  waits on, or hasn't room for it.
+- A decision or an edit loses no other task, and adds none. Unless room is being made, it only pushes tasks
+  that wait on the moved one.
+- A pushed task only moves later. It keeps its minutes, waits, deadline and count, and stays overdue if it was.
+- It goes no further than it has to, given where the others end up. Its old day, and each day that it skips,
+  is too full for it or is before something that it waits on.
 - The room that a day offers a task is its free time, less the minutes of the tasks there that are ticked
   off or don't wait on it.
 
 **Making room**
-- Another task moves only if it can wait, or waits on the one under review. In the finished plan, its old day
-  and each day that it skips is before something that it waits on, or hasn't room for it.
+- Another task moves only if it can wait, or waits on the one under review. Like any pushed task, it goes no
+  further than it has to.
 - The tasks that can't wait go just where they would if the others weren't in the plan.
-- The preview marks just those moved tasks that don't wait on the one under review.
+- A moved task counts as giving way just if it doesn't wait on the one under review.
 - A way is offered only if the plain offer misses a deadline, and the way is possible and leaves fewer days
-  late. What it's offered with is its decision's own preview. Do it today is only for an overdue task.
+  late. It's offered with the same preview that choosing it gives. Do it today is only for an overdue task.
 
 **A day off**
 - It's for a day after today, which is left with no free minutes, and no task but delegated ones. Every other
@@ -191,11 +203,10 @@ has no circle of waits.
   reviewed just if it was.
 - A task moves only if it's your own on that day, or waits on one that is, directly or through others. A
   delegated one moves only if one that it waits on does.
-- It moves later, and in the finished plan its old day and each day that it skips is before something that
-  it waits on, or hasn't room for it.
-- It does just what its preview says, which lists every task that moves. One that's refused changes nothing.
+- Like any pushed task, it only moves later, and goes no further than it has to.
+- A day off gives just the plan that was previewed. One that's refused changes nothing.
 - It's only refused for a reason that's true: the day is too soon, a task there is ticked off, a deadline
-  lacks consent, or a task that it moves finds no room in 365 days, in the order that was tried.
+  lacks consent, or a task that it moves finds no room.
 
 **Other changes**
 - A split's steps are shorter than the task, and on its day. Each waits on all that the task did, and on
@@ -210,17 +221,20 @@ has no circle of waits.
   It changes no task, and no change to one task changes the free time.
 
 **Lists.** The queue has every overdue task and no other, and each day's list has just that day's tasks.
-Each has a task once, and never has an open task before one that it waits on.
+Neither repeats a task, or has an open task before one that it waits on. Skip isn't covered: it sends a task to
+the back of the queue, even behind those that wait on it.
 
 ## What's checked as it runs
 
 - A plan that's loaded, turned to another day, given other free time or given a split's steps is checked
   against the rules that this could break. That check is proved exact.
 - A new task's id isn't in use.
-- The plan that's changed is the one that was on the screen. By a claim in site/src/app.stet, only
-  pasting a list and setting free time skip this check.
+- The plan that's changed is the one that was on the screen. By a claim in site/src/app.stet, the only
+  changes that skip this check are pasting a list and setting free time. Undo and Redo aren't covered.
 
 ## What's only tested
+
+The tests of who picks first pass, but miss the bug in REVIEWS.md.
 
 - All that's drawn, and the handlers. That includes putting each late task's name and day beside its
   box, the notice about the clock, naming what an untick would move, and passing the editor's fields to
