@@ -47,6 +47,11 @@ pub fn saved_in(tab: BrowserTab) -> Reckoning {
   json.try_decode<Reckoning>(tab.stored(:local, "reckoning") else "") else panic("nothing is saved")
 }
 
+// Each task's date in March, as it's saved.
+pub fn dates(tab: BrowserTab) -> List<Int> {
+  saved_in(tab).plan.agenda.tasks.map((_, task) => task.day - march_first + 1)
+}
+
 // Another tab makes a change.
 pub fn change_heard(tab: BrowserTab, make: fn(edit Reckoning) fails Refusal) {
   tab.store(:local, "reckoning", changed_text(tab, make))

@@ -1,5 +1,5 @@
 import test_tabs { BrowserTab, css, wait }
-import ../pages { job, march_first, open_with, saved_in, settle }
+import ../pages { dates, job, march_first, open_with, saved_in, settle }
 import ../rules/tasks { Task }
 
 with test_tabs
@@ -11,11 +11,6 @@ fn open_lists(jobs: [Task]) -> BrowserTab {
   tab = open_with(jobs)
   tab.click("Day lists")
   tab
-}
-
-// Each task's date in March, as it's saved.
-fn dates(tab: BrowserTab) -> List<Int> {
-  saved_in(tab).plan.agenda.tasks.map((_, task) => task.day - march_first + 1)
 }
 
 fn free_on_tuesday(tab: BrowserTab) -> Int { saved_in(tab).plan.agenda.free.on(march_first + 1) }
