@@ -76,3 +76,24 @@ test "a task that can stay keeps its minutes, even if another is then late" {
   tab.click("Take the day off")
   expect dates(tab) == [4, 3, 3]
 }
+
+test "a task that could stay isn't pushed for one that it doesn't wait on" {
+  tab = press_tuesday_off([
+    job("Sand", 40, 2),
+    job("Call", each(20, 10), 2),
+    job("Paint", 20, 3, waits_on: [0], deadline: 3),
+    job("Email", 10, 3, waits_on: [1]),
+  ])
+  expect dates(tab) == [3, 4, 3, 4]
+}
+
+test "nor is it after a deferral" {
+  tab = defer_to_tuesday([
+    job("Buy", 10, 0),
+    job("Sand", 30, 0, waits_on: [0]),
+    job("Call", 20, 0, waits_on: [0]),
+    job("Paint", 20, 2, waits_on: [1], deadline: 2),
+    job("Email", 10, 2, waits_on: [2]),
+  ])
+  expect dates(tab) == [2, 2, 3, 2, 3]
+}
