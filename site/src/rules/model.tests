@@ -89,13 +89,13 @@ pub fn put(take week: Agenda, id: Id, task: Task) -> Agenda? {
   push_the_rest(week, done)
 }
 
+pub fn by_urgency(week: Agenda, ids: [Id]) -> List<Id> {
+  ids.sorted_by(id => (needed_by(week, id), -chain_of(week, id).size, week.tasks[id].day))
+}
+
 // Finds a day for each task that isn't in `done`.
 fn push_the_rest(take week: Agenda, take done: Agenda) -> Agenda? {
-  turns = week.tasks.keys()
-    .filter(other => not done.tasks.has(other))
-    .sorted_by(
-      other => (needed_by(week, other), -chain_of(week, other).size, week.tasks[other].day)
-    )
+  turns = by_urgency(week, week.tasks.keys().filter(other => not done.tasks.has(other)))
   first = turns.map(other => week.tasks[other].day).min() else return week
   for day in first..first + 800 {
     left = turns.filter(other => not done.tasks.has(other))
