@@ -39,6 +39,26 @@ ticket's "one press". Any other day off takes one press. The alternative is to n
    after you've seen it listed and confirmed.
 6. Once a day is off, none of your own work is left on it, and no task is lost.
 7. Taking a day off changes no task's count of put-offs, and no other day's free time.
+8. A task that has to leave a day anyway keeps no other task off that day, and costs none its place there.
+
+## Who gets a day
+
+Pushed tasks are given their days one day at a time. **The tasks that stay on a day keep their minutes, and the
+others pick in turn from what's left.** So a task that leaves holds no minutes, and what a task waits on gets no
+earlier turn for helping it to stay. The nearest deadline has the first turn, except in making room.
+
+Who stays is found by trying the day out:
+
+- The tasks that are on it hold their minutes, in turn, as far as they fit. One holds none if it couldn't share
+  the day with all that it waits on.
+- The others pick. If one has room only by taking the minutes of tasks that wait on it, or some task is left without
+  what it waits on, they can't all stay. Of those that are still waiting then, the last in turn is left out, and
+  the day is tried again.
+- Once the rest all stay, each that was left out gets its place back, in turn, if it can stay along with them.
+
+**The limit.** This isn't the best packing, and it doesn't try every choice of who stays. So a deadline can be missed
+that another order would meet. And when three or more tasks on a day are in each other's way, one that's tried and
+left out can tip which of the others stay. It still takes none of the day's minutes.
 
 ## Making room
 
@@ -99,8 +119,8 @@ Three things that the ticket left open:
 - **A day's room for a task** includes the minutes of the open tasks that wait on it, directly or through
   others. That goes for the offer, a day that you pick, doing today, an edit and each pushed task. Of those
   that wait on it there, the ones that still fit stay, nearest deadline first, and the rest are pushed. No
-  task takes the minutes of one that's ticked off, nor, unless you make room, of one that doesn't wait on it.
-  A split moves nothing.
+  task takes the minutes of one that's ticked off. Nor, unless you make room, does it take those of one that
+  doesn't wait on it, unless that one is leaving (see Who gets a day). A split moves nothing.
 - **A pushed task** goes to the first day with room, which includes minutes that another has left. Those
   with the nearest deadlines pick first, counting the deadlines of what waits on them, so it isn't always
   the best packing. The search stops after 365 days.
@@ -136,8 +156,8 @@ so what's said of deferring and doing goes for them too.
 
 The proofs leave out three things, wherever they come up below:
 
-- **Who gets the room.** When several pushed tasks want a day, nothing proves that the most urgent gets it, and
-  sometimes it doesn't (see REVIEWS.md). So a deadline that you're asked to miss might have been met.
+- **Who gets the room.** When several tasks want a day, which of them get it is only tested, and so is rule 8.
+  Nothing proves that a deadline that you're asked to miss couldn't have been met.
 - **Whether another order would fit.** "Finds no room" means that, with the other tasks pushed in some order,
   none of 365 days has room for it. Another order might have found some.
 - **The list of moves that you see.** The list that's worked out is proved to have every task that moves, and to
@@ -234,11 +254,12 @@ the back of the queue, even behind those that wait on it.
 
 ## What's only tested
 
-The tests of who picks first pass, but miss the bug in REVIEWS.md.
-
 - All that's drawn, and the handlers. That includes putting each late task's name and day beside its
   box, the notice about the clock, naming what an untick would move, and passing the editor's fields to
   the rules.
+- Who gets a day, and rule 8. In drawn days off, deferrals and ways of making room, a task is only kept off a day by
+  those that stay there or pick before it. It only loses its own day to those that stay, unless one that it waits
+  on has come there or gone past (site/src/rules/sharing.tests, residents.tests and site/src/pushing.tests).
 - Among the tasks that wait on the moved one: which stay on a day, which gets first pick of the room, and
   that one only takes another's minutes if that other waits on it (site/src/rules/crowding.tests).
 - In making room: who stays, who picks first, and that one which gives way displaces only what waits on it

@@ -2,7 +2,7 @@
 import ./agenda { Agenda, days_searched, minutes_given }
 import ./days { Day }
 import ./refusals { Refusal }
-import ./residents { Residents }
+import ./residents
 import ./tasks { Id, Task }
 import ./chains { has_no_circle, leads_to }
 
@@ -244,15 +244,9 @@ fn settle(before: Agenda, id: Id, task: Task) -> Agenda {
 }
 
 // Fits the lifted tasks around the settled ones, a day at a time. So what a day has left is known
-// before any task is pushed past it. They take turns in the order that they're given. Making room
-// can crowd several days at once, so it `looks_ahead` to see who will be too early for each.
-// `unpushed` has the change that calls for this, and every task still on its day.
-pub fn put_all_back(
-  unpushed: Agenda,
-  take settled: Agenda,
-  take lifted: Map<Id, Task>,
-  looks_ahead: Bool = false,
-) -> Agenda {
+// before any task is pushed past it. They take turns in the order that they're given. `unpushed`
+// has the change that calls for this, and every task still on its day.
+pub fn put_all_back(unpushed: Agenda, take settled: Agenda, take lifted: Map<Id, Task>) -> Agenda {
   proved require has_no_circle(unpushed), is_midway(unpushed, settled, lifted, Int.min_value())
   claim if succeeds {
     has_settled(unpushed, result) and keeps_all(old settled, result) and has_no_circle(result)
@@ -286,7 +280,7 @@ pub fn put_all_back(
 
     spec start = settled
     spec were_lifted = lifted
-    fill(edit settled, edit lifted, day, looks_ahead)
+    fill(edit settled, edit lifted, day)
     proof filling_moves_on(unpushed, start, were_lifted, settled, lifted, day)
     reached = day + 1
   }
@@ -412,55 +406,38 @@ fn first_ready(settled: Agenda, lifted: Map<Id, Task>) -> Id? {
 
 fn awaits_any(task: Task, lifted: Map<Id, Task>) -> Bool { task.waits_on.any(id => lifted.has(id)) }
 
-// Gives a day to the lifted tasks that it suits, with the most pressing first, until it suits none.
-// One that found no room tries again whenever a resident leaves some.
-fn fill(edit settled: Agenda, edit lifted: Map<Id, Task>, day: Day, looks_ahead: Bool) {
+// Gives a day to the lifted tasks that it suits, until it suits none. Those that stay on it go
+// first, with what they wait on, and then the rest pick in turn.
+fn fill(edit settled: Agenda, edit lifted: Map<Id, Task>, day: Day) {
   proved require settled.fits(), every id, _ in lifted { not settled.tasks.has(id) }
   claim is_filling(old settled, old lifted, settled, lifted, day)
   claim every _, task in lifted { task.day > day or is_passed_over(settled, lifted, task, day) }
   claim terminates
   claim never panics
 
-  var room = settled.room(day)
-  var residents = Residents(lifted, day, room)
-  if looks_ahead { residents.drop_too_early(settled, lifted, day) }
-  loop {
+  sure = residents.sure_of_day(settled, lifted, day)
+  while whose_turn(settled, lifted, sure, day) is some(next) {
     invariant is_filling(old settled, old lifted, settled, lifted, day)
-    invariant room == settled.free.on(day) - given_on(settled, day)
-    invariant every id, _ in residents.undecided { lifted.has(id) }
-    decreases lifted.size + residents.undecided.size
+    decreases lifted.size
 
-    next = whose_turn(settled, lifted, residents, day, room) else return
-    if suits(settled, lifted, lifted[next], day, residents.room_for(next, room)) {
-      put_back(edit settled, edit lifted, next, day)
-      room = settled.room(day)
-    } else {
-      residents.release_followers(next)
-    }
-
-    residents.end_turn(next, room)
+    put_back(edit settled, edit lifted, next, day)
   }
 }
 
-fn whose_turn(
-  settled: Agenda,
-  lifted: Map<Id, Task>,
-  residents: Residents,
-  day: Day,
-  room: Int,
-) -> Id? {
-  proved require every id, _ in residents.undecided { lifted.has(id) }
+fn whose_turn(settled: Agenda, lifted: Map<Id, Task>, sure: Set<Id>, day: Day) -> Id? {
   claim if result is some(id) {
-    lifted.get(id) is some(task)
-      and (residents.undecided.has(id)
-        or suits(settled, lifted, task, day, residents.room_for(id, room)))
+    lifted.get(id) is some(task) and suits(settled, lifted, task, day, settled.room(day))
   } else {
-    every _, task in lifted { not suits(settled, lifted, task, day, room) }
+    every _, task in lifted { task.day > day or is_passed_over(settled, lifted, task, day) }
+  }
+
+  room = settled.room(day)
+  for id, task in lifted {
+    if sure.has(id) and suits(settled, lifted, task, day, room) { return id }
   }
 
   for id, task in lifted {
-    if residents.undecided.has(id) { return id }
-    if suits(settled, lifted, task, day, residents.room_for(id, room)) { return id }
+    if suits(settled, lifted, task, day, room) { return id }
   }
 
   none

@@ -70,7 +70,7 @@ pub fn preview(before: Agenda, id: Id, task: Task) -> Preview {
 
   unpushed = before.with_task(id, task)
   proof chains.new_waits_make_no_circle(before, unpushed, id, chain)
-  after = knock_on.put_all_back(unpushed, settled, lifted, looks_ahead: true)
+  after = knock_on.put_all_back(unpushed, settled, lifted)
   proof giving_way_ends(before, id, task, firm, settled, after)
 
   var shown = knock_on.compared(before, id, after)

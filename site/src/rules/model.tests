@@ -100,7 +100,7 @@ fn push_the_rest(take week: Agenda, take done: Agenda) -> Agenda? {
   for day in first..first + 800 {
     left = turns.filter(other => not done.tasks.has(other))
     if left.is_empty() { break }
-    share_out(week, edit done, left.filter(other => week.tasks[other].day <= day), day, [])
+    share_out(week, edit done, left.filter(other => week.tasks[other].day <= day), day)
   }
 
   for other in turns { week.tasks[other] = try done.tasks.get(other) }
@@ -151,93 +151,96 @@ pub fn make_room(take week: Agenda, id: Id, task: Task) -> Agenda? {
   for day in first..first + 800 {
     left = turns.filter(other => not done.tasks.has(other))
     if left.is_empty() { break }
-    due = left.filter(other => week.tasks[other].day <= day)
-    share_out(week, edit done, due, day, too_early_for(week, done, due, day))
+    share_out(week, edit done, left.filter(other => week.tasks[other].day <= day), day)
   }
 
   for other in turns { week.tasks[other] = try done.tasks.get(other) }
   week
 }
 
-// A task is too early if it waits on one that's on a later day already, or that gives way from an
-// earlier day and finds no room on this one when it has its pick.
-fn too_early_for(week: Agenda, done: Agenda, turns: [Id], day: Day) -> List<Id> {
-  var too_early = done.tasks.keys()
-    .filter(id => done.tasks[id].status != :ticked and done.tasks[id].day > day)
-    .flat_map(id => chain_of(week, id))
-  loop {
-    var trial = copy done
-    share_out(week, edit trial, turns, day, too_early, only_arrivals: true)
-    passer = turns.first_where(
-      id => week.tasks[id].day < day
-        and not trial.tasks.has(id)
-        and chain_of(week, id)
-          .any(other => week.tasks[other].day == day and not too_early.has(other))
-    ) else return too_early
-    too_early += chain_of(week, passer)
+// The tasks that stay keep their minutes, and the others pick in turn from the rest.
+fn share_out(week: Agenda, edit done: Agenda, turns: [Id], day: Day) {
+  keeping = stayers(week, done, turns, day)
+  for id in turns {
+    if can_go(week, done, keeping, id, day) { done.tasks[id] = moved_to(week, week.tasks[id], day) }
   }
 }
 
-// The tasks that were on the day keep their places, if they still fit, until their turns come.
-fn share_out(
-  week: Agenda,
-  edit done: Agenda,
-  turns: [Id],
-  day: Day,
-  too_early: [Id],
-  only_arrivals: Bool = false,
-) {
-  var to_ask = turns.filter(id => week.tasks[id].day == day and not too_early.has(id))
-  var keeping = List<Id>()
+fn stayers(week: Agenda, done: Agenda, turns: [Id], day: Day) -> List<Id> {
+  could_stay = turns.filter(id => {
+    with_awaited = turns.filter(other => chain_of(week, other).has(id))
+    week.tasks[id].day == day and can_all_go(week, done, with_awaited, day)
+  })
+
+  var keeping = List<Id>(), left_out = List<Id>()
   loop {
     keeping.clear()
-    for id in to_ask {
-      var minutes = minutes_taken(week.tasks[id]), loses_awaited = false
-      for other, task in week.tasks {
-        if keeping.has(other) or done.tasks.get(other)?.day == day {
-          minutes += minutes_taken(task)
-        } else if task.day == day and week.tasks[id].waits_on.has(other) {
-          loses_awaited = true
-        }
+    for id in could_stay {
+      is_cut_off =
+        could_stay.any(other => not keeping.has(other) and week.tasks[id].waits_on.has(other))
+      if not left_out.has(id) and not is_cut_off and has_room_for(week, done, keeping + [id], day) {
+        keeping.push(id)
       }
-
-      if minutes <= free_on(week, day) and not loses_awaited { keeping.push(id) }
     }
 
-    next =
-      turns.first_where(id => to_ask.has(id) or can_go(week, done, keeping, id, day)) else return
-    if only_arrivals and week.tasks[next].day == day { return }
-    if can_go(week, done, keeping, next, day) {
-      done.tasks[next] = moved_to(week, week.tasks[next], day)
-      to_ask.retain(id => id != next)
-    } else {
-      to_ask.retain(id => not chain_of(week, next).has(id))
-    }
+    left_out.push(left_waiting(week, done, turns, keeping, day).last() else break)
+  }
 
-    // Those that wait on it give way first, though not to one that had lost its place already.
-    to_ask.sort_by(
-      id => (
-        not keeping.has(id),
-        keeping.has(id) and chain_of(week, next).has(id),
-        turns.find(id) else 0,
-      )
+  loop {
+    keeping.push(
+      could_stay.first_where(
+        id => not keeping.has(id)
+          and has_room_for(week, done, keeping + [id], day)
+          and left_waiting(week, done, turns, keeping + [id], day).is_empty()
+      ) else return keeping
     )
   }
 }
 
+// Tries the day, up to the first pick that would take the minutes of one of `keeping`. Gives those
+// of them that are then still without something that they wait on.
+fn left_waiting(week: Agenda, take done: Agenda, turns: [Id], keeping: [Id], day: Day) -> List<Id> {
+  for id in turns {
+    if can_go(week, done, keeping, id, day) {
+      done.tasks[id] = moved_to(week, week.tasks[id], day)
+    } else if can_go(
+      week,
+      done,
+      keeping.filter(other => not chain_of(week, id).has(other)),
+      id,
+      day,
+    ) {
+      break
+    }
+  }
+
+  keeping.filter(
+    id => turns.any(
+      other => chain_of(week, other).has(id)
+        and not keeping.has(other)
+        and not done.tasks.has(other)
+    )
+  )
+}
+
+fn has_room_for(week: Agenda, done: Agenda, ids: [Id], day: Day) -> Bool {
+  var total = ids.sum(id => minutes_taken(week.tasks[id]))
+  for id, task in done.tasks {
+    if task.day == day and not ids.has(id) { total += minutes_taken(task) }
+  }
+
+  day < week.today or total <= free_on(week, day)
+}
+
+fn can_all_go(week: Agenda, done: Agenda, ids: [Id], day: Day) -> Bool {
+  has_room_for(week, done, ids, day) and ids.all(id => is_ready(done, week.tasks[id], day))
+}
+
 fn can_go(week: Agenda, done: Agenda, keeping: [Id], id: Id, day: Day) -> Bool {
   task = week.tasks[id]
-  if done.tasks.has(id) { return false }
-  if task.waits_on.any(other => week.tasks.has(other) and not done.tasks.has(other)) {
-    return false
-  }
-
-  var trial = copy done
-  for other in keeping {
-    if not chain_of(week, id).has(other) { trial.tasks[other] = week.tasks[other] }
-  }
-
-  suits(trial, id, task, day)
+  task.waits_on.all(other => done.tasks.has(other) or not week.tasks.has(other))
+    and is_ready(done, task, day)
+    and has_room_for(week, done, keeping.filter(other => other != id) + [id], day)
 }
 
 pub fn save(week: Agenda, id: Id, task: Task) -> Agenda? {

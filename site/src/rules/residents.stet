@@ -1,126 +1,102 @@
-// While a day is being shared out, its residents are the lifted tasks that were on it. Each holds
-// its minutes until its own turn, if it still fits, and only a task that it waits on can take them.
+// A day's residents are the lifted tasks that were on it. This works out which of them stay, before
+// the day is shared out, so that none holds minutes against another task and then leaves.
 import ./agenda { Agenda }
 import ./days { Day, FreeMinutes }
 import ./tasks { Id, Task }
 
-// `awaited` has all that it waits on, directly or through other lifted tasks.
-data Resident { minutes: FreeMinutes, awaited: Set<Id>, is_staying: Bool = false }
+// `awaited` has the lifted tasks that it waits on, directly or through others.
+data Contender { minutes: FreeMinutes, is_resident: Bool, awaited: List<Id> }
 
-// Those that haven't had their turn, with the most pressing first.
-pub type Residents { pub readonly undecided: Map<Id, Resident> }
+// The lifted tasks that could have a day if it weren't for each other, in the order that they pick.
+type Contest { contenders: Map<Id, Contender>, room: Int }
 
-// `lifted` has the most pressing first, and so has none before one that it waits on.
-pub fn Residents.new(lifted: Map<Id, Task>, day: Day, room: Int) -> Residents {
-  claim every id, _ in result.undecided { lifted.has(id) }
+// Returns the residents that stay, and the lifted tasks that they wait on. `lifted` has the most
+// pressing first, and so has none before one that it waits on.
+pub fn sure_of_day(settled: Agenda, lifted: Map<Id, Task>, day: Day) -> Set<Id> {
+  claim terminates
+  claim never panics
 
-  var made = Residents { undecided: Map() }
+  if day < settled.today or lifted.all((_, task) => task.day != day) { return Set() }
+  contest = Contest(settled, lifted, day)
+  Set.of(contest.stayers().flat_map(id => contest.contenders[id].awaited + [id]))
+}
+
+fn Contest.new(settled: Agenda, lifted: Map<Id, Task>, day: Day) -> Contest {
+  room = settled.room(day)
+  var contenders = Map<Id, Contender>()
   for id, task in lifted {
-    if task.day == day {
-      made.undecided[id] = Resident {
-        minutes: task.minutes_on(day),
-        awaited: awaited_by(task, lifted),
-      }
+    if task.day > day or settled.ready_from(task, day) > day { continue }
+    direct = task.waits_on.filter(other => lifted.has(other))
+    if not direct.all(other => contenders.has(other)) { continue }
+
+    indirect = Set.of(direct.flat_map(other => contenders[other].awaited))
+    awaited = contenders.keys().filter(other => direct.has(other) or indirect.has(other))
+    minutes = task.minutes_on(task.day)
+    if minutes + awaited.sum(other => Int(contenders[other].minutes)) <= room {
+      contenders[id] = Contender { minutes, is_resident: task.day == day, awaited }
     }
   }
 
-  made.keep_what_fits(made.undecided.keys(), room)
-  made
+  Contest { contenders, room }
 }
 
-fn awaited_by(task: Task, lifted: Map<Id, Task>) -> Set<Id> {
-  var found = Set.of(task.waits_on)
-  for id in reverse lifted.keys() {
-    if not found.has(id) { continue }
-    for awaited in lifted[id].waits_on { found.add(awaited) }
+// Tries the day with each resident holding its minutes, and leaves out one at a time until the rest
+// all stay. One that was left out for another that has gone too then gets its place back.
+fn Contest.stayers(self) -> List<Id> {
+  residents = @contenders.keys().filter(id => @contenders[id].is_resident)
+  var hopeful = copy residents
+  var staying = @those_that_fit(hopeful)
+  while @last_to_leave(staying) is some(leaver) {
+    hopeful.retain(id => id != leaver)
+    staying = @those_that_fit(hopeful)
   }
 
-  found
+  var left_out = residents.filter(id => not staying.has(id))
+  while left_out.find_where(id => @can_join(staying, id)) is some(at) {
+    staying.push(left_out.remove(at))
+  }
+
+  staying
 }
 
-// How much of the day's `room` isn't held against this task.
-pub fn Residents.room_for(self, taker: Id, room: Int) -> Int {
-  claim result <= room and (result == room or any id, _ in @undecided { id != taker })
-
-  var left = room
-  for id, resident in @undecided {
-    if resident.is_staying and id != taker and not resident.awaited.has(taker) {
+fn Contest.those_that_fit(self, residents: [Id]) -> List<Id> {
+  var fitting = List<Id>(), left = @room
+  for id in residents {
+    resident = @contenders[id]
+    if resident.minutes <= left
+        and resident.awaited.all(
+          other => fitting.has(other) or not @contenders[other].is_resident
+        ) {
+      fitting.push(id)
       left -= resident.minutes
     }
   }
 
-  left
+  fitting
 }
 
-// A task has had its turn, and the day has `room` left. Those that wait on it give way first,
-// though not to a resident that had already lost its place.
-pub fn Residents.end_turn(edit self, id: Id, room: Int) {
-  claim every other, _ in @undecided { other != id and (old @undecided).has(other) }
-  claim @undecided.size <= old @undecided.size - if (old @undecided).has(id) { 1 } else { 0 }
-
-  @undecided.retain((other, _) => other != id)
-  turns = @undecided.keys().sorted_by(other => {
-    resident = @undecided[other]
-    if not resident.is_staying { 2 } else if resident.awaited.has(id) { 1 } else { 0 }
-  })
-
-  @keep_what_fits(turns, room)
+fn Contest.can_join(self, staying: [Id], id: Id) -> Bool {
+  holders = staying + [id]
+  @minutes_of(holders) <= @room and @last_to_leave(holders) is none
 }
 
-// If a resident can't stay, then those that wait on it have no more claim to the day.
-pub fn Residents.release_followers(edit self, leaver: Id) {
-  claim every id, _ in @undecided { (old @undecided).has(id) }
-
-  @undecided.retain((_, resident) => not resident.awaited.has(leaver))
-}
-
-// Before any has had its turn, drops those that will be too early for the day. Otherwise the
-// minutes that they hold could cost another resident its place.
-pub fn Residents.drop_too_early(edit self, settled: Agenda, lifted: Map<Id, Task>, day: Day) {
-  claim every id, _ in @undecided { (old @undecided).has(id) }
-
-  room = settled.room(day)
-  @undecided.retain(
-    (_, resident) => not resident.awaited.any(
-      id => settled.is_open(id) and settled.tasks[id].day > day
-    )
-  )
-
-  for _ in 0..@undecided.size {
-    @keep_what_fits(@undecided.keys(), room)
-    @release_followers(first_to_pass(copy self, settled, lifted, day) else return)
-  }
-}
-
-// Tries out the turns of the tasks that come from earlier days, which `lifted` has first. Returns
-// the first that would go past this day with a resident waiting on it.
-fn first_to_pass(take trial: Residents, settled: Agenda, lifted: Map<Id, Task>, day: Day) -> Id? {
-  var passing = lifted.keys().filter(id => lifted[id].day < day), room = settled.room(day)
-  loop {
-    invariant every id in passing { lifted.has(id) }
-    decreases passing.size
-
-    at = passing.find_where(id => {
-      task = lifted[id]
-      (task.status is :delegated(_) or task.minutes <= trial.room_for(id, room))
-        and not task.waits_on.any(other => passing.has(other))
-        and settled.ready_from(task, day) == day
-    }) else break
-
-    comer = passing.remove(at)
-    if lifted[comer].status == :to_do { room -= lifted[comer].minutes }
-    trial.end_turn(comer, room)
+// The others pick in turn, while these residents hold their minutes against all but what they wait
+// on. Once a pick would take such minutes they can't all stay, so that ends it. Returns the last
+// that's then still without something that it waits on.
+fn Contest.last_to_leave(self, holders: [Id]) -> Id? {
+  var placed = Set.of(holders), spare = @room - @minutes_of(holders)
+  for id, picker in @contenders {
+    if placed.has(id) or not picker.awaited.all(other => placed.has(other)) { continue }
+    if picker.minutes <= spare {
+      placed.add(id)
+      spare -= picker.minutes
+    } else {
+      followers = holders.filter(other => @contenders[other].awaited.has(id))
+      if picker.minutes <= spare + @minutes_of(followers) { break }
+    }
   }
 
-  passing.first_where(id => trial.undecided.any((_, resident) => resident.awaited.has(id)))
+  copy holders.last_where(id => not @contenders[id].awaited.all(other => placed.has(other)))
 }
 
-fn Residents.keep_what_fits(edit self, turns: [Id], room: Int) {
-  var left = room, leaving = List<Id>()
-  for id in turns {
-    edit resident = @undecided[id]
-    resident.is_staying =
-      resident.minutes <= left and not leaving.any(other => resident.awaited.has(other))
-    if resident.is_staying { left -= resident.minutes } else { leaving.push(id) }
-  }
-}
+fn Contest.minutes_of(self, ids: [Id]) -> Int { ids.sum(id => Int(@contenders[id].minutes)) }

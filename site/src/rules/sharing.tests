@@ -102,3 +102,14 @@ test "only tasks that stay, or that it waits on, cost a task its place on its da
     }
   }
 }
+
+test "every task goes to the same day as in the model" (seed: u32, change: Change) {
+  for out in outcomes(seed, change) {
+    moved = out.after.tasks[0]
+    expect out.after == match change {
+      :day_off => model.take_day_off(out.before, tuesday)
+      :deferral => model.put(out.before, 0, moved)
+      :making_room => model.make_room(out.before, 0, moved)
+    }
+  }
+}
