@@ -1,6 +1,6 @@
 // A task waits on just what the person asked for, whatever another tab does meanwhile.
 import test_tabs { BrowserTab, css, open_blank_tab, open_tab, role }
-import ./pages { job, open_with, saved_in }
+import ./pages { job, open_with, saved_in, settle }
 
 with test_tabs
 
@@ -73,4 +73,54 @@ test "nor does it pass to a task that's added while the editor is still open" {
   paste(other, "Dentist 10m")
   tab.click("Save")
   expect awaited_by(tab, "Paint") == []
+}
+
+// The first tab edits Paint. The other changes the rest of the plan.
+type Step = pick | save | reload | add | undo | redo | drop
+type Steps = List<Step> where it.size <= 10
+
+fn click_if_enabled(tab: BrowserTab, button: Str) {
+  if tab.is_enabled(button) { tab.click(button) }
+}
+
+test "whatever two tabs do, a task waits on just those that were picked and are still there" (
+  steps: Steps,
+) {
+  set_time_limit(300s)
+  tab = open_with([job("Paint", 30, 9)])
+  tab.click("Tasks")
+  tab.click("Edit Paint")
+  other = open_tab("/")
+  var picked = List<Text>()
+  for at, step in [Step.add, :pick] + steps + [Step.save, :add] {
+    titles = saved_in(tab).plan.agenda.tasks.values()[1..].map(task => task.title)
+    match step {
+      :pick => if titles.last_where(title => not picked.has(title)) is some(title) {
+        pick_wait(tab, title)
+        picked.push(title)
+      }
+      :save => {
+        tab.click("Save")
+        picked.retain(title => titles.has(title))
+        expect awaited_by(tab, "Paint").sorted() == picked.sorted()
+        tab.click("Edit Paint")
+      }
+      :reload => {
+        tab.reload()
+        picked = awaited_by(tab, "Paint")
+        tab.click("Tasks")
+        tab.click("Edit Paint")
+      }
+      :add => paste(other, "Errand {at.zero_pad(2)}")
+      :undo => click_if_enabled(other, "Undo")
+      :redo => click_if_enabled(other, "Redo")
+      :drop => if not titles.is_empty() {
+        other.click("Review")
+        other.click("Drop")
+        settle(other, "Drop it for good")
+      }
+    }
+
+    expect awaited_by(tab, "Paint").all(title => picked.has(title))
+  }
 }

@@ -24,8 +24,9 @@ pub fn fitted(agenda: Agenda, id: Id, task: Task) -> Task {
 }
 
 pub fn add(edit reckoning: Reckoning, task: Task, agreed: Consent = Consent()) -> ignorable Id {
-  // A new task never takes the place of another.
+  // A new task never takes the place of another, or inherits a wait.
   require not reckoning.plan.agenda.tasks.has(reckoning.next_id)
+  require not reckoning.has_stray_wait()
 
   claim if fails { identical(reckoning, old reckoning) }
   claim if succeeds {
@@ -87,8 +88,9 @@ pub fn reconsider(edit reckoning: Reckoning, id: Id, typed: Str) {
 // Replaces a task with smaller steps on the same day. The last keeps the task's id, and the others
 // get the next ones.
 pub fn split(edit reckoning: Reckoning, id: Id, steps: [Step]) {
-  // A step never takes the place of another task.
+  // A step never takes the place of another task, or inherits a wait.
   require reckoning.plan.agenda.tasks.all((other, _) => other < reckoning.next_id)
+  require not reckoning.has_stray_wait()
 
   spec before = (old reckoning).plan.agenda
   spec first = (old reckoning).next_id

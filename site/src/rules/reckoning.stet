@@ -29,6 +29,11 @@ pub fn Reckoning.today(self) -> Day { @plan.agenda.today }
 
 pub fn Reckoning.task(self, id: Id) -> Task? { copy @plan.agenda.tasks.get(id) }
 
+// A wait is stray if it's on an id that hasn't been given out. The next new task would inherit it.
+pub fn Reckoning.has_stray_wait(self) -> Bool {
+  @plan.agenda.tasks.any((_, task) => task.waits_on.any(id => id >= @next_id))
+}
+
 // What a decision would do, without making it.
 pub fn Reckoning.outlook(self, id: Id, decision: Decision) -> Outlook {
   claim never panics
