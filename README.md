@@ -40,6 +40,7 @@ ticket's "one press". Any other day off takes one press. The alternative is to n
 6. Once a day is off, none of your own work is left on it, and no task is lost.
 7. Taking a day off changes no task's count of put-offs, and no other day's free time.
 8. A task that has to leave a day anyway keeps no other task off that day, and costs none its place there.
+9. A task never gains a wait that you didn't ask for.
 
 ## Who gets a day
 
@@ -147,6 +148,7 @@ Three things that the ticket left open:
 - If midnight or another tab has changed the plan and the screen doesn't show that yet, any change to
   a task is refused, and you see the new plan. What you're typing stays, unless another tab deals with
   that very task. In an open editor, the fields that you haven't changed follow the other tab.
+- A wait that you've picked in the editor goes if its task leaves the plan, as it does when another tab undoes it.
 - A tick can't be taken back if that would break a rule, or move another task, which is then named.
 
 ## What's proved
@@ -239,6 +241,8 @@ has no circle of waits.
   reason change another.
 - Setting free time changes only that day, or those of that weekday that have no minutes of their own.
   It changes no task, and no change to one task changes the free time.
+- In a plan that has just been read from the browser, no task waits on an id that a new task could get. Reading it
+  changes no task.
 
 **Lists.** The queue has every overdue task and no other, and each day's list has just that day's tasks.
 Neither repeats a task, or has an open task before one that it waits on. Skip isn't covered: it sends a task to
@@ -248,7 +252,7 @@ the back of the queue, even behind those that wait on it.
 
 - A plan that's loaded, turned to another day, given other free time or given a split's steps is checked
   against the rules that this could break. That check is proved exact.
-- A new task's id isn't in use.
+- A new task's id isn't in use, and no task waits on it already.
 - The plan that's changed is the one that was on the screen. By a claim in site/src/app.stet, the only
   changes that skip this check are pasting a list and setting free time. Undo and Redo aren't covered.
 
@@ -276,6 +280,8 @@ the back of the queue, even behind those that wait on it.
   uneven days, and compares each with a plain model.
 - Midnight and a second tab, even one whose change this tab hasn't heard of (site/src/session.tests),
   and that typing outlasts them (site/src/typing.tests).
+- Rule 9: that Undo gives no id out twice, that the editor saves just the waits that it shows, and that a plan
+  which was saved with a wait on an undone task still opens (site/src/waits.tests).
 - Which weekday's minutes a date gets, reading a pasted list, saving and Undo.
 
 ## Stet's parts

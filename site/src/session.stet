@@ -6,7 +6,7 @@ import extra/undo { History }
 import widgets/toasts
 import ./rules/days { Day }
 import ./rules/example { example }
-import ./rules/reckoning { Reckoning }
+import ./rules/reckoning { Reckoning, read_saved }
 import ./rules/refusals { Refusal }
 import ./words
 
@@ -19,7 +19,12 @@ pub var news = ""
 // How many changes this tab has made, undone or redone.
 pub var changes_made = 0
 
-live saved = storage.slot("reckoning", example(@device_day), on.outside_change: forget_history())
+live saved = storage.slot(
+  "reckoning",
+  example(@device_day),
+  from_text: read_saved,
+  on.outside_change: forget_history(),
+)
 
 pub live reckoning = turned(@saved.value, @device_day)
 pub live agenda = @reckoning.plan.agenda
@@ -80,17 +85,19 @@ pub fn change_as_shown(
 pub fn undo() {
   @saved.read_again()
   var restored = copy @saved.value
-  if not @history.undo(edit restored) { return }
-  @saved.set(restored)
-  note_change("Undone.")
+  if @history.undo(edit restored) { restore(restored, "Undone.") }
 }
 
 pub fn redo() {
   @saved.read_again()
   var restored = copy @saved.value
-  if not @history.redo(edit restored) { return }
-  @saved.set(restored)
-  note_change("Redone.")
+  if @history.redo(edit restored) { restore(restored, "Redone.") }
+}
+
+// Everything goes back but the ids, which stay given out.
+fn restore(restored: Reckoning, report: Str) {
+  @saved.set(Reckoning { ..restored, next_id: max(restored.next_id, @saved.value.next_id) })
+  note_change(report)
 }
 
 fn note_change(report: Str) {

@@ -1,4 +1,5 @@
 // A task waits on just what the person asked for, whatever another tab does meanwhile.
+import random
 import test_tabs { BrowserTab, css, open_blank_tab, open_tab, role }
 import ./pages { job, open_with, saved_in, settle }
 
@@ -75,39 +76,66 @@ test "nor does it pass to a task that's added while the editor is still open" {
   expect awaited_by(tab, "Paint") == []
 }
 
+test "nor is it saved if the plan goes back some other way, with its ids" {
+  tab = open_with([job("Paint", 30, 0)])
+  earlier = tab.stored(:local, "reckoning")
+  paste(tab, "Oops")
+  tab.click("Edit Paint")
+  pick_wait(tab, "Oops")
+  tab.store(:local, "reckoning", earlier)
+  tab.click("Save")
+  paste(tab, "Dentist 10m")
+  expect awaited_by(tab, "Paint") == []
+}
+
+test "a wait that was saved comes back with its task, if dropping that is undone" {
+  tab = open_with([job("Sand", 10, 0), job("Paint", 30, 9, waits_on: [0])])
+  other = open_tab("/")
+  other.click("Drop")
+  settle(other, "Drop it for good")
+  tab.click("Tasks")
+  tab.click("Edit Paint")
+  tab.click("Save")
+  other.click("Undo")
+  expect awaited_by(tab, "Paint") == ["Sand"]
+}
+
 // The first tab edits Paint. The other changes the rest of the plan.
 type Step = pick | save | reload | add | undo | redo | drop
-type Steps = List<Step> where it.size <= 10
+
+fn other_titles(tab: BrowserTab) -> List<Text> {
+  saved_in(tab).plan.agenda.tasks.map((_, task) => task.title).filter(title => title != "Paint")
+}
 
 fn click_if_enabled(tab: BrowserTab, button: Str) {
   if tab.is_enabled(button) { tab.click(button) }
 }
 
-test "whatever two tabs do, a task waits on just those that were picked and are still there" (
-  steps: Steps,
-) {
-  set_time_limit(300s)
+test "whatever two tabs do, a task waits on just those that were picked and are still there" {
+  set_time_limit(120s)
+  var rng = random.new(each(0..8))
+  steps = List.filled_by(25, _ => Step.all[rng.below(Step.all.size)])
   tab = open_with([job("Paint", 30, 9)])
   tab.click("Tasks")
   tab.click("Edit Paint")
   other = open_tab("/")
-  var picked = List<Text>()
+  var picked = List<Text>(), asked_for = List<Text>()
   for at, step in [Step.add, :pick] + steps + [Step.save, :add] {
-    titles = saved_in(tab).plan.agenda.tasks.values()[1..].map(task => task.title)
+    titles = other_titles(tab)
     match step {
-      :pick => if titles.last_where(title => not picked.has(title)) is some(title) {
+      :pick => if titles.last_where(title => not (picked + asked_for).has(title)) is some(title) {
         pick_wait(tab, title)
         picked.push(title)
       }
       :save => {
         tab.click("Save")
-        picked.retain(title => titles.has(title))
-        expect awaited_by(tab, "Paint").sorted() == picked.sorted()
+        asked_for += picked.filter(title => titles.has(title))
+        picked.clear()
         tab.click("Edit Paint")
       }
       :reload => {
         tab.reload()
-        picked = awaited_by(tab, "Paint")
+        picked.clear()
         tab.click("Tasks")
         tab.click("Edit Paint")
       }
@@ -121,6 +149,6 @@ test "whatever two tabs do, a task waits on just those that were picked and are 
       }
     }
 
-    expect awaited_by(tab, "Paint").all(title => picked.has(title))
+    expect awaited_by(tab, "Paint") == asked_for.filter(title => other_titles(tab).has(title))
   }
 }

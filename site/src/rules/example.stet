@@ -91,7 +91,10 @@ pub fn example(today: Day) -> Reckoning {
   build(today) catch _ { panic("the example breaks a rule") }
 }
 
-pub fn is_untouched(tried: Reckoning) -> Bool { tried == example(tried.today()) }
+// A task that was added and undone leaves only its id used.
+pub fn is_untouched(tried: Reckoning) -> Bool {
+  tried == Reckoning { ..example(tried.today()), next_id: tried.next_id }
+}
 
 // How many tasks the visitor has added to the example, and would lose by clearing it.
 pub fn added_count(tried: Reckoning) -> Int {

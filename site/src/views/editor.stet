@@ -56,7 +56,10 @@ pub view Editor(id: Id?, task: Task, on.close) {
       title: unicode.trim(@title),
       minutes: try @minutes,
       deadline: @deadline?.day_number(),
-      waits_on: @waits_on,
+      // A task that was picked here may have left the plan since, and then it's no longer shown.
+      waits_on: @waits_on.filter(
+        other => task.waits_on.has(other) or session.agenda.tasks.has(other)
+      ),
     }
 
     if id is not none { return corrected }

@@ -43,6 +43,17 @@ test "clearing the example asks first if that would lose the visitor's own tasks
   expect tab.is_visible("Review 42 overdue")
 }
 
+test "but not if they've been undone" {
+  tab = open_tab("/")
+  tab.click("Tasks")
+  tab.click("Paste a list")
+  tab.type("One task on each line", "Sand")
+  tab.click("Add 1 task")
+  tab.click("Undo")
+  tab.click("Clear it and use my own tasks")
+  expect tab.is_visible("Paste your overdue tasks")
+}
+
 test "saved text that can't be read is reported, and set aside" {
   tab = open_blank_tab()
   tab.store(:local, "reckoning", "damaged")
