@@ -136,3 +136,36 @@ test "adding or removing a wait leaves the others, whatever has become of their 
   wanted: List<Id> = if is_adding { [0, 1] } else { [0] }
   expect saved_in(tab).task(2) == job("Paint", 10, 1, waits_on: wanted)
 }
+
+const pick_or_clear = "Pick a task from the list, or clear this field."
+
+test "a wait that's typed but not picked stops the save, until it's picked or cleared" {
+  jobs = [job("Paint", 30, 2), job("Sand", 30, 3)]
+  tab = open_with(jobs)
+  tab.click("Tasks")
+  tab.click("Edit Paint")
+  tab.type("Waits on", "Sand")
+  tab.click("Save")
+  expect tab.is_visible("Edit the task") and tab.is_visible(pick_or_clear)
+  expect tab.is_focused("Waits on") and saved_in(tab).plan.agenda.tasks.values() == jobs
+
+  is_picked = each(true, false)
+  tab.type("Waits on", if is_picked { "San" } else { "" })
+  if is_picked { tab.click(role(:option, "Sand")) }
+  expect not tab.is_visible(pick_or_clear)
+  tab.click("Save")
+  expect tab.count(css("dialog")) == 0
+  expect saved_in(tab).task(0)
+    == if is_picked { job("Paint", 30, 3, waits_on: [1]) } else { jobs[0] }
+}
+
+test "so does one that matches no task, and in a new task too" {
+  tab = open_with([job("Paint", 30, 2)])
+  tab.click("Tasks")
+  tab.click(each("Edit Paint", "Add a task"))
+  tab.type("What needs doing?", "Varnish")
+  tab.type("Waits on", "Zzz")
+  tab.click("Save")
+  expect tab.is_visible(pick_or_clear)
+  expect saved_in(tab).plan.agenda.tasks.values() == [job("Paint", 30, 2)]
+}
