@@ -169,3 +169,31 @@ test "so does one that matches no task, and in a new task too" {
   expect tab.is_visible(pick_or_clear)
   expect saved_in(tab).plan.agenda.tasks.values() == [job("Paint", 30, 2)]
 }
+
+// What can happen between typing under Waits on and saving.
+type Detour = nothing | leave_field | close_list | pick | remove_chip | other_tab_edits
+
+test "the editor saves just if no text is left under Waits on, however that's reached" {
+  set_time_limit(120s)
+  typed = each("Sa", "Zzz", " ")
+  detour = each(Detour.all)
+  tab = open_with([job("Paint", 10, 0, waits_on: [2]), job("Sand", 10, 2), job("Shop", 10, 0)])
+  tab.click("Tasks")
+  tab.click("Edit Paint")
+  tab.type("What needs doing?", "Varnish")
+  tab.type("Waits on", typed)
+  match detour {
+    :nothing => {}
+    :leave_field => tab.press("tab")
+    :close_list => tab.press("escape")
+    :pick => if typed == "Sa" { tab.press("enter") }
+    :remove_chip => tab.click("Remove Shop")
+    :other_tab_edits => pages.change_heard(tab, it => it.plan.put(0, job("Paint", 15, 0)))
+  }
+
+  is_left = not typed.is_blank() and (typed, detour) != ("Sa", :pick)
+  expect tab.value("Waits on").is_blank() != is_left
+  if each(true, false) { tab.click("Save") } else { tab.press_in("What needs doing?", "enter") }
+  expect saved_in(tab).task(0)?.title == if is_left { "Paint" } else { "Varnish" }
+  expect tab.is_visible(pick_or_clear) == is_left
+}
