@@ -40,7 +40,8 @@ ticket's "one press". Any other day off takes one press. The alternative is to n
 6. Once a day is off, none of your own work is left on it, and no task is lost.
 7. Taking a day off changes no task's count of put-offs, and no other day's free time.
 8. A task that has to leave a day anyway keeps no other task off that day, and costs none its place there.
-9. A task never gains a wait that you didn't ask for.
+9. A task never gains a wait that you didn't ask for, and one that you type and save is never lost without a word.
+   While **Waits on** holds text that isn't blank, the editor doesn't save, and asks you to pick a task or clear it.
 
 ## Who gets a day
 
@@ -281,7 +282,8 @@ the back of the queue, even behind those that wait on it.
 - Midnight and a second tab, even one whose change this tab hasn't heard of (site/src/session.tests),
   and that typing outlasts them (site/src/typing.tests).
 - Rule 9: that Undo gives no id out twice, that the editor saves just the waits that it shows, and that a plan
-  which was saved with a wait on an undone task still opens (site/src/waits.tests).
+  which was saved with a wait on an undone task still opens (site/src/waits.tests). Also that text under Waits on
+  stops the save (site/src/views/editor.tests).
 - Which weekday's minutes a date gets, reading a pasted list, saving and Undo.
 
 ## Stet's parts

@@ -31,6 +31,7 @@ pub view Editor(id: Id?, task: Task, on.close) {
   var times_put_off: Size? = task.times_put_off
   var deadline = deadline_of(task)
   var waits_on = task.waits_on
+  var search = ""
   var agreed = Consent()
   var last_seen = task
 
@@ -67,7 +68,11 @@ pub view Editor(id: Id?, task: Task, on.close) {
   }
 
   fn submit() {
-    if @draft is some(filled) and save(id, filled, @agreed) { on.close() }
+    if not @search.is_blank() {
+      Window.focus("waits-on")
+    } else if @draft is some(filled) and save(id, filled, @agreed) {
+      on.close()
+    }
   }
 
   heading = if id is none { "Add a task" } else { "Edit the task" }
@@ -86,7 +91,7 @@ pub view Editor(id: Id?, task: Task, on.close) {
           </label>
         }
       </div>
-      <WaitsOn id={@place} chosen={edit @waits_on}/>
+      <WaitsOn id={@place} chosen={edit @waits_on} search={edit @search}/>
       if @minutes is none {
         <p class="warning">"Give its length as 1 to 1440 minutes."</p>
       }
@@ -112,10 +117,8 @@ fn option_for(id: Id) -> combobox.Option {
   combobox.Option { value: "{id}", label: session.agenda.tasks[id].title }
 }
 
-// It offers no task that would make a circle.
-view WaitsOn(id: Id, edit chosen: List<Id>) {
-  var search = ""
-
+// It offers no task that would make a circle. `search` is what's typed there and not yet picked.
+view WaitsOn(id: Id, edit chosen: List<Id>, edit search: Text) {
   // A wait on a task that's ticked off isn't shown, but counts again if the tick is taken back.
   live hidden = @chosen.filter(other => not session.agenda.is_open(other))
   live ruled_out = chains.followers(session.agenda, id) + [id]
@@ -137,5 +140,8 @@ view WaitsOn(id: Id, edit chosen: List<Id>) {
       on.search={@search = value}
       on.change={@chosen = @hidden + value.filter_map(option => option.value.to_int())}
     />
+    if not @search.is_blank() {
+      <p class="warning" role="alert">"Pick a task or clear this field before you save."</p>
+    }
   </div>
 }

@@ -137,7 +137,7 @@ test "adding or removing a wait leaves the others, whatever has become of their 
   expect saved_in(tab).task(2) == job("Paint", 10, 1, waits_on: wanted)
 }
 
-const pick_or_clear = "Pick a task from the list, or clear this field."
+const pick_or_clear = "Pick a task or clear this field before you save."
 
 test "a wait that's typed but not picked stops the save, until it's picked or cleared" {
   jobs = [job("Paint", 30, 2), job("Sand", 30, 3)]
@@ -187,7 +187,7 @@ test "the editor saves just if no text is left under Waits on, however that's re
     :leave_field => tab.press("tab")
     :close_list => tab.press("escape")
     :pick => if typed == "Sa" { tab.press("enter") }
-    :remove_chip => tab.click("Remove Shop")
+    :remove_chip => tab.click(css(".waits-on span span", text: "×"))
     :other_tab_edits => pages.change_heard(tab, it => it.plan.put(0, job("Paint", 15, 0)))
   }
 
