@@ -1,5 +1,6 @@
 // One press of a key decides at most one task, however long it's held.
 import test_tabs { BrowserTab, css, wait }
+import ./commands
 import ./pages { dates, job, open_with, saved_in }
 
 with test_tabs
@@ -40,4 +41,33 @@ test "a key that only tries another day still repeats" {
   tab = open_six()
   hold(tab, "j")
   expect tab.is_visible("Defer to Tue, Mar 23")
+}
+
+fn decided_count(tab: BrowserTab) -> Int { 6 - saved_in(tab).queue().size }
+
+test "of all the shortcuts, only Confirm decides a task when it's held, and only one" {
+  set_time_limit(120s)
+  command = each(commands.everything())
+  tab = open_six()
+  hold(tab, command.keys.replace("mod", "ctrl"))
+  expect decided_count(tab) == if command.id == :confirm { 1 } else { 0 }
+}
+
+test "wherever the focus is, a held key that decides a task decides just that one" {
+  set_time_limit(120s)
+  (verb, control) = each(
+    ("Do", "Put it on today’s list"),
+    ("Do", "It’s already done"),
+    ("Defer", "Defer to Tue, Mar 2"),
+    ("Delegate", "Who will do it?"),
+    ("Delegate", "Hand it over"),
+    ("Drop", "Drop it for good"),
+  )
+  keys = each("ctrl+enter", "enter", "space")
+  tab = open_six()
+  tab.click(verb)
+  if verb == "Delegate" { tab.type("Who will do it?", "Sam") }
+  tab.focus(control)
+  hold(tab, keys)
+  expect decided_count(tab) == if (control, keys) == ("Who will do it?", "space") { 0 } else { 1 }
 }
