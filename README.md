@@ -42,6 +42,7 @@ ticket's "one press". Any other day off takes one press. The alternative is to n
 8. A task that has to leave a day anyway keeps no other task off that day, and costs none its place there.
 9. A task never gains a wait that you didn't ask for, and one that you type and save is never lost without a word.
    While **Waits on** holds text that isn't blank, the editor doesn't save, and asks you to pick a task or clear it.
+10. One press of a key decides at most one task, however long it's held.
 
 ## Who gets a day
 
@@ -284,6 +285,7 @@ the back of the queue, even behind those that wait on it.
 - Rule 9: that Undo gives no id out twice, that the editor saves just the waits that it shows, and that a plan
   which was saved with a wait on an undone task still opens (site/src/waits.tests). Also that text under Waits on
   stops the save (site/src/views/editor.tests).
+- Rule 10, for every shortcut and each control that decides (site/src/held_keys.tests).
 - Which weekday's minutes a date gets, reading a pasted list, saving and Undo.
 
 ## Stet's parts

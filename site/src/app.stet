@@ -67,7 +67,10 @@ view Page() {
   <div
     class="page"
     on.keydown={
-      if @listener.press(event, commands.available) is some(command) { commands.run(command) }
+      command = @listener.press(event, commands.available) else return
+
+      // A held key would go on to confirm the next task, unseen.
+      if not (event.repeat and command == :confirm) { commands.run(command) }
     }
   >
     <header class="masthead">
