@@ -20,11 +20,6 @@ The page is written in Stet, whose pages are experimental. It has been tried onl
     stet test
     stet release        # writes the site to site/dist
 
-## Open question for the owner
-
-**Should taking a day off ask before it misses a firm deadline?** For now it does, since rule 3 outranks the
-ticket's "one press". Any other day off takes one press. The alternative is to name the late tasks only afterward.
-
 ## The rules
 
 1. No day is given more minutes than it has free.
@@ -107,12 +102,12 @@ From tomorrow on, each day's list has **Take the day off**, unless the day has n
 - A delegated task that's due back that day stays, unless it waits on one that moves.
 - A message says which day is off and where each task went, or how many moved if that's more than five.
 - If a task finds no day in a year, nothing changes, and the message names it.
+- It takes one press, unless a task would move to a day past its firm deadline. Then the press first shows what would
+  move, with a box for each late task (rule 3). Nothing changes until you've ticked them all and confirmed.
 - One Undo takes it all back. Giving the day its minutes again moves nothing.
 
-Three things that the ticket left open:
+Two things that the ticket left open:
 
-- If a task would move to a day past its firm deadline, the press first shows what would move, with a box for
-  each late task (rule 3). Nothing changes until you've ticked them all and confirmed.
 - A day that has a ticked-off task can't be taken off, since that task stays and its minutes are spent (rule 1).
   The message names it. A later day only has one if the clock has gone back.
 - The lists that end the review are the same lists, so they have the button too.

@@ -1,5 +1,7 @@
 # Reviews
 
+The three bugs below have since been fixed, and so have points 10 and 12. The owner chose to leave the other points.
+
 ## 2027-01-08, at ed99ae8
 
 One bug. Unless a case says otherwise, today is Monday, March 1, 2027, and every day has 60 minutes free.
