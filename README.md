@@ -74,7 +74,7 @@ tasks. Choosing one shows what it would move, and clears the boxes. You then con
 back or picking another day or verb. The keys are `m`, `t` and `b`.
 
 The task, and those that it pushes which can't wait, are placed as if the tasks that can wait weren't there.
-Those then fit around them, a day at a time:
+Those then fit around them, a day at a time, as in Who gets a day but with other turns:
 
 - **Who stays.** The ones that still fit their day, and aren't too early: the most often put off first, then
   the longest, then the first entered. None has its turn before a task that it waits on, and a delegated
@@ -262,8 +262,8 @@ the back of the queue, even behind those that wait on it.
   those that stay there or pick before it. It only loses its own day to those that stay, unless one that it waits
   on has come there or gone past (site/src/rules/sharing.tests, residents.tests and site/src/pushing.tests).
 - Among the tasks that wait on the moved one: which stay on a day, which gets first pick of the room, and
-  that one only takes another's minutes if that other waits on it (site/src/rules/crowding.tests).
-- In making room: who stays, who picks first, and that one which gives way displaces only what waits on it
+  that one is only pushed if something that it waits on has come to its day or gone past (site/src/rules/crowding.tests).
+- In making room: who stays, who picks first, and that one which gives way only pushes what waits on it
   (site/src/rules/giving_way.tests).
 - That every way that helps is offered, which day Make room picks, and when Do it today makes room
   (site/src/rules/ways_out.tests).
