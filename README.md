@@ -35,6 +35,7 @@ The page is written in Stet, whose pages are experimental. It has been tried onl
 6. Once a day is off, none of your own work is left on it, and no task is lost.
 7. Taking a day off changes no task's count of put-offs, and no other day's free time.
 8. A task that has to leave a day anyway keeps no other task off that day, and costs none its place there.
+   This has a limit when three or more tasks on a day are in each other's way (see Who gets a day).
 9. A task never gains a wait that you didn't ask for, and one that you type and save is never lost without a word.
    While **Waits on** holds text that isn't blank, the editor doesn't save, and asks you to pick a task or clear it.
 10. One press of a key decides at most one task, however long it's held.
