@@ -97,3 +97,16 @@ test "nor is it after a deferral" {
   ])
   expect dates(tab) == [2, 2, 3, 2, 3]
 }
+
+// This is the limit of rule 8, which the owner has accepted.
+test "among three in each other's way, one that leaves can tip which of the others stay" {
+  (paint_starts, wanted) = each((3, [3, 3, 4, 4, 4]), (4, [3, 4, 3, 4, 3]))
+  tab = press_tuesday_off([
+    job("Sand", 25, 2),
+    job("Form", 35, 2, deadline: 5),
+    job("Prime", 25, 3, waits_on: [0]),
+    job("Paint", 20, paint_starts, waits_on: [0]),
+    job("Rinse", 5, 3, waits_on: [0]),
+  ])
+  expect dates(tab) == wanted
+}

@@ -181,3 +181,36 @@ test "a task on today's list that's already done keeps its minutes, and an overd
   expect tab.texts(css(".day .load, .day .title")) == ["1h of 1h", "Mow"]
   expect tab.is_checked("Mow") and pages.saved_in(tab).task(1) is none
 }
+
+test "a planned task is offered the next day, and bringing it forward is no put-off" {
+  tab = open_with([job("Mow", 30, 3)])
+  tab.click("Review Mow")
+  expect tab.texts(css(".stepper p > *")) == ["Next day with room", "Thursday, Mar 4"]
+  tab.click("Later day")
+  expect tab.texts(css(".stepper p > *")) == ["Your choice of day", "Friday, Mar 5"]
+  tab.click("Earlier day")
+  expect tab.texts(css(".stepper p > *")) == ["Next day with room", "Thursday, Mar 4"]
+  for _ in 0..2 { tab.click("Earlier day") }
+  settle(tab, "Move to Tue, Mar 2")
+  expect pages.saved_in(tab).task(0) == job("Mow", 30, 2)
+}
+
+test "a task can't be done before what it waits on, which can be reviewed first" {
+  tab = open_with([job("Sand", 30, 3), job("Paint", 30, 3, waits_on: [0])])
+  tab.click("Review Paint")
+  tab.click("Do")
+  expect tab.is_visible("It can’t come before “Sand”, which it waits on.")
+  expect tab.is_disabled("Put it on today’s list")
+  tab.click("Review “Sand” first")
+  expect tab.texts(css("#headline")) == ["Sand"]
+}
+
+test "a task that fits no day can't be deferred or done, or be made longer than a day" {
+  tab = open_with([job("Attic", 70, 0)])
+  expect tab.is_visible("No day in the coming year has 1h 10m to spare.")
+  tab.click("Do")
+  expect tab.is_visible("There isn’t room for that on Mon, Mar 1.")
+  tab.click("Edit")
+  tab.type("Minutes it takes", "1441")
+  expect tab.is_visible("Give its length as 1 to 1440 minutes.") and tab.is_disabled("Save")
+}

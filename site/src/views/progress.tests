@@ -62,3 +62,25 @@ test "every kind of decision that the strip shows to a mouse is listed for the k
   tab.press_in("Decided so far", "enter")
   expect tab.texts(css(".decided li")) == tips and tips.size == Verdict.all.size
 }
+
+test "the page says what each decision, Undo and Redo did" {
+  tab = open_with([
+    job("Mow", 10, -3), job("Weed", 10, -2), job("Knit", 10, -1), job("Iron", 10, 0),
+  ])
+  tab.click("Do")
+  settle(tab, "Put it on today’s list")
+  expect tab.texts(css(".news")) == ["“Mow” is on today’s list."]
+  tab.click("Delegate")
+  tab.type("Who will do it?", "Sam")
+  settle(tab, "Hand it over")
+  expect tab.texts(css(".news")) == ["“Weed” is with Sam."]
+  tab.click("Drop")
+  settle(tab, "Drop it for good")
+  expect tab.texts(css(".news")) == ["“Knit” is dropped."]
+  tab.click("Undo")
+  expect tab.texts(css(".news, #headline")) == ["Undone.", "Knit"]
+  tab.click("Redo")
+  expect tab.texts(css(".news, #headline")) == ["Redone.", "Iron"]
+  tab.click("Day lists")
+  expect tab.is_visible("These will change, with 1 overdue task still to review.")
+}

@@ -81,3 +81,27 @@ test "clearing the example asks first if that would lose free time or an edit" {
   tab.click("Clear it")
   expect tab.is_visible("Paste your overdue tasks")
 }
+
+test "README's example runs as shown" {
+  tab = open_tab("/")
+  tab.click("Clear it and use my own tasks")
+  tab.type(
+    "One task on each line",
+    "Book the dentist 10m\nGet passport photos 30m\nthen Send the form 1h 15m",
+  )
+  tab.click("Add 3 tasks")
+  tab.click("Review 3 overdue")
+  expect tab.texts(css("#headline")) == ["Get passport photos"]
+  expect tab.texts(css(".pushes .title, .pushes .move, .pushes .delay"))
+    == ["Send the form", "Overdue → Wed, Mar 3", "still to review"]
+  settle(tab, "Defer to Tue, Mar 2")
+  expect tab.texts(css("#headline")) == ["Book the dentist"]
+  settle(tab, "Defer to Tue, Mar 2")
+  expect tab.texts(css("#headline")) == ["Send the form"]
+  settle(tab, "Defer to Wed, Mar 3")
+  expect tab.is_visible("Nothing is overdue")
+  expect tab.texts(css(".day h3")) == ["Today Mar 1", "Tomorrow Mar 2", "Wednesday Mar 3"]
+  expect tab.texts(css(".day .load")) == ["0m of 1h 30m", "40m of 1h 30m", "1h 15m of 1h 30m"]
+  expect tab.texts(css(".day .title"))
+    == ["Book the dentist", "Get passport photos", "Send the form"]
+}

@@ -293,3 +293,35 @@ test "room can be made among 200 tasks, even if they all have to move" {
   settle(tab, "Defer to Tue, Mar 2")
   expect dates(tab) == List.filled_by(199, at => at + 2) + [1]
 }
+
+test "a stuck task is warned of its deadline before any reason, and can be done today without one" {
+  tab = open_with([Task { ..job("Tax", 40, 0, deadline: 1), times_put_off: 3 }])
+  expect tab.is_visible("Deferring it to Tue, Mar 2 would miss a firm deadline.")
+  expect tab.texts(css(".ways button")) == ["Do it today"]
+  tab.click("Do it today")
+  expect tab.is_visible("Doing it today")
+  settle(tab, "Put it on today’s list")
+  expect dates(tab) == [1] and put_offs(tab) == [3]
+}
+
+test "a way that leaves two tasks late counts them, and needs both of their boxes" {
+  tab = open_with([
+    job("Tax", 40, 0, deadline: 1),
+    job("Send", 10, 0, waits_on: [0], deadline: 1),
+    job("Work", 60, 1, deadline: 1),
+    job("Shed", 40, 2),
+  ])
+  expect tab.texts(css(".missed h3, .missed p")) == [
+    "This misses 2 firm deadlines",
+    "“Tax” is due by Mon, Mar 1, and would be 2 days late.",
+    "“Send” is due by Mon, Mar 1, and would be 2 days late.",
+  ]
+  expect offers(tab) == ["Make room", "Tue, Mar 2. 2 other tasks move. 2 tasks are still late."]
+  tab.click("Make room")
+  expect tab.is_visible("Making room")
+  tab.click("Let “Tax” be late")
+  expect tab.is_disabled("Defer to Tue, Mar 2")
+  tab.click("Let “Send” be late")
+  settle(tab, "Defer to Tue, Mar 2")
+  expect dates(tab) == [2, 2, 1, 3]
+}
