@@ -1,8 +1,8 @@
 // What the review ends with: a list for each day.
 import ./agenda { Agenda }
+import ./chains { has_no_circle }
 import ./days { Day }
 import ./tasks { Id, Task }
-import ./chains { has_no_circle }
 
 // A day's tasks in an order that they can be done in, since a task has more followers than any
 // that waits on it.

@@ -1,10 +1,10 @@
 // Works out what moving one task would do to the others, and changes nothing.
 import ./agenda { Agenda, days_searched, minutes_given }
+import ./chains { has_no_circle, leads_to }
 import ./days { Day }
 import ./refusals { Refusal }
 import ./residents
 import ./tasks { Id, Task }
-import ./chains { has_no_circle, leads_to }
 
 part proofs/knock_on
 

@@ -2,6 +2,7 @@
 import json { Json }
 import unicode
 import ./agenda { Agenda }
+import ./chains
 import ./consent { Consent }
 import ./days { Day }
 import ./decisions { Decision, Verdict }
@@ -10,7 +11,6 @@ import ./making_room
 import ./plan { Plan }
 import ./refusals { Refusal }
 import ./tasks { Id, Minutes, Task }
-import ./chains
 
 pub data Entry { title: Text, minutes: Minutes, verdict: Verdict }
 

@@ -1,7 +1,7 @@
+import ./days
 import ./fixtures { chore, monday, reckoning_of }
 import ./giving_way { full_week }
 import ./model
-import ./days
 
 fn decisions_for(chores: [Task]) -> List<Decision>? {
   offered(reckoning_of(chores), 0).map(ways => ways.map(out => out.decision))

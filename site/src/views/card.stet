@@ -2,14 +2,14 @@
 import icons { Icon }
 import widgets/tabs
 import ../review { Verb }
+import ../rules/chains
 import ../rules/tasks { Id, Task }
 import ../session
 import ../words
-import ./parts { DeadlineBadge }
 import ./editor { Editor }
 import ./panels { DeferPanel, DelegatePanel, DoPanel, DropPanel }
+import ./parts { DeadlineBadge }
 import ./stuck { SplitButton }
-import ../rules/chains
 
 pub view Card(id: Id, task: Task) {
   var is_editing = false

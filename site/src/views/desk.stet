@@ -1,11 +1,11 @@
 // The review's screen.
 import ../review
+import ../session
 import ./calendar { Calendar }
 import ./card { Card }
 import ./lists { Lists }
 import ./progress { Progress, Summary }
 import ./starting { NoTasks }
-import ../session
 
 pub view Desk() {
   if review.current is some((id, task)) {

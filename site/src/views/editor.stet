@@ -4,13 +4,13 @@ import time { Date }
 import unicode
 import widgets/combobox
 import widgets/dialog
+import ../rules/chains
 import ../rules/consent { Consent }
 import ../rules/editing
 import ../rules/tasks { Id, Minutes, Task }
 import ../session
 import ../words
 import ./consequences { Consequences }
-import ../rules/chains
 
 pub fn blank_task() -> Task {
   Task { title: "", minutes: tasks.usual_minutes, day: session.today - 1 }

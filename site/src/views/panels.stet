@@ -1,6 +1,7 @@
 // What the card shows for each of the four verbs.
 import icons { Icon }
 import ../review
+import ../rules/chains
 import ../rules/days { Day, FreeMinutes }
 import ../rules/decisions
 import ../rules/tasks { Id, Task }
@@ -11,7 +12,6 @@ import ./free_time
 import ./parts { TakenBack }
 import ./stuck { SplitButton, StuckPanel }
 import ./ways { Ways, WaysWhileStuck }
-import ../rules/chains
 
 pub view DoPanel(id: Id, task: Task) {
   live room = session.agenda.room_for(id, session.today)

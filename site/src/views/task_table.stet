@@ -4,9 +4,9 @@ import icons { Icon }
 import locale
 import time { Date }
 import extra/data_table { DataTable, column }
+import ../review
 import ../rules/agenda { Agenda }
 import ../rules/tasks { Id, Task }
-import ../review
 import ../screens
 import ../session
 import ../words
