@@ -4,7 +4,7 @@ import ./rules/consent { Consent }
 import ./rules/days { Day }
 import ./rules/decisions { Decision }
 import ./rules/editing { Step }
-import ./rules/knock_on { Outlook }
+import ./rules/previews { Outlook }
 import ./rules/tasks { Id, Task }
 import ./rules/ways_out { Way, WayOut }
 import ./screens

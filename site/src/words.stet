@@ -5,7 +5,7 @@ import ./rules/agenda { Agenda }
 import ./rules/day_lists
 import ./rules/days { Day }
 import ./rules/decisions { Decision }
-import ./rules/knock_on { Preview }
+import ./rules/previews { Preview }
 import ./rules/refusals { Refusal }
 import ./rules/tasks { Id, Task }
 

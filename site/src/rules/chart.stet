@@ -2,7 +2,7 @@
 import ./agenda { Agenda }
 import ./day_lists
 import ./days { Day }
-import ./knock_on { Preview }
+import ./previews { Preview }
 import ./tasks { Id }
 
 const page_days = 28

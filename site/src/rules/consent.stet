@@ -1,5 +1,5 @@
 import ./days { Day }
-import ./knock_on { Outlook, Preview }
+import ./previews { Outlook, Preview }
 import ./tasks { Id }
 
 // The deadlines that the person has agreed to miss. Each is kept with the day that they were shown,

@@ -2,7 +2,9 @@
 import ./agenda { Agenda }
 import ./chains { has_no_circle, leads_to }
 import ./days { Day }
-import ./knock_on { Preview }
+import ./knock_on
+import ./previews { Preview }
+import ./pushes
 import ./refusals { Refusal }
 import ./tasks { Id }
 
@@ -19,7 +21,7 @@ pub fn preview(before: Agenda, day: Day) -> Preview {
 
   claim if succeeds { only_cleared(before, result.after, day) }
   claim if succeeds { delegated_stay(before, result.after) }
-  claim if succeeds { knock_on.pushes_are_least(before, result.after, none) }
+  claim if succeeds { pushes.pushes_are_least(before, result.after, none) }
 
   // Nothing moves unlisted, or is made late unnamed.
   claim if succeeds {
@@ -30,7 +32,7 @@ pub fn preview(before: Agenda, day: Day) -> Preview {
 
   claim if succeeds {
     every id, now in result.after.tasks {
-      result.late.has(id) == knock_on.is_made_late(before, id, now)
+      result.late.has(id) == previews.is_made_late(before, id, now)
     }
   }
 
@@ -49,11 +51,11 @@ pub fn preview(before: Agenda, day: Day) -> Preview {
   var settled = unpushed
   settled.tasks.retain((id, _) => not moving.has(id))
   prove every other: Day {
-    knock_on.given_on(settled, other) <= knock_on.given_on(before, other)
+    pushes.given_on(settled, other) <= pushes.given_on(before, other)
   }
 
   prove every _, task in settled.tasks { agenda.minutes_given(task, day) == 0 }
-  prove knock_on.given_on(settled, day) == 0
+  prove pushes.given_on(settled, day) == 0
 
   lifted = knock_on.by_urgency(before, moving)
   proof chains.old_waits_make_no_new_chain(before, unpushed)
@@ -61,7 +63,7 @@ pub fn preview(before: Agenda, day: Day) -> Preview {
   after = knock_on.put_all_back(unpushed, settled, lifted)
   prove only_cleared(before, after, day)
   proof delegated_ones_only_follow(before, after, day)
-  knock_on.compared(before, none, after)
+  previews.compared(before, none, after)
 }
 
 fn depending_on(agenda: Agenda, day: Day) -> List<Id> {

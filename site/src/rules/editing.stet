@@ -4,8 +4,10 @@ import ./agenda { Agenda }
 import ./consent { Consent }
 import ./day_off
 import ./days { Day, FreeMinutes }
-import ./knock_on { Outlook, moves_no_other, only_pushed }
+import ./knock_on { only_pushed }
 import ./plan { Plan, has_consent }
+import ./previews { Outlook }
+import ./pushes { moves_no_other }
 import ./reckoning { Reckoning }
 import ./refusals { Refusal }
 import ./tasks { Id, Minutes, Task }

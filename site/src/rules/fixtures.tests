@@ -2,8 +2,8 @@
 import ./agenda { Agenda }
 import ./consent { Consent }
 import ./days { Day, FreeTime }
-import ./knock_on { Outlook }
 import ./plan { Plan }
+import ./previews { Outlook }
 import ./reckoning { Reckoning }
 import ./tasks { Id, Minutes, Task }
 

@@ -2,18 +2,13 @@
 import ./agenda { Agenda, days_searched, minutes_given }
 import ./chains { has_no_circle, leads_to }
 import ./days { Day }
+import ./previews { Preview, is_made_late }
+import ./pushes { given_on, is_blocked, is_open_after, is_too_full, keeps_all, pushes_are_least }
 import ./refusals { Refusal }
 import ./residents
 import ./tasks { Id, Task }
 
 part proofs/knock_on
-
-// `pushed` has the other tasks that would move. `late` has those that would miss a firm deadline
-// because of the change, which may include the task itself. `giving_way` has those in `pushed` that
-// don't wait on the task, and is empty unless room is being made for it.
-pub data Preview { after: Agenda, pushed: List<Id>, late: List<Id>, giving_way: List<Id> = [] }
-
-pub type Outlook = possible(Preview) | refused(Refusal)
 
 pub fn preview(before: Agenda, id: Id, task: Task) -> Preview {
   proved require before.fits(), before.is_in_order(), has_no_circle(before)
@@ -40,35 +35,13 @@ pub fn preview(before: Agenda, id: Id, task: Task) -> Preview {
 
   claim if succeeds { pushes_are_least(before, result.after, id) }
   claim if keeps_its_place(before, id, task) {
-    if succeeds { moves_no_other(before, result.after, id) } else { not before.is_open(id) }
+    if succeeds { pushes.moves_no_other(before, result.after, id) } else { not before.is_open(id) }
   }
 
   claim if fails Refusal(why) { is_cause(before, id, task, why) }
   claim terminates
 
-  compared(before, id, settle(before, id, task))
-}
-
-// Lists what a change would move, apart from any task that it's about, and what it would make late.
-pub fn compared(before: Agenda, id: Id?, take after: Agenda) -> Preview {
-  proved require every other, _ in before.tasks { after.tasks.has(other) }
-  claim identical(result.after, old after)
-  claim every other, was in before.tasks {
-    result.pushed.has(other) == (other != id and result.after.tasks[other].day != was.day)
-  }
-
-  claim every other, now in result.after.tasks {
-    result.late.has(other) == is_made_late(before, other, now)
-  }
-
-  ids = after.tasks.keys().sorted_by(other => after.tasks[other].day)
-  Preview {
-    pushed: ids.filter(
-      other => other != id and before.tasks.get(other)?.day != after.tasks[other].day
-    ),
-    late: ids.filter(other => is_made_late(before, other, after.tasks[other])),
-    after,
-  }
+  previews.compared(before, id, settle(before, id, task))
 }
 
 // No other task is lost or added. Each is as it was, or else it waits on the moved task, and is
@@ -93,42 +66,6 @@ pub spec fn keeps_its_place(before: Agenda, id: Id, task: Task) -> Bool {
     and (task.status == was.status or (was.status == :to_do and task.status == :ticked))
     and (task.day, task.minutes, task.deadline) == (was.day, was.minutes, was.deadline)
     and task.waits_on == was.waits_on
-}
-
-pub spec fn moves_no_other(before: Agenda, after: Agenda, id: Id) -> Bool {
-  every other: Id {
-    other == id or after.tasks.get(other) == before.tasks.get(other)
-  }
-}
-
-// No task is pushed further than it has to be. Once all the pushes are made, its own day and each
-// that it skips is before something that it waits on, or hasn't room for it.
-pub spec fn pushes_are_least(before: Agenda, after: Agenda, id: Id?) -> Bool {
-  every other, was in before.tasks {
-    every day: Day {
-      if other != id and after.tasks.get(other) is some(now) and was.day <= day < now.day {
-        is_blocked(after, was, day) or is_too_full(after, was, day)
-      }
-    }
-  }
-}
-
-pub spec fn is_too_full(agenda: Agenda, task: Task, day: Day) -> Bool {
-  day >= agenda.today
-    and task.status is not :delegated(_)
-    and given_on(agenda, day) + task.minutes > agenda.free.on(day)
-}
-
-pub spec fn given_on(agenda: Agenda, day: Day) -> Int {
-  agenda.tasks.values().sum(task => minutes_given(task, day))
-}
-
-pub spec fn is_blocked(agenda: Agenda, task: Task, day: Day) -> Bool {
-  any id in task.waits_on { is_open_after(agenda, id, day) }
-}
-
-spec fn is_open_after(agenda: Agenda, id: Id, day: Day) -> Bool {
-  agenda.tasks.get(id) is some(task) and task.status != :ticked and task.day > day
 }
 
 // A move is only refused for one of these four reasons, and the one that's given is true.
@@ -197,12 +134,6 @@ spec fn awaits_lifted(before: Agenda, midway: Agenda, task: Task) -> Bool {
   any id in task.waits_on { is_lifted(before, midway, id) }
 }
 
-// A task that was already late needs naming again only if it moves.
-pub fn is_made_late(before: Agenda, id: Id, now: Task) -> Bool {
-  was_as_late = before.tasks.get(id) is some(was) and was.is_past_deadline() and was.day == now.day
-  now.is_past_deadline() and not was_as_late
-}
-
 // Puts the task on its day. If that breaks a rule, its followers are lifted out of the plan, and
 // put back.
 fn settle(before: Agenda, id: Id, task: Task) -> Agenda {
@@ -218,7 +149,7 @@ fn settle(before: Agenda, id: Id, task: Task) -> Agenda {
 
   claim if succeeds { pushes_are_least(before, result, id) }
   claim if keeps_its_place(before, id, task) {
-    if succeeds { moves_no_other(before, result, id) } else { not before.is_open(id) }
+    if succeeds { pushes.moves_no_other(before, result, id) } else { not before.is_open(id) }
   }
 
   claim if fails Refusal(why) { is_cause(before, id, task, why) }
@@ -289,10 +220,6 @@ pub fn put_all_back(unpushed: Agenda, take settled: Agenda, take lifted: Map<Id,
   after = in_order_of(unpushed, settled)
   proof pushes_make_no_circle(unpushed, after)
   after
-}
-
-pub spec fn keeps_all(part: Agenda, whole: Agenda) -> Bool {
-  every id, task in part.tasks { whole.tasks.get(id) == task }
 }
 
 // The agenda with the task on its day, before anything is pushed.

@@ -2,7 +2,9 @@
 import ./agenda { Agenda }
 import ./chains { has_no_circle, leads_to }
 import ./days { Day }
-import ./knock_on { Preview }
+import ./knock_on
+import ./previews { Preview }
+import ./pushes
 import ./refusals { Refusal }
 import ./tasks { Id, Task }
 
@@ -28,12 +30,12 @@ pub fn preview(before: Agenda, id: Id, task: Task) -> Preview {
     result.after.tasks.get(id) == task and only_gave_way(before, result.after, id)
   }
 
-  claim if succeeds { knock_on.pushes_are_least(before, result.after, id) }
+  claim if succeeds { pushes.pushes_are_least(before, result.after, id) }
 
   // Those that can't wait go just where they would if the others weren't in the plan.
   claim if succeeds {
     knock_on.preview(firm_part(before, id, task), id, task) returns alone
-      and knock_on.keeps_all(alone.after, result.after)
+      and pushes.keeps_all(alone.after, result.after)
   }
 
   // Nothing moves unlisted, or is made late unnamed.
@@ -45,7 +47,7 @@ pub fn preview(before: Agenda, id: Id, task: Task) -> Preview {
 
   claim if succeeds {
     every other, now in result.after.tasks {
-      result.late.has(other) == knock_on.is_made_late(before, other, now)
+      result.late.has(other) == previews.is_made_late(before, other, now)
     }
   }
 
@@ -73,7 +75,7 @@ pub fn preview(before: Agenda, id: Id, task: Task) -> Preview {
   after = knock_on.put_all_back(unpushed, settled, lifted)
   proof giving_way_ends(before, id, task, firm, settled, after)
 
-  var shown = knock_on.compared(before, id, after)
+  var shown = previews.compared(before, id, after)
   shown.giving_way = shown.pushed.filter(other => not chain.has(other))
   shown
 }
@@ -90,8 +92,8 @@ pub spec fn only_gave_way(before: Agenda, after: Agenda, id: Id) -> Bool {
             and now == was.pushed_to(now.day, before.today)
             and was.status != :ticked
             and (can_wait(before, other) or leads_to(before, id, other))
-            and (knock_on.is_blocked(after, was, was.day)
-              or knock_on.is_too_full(after, was, was.day)))))
+            and (pushes.is_blocked(after, was, was.day)
+              or pushes.is_too_full(after, was, was.day)))))
   }
 }
 
@@ -112,9 +114,7 @@ pub spec fn is_cause(before: Agenda, id: Id, task: Task, why: Refusal) -> Bool {
 // and all that it waits on.
 pub fn firm_part(agenda: Agenda, id: Id, task: Task) -> Agenda {
   claim is_firm_part(agenda, id, task, result)
-  claim every day: Day {
-    knock_on.given_on(result, day) <= knock_on.given_on(agenda, day)
-  }
+  claim every day: Day { pushes.given_on(result, day) <= pushes.given_on(agenda, day) }
 
   pressing = agenda.tasks.keys()
     .filter(other => agenda.tasks[other].deadline is not none or agenda.tasks[other].is_promised)

@@ -6,6 +6,8 @@ import ./day_off
 import ./days { Day, FreeTime }
 import ./knock_on
 import ./making_room
+import ./previews
+import ./pushes
 import ./refusals { Refusal }
 import ./tasks { Id, Task }
 
@@ -47,7 +49,7 @@ pub fn Plan.put(edit self, id: Id, task: Task, agreed: Consent = Consent()) {
   claim has_consent(old @agenda, @agenda, agreed)
   claim if knock_on.keeps_its_place(old @agenda, id, task) {
     if succeeds {
-      knock_on.moves_no_other(old @agenda, @agenda, id)
+      pushes.moves_no_other(old @agenda, @agenda, id)
     } else {
       not (old @agenda).is_open(id)
     }
@@ -105,10 +107,10 @@ pub spec fn has_consent(before: Agenda, after: Agenda, agreed: Consent) -> Bool 
 }
 
 // The prover can find this unaided, but only by a long search.
-proof fn boxes_give_consent(before: Agenda, shown: knock_on.Preview, agreed: Consent) {
+proof fn boxes_give_consent(before: Agenda, shown: previews.Preview, agreed: Consent) {
   require agreed.covers(shown)
   require every id, now in shown.after.tasks {
-    shown.late.has(id) == knock_on.is_made_late(before, id, now)
+    shown.late.has(id) == previews.is_made_late(before, id, now)
   }
 
   claim has_consent(before, shown.after, agreed)

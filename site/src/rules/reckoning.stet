@@ -6,9 +6,11 @@ import ./chains
 import ./consent { Consent }
 import ./days { Day }
 import ./decisions { Decision, Verdict }
-import ./knock_on { Outlook, Preview }
+import ./knock_on
 import ./making_room
 import ./plan { Plan }
+import ./previews { Outlook, Preview }
+import ./pushes
 import ./refusals { Refusal }
 import ./tasks { Id, Minutes, Task }
 
@@ -146,7 +148,7 @@ pub fn Reckoning.decide(edit self, id: Id, decision: Decision, agreed: Consent =
 
   // The page shows no preview of that, so it can't touch another task.
   claim if decision == :finish {
-    knock_on.moves_no_other((old self).plan.agenda, @plan.agenda, id)
+    pushes.moves_no_other((old self).plan.agenda, @plan.agenda, id)
   }
 
   // It's still the same task, so room and order aren't won by shortening it or forgetting a wait.

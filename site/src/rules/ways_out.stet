@@ -2,8 +2,8 @@
 import ./agenda { Agenda }
 import ./decisions { Decision }
 import ./editing
-import ./knock_on { Preview }
 import ./making_room
+import ./previews { Preview }
 import ./reckoning { Reckoning }
 import ./tasks { Id, Task }
 

@@ -4,7 +4,7 @@ import ../review
 import ../rules/agenda { Agenda }
 import ../rules/chart { Arrow, Row }
 import ../rules/days { Day }
-import ../rules/knock_on { Preview }
+import ../rules/previews { Preview }
 import ../rules/tasks { Id }
 import ../session
 import ../words

@@ -1,7 +1,7 @@
 // What a change would do to other tasks, shown before it's made.
 import icons { Icon }
 import ../rules/consent { Consent }
-import ../rules/knock_on { Outlook, Preview }
+import ../rules/previews { Outlook, Preview }
 import ../session
 import ../words
 

@@ -6,7 +6,7 @@ import ../rules/consent { Consent }
 import ../rules/day_lists
 import ../rules/days { Day }
 import ../rules/editing
-import ../rules/knock_on { Outlook }
+import ../rules/previews { Outlook }
 import ../session
 import ../words
 import ./consequences { Consequences }

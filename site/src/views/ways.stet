@@ -1,6 +1,6 @@
 // The ways out that the warning of a missed deadline offers.
 import ../review
-import ../rules/knock_on { Preview }
+import ../rules/previews { Preview }
 import ../rules/tasks { Id }
 import ../session
 import ../words

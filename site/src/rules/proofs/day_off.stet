@@ -4,6 +4,6 @@ part of day_off
 proof fn delegated_ones_only_follow(before: Agenda, after: Agenda, day: Day) {
   require before.is_in_order(),
     only_cleared(before, after, day),
-    knock_on.pushes_are_least(before, after, none)
+    pushes.pushes_are_least(before, after, none)
   claim delegated_stay(before, after)
 }

@@ -28,7 +28,7 @@ proof fn giving_way_ends(
   require is_firm_part(before, id, task, firm), knock_on.only_pushed(firm, settled, id)
   require knock_on.has_settled(before.with_task(id, task), after),
     after.tasks.get(id) == task,
-    knock_on.keeps_all(settled, after)
+    pushes.keeps_all(settled, after)
   require every other, _ in before.tasks { after.tasks.has(other) }
   claim only_gave_way(before, after, id)
 
