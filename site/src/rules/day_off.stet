@@ -2,16 +2,16 @@
 import ./agenda { Agenda }
 import ./chains { has_no_circle, leads_to }
 import ./days { Day }
-import ./knock_on
 import ./previews { Preview }
 import ./pushes
 import ./refusals { Refusal }
+import ./sharing
 import ./tasks { Id }
 
 part proofs/day_off
 
 // The person's own tasks on that day are lifted out with their followers, and put back like any
-// that are pushed.
+// that are pushed (see sharing.stet).
 pub fn preview(before: Agenda, day: Day) -> Preview {
   proved require before.fits(), before.is_in_order(), has_no_circle(before)
   claim if succeeds { day > before.today and is_off(before, result.after, day) }
@@ -57,10 +57,10 @@ pub fn preview(before: Agenda, day: Day) -> Preview {
   prove every _, task in settled.tasks { agenda.minutes_given(task, day) == 0 }
   prove pushes.given_on(settled, day) == 0
 
-  lifted = knock_on.by_urgency(before, moving)
+  lifted = sharing.by_urgency(before, moving)
   proof chains.old_waits_make_no_new_chain(before, unpushed)
-  proof knock_on.lifting_many_begins(unpushed, settled, lifted)
-  after = knock_on.put_all_back(unpushed, settled, lifted)
+  proof sharing.lifting_many_begins(unpushed, settled, lifted)
+  after = sharing.put_all_back(unpushed, settled, lifted)
   prove only_cleared(before, after, day)
   proof delegated_ones_only_follow(before, after, day)
   previews.compared(before, none, after)
@@ -139,7 +139,7 @@ pub spec fn is_cause(before: Agenda, day: Day, why: Refusal) -> Bool {
     :ticked_off(id) =>
       before.tasks.get(id) is some(task) and task.day == day and task.status == :ticked
     :nowhere_to_go(id) => depends_on(before, day, id)
-      and any midway: Agenda { knock_on.is_stranded(without_time(before, day), midway, id) }
+      and any midway: Agenda { sharing.is_stranded(without_time(before, day), midway, id) }
     else => false
   }
 }

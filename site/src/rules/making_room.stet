@@ -1,4 +1,5 @@
 // Works out what moving one task would do if those that can wait gave way, and changes nothing.
+// The move is made without them, and they're then put back around it (see sharing.stet).
 import ./agenda { Agenda }
 import ./chains { has_no_circle, leads_to }
 import ./days { Day }
@@ -6,6 +7,7 @@ import ./knock_on
 import ./previews { Preview }
 import ./pushes
 import ./refusals { Refusal }
+import ./sharing
 import ./tasks { Id, Task }
 
 part proofs/making_room
@@ -68,11 +70,11 @@ pub fn preview(before: Agenda, id: Id, task: Task) -> Preview {
   settled = knock_on.preview(firm, id, task).after
   lifted = in_turn(before, before.tasks.keys().filter(other => not firm.tasks.has(other)))
   proof firm_part_stands_alone(before, id, task, firm)
-  proof knock_on.lifting_resumes(before, id, task, firm, settled, lifted)
+  proof lifting_resumes(before, id, task, firm, settled, lifted)
 
   unpushed = before.with_task(id, task)
   proof chains.new_waits_make_no_circle(before, unpushed, id, chain)
-  after = knock_on.put_all_back(unpushed, settled, lifted)
+  after = sharing.put_all_back(unpushed, settled, lifted)
   proof giving_way_ends(before, id, task, firm, settled, after)
 
   var shown = previews.compared(before, id, after)
@@ -103,7 +105,7 @@ pub spec fn is_cause(before: Agenda, id: Id, task: Task, why: Refusal) -> Bool {
   knock_on.is_cause(firm_part(before, id, task), id, task, why) or match why {
     :waits_on_itself => knock_on.is_cause(before, id, task, why)
     :nowhere_to_go(other) => before.with_task(id, task) returns _ and any midway: Agenda {
-      knock_on.is_stranded(before.with_task(id, task), midway, other)
+      sharing.is_stranded(before.with_task(id, task), midway, other)
         and midway.tasks.get(id) == task
     }
     else => false

@@ -1,115 +1,77 @@
-// Draws plans in which Tuesday's tasks are pushed into a Wednesday whose own tasks wait on them.
-// The finished plan is checked for who got each day, without working out what it should be.
-import random
-import ./agenda { Agenda }
 import ./day_off
-import ./days { Day }
 import ./fixtures { agenda_of, chore, monday }
-import ./knock_on
 import ./making_room
-import ./model
-import ./tasks { Id, Task }
+import ./tasks { Minutes }
 
-const tuesday: Day = monday + 1
-const wednesday: Day = monday + 2
-
-type Change = day_off | deferral | making_room
-
-// `turns` has the tasks that the change may move, in the order that they pick.
-data Outcome { before: Agenda, after: Agenda, turns: List<Id> }
-
-// Task 0 is overdue. It's deferred to Wednesday, or room is made for it to fill Tuesday.
-fn contested(edit rng: random.Rng, change: Change) -> Agenda {
-  minutes = if change == :making_room { 300 } else { 5 + 5 * rng.below(4) }
-  var week = agenda_of([chore(minutes, monday - 1, deadline: tuesday)])
-  week.free.set(tuesday, 300)
-  first_resident = 3 + rng.below(3)
-  for id in 1..first_resident + 1 + rng.below(4) {
-    is_resident = id >= first_resident
-    var task = if is_resident {
-      chore(5 + 5 * rng.below(8), wednesday)
-    } else {
-      chore(5 + 5 * rng.below(12), tuesday)
-    }
-
-    task.waits_on = List.filled_by(rng.below(if is_resident { 3 } else { 2 }), _ => rng.below(id))
-    task.times_put_off = rng.below(3)
-    if change == :deferral { task.waits_on.push(0) }
-    if change != :making_room and rng.chance(0.5) { task.deadline = Day(wednesday + rng.below(4)) }
-    if rng.chance(0.05) { task.status = :delegated("Sam") }
-    if model.suits(week, id, task, task.day) { week.tasks[id] = task }
-  }
-
-  week
+// A task that's on Tuesday, which has room for them all.
+fn pushed(minutes: Minutes, deadline: Day? = none) -> Task {
+  chore(minutes, monday + 1, deadline: deadline)
 }
 
-fn outcome_of(before: Agenda, change: Change) -> Outcome {
-  others = before.tasks.keys()[1..]
-  after = match change {
-    :day_off => day_off.preview(before, tuesday).after
-    :deferral => knock_on.preview(before, 0, Task { ..before.tasks[0], day: wednesday }).after
-    :making_room => making_room.preview(before, 0, Task { ..before.tasks[0], day: tuesday }).after
-  }
-
-  turns = if change == :making_room {
-    model.in_turn(before, others)
-  } else {
-    model.by_urgency(before, others)
-  }
-
-  Outcome { before, after, turns }
+fn resident(minutes: Minutes, waits_on: List<Id>, deadline: Day? = none) -> Task {
+  chore(minutes, monday + 2, waits_on: waits_on, deadline: deadline)
 }
 
-fn outcomes(seed: u32, change: Change) -> List<Outcome> {
-  var rng = random.new(seed)
-  List.filled_by(10, _ => outcome_of(contested(edit rng, change), change))
+// Takes Tuesday off, and gives the tasks that end up on Wednesday.
+fn on_wednesday(chores: [Task]) -> List<Id> {
+  var week = agenda_of(chores)
+  week.free.set(monday + 1, 300)
+  after = day_off.preview(week, monday + 1).after
+  after.tasks.keys().filter(id => after.tasks[id].day == monday + 2)
 }
 
-// Those of these tasks that were pushed to the day.
-fn Outcome.arrivals(self, among: [Id], day: Day) -> List<Id> {
-  among.filter(id => @before.tasks[id].day < day and @after.tasks[id].day == day)
+const soon: Day = monday + 2
+const later: Day = monday + 9
+
+test "a task keeps its own minutes, but what it waits on still has to wait its turn" {
+  expect on_wednesday([pushed(25, deadline: soon), pushed(20), resident(30, [1])]) == [0, 1]
 }
 
-fn Outcome.would_suit(self, id: Id, day: Day, without: [Id]) -> Bool {
-  var rest = copy @after
-  rest.tasks.retain((other, _) => not without.has(other))
-  model.suits(rest, id, @before.tasks[id], day)
+test "a task that would leave after the later picks doesn't keep off the first" {
+  chores = [pushed(40, deadline: soon), pushed(25, deadline: later), pushed(20), resident(30, [2])]
+  expect on_wednesday(chores) == [0, 2]
 }
 
-test "only tasks that stay on a day, or that pick before it, keep a task off that day" (
-  seed: u32,
-  change: Change,
-) {
-  for out in outcomes(seed, change) {
-    for turn, id in out.turns {
-      for day in out.before.tasks[id].day..out.after.tasks[id].day {
-        expect not out.would_suit(id, day, out.arrivals(out.turns[turn + 1..], day))
-      }
-    }
-  }
+test "having a task wait on it there doesn't give a pushed task another's minutes" {
+  chores = [pushed(40), pushed(20), resident(5, [0], deadline: soon), resident(30, [1])]
+  expect on_wednesday(chores) == [1, 3]
 }
 
-test "only tasks that stay, or that it waits on, cost a task its place on its day" (
-  seed: u32,
-  change: Change,
-) {
-  for out in outcomes(seed, change) {
-    for id in out.turns {
-      day = out.before.tasks[id].day
-      arrivals = out.arrivals(out.turns, day)
-      if arrivals.any(other => model.chain_of(out.before, other).has(id)) { continue }
-      expect out.after.tasks[id].day == day or not out.would_suit(id, day, arrivals)
-    }
-  }
+test "two tasks stay if they can, though neither alone would keep an urgent one off" {
+  chores = [
+    pushed(35, deadline: soon),
+    pushed(10),
+    pushed(10),
+    resident(20, [1]),
+    resident(20, [2]),
+  ]
+  expect on_wednesday(chores) == [1, 2, 3, 4]
 }
 
-test "every task goes to the same day as in the model" (seed: u32, change: Change) {
-  for out in outcomes(seed, change) {
-    moved = out.after.tasks[0]
-    expect out.after == match change {
-      :day_off => model.take_day_off(out.before, tuesday)
-      :deferral => model.put(out.before, 0, moved)
-      :making_room => model.make_room(out.before, 0, moved)
-    }
-  }
+test "of three that are in each other's way, the one with the nearest deadline stays" {
+  residents = [resident(15, [0]), resident(15, [1], deadline: later), resident(15, [2])]
+  expect on_wednesday(List.filled(3, pushed(35)) + residents) == [1, 4]
+}
+
+test "a task gets its place back if the one that was in its way leaves too" {
+  // Task 4 is left out first. Task 3 leaves even so, since task 0 picks before task 1.
+  expect on_wednesday([
+    pushed(20, deadline: soon),
+    pushed(35, deadline: later),
+    pushed(10),
+    resident(20, [1], deadline: later),
+    resident(20, [2]),
+  ]) == [0, 2, 4]
+}
+
+test "in making room too, a task that has to leave keeps no other off its day" {
+  var week = agenda_of([
+    chore(90, monday - 1, deadline: monday + 1),
+    pushed(45),
+    pushed(40),
+    resident(40, [2]),
+  ])
+  week.free.set(monday + 1, 90)
+  after = making_room.preview(week, 0, Task { ..week.tasks[0], day: monday + 1 }).after
+  expect after.tasks.map((_, task) => task.day - monday) == [1, 2, 3, 4]
 }

@@ -1,85 +1,5 @@
-// What stays true from one day to the next in `put_all_back`.
+// Why a moved task's followers can be lifted out, and put back afterward.
 part of knock_on
-
-// The days before `reached` have been shared out, and none of them suited a task that's still
-// lifted.
-spec fn is_midway(before: Agenda, settled: Agenda, lifted: Map<Id, Task>, reached: Int) -> Bool {
-  has_settled(before, settled)
-    and every other: Id { lifted.has(other) == is_lifted(before, settled, other) }
-    and every other, was in lifted { before.tasks.get(other) == was }
-    and every _, now in settled.tasks { now.status == :ticked or not awaits_any(now, lifted) }
-    and every _, was in lifted {
-      every day: Day {
-        if was.day <= day < reached { is_passed_over(settled, lifted, was, day) }
-      }
-    }
-}
-
-spec fn is_passed_over(settled: Agenda, lifted: Map<Id, Task>, task: Task, day: Day) -> Bool {
-  awaits_any(task, lifted) or is_blocked(settled, task, day) or is_too_full(settled, task, day)
-}
-
-// Some lifted tasks have gone back on `day`, each after all that it waits on.
-spec fn is_filling(
-  start: Agenda,
-  were_lifted: Map<Id, Task>,
-  settled: Agenda,
-  lifted: Map<Id, Task>,
-  day: Day,
-) -> Bool {
-  settled.has_calendar_of(start)
-    and settled.fits()
-    and frees_nothing(start, settled)
-    and every id: Id {
-      if were_lifted.get(id) is some(was) and not lifted.has(id) {
-        was.day <= day
-          and settled.tasks.get(id) == on_day(was, day, start.today)
-          and not awaits_any(was, lifted)
-          and not is_blocked(start, was, day)
-      } else {
-        lifted.get(id) == were_lifted.get(id) and settled.tasks.get(id) == start.tasks.get(id)
-      }
-    }
-}
-
-spec fn frees_nothing(start: Agenda, settled: Agenda) -> Bool {
-  every day: Day { given_on(settled, day) >= given_on(start, day) }
-}
-
-proof fn filling_moves_on(
-  before: Agenda,
-  start: Agenda,
-  were_lifted: Map<Id, Task>,
-  settled: Agenda,
-  lifted: Map<Id, Task>,
-  day: Day,
-) {
-  require is_midway(before, start, were_lifted, day)
-  require is_filling(start, were_lifted, settled, lifted, day)
-  require every _, was in lifted { was.day > day or is_passed_over(settled, lifted, was, day) }
-  claim is_midway(before, settled, lifted, day + 1)
-
-  prove every _, was in before.tasks {
-    every skipped: Day {
-      if is_blocked(start, was, skipped) { is_blocked(settled, was, skipped) }
-    }
-  }
-
-  prove every _, was in before.tasks {
-    every skipped: Day {
-      if is_too_full(start, was, skipped) { is_too_full(settled, was, skipped) }
-    }
-  }
-
-  prove every _, was in were_lifted {
-    every skipped: Day {
-      if was.day <= skipped < day { is_passed_over(settled, lifted, was, skipped) }
-    }
-  }
-
-  prove settled.is_in_order()
-  prove pushes_are_least(before, settled, none)
-}
 
 proof fn lifting_begins(
   before: Agenda,
@@ -91,7 +11,7 @@ proof fn lifting_begins(
   require before.is_in_order(), has_no_circle(before), not before.is_too_early(task)
   require every awaited in task.waits_on { not leads_to(before, id, awaited) }
   require is_cleared_for(before, id, task, settled), are_followers(before, id, lifted)
-  claim is_midway(before.with_task(id, task), settled, lifted, Int.min_value())
+  claim sharing.is_midway(before.with_task(id, task), settled, lifted, Int.min_value())
 
   prove every other, was in lifted { was.status != :ticked } by {
     chains.chains_run_one_way(before, id, other)
@@ -112,57 +32,6 @@ proof fn lifting_begins(
       }
     }
   }
-}
-
-// `firm` leaves out only open tasks, and none that the task or the rest of it waits on.
-pub spec fn stands_alone(before: Agenda, id: Id, task: Task, firm: Agenda) -> Bool {
-  firm.has_calendar_of(before)
-    and not is_lifted(before, firm, id)
-    and not awaits_lifted(before, firm, task)
-    and every other, was in before.tasks { firm.tasks.has(other) or was.status != :ticked }
-    and every other, kept in firm.tasks {
-      before.tasks.get(other) == kept
-        and (kept.status == :ticked or not awaits_lifted(before, firm, kept))
-    }
-}
-
-// Once the move has been made in such a part, the tasks that it left out are ready to be put back.
-pub proof fn lifting_resumes(
-  before: Agenda,
-  id: Id,
-  task: Task,
-  firm: Agenda,
-  settled: Agenda,
-  lifted: Map<Id, Task>,
-) {
-  require stands_alone(before, id, task, firm)
-  require every other: Id { lifted.has(other) == is_lifted(before, firm, other) }
-  require every other, was in lifted { before.tasks.get(other) == was }
-  require settled.has_calendar_of(firm), settled.fits(), settled.is_in_order()
-  require settled.tasks.get(id) == task,
-    only_pushed(firm, settled, id),
-    pushes_are_least(firm, settled, id)
-  claim is_midway(before.with_task(id, task), settled, lifted, Int.min_value())
-
-  prove every other: Id {
-    settled.tasks.has(other) == (other == id or firm.tasks.has(other))
-  }
-}
-
-// Any open tasks can be lifted out together, if all that waits on them is lifted too.
-pub proof fn lifting_many_begins(unpushed: Agenda, settled: Agenda, lifted: Map<Id, Task>) {
-  require unpushed.is_in_order(), settled.has_calendar_of(unpushed), settled.fits()
-  require every id, was in lifted { unpushed.tasks.get(id) == was and was.status != :ticked }
-  require every id: Id {
-    if lifted.has(id) {
-      not settled.tasks.has(id)
-    } else {
-      settled.tasks.get(id) == unpushed.tasks.get(id)
-    }
-  }
-
-  require every _, kept in settled.tasks { kept.status == :ticked or not awaits_any(kept, lifted) }
-  claim is_midway(unpushed, settled, lifted, Int.min_value())
 }
 
 spec fn is_cleared_for(before: Agenda, id: Id, task: Task, settled: Agenda) -> Bool {
@@ -190,49 +59,6 @@ spec fn are_followers(agenda: Agenda, id: Id, lifted: Map<Id, Task>) -> Bool {
   }
 }
 
-proof fn a_year_strands(
-  before: Agenda,
-  settled: Agenda,
-  lifted: Map<Id, Task>,
-  reached: Int,
-  next: Id,
-) {
-  require is_midway(before, settled, lifted, reached)
-  require lifted.has(next), not awaits_any(lifted[next], lifted)
-
-  spec was = lifted[next]
-  spec ready = settled.ready_from(was, was.day)
-
-  require reached >= ready
-
-  claim if Day.of(reached) is none or reached >= ready + 365 { is_stranded(before, settled, next) }
-
-  prove every day: Day {
-    if ready <= day { not is_blocked(settled, was, day) }
-  }
-}
-
-proof fn none_is_left(before: Agenda, settled: Agenda, lifted: Map<Id, Task>, reached: Int) {
-  require has_no_circle(before), is_midway(before, settled, lifted, reached)
-  require every _, was in lifted { awaits_any(was, lifted) }
-  claim every other: Id { settled.tasks.has(other) == before.tasks.has(other) }
-
-  prove every other, was in lifted {
-    any awaited in was.waits_on {
-      lifted.keys().has(awaited) and chains.waits(before, other, awaited)
-    }
-  }
-
-  chains.one_waits_on_no_other(before, lifted.keys())
-}
-
-proof fn pushes_make_no_circle(before: Agenda, after: Agenda) {
-  require has_no_circle(before), has_settled(before, after)
-  claim has_no_circle(after)
-
-  chains.old_waits_make_no_new_chain(before, after)
-}
-
 // Only the task's followers were lifted, so only they can have been pushed.
 proof fn pushing_ends(
   before: Agenda,
@@ -248,11 +74,7 @@ proof fn pushing_ends(
   }
 
   require is_cleared_for(before, id, task, settled), keeps_all(settled, after)
-  require has_settled(unpushed, after), every other, _ in unpushed.tasks { after.tasks.has(other) }
+  require sharing.has_settled(unpushed, after),
+    every other, _ in unpushed.tasks { after.tasks.has(other) }
   claim pushes_are_least(before, after, id) and only_pushed(before, after, id)
-}
-
-spec fn has_tasks_of(agenda: Agenda, other: Agenda) -> Bool {
-  every id: Id { agenda.tasks.get(id) == other.tasks.get(id) }
-    and every day: Day { given_on(agenda, day) == given_on(other, day) }
 }
