@@ -1,4 +1,6 @@
+import ./drawn { crowded }
 import ./fixtures { chore, monday, reckoning_of }
+import ./model
 
 fn steps_of(lengths: [Minutes]) -> List<Step> {
   lengths.map(minutes => Step { title: "Step", minutes })
@@ -80,4 +82,16 @@ test "ticking, dropping, finishing and a first handing over never need a reason"
   review.decide(2, :finish)
   review.decide(3, :delegate("Sam", monday + 5))
   expect review.queue() == [] and review.task(3)?.times_put_off == 9
+}
+
+test "a tick, or taking one back, is refused just if it would move a task or break a rule" (
+  seed: u32,
+) {
+  plan = crowded(seed)
+  for id, task in plan.agenda.tasks {
+    var review = Reckoning { plan }
+    wanted = model.tick(plan.agenda, id, task.is_open())
+    tick(edit review, id, task.is_open()) catch _ { expect wanted is none }
+    expect review.plan.agenda == (wanted else plan.agenda)
+  }
 }

@@ -1,54 +1,12 @@
 // Draws full weeks in which most tasks can wait, and makes room for the overdue one on nearby days.
-import random
 import ./agenda { Agenda }
 import ./days { Day }
-import ./fixtures { chore, monday, plan_of }
+import ./drawn { full_week }
+import ./fixtures { monday }
 import ./making_room
 import ./model
 import ./plan { Plan }
-import ./tasks { Id, Status, Task }
-
-// Task 0 is overdue and has a deadline, as do the two that wait on it, so room is taken on several
-// days at once.
-pub fn full_week(seed: u32) -> Plan {
-  var rng = random.new(seed)
-  var plan = plan_of(
-    List.filled_by(
-      3,
-      id => chore(
-        10 + 5 * rng.below(8),
-        monday - 1,
-        waits_on: List.filled_by(min(id, 1), _ => rng.below(id)),
-        deadline: Day(monday + rng.below(5)),
-      ),
-    )
-  )
-
-  for _ in 0..30 {
-    var week = plan.agenda
-    id = week.tasks.size
-    day = Day(monday - 1 + rng.below(6))
-    status: Status = match rng.below(15) {
-      0 => :ticked
-      1 => :delegated("Sam")
-      else => :to_do
-    }
-
-    week.tasks[id] = Task {
-      ..chore(5 + 5 * rng.below(7), day),
-      waits_on: List.filled_by(rng.below(3), _ => rng.below(id)),
-      deadline: if rng.chance(0.05) { some(Day(monday + rng.below(6))) } else { none },
-      status,
-      missed_day: if day > monday and rng.chance(0.1) { some(Day(monday - 2)) } else { none },
-      times_put_off: rng.below(3),
-      is_promised: day == monday and status == :to_do and rng.chance(0.2),
-    }
-
-    plan = Plan.checked(week) else continue
-  }
-
-  plan
-}
+import ./tasks { Id, Task }
 
 fn made_room(week: Agenda, day: Day) -> Agenda? {
   shown = making_room.preview(week, 0, Task { ..week.tasks[0], day }) catch _ { return none }

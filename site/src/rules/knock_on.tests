@@ -21,17 +21,6 @@ test "a push runs down a chain, round a full day, and stops where there's slack"
   expect shown.after.tasks.map((_, task) => task.day - monday) == [2, 4, 4, 9, 3]
 }
 
-test "a task with a deadline behind it is pushed first" {
-  plan = plan_of([
-    chore(20, monday - 1),
-    chore(30, monday, waits_on: [0]),
-    chore(30, monday, waits_on: [0]),
-    chore(10, monday + 1, waits_on: [2], deadline: monday + 1),
-  ])
-  shown = preview(plan.agenda, 0, chore(20, monday + 1))
-  expect shown.pushed == [2, 1] and shown.late == []
-}
-
 test "an overdue task that's pushed is penciled in, and stays overdue" {
   var plan = plan_of([chore(10, monday - 5), chore(10, monday - 2, waits_on: [0])])
   plan.put(0, chore(10, monday + 1))
@@ -70,44 +59,6 @@ test "a task gets no minutes from one that's ticked off, or that waits on it onl
     chore(25, monday, waits_on: [3]),
   ]).agenda
   expect week.room_for(0, monday) == 25
-}
-
-test "a pushed task doesn't take the minutes of one beside it, however near its own deadline" {
-  plan = plan_of([
-    chore(10, monday - 1),
-    chore(30, monday, waits_on: [0], deadline: monday + 1),
-    chore(40, monday + 1, waits_on: [0]),
-  ])
-  shown = preview(plan.agenda, 0, chore(10, monday + 1))
-  expect shown.pushed == [1] and shown.late == [1]
-}
-
-test "a task isn't pushed for room that another leaves in the end" {
-  plan = plan_of([
-    chore(60, monday - 1),
-    chore(20, monday - 1, waits_on: [0]),
-    chore(30, monday + 2, waits_on: [1], deadline: monday + 2),
-    chore(60, monday, waits_on: [0]),
-    chore(20, monday + 2, waits_on: [3]),
-  ])
-  shown = preview(plan.agenda, 0, chore(60, monday + 1))
-  expect shown.after.tasks.map((_, task) => task.day - monday) == [1, 2, 2, 3, 4]
-  expect shown.late == []
-}
-
-test "a task that has given way doesn't take the place of one that's staying" {
-  chores = [
-    chore(60, monday - 1),
-    chore(20, monday, waits_on: [0], deadline: monday + 8),
-    chore(25, monday + 2, waits_on: [1]),
-    chore(5, monday + 2, waits_on: [0]),
-    chore(25, monday + 2, waits_on: [3]),
-    // Nor does it when a small task, whose turn comes first, has to leave the day.
-    chore(60, monday - 1, waits_on: [0]),
-    chore(5, monday + 2, waits_on: [5], deadline: monday + 9),
-  ]
-  after = preview(plan_of(chores[..each(5, 7)]).agenda, 0, chore(60, monday + 1)).after
-  expect after.tasks[2].day > monday + 2 and after.tasks[4].day == monday + 2
 }
 
 test "a pushed task is given a year to find room, from the day that it's ready" {

@@ -1,5 +1,8 @@
+// Who gets a day, in cases that were worked out by hand. sharing_drawn.tests has drawn plans, and
+// ../sharing_on_page.tests has cases that go through the page.
 import ./day_off
-import ./fixtures { agenda_of, chore, monday }
+import ./fixtures { agenda_of, chore, monday, plan_of }
+import ./knock_on
 import ./making_room
 import ./tasks { Minutes }
 
@@ -74,4 +77,53 @@ test "in making room too, a task that has to leave keeps no other off its day" {
   week.free.set(monday + 1, 90)
   after = making_room.preview(week, 0, Task { ..week.tasks[0], day: monday + 1 }).after
   expect after.tasks.map((_, task) => task.day - monday) == [1, 2, 3, 4]
+}
+
+test "a task with a deadline behind it is pushed first" {
+  plan = plan_of([
+    chore(20, monday - 1),
+    chore(30, monday, waits_on: [0]),
+    chore(30, monday, waits_on: [0]),
+    chore(10, monday + 1, waits_on: [2], deadline: monday + 1),
+  ])
+  shown = knock_on.preview(plan.agenda, 0, chore(20, monday + 1))
+  expect shown.pushed == [2, 1] and shown.late == []
+}
+
+test "a pushed task doesn't take the minutes of one beside it, however near its own deadline" {
+  plan = plan_of([
+    chore(10, monday - 1),
+    chore(30, monday, waits_on: [0], deadline: monday + 1),
+    chore(40, monday + 1, waits_on: [0]),
+  ])
+  shown = knock_on.preview(plan.agenda, 0, chore(10, monday + 1))
+  expect shown.pushed == [1] and shown.late == [1]
+}
+
+test "a task isn't pushed for room that another leaves in the end" {
+  plan = plan_of([
+    chore(60, monday - 1),
+    chore(20, monday - 1, waits_on: [0]),
+    chore(30, monday + 2, waits_on: [1], deadline: monday + 2),
+    chore(60, monday, waits_on: [0]),
+    chore(20, monday + 2, waits_on: [3]),
+  ])
+  shown = knock_on.preview(plan.agenda, 0, chore(60, monday + 1))
+  expect shown.after.tasks.map((_, task) => task.day - monday) == [1, 2, 2, 3, 4]
+  expect shown.late == []
+}
+
+test "a task that has given way doesn't take the place of one that's staying" {
+  chores = [
+    chore(60, monday - 1),
+    chore(20, monday, waits_on: [0], deadline: monday + 8),
+    chore(25, monday + 2, waits_on: [1]),
+    chore(5, monday + 2, waits_on: [0]),
+    chore(25, monday + 2, waits_on: [3]),
+    // Nor does it when a small task, whose turn comes first, has to leave the day.
+    chore(60, monday - 1, waits_on: [0]),
+    chore(5, monday + 2, waits_on: [5], deadline: monday + 9),
+  ]
+  after = knock_on.preview(plan_of(chores[..each(5, 7)]).agenda, 0, chore(60, monday + 1)).after
+  expect after.tasks[2].day > monday + 2 and after.tasks[4].day == monday + 2
 }

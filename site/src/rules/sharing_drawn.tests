@@ -1,9 +1,10 @@
-// Draws plans in which Tuesday's tasks are pushed into a Wednesday whose own tasks wait on them.
-// The finished plan is checked for who got each day, without working out what it should be.
+// Who gets a day, in drawn plans. Some tests check the finished plan without working out what it
+// should be, and the others compare it with the model's.
 import random
 import ./agenda { Agenda }
 import ./day_off
 import ./days { Day }
+import ./drawn { crowded }
 import ./fixtures { agenda_of, chore, monday }
 import ./knock_on
 import ./making_room
@@ -18,7 +19,8 @@ type Change = day_off | deferral | making_room
 // `turns` has the tasks that the change may move, in the order that they pick.
 data Outcome { before: Agenda, after: Agenda, turns: List<Id> }
 
-// Task 0 is overdue. It's deferred to Wednesday, or room is made for it to fill Tuesday.
+// Tuesday's tasks get pushed into a Wednesday whose own tasks wait on them. Task 0 is overdue.
+// It's deferred to Wednesday, or room is made for it to fill Tuesday.
 fn contested(edit rng: random.Rng, change: Change) -> Agenda {
   minutes = if change == :making_room { 300 } else { 5 + 5 * rng.below(4) }
   var week = agenda_of([chore(minutes, monday - 1, deadline: tuesday)])
@@ -110,6 +112,74 @@ test "every task goes to the same day as in the model" (seed: u32, change: Chang
       :day_off => model.take_day_off(out.before, tuesday)
       :deferral => model.put(out.before, 0, moved)
       :making_room => model.make_room(out.before, 0, moved)
+    }
+  }
+}
+
+// The rest of these tests try each task of a crowded plan on each nearby day, or take that day off.
+fn expect_cause_for_each_push(week: Agenda, after: Agenda, id: Id) {
+  for other, was in week.tasks {
+    now = after.tasks[other]
+    if other == id or now == was { continue }
+    expect model.chain_of(week, id).has(other)
+    for day in was.day..now.day { expect not model.suits(after, other, was, day) }
+
+    // If it's pushed only for room, then something that it waits on has come to its day.
+    if model.is_ready(after, was, was.day) {
+      expect after.tasks.any(
+        (taker, task) => task.day == was.day
+          and (taker == id or task != week.tasks[taker])
+          and model.chain_of(week, taker).has(other)
+      )
+    }
+  }
+}
+
+test "no task is pushed without cause, or further than it has to be" (seed: u32) {
+  week = crowded(seed).agenda
+  for id, task in week.tasks {
+    for day in monday..monday + 4 {
+      shown = knock_on.preview(week, id, Task { ..task, day }) catch _ { continue }
+      expect_cause_for_each_push(week, shown.after, id)
+    }
+  }
+}
+
+test "the same tasks stay, and the rest go to the same days, as in the model" (seed: u32) {
+  week = crowded(seed).agenda
+  for id, task in week.tasks {
+    for day in monday..monday + 4 {
+      moved = Task { ..task, day }
+      match model.put(week, id, moved) {
+        some(wanted) => expect knock_on.preview(week, id, moved).after == wanted
+        none => expect knock_on.preview(week, id, moved) fails _
+      }
+    }
+  }
+}
+
+test "a day off moves the same tasks, to the same days, as in the model" (seed: u32) {
+  week = crowded(seed).agenda
+  for day in monday..monday + 4 {
+    match model.take_day_off(week, day) {
+      some(wanted) => expect day_off.preview(week, day).after == wanted
+      none => expect day_off.preview(week, day) fails _
+    }
+  }
+}
+
+test "a day off only pushes a task from another day for one that it waits on" (seed: u32) {
+  week = crowded(seed).agenda
+  for day in monday + 1..monday + 4 {
+    shown = day_off.preview(week, day) catch :ticked_off(_) { continue }
+    for id in shown.pushed {
+      was = week.tasks[id]
+      expect (was.day == day and was.status == :to_do)
+        or shown.pushed.any(
+          taker => taker != id
+            and model.chain_of(week, taker).has(id)
+            and shown.after.tasks[taker].day >= was.day
+        )
     }
   }
 }

@@ -1,6 +1,6 @@
 import ./days
+import ./drawn { full_week }
 import ./fixtures { chore, monday, reckoning_of }
-import ./giving_way { full_week }
 import ./model
 
 fn decisions_for(chores: [Task]) -> List<Decision>? {

@@ -1,4 +1,4 @@
-// Who gets a day that several tasks want, after a day off and after a deferral.
+// Who gets a day, in cases that go through the page, by a day off or a deferral.
 import test_tabs { BrowserTab, css }
 import ./pages { change_heard, dates, job, march_first, open_with, settle }
 import ./rules/days { FreeMinutes }
