@@ -325,3 +325,32 @@ test "a way that leaves two tasks late counts them, and needs both of their boxe
   settle(tab, "Defer to Tue, Mar 2")
   expect dates(tab) == [2, 2, 1, 3]
 }
+
+test "a reason that's half typed outlasts choosing a way and leaving it" {
+  tab = open_with([
+    Task { ..job("Tax", 40, 0, deadline: 2), times_put_off: 4 },
+    job("Mow", 60, 1),
+    job("Shed", 40, 2),
+  ])
+  tab.type("Or say why it still deserves your time", "There’s a")
+  for (button, wish, allowance) in [
+    ("Do it today", "go on today’s list", "try"),
+    ("Back to the plain offer", "be deferred again", "deferral"),
+    ("Make room", "be deferred again", "deferral"),
+  ] {
+    tab.click(button)
+    expect tab.value("Or say why it still deserves your time") == "There’s a"
+    expect tab.has_text(css(".stuck"), "Before it can {wish}, split it or reconsider it.")
+    expect tab.is_enabled("Keep it, and allow one more {allowance}")
+  }
+}
+
+test "picking a way's own day keeps its boxes, and stepping off it keeps the focus" {
+  tab = open_with_monday_taken(tax_photos_and_shed(due_by: 2) + [passport()])
+  tab.click("Make room")
+  tab.click("Let “Tax” be late")
+  tab.click(css(".day-row:nth-child(3)"))
+  expect tab.is_visible("Making room") and tab.is_checked("Let “Tax” be late")
+  tab.press_in("Later day", "enter")
+  expect tab.is_visible("Earliest day with room") and tab.is_focused("Later day")
+}
