@@ -54,10 +54,8 @@ pub fn run(command: Command) {
       if verb == :delegate { Window.focus("person") }
     }
     :step(direction) => review.step(direction)
-    :take_way(way) => if review.ways is some(ways) and ways.any(out => out.way == way) {
-      review.choose_way(way)
-    }
-    :leave_way => if review.way is not none { review.choose_way(none) }
+    :take_way(way) => review.take_way(way)
+    :leave_way => review.leave_way()
     :confirm => review.confirm()
     :skip => review.skip()
     :undo => session.undo()

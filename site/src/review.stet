@@ -18,15 +18,25 @@ pub table Verb | label: Str {
   drop         | "Drop"
 }
 
-// `day` is none until the person picks one other than the offer.
+// Where the person would send the task: to the day that's offered, to one that they've picked, or
+// by a way out of a missed deadline. The ways out are all under Defer, even Do it today.
+pub type Aim = offer | day(Day) | way(Way)
+
 pub data Choice {
   id: Id?,
   verb: Verb = :defer,
-  day: Day? = none,
-  way: Way? = none,
+  aim: Aim = :offer,
   person: Text = "",
   consent: Consent = Consent(),
 }
+
+// A choice, worked out for the plan as it is now. `aim` is the one that's in effect, which is the
+// offer if the chosen one is no longer to be had. `day` is none for the verbs Do and Drop.
+pub data Proposal { aim: Aim, decision: Decision, day: Day? = none }
+
+// The knock-on delays don't depend on who takes the task, so a proposal has this name in place of
+// the one that's typed, and they show before there is one.
+const anyone = "someone"
 
 // A task that the person asked for comes before the queue.
 var requested: Id? = none
@@ -62,31 +72,78 @@ pub live choice = if @last_choice.id == @current_id {
   Choice { id: @current_id }
 }
 
-pub live offer = find_offer()
-live plain_day = if @choice.day is some(picked) and is_open(picked) { some(picked) } else { @offer }
-
-// This doesn't read the choice, so it isn't worked out again when a box is ticked.
-live ways_from_offer = find_ways()
-
-pub live ways = if @choice.verb == :defer and @plain_day == @offer {
-  @ways_from_offer
-} else {
-  none
-}
-
-pub live way = find_way()
-
-live way_day = if @way is some(out) and @current_id is some(id) {
-  some(out.preview.after.tasks[id].day)
-} else {
-  none
-}
-
-pub live day = if @way is none { @plain_day } else { @way_day }
-pub live outlook = outlook_on(@day)
+// This is what the card stands for. It's none if there's no day to defer the task to.
+pub live proposal = find_proposal()
+pub live outlook = outlook_of(@proposal)
 
 pub live can_confirm =
   @choice.consent.allows(@outlook) and (@choice.verb != :delegate or not @choice.person.is_blank())
+
+pub live offer = find_offer()
+
+// The ways out of deferring to the offer, or none if that misses no deadline. This doesn't read the
+// choice, so it isn't worked out again when a box is ticked.
+live ways_out_of_offer = find_ways()
+
+// The ways out that can be chosen now. A day that the person has picked has none.
+pub live ways = if @choice.verb == :defer and @proposal?.aim is some(:offer | :way(_)) {
+  @ways_out_of_offer
+} else {
+  none
+}
+
+fn find_proposal() -> Proposal? {
+  chosen = match @choice.aim {
+    :offer => none
+    :day(day) => if day == @offer { none } else { plain_proposal(day) }
+    :way(way) => way_proposal(way)
+  }
+
+  chosen else proposal_of(:offer, @offer)
+}
+
+// What the verb decides, if it's given that day.
+fn proposal_of(aim: Aim, day: Day?) -> Proposal? {
+  decision: Decision = match @choice.verb {
+    :do => :do_today
+    :defer => :defer(try day)
+    :delegate => :delegate(anyone, try day)
+    :drop => :drop
+  }
+
+  Proposal { aim, decision, day }
+}
+
+// It's none unless the task could be deferred to this day, or be expected back on it.
+fn plain_proposal(day: Day) -> Proposal? {
+  (id, task) = try @current
+  is_possible = match @choice.verb {
+    :defer => day > session.today and decisions.can_land(session.agenda, id, task, day)
+    :delegate => day >= session.agenda.ready_from(task, session.today)
+    :do | :drop => false
+  }
+
+  if is_possible { proposal_of(:day(day), day) } else { none }
+}
+
+// It's none once the plan no longer offers that way.
+fn way_proposal(way: Way) -> Proposal? {
+  (id, _) = try @current
+  out = try (try @ways_out_of_offer).first_where(out => out.way == way)
+  Proposal { aim: :way(way), decision: out.decision, day: out.preview.after.tasks[id].day }
+}
+
+// What the card would stand for if this day were picked, or none if it can't be.
+pub fn proposal_on(day: Day) -> Proposal? {
+  if is_on_way() and @proposal?.day == day { copy @proposal } else { plain_proposal(day) }
+}
+
+pub fn is_on_way() -> Bool { @proposal?.aim is some(:way(_)) }
+
+pub fn outlook_of(proposed: Proposal?) -> Outlook {
+  (id, _) = @current else return :refused(:gone)
+  session.reckoning.outlook(id, proposed?.decision else return :refused(:nowhere_to_go(id)))
+}
 
 fn find_offer() -> Day? {
   (id, task) = try @current
@@ -106,45 +163,12 @@ fn find_ways() -> List<WayOut>? {
   ways_out.offered(session.reckoning, id)
 }
 
-// The chosen way out, for as long as the plan still offers it.
-fn find_way() -> WayOut? {
-  chosen = try @choice.way
-  copy (try @ways_from_offer).first_where(out => out.way == chosen)
-}
-
-// Whether the task could be deferred to this day, or be expected back on it.
-pub fn is_open(day: Day) -> Bool {
-  (id, task) = @current else return false
-  match @choice.verb {
-    :defer if day == @way_day => true
-    :defer => day > session.today and decisions.can_land(session.agenda, id, task, day)
-    :delegate => day >= session.agenda.ready_from(task, session.today)
-    :do | :drop => false
-  }
-}
-
-fn decision_on(day: Day?, person: Str) -> Decision? {
-  match @choice.verb {
-    :do => :do_today
-    :defer => if @way is some(out) and day == @way_day { out.decision } else { :defer(try day) }
-    :delegate => :delegate(person, try day)
-    :drop => :drop
-  }
-}
-
-// The knock-on delays don't depend on who takes the task, so they show before a name is typed.
-pub fn outlook_on(day: Day?) -> Outlook {
-  (id, _) = @current else return :refused(:gone)
-  decision = decision_on(day, "someone") else return :refused(:nowhere_to_go(id))
-  session.reckoning.outlook(id, decision)
-}
-
-// The nearest open day before the chosen one, for a direction of -1, or after it, for 1.
+// The nearest day that can be picked before the card's, for a direction of -1, or after it, for 1.
 pub fn neighbor(direction: Int) -> Day? {
-  from = try @day
+  from = try @proposal?.day
   for distance in 1..=days_searched {
     other = try Day.of(from + direction * distance)
-    if is_open(other) { return other }
+    if proposal_on(other) is not none { return other }
   }
 
   none
@@ -158,14 +182,24 @@ pub fn choose(verb: Verb) {
   @last_choice = Choice { id: @current_id, verb, person: @choice.person }
 }
 
-pub fn pick(picked: Day) {
-  if picked == @way_day { return }
-  @last_choice = Choice { ..@choice, day: picked, way: none, consent: Consent() }
+// Picking a day clears the boxes, unless it's the day of the way that's chosen, which stays.
+pub fn pick(day: Day) {
+  if proposal_on(day)?.aim is some(:day(_)) {
+    @last_choice = Choice { ..@choice, aim: :day(day), consent: Consent() }
+  }
 }
 
-// Chooses a way out, or with none goes back to the plain offer. Either clears the boxes.
-pub fn choose_way(chosen: Way?) {
-  @last_choice = Choice { id: @current_id, way: chosen, person: @choice.person }
+pub fn take_way(way: Way) {
+  if @ways is some(offered) and offered.any(out => out.way == way) { start_over(:way(way)) }
+}
+
+pub fn leave_way() {
+  if is_on_way() { start_over(:offer) }
+}
+
+// This clears the boxes. The button that was pressed goes, so the focus needs a new place.
+fn start_over(aim: Aim) {
+  @last_choice = Choice { id: @current_id, aim, person: @choice.person }
   Window.focus("headline")
 }
 
@@ -176,7 +210,12 @@ pub fn set_person(person: Str) { @last_choice = Choice { ..@choice, person } }
 pub fn set_consent(given: Consent) { @last_choice = Choice { ..@choice, consent: given } }
 
 pub fn confirm() {
-  if @can_confirm { decide(decision_on(@day, @choice.person) else return) }
+  if not @can_confirm { return }
+  proposed = copy (@proposal else return)
+  match proposed.decision {
+    :delegate(_, back) => decide(:delegate(@choice.person, back))
+    else => decide(proposed.decision)
+  }
 }
 
 pub action decide(decision: Decision) {

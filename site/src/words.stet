@@ -74,6 +74,18 @@ pub fn times(count: Int) -> Text {
 
 pub fn day_count(count: Int) -> Text { count.with_noun("day", "days") }
 
+// What the button that makes a decision says.
+pub fn confirmation(task: Task, decision: Decision, today: Day) -> Text {
+  match decision {
+    :do_today | :do_making_room => "Put it on today’s list"
+    :defer(day) | :defer_making_room(day) =>
+      "{if decisions.is_postponed(task, day, today) { "Defer" } else { "Move" }} to {date(day)}"
+    :delegate(_, _) => "Hand it over"
+    :drop => "Drop it for good"
+    :finish => "It’s already done"
+  }
+}
+
 pub fn news(task: Task, decision: Decision) -> Text {
   match decision {
     :do_today | :do_making_room => "“{task.title}” is on today’s list."

@@ -1,6 +1,6 @@
 // The coming days, drawn as they would be after the decision. A click on a day picks it.
 import icons { Icon }
-import ../review
+import ../review { Proposal }
 import ../rules/agenda { Agenda }
 import ../rules/chart { Arrow, Row }
 import ../rules/days { Day }
@@ -51,15 +51,15 @@ pub view Calendar(id: Id) {
 }
 
 view DayRow(row: Row, widest: Int, after: Agenda) {
-  live is_open = review.is_open(row.day)
+  live if_picked = review.proposal_on(row.day)
 
   <button
     class="plain day-row"
     class.starts-week={days.weekday(row.day) == 0}
     style.height="{row_height}px"
-    aria-pressed={review.day == row.day}
-    aria-disabled={not @is_open}
-    on.click={if @is_open { review.pick(row.day) }}
+    aria-pressed={review.proposal?.day == row.day}
+    aria-disabled={@if_picked is none}
+    on.click={review.pick(row.day)}
   >
     <span class="date">
       <b>
@@ -82,7 +82,11 @@ view DayRow(row: Row, widest: Int, after: Agenda) {
     </span>
     <span class="room">
       <span class="left">{room_left(row)}</span>
-      if @is_open { <Cost day={row.day}/> } else { <Obstacle day={row.day}/> }
+      if @if_picked is some(proposal) {
+        <Cost proposal={proposal}/>
+      } else {
+        <Obstacle day={row.day}/>
+      }
     </span>
   </button>
 }
@@ -117,9 +121,9 @@ view Marks(day: Day, after: Agenda) {
   </span>
 }
 
-// What picking this day would cost.
-view Cost(day: Day) {
-  live outlook = review.outlook_on(day)
+// What picking a day would cost.
+view Cost(proposal: Proposal) {
+  live outlook = review.outlook_of(proposal)
 
   match @outlook {
     :refused(:stuck) => {}

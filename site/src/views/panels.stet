@@ -1,6 +1,6 @@
 // What the card shows for each of the four verbs.
 import icons { Icon }
-import ../review
+import ../review { Aim }
 import ../rules/chains
 import ../rules/days { Day, FreeMinutes }
 import ../rules/decisions
@@ -18,9 +18,9 @@ pub view DoPanel(id: Id, task: Task) {
   live enough = FreeMinutes.of(session.agenda.free.on(session.today) + task.minutes - @room)
 
   if review.outlook is :refused(:stuck) {
-    <StuckPanel id={id} task={task} wish="go on today’s list" allowance="try"/>
+    <StuckPanel id={id} task={task}/>
   } else {
-    <DecisionForm label="Put it on today’s list">
+    <DecisionForm task={task}>
       <p>
         "It takes {words.length(task.minutes)}, and today has {words.length(@room)} left for it."
       </p>
@@ -32,35 +32,19 @@ pub view DoPanel(id: Id, task: Task) {
       }
     </DecisionForm>
   }
-  <button on.click={review.decide(:finish)}><Icon name={icons.check}/>"It’s already done"</button>
+  <button on.click={review.decide(:finish)}>
+    <Icon name={icons.check}/>{words.confirmation(task, :finish, session.today)}
+  </button>
 }
 
+// This shows a way out too, so that taking or leaving one keeps what's typed, and the focus.
 pub view DeferPanel(id: Id, task: Task) {
-  way = review.way?.way
-
-  if review.outlook is :refused(:stuck) or (task.is_stuck() and review.day is none) {
-    (wish, allowance) = if way == :do_today {
-      ("go on today’s list", "try")
-    } else {
-      ("be deferred again", "deferral")
-    }
-    <StuckPanel id={id} task={task} wish={wish} allowance={allowance}/>
+  if review.outlook is :refused(:stuck) or (task.is_stuck() and review.proposal is none) {
+    <StuckPanel id={id} task={task}/>
     <WaysWhileStuck/>
-  } else if review.day is some(day) {
-    offered = if task.is_overdue(session.today) {
-      "Earliest day with room"
-    } else {
-      "Next day with room"
-    }
-    is_later = decisions.is_postponed(task, day, session.today)
-    deferral = "{if is_later { "Defer" } else { "Move" }} to {words.date(day)}"
-    caption = match way {
-      some(:make_room) => "Making room"
-      some(:do_today) => "Doing it today"
-      none => if review.offer == day { offered } else { "Your choice of day" }
-    }
-    <DecisionForm label={if way == :do_today { "Put it on today’s list" } else { deferral }}>
-      <DayStepper day={day} caption={caption}/>
+  } else if review.proposal is some(proposal) and proposal.day is some(day) {
+    <DecisionForm task={task}>
+      <DayStepper day={day} caption={caption_for(proposal.aim, task)}/>
       <TakenBack task={task}/>
     </DecisionForm>
   } else {
@@ -69,16 +53,26 @@ pub view DeferPanel(id: Id, task: Task) {
     </p>
     <SplitButton id={id} task={task} class="primary">"Split it into smaller steps"</SplitButton>
   }
-  if way is not none {
-    <button on.click={review.choose_way(none)}>
+  if review.is_on_way() {
+    <button on.click={review.leave_way()}>
       <Icon name={icons.arrow_left}/>"Back to the plain offer"
     </button>
   }
 }
 
+fn caption_for(aim: Aim, task: Task) -> Text {
+  match aim {
+    :offer if task.is_overdue(session.today) => "Earliest day with room"
+    :offer => "Next day with room"
+    :day(_) => "Your choice of day"
+    :way(:make_room) => "Making room"
+    :way(:do_today) => "Doing it today"
+  }
+}
+
 // The form stays for a stuck task, since its own day or an earlier one may need no reason.
 pub view DelegatePanel(id: Id, task: Task) {
-  <DecisionForm label="Hand it over">
+  <DecisionForm task={task}>
     <label>
       "Who will do it?"
       <input
@@ -88,7 +82,7 @@ pub view DelegatePanel(id: Id, task: Task) {
         on.input={review.set_person(value)}
       />
     </label>
-    if review.day is some(day) {
+    if review.proposal?.day is some(day) {
       <DayStepper day={day} caption="Expect it back by"/>
       if decisions.is_extended(task, day, session.today) {
         <p>"Giving it more time counts as putting it off."</p>
@@ -96,7 +90,7 @@ pub view DelegatePanel(id: Id, task: Task) {
     }
   </DecisionForm>
   if review.outlook is :refused(:stuck) {
-    <StuckPanel id={id} task={task} wish="be given more time" allowance="delay"/>
+    <StuckPanel id={id} task={task}/>
   }
 }
 
@@ -104,7 +98,7 @@ pub view DropPanel(id: Id, task: Task) {
   live released = chains.followers(session.agenda, id)
     .filter(other => session.agenda.tasks[other].waits_on.has(id))
 
-  <DecisionForm label="Drop it for good">
+  <DecisionForm task={task}>
     <p>"That’s {words.length(task.minutes)} that you’ll never have to find."</p>
     if not @released.is_empty() {
       <p class="alert warning">
@@ -114,7 +108,9 @@ pub view DropPanel(id: Id, task: Task) {
   </DecisionForm>
 }
 
-view DecisionForm(label: Str, children: view()) {
+view DecisionForm(task: Task, children: view()) {
+  proposal = review.proposal else return
+
   <form on.submit={review.confirm()}>
     children()
     if review.outlook is not :refused(:stuck) {
@@ -130,7 +126,9 @@ view DecisionForm(label: Str, children: view()) {
           "Review {words.title(other, session.agenda)} first"
         </button>
       }
-      <button class="primary confirm" disabled={not review.can_confirm}>{label}</button>
+      <button class="primary confirm" disabled={not review.can_confirm}>
+        {words.confirmation(task, proposal.decision, session.today)}
+      </button>
     }
   </form>
 }

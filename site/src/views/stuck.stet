@@ -3,15 +3,25 @@ import icons { Icon }
 import widgets/dialog
 import ../review
 import ../rules/days { FreeTime }
+import ../rules/decisions { Decision }
 import ../rules/editing { Step }
 import ../rules/tasks { Id, Minutes, Task }
 import ../session
 import ../words
 import ./parts { TakenBack }
 
-// `wish` is what the task can't do yet, and `allowance` is what a reason would buy.
-pub view StuckPanel(id: Id, task: Task, wish: Str, allowance: Str) {
+// What the task can't do yet, and what a reason would buy. A task with no day to be deferred to has
+// no decision.
+table wish_and_allowance(decision: Decision?) -> (Str, Str) {
+  some(:do_today | :do_making_room) => ("go on today’s list", "try")
+  some(:delegate(_, _))             => ("be given more time", "delay")
+  else                              => ("be deferred again", "deferral")
+}
+
+pub view StuckPanel(id: Id, task: Task) {
   var reason = ""
+
+  (wish, allowance) = wish_and_allowance(review.proposal?.decision)
 
   <div class="stuck">
     <Tally count={task.times_put_off}/>

@@ -9,7 +9,7 @@ pub view Ways() {
   ways = review.ways else return
   (id, _) = review.current else return
 
-  if review.way is not none { return }
+  if review.is_on_way() { return }
   <div class="ways">
     if ways.is_empty() { <small>"Making room won’t help."</small> }
     for out in ways {
@@ -17,7 +17,7 @@ pub view Ways() {
         <button
           type="button"
           aria-describedby="way-{out.way.name}"
-          on.click={review.choose_way(out.way)}
+          on.click={review.take_way(out.way)}
         >
           {out.way.label}
         </button>
@@ -34,8 +34,8 @@ pub view Ways() {
 pub view WaysWhileStuck() {
   offer = review.offer else return
 
-  if review.way is some(out) {
-    <p class="alert warning">"“{out.way.label}” needs a split or a reason first."</p>
+  if review.proposal?.aim is some(:way(way)) {
+    <p class="alert warning">"“{way.label}” needs a split or a reason first."</p>
   } else if review.ways is not none {
     <div class="forewarning">
       <p>"Deferring it to {words.date(offer)} would miss a firm deadline."</p>
