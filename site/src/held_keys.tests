@@ -1,7 +1,7 @@
 // One press of a key decides at most one task, however long it's held.
 import test_tabs { BrowserTab, css, wait }
 import ./commands
-import ./pages { dates, job, open_with, saved_in }
+import ./pages { dates, job, open_with, put_offs, saved_in }
 
 with test_tabs
 
@@ -25,7 +25,7 @@ test "holding Ctrl+Enter defers one task, and pressing it again defers the next"
   tab = open_six()
   hold(tab, "ctrl+enter")
   expect dates(tab) == [2, 0, 0, 0, 0, 0] and tab.is_visible("5 overdue")
-  expect saved_in(tab).plan.agenda.tasks.map((_, task) => task.times_put_off) == [1, 0, 0, 0, 0, 0]
+  expect put_offs(tab) == [1, 0, 0, 0, 0, 0]
   tab.press("ctrl+enter")
   expect dates(tab) == [2, 2, 0, 0, 0, 0]
 }

@@ -1,9 +1,8 @@
 // What the page tests share.
 import json
 import test_tabs { BrowserTab, open_blank_tab, wait }
-import ./rules/agenda { Agenda }
-import ./rules/days { Day, FreeTime }
-import ./rules/plan { Plan }
+import ./rules/days { Day, FreeMinutes }
+import ./rules/fixtures { reckoning_of }
 import ./rules/reckoning { Reckoning }
 import ./rules/refusals { Refusal }
 import ./rules/tasks { Id, Minutes, Task }
@@ -11,7 +10,10 @@ import ./rules/tasks { Id, Minutes, Task }
 // A page test begins on Monday, March 1, 2027.
 pub const march_first: Day = 20_878
 
-// The days are dates in March, so 0 is the last of February.
+// A date of 0 is the last of February.
+fn day_in_march(date: Int) -> Day { march_first + date - 1 }
+
+// Its days are dates in March.
 pub fn job(
   title: Str,
   minutes: Minutes,
@@ -19,26 +21,22 @@ pub fn job(
   waits_on: List<Id> = [],
   deadline: Int? = none,
 ) -> Task {
-  Task {
-    title,
-    minutes,
-    day: march_first + march - 1,
-    waits_on,
-    deadline: deadline.map(date => Day(march_first + date - 1)),
-  }
+  Task { title, minutes, day: day_in_march(march), waits_on, deadline: deadline.map(day_in_march) }
 }
 
-// Every day has an hour free, and each task's id is its place in the list.
-fn saved_text(jobs: [Task], today: Day) -> Text {
-  var week = Agenda { today, free: FreeTime { usual: [60; 7] } }
-  for id, task in jobs { week.tasks[id] = task }
-  checked = Plan.checked(week) else panic("these tasks break a rule")
-  json.encode(Reckoning { plan: checked, next_id: jobs.size })
+// Every day has an hour free, except the dates in March that `free` gives minutes for.
+pub fn open_with(
+  jobs: [Task],
+  saved_on: Day = march_first,
+  free: List<(Int, FreeMinutes)> = [],
+) -> BrowserTab {
+  exceptions = free.map(((date, minutes)) => (day_in_march(date), minutes))
+  open_saved(json.encode(reckoning_of(jobs, saved_on, exceptions)))
 }
 
-pub fn open_with(jobs: [Task], saved_on: Day = march_first) -> BrowserTab {
+pub fn open_saved(text: Str) -> BrowserTab {
   tab = open_blank_tab()
-  tab.store(:local, "reckoning", saved_text(jobs, saved_on))
+  tab.store(:local, "reckoning", text)
   tab.visit("/")
   tab
 }
@@ -50,6 +48,31 @@ pub fn saved_in(tab: BrowserTab) -> Reckoning {
 // Each task's date in March, as it's saved.
 pub fn dates(tab: BrowserTab) -> List<Int> {
   saved_in(tab).plan.agenda.tasks.map((_, task) => task.day - march_first + 1)
+}
+
+// Each task's count of put-offs, as it's saved.
+pub fn put_offs(tab: BrowserTab) -> List<Int> {
+  saved_in(tab).plan.agenda.tasks.map((_, task) => task.times_put_off)
+}
+
+// `day` is as in "Tue, Mar 2" or "a usual Tuesday". This ends on the Free time screen.
+pub fn enter_free_minutes(tab: BrowserTab, day: Str, minutes: Str) {
+  tab.click("Free time")
+  tab.type("Free minutes on {day}", minutes)
+  tab.press("enter")
+}
+
+// This ends on the Tasks screen.
+pub fn paste_list(tab: BrowserTab, lines: [Text]) {
+  tab.click("Tasks")
+  tab.click("Paste a list")
+  fill_in_list(tab, lines)
+}
+
+// For when the dialog is open already, as it is after clearing the example.
+pub fn fill_in_list(tab: BrowserTab, lines: [Text]) {
+  tab.type("One task on each line", lines.join("\n"))
+  tab.click("Add {lines.size.with_noun("task", "tasks")}")
 }
 
 // Another tab makes a change.

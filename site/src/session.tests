@@ -1,6 +1,9 @@
 // The plan can change between seeing a preview and confirming it: at midnight, or in another tab.
 import test_tabs { css, open_tab, wait }
-import ./pages { change_unheard, job, march_first, open_taxes, open_with, saved_in, settle }
+import ./pages {
+  change_unheard, enter_free_minutes, fill_in_list, job, march_first, open_taxes, open_with,
+  paste_list, saved_in, settle,
+}
 import ./rules/editing
 import ./rules/tasks { Task }
 
@@ -14,9 +17,7 @@ test "a ticked box is cleared when another tab makes that task later still" {
   expect tab.is_enabled("Defer to Thu, Mar 4")
 
   other = open_tab("/")
-  other.click("Free time")
-  other.type("Free minutes on Fri, Mar 5", "0")
-  other.press("enter")
+  enter_free_minutes(other, "Fri, Mar 5", "0")
   expect tab.texts(css(".missed p")) == ["“Filing” is due by Thu, Mar 4, and would be 2 days late."]
   expect not tab.is_checked("Let “Filing” be late") and tab.is_disabled("Defer to Thu, Mar 4")
 }
@@ -100,10 +101,8 @@ test "a split doesn't reopen a task that another tab has ticked off" {
 
 test "Undo keeps another tab's change, even one that this tab hadn't heard of" {
   tab = open_with([job("Sand", 10, 1), job("Weed", 10, 0)])
-  tab.click("Free time")
   change_unheard(tab, it => it.decide(1, :defer(march_first + 1)))
-  tab.type("Free minutes on Fri, Mar 5", "0")
-  tab.press("enter")
+  enter_free_minutes(tab, "Fri, Mar 5", "0")
   tab.click("Undo")
   expect tab.value("Free minutes on Fri, Mar 5") == "60"
   expect saved_in(tab).task(1)?.day == march_first + 1
@@ -141,26 +140,20 @@ test "a promise that's broken overnight counts once, however often the page is o
     expect morning.is_visible("Split it into smaller steps")
 
     // Any change saves the new day.
-    morning.click("Free time")
-    morning.type("Free minutes on Fri, Mar 5", "0")
-    morning.press("enter")
+    enter_free_minutes(morning, "Fri, Mar 5", "0")
     morning.close()
   }
 }
 
 test "clearing the example doesn't erase the real tasks that another tab has put in its place" {
   tab = open_tab("/")
-  tab.click("Tasks")
-  tab.click("Paste a list")
-  tab.type("One task on each line", "Try it out")
-  tab.click("Add 1 task")
+  paste_list(tab, ["Try it out"])
   tab.click("Clear it and use my own tasks")
 
   other = open_tab("/")
   other.click("Clear it and use my own tasks")
   other.click("Clear it")
-  other.type("One task on each line", "Sand\nPaint")
-  other.click("Add 2 tasks")
+  fill_in_list(other, ["Sand", "Paint"])
 
   tab.click("Clear it")
   expect saved_in(tab).plan.agenda.tasks.map((_, task) => task.title) == ["Sand", "Paint"]

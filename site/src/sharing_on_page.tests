@@ -1,19 +1,13 @@
 // Who gets a day, in cases that go through the page, by a day off or a deferral.
 import test_tabs { BrowserTab, css }
-import ./pages { change_heard, dates, job, march_first, open_with, settle }
+import ./pages { dates, job, open_with, settle }
 import ./rules/days { FreeMinutes }
-import ./rules/editing
 import ./rules/tasks { Task }
 
 with test_tabs
 
 fn press_tuesday_off(jobs: [Task], tuesday_has: FreeMinutes = 60) -> BrowserTab {
-  tab = open_with([])
-  change_heard(tab, it => {
-    editing.set_free_on(edit it, march_first + 1, tuesday_has)
-    for task in jobs { editing.add(edit it, task) }
-  })
-
+  tab = open_with(jobs, free: [(2, tuesday_has)])
   tab.click("Day lists")
   tab.click("Take the day off, Tue, Mar 2")
   tab

@@ -1,16 +1,9 @@
 // A task waits on just what the person asked for, whatever another tab does meanwhile.
 import random
-import test_tabs { BrowserTab, css, open_blank_tab, open_tab, role }
-import ./pages { job, open_with, saved_in, settle }
+import test_tabs { BrowserTab, css, open_tab, role }
+import ./pages { job, open_saved, open_with, paste_list, saved_in, settle }
 
 with test_tabs
-
-fn paste(tab: BrowserTab, list: Str) {
-  tab.click("Tasks")
-  tab.click("Paste a list")
-  tab.type("One task on each line", list)
-  tab.click("Add 1 task")
-}
 
 fn pick_wait(tab: BrowserTab, title: Str) {
   tab.type("Waits on", title)
@@ -28,7 +21,7 @@ fn awaited_by(tab: BrowserTab, title: Str) -> List<Text> {
 fn pick_a_task_that_is_undone() -> (BrowserTab, BrowserTab) {
   tab = open_with([job("Paint", 30, 0)])
   other = open_tab("/")
-  paste(other, "Oops")
+  paste_list(other, ["Oops"])
   tab.click("Edit")
   pick_wait(tab, "Oops")
   other.click("Undo")
@@ -41,12 +34,7 @@ const saved_with_stray_wait = `{"plan":{"today":20878,"free":{"usual":[60,60,60,
 type Arrival = at_once | after_reload | from_old_save
 
 fn after_saving_that_wait(arrival: Arrival) -> BrowserTab {
-  if arrival == :from_old_save {
-    fresh = open_blank_tab()
-    fresh.store(:local, "reckoning", saved_with_stray_wait)
-    fresh.visit("/")
-    return fresh
-  }
+  if arrival == :from_old_save { return open_saved(saved_with_stray_wait) }
 
   (tab, _) = pick_a_task_that_is_undone()
   tab.click("Save")
@@ -56,7 +44,7 @@ fn after_saving_that_wait(arrival: Arrival) -> BrowserTab {
 
 test "a wait on a task that was undone doesn't pass to the next new task" {
   tab = after_saving_that_wait(each(Arrival.all))
-  paste(tab, "Dentist 10m")
+  paste_list(tab, ["Dentist 10m"])
   expect awaited_by(tab, "Paint") == []
 }
 
@@ -71,7 +59,7 @@ test "nor does it stop a split" {
 
 test "nor does it pass to a task that's added while the editor is still open" {
   (tab, other) = pick_a_task_that_is_undone()
-  paste(other, "Dentist 10m")
+  paste_list(other, ["Dentist 10m"])
   tab.click("Save")
   expect awaited_by(tab, "Paint") == []
 }
@@ -79,12 +67,12 @@ test "nor does it pass to a task that's added while the editor is still open" {
 test "nor is it saved if the plan goes back some other way, with its ids" {
   tab = open_with([job("Paint", 30, 0)])
   earlier = tab.stored(:local, "reckoning")
-  paste(tab, "Oops")
+  paste_list(tab, ["Oops"])
   tab.click("Edit Paint")
   pick_wait(tab, "Oops")
   tab.store(:local, "reckoning", earlier)
   tab.click("Save")
-  paste(tab, "Dentist 10m")
+  paste_list(tab, ["Dentist 10m"])
   expect awaited_by(tab, "Paint") == []
 }
 
@@ -139,7 +127,7 @@ test "whatever two tabs do, a task waits on just those that were picked and are 
         tab.click("Tasks")
         tab.click("Edit Paint")
       }
-      :add => paste(other, "Errand {at.zero_pad(2)}")
+      :add => paste_list(other, ["Errand {at.zero_pad(2)}"])
       :undo => click_if_enabled(other, "Undo")
       :redo => click_if_enabled(other, "Redo")
       :drop => if not titles.is_empty() {

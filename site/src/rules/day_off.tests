@@ -1,5 +1,5 @@
 import ./editing
-import ./fixtures { agreeing_to, chore, monday, plan_of, reckoning_of }
+import ./fixtures { agreeing_to, chore, monday, plan_of, reckoning_of, with_sam }
 import ./tasks { Task }
 
 const tuesday: Day = monday + 1
@@ -8,8 +8,6 @@ const tuesday: Day = monday + 1
 fn days_after(chores: [Task]) -> List<Int> {
   preview(plan_of(chores).agenda, tuesday).after.tasks.map((_, task) => task.day - monday)
 }
-
-fn with_sam(task: Task) -> Task { Task { ..task, status: :delegated("Sam") } }
 
 test "the nearest deadline picks first, even one that's only behind a task" {
   (plain, due) = (chore(20, tuesday), chore(20, tuesday, deadline: monday + 20))

@@ -86,16 +86,19 @@ pub fn put(take week: Agenda, id: Id, task: Task) -> Agenda? {
   if not suits(done, id, task, task.day) { return none }
   week.tasks[id] = task
   done.tasks[id] = task
-  push_the_rest(week, done)
+  push_the_rest(week, done, by_urgency(week, missing_from(done, week)))
 }
 
 pub fn by_urgency(week: Agenda, ids: [Id]) -> List<Id> {
   ids.sorted_by(id => (needed_by(week, id), -chain_of(week, id).size, week.tasks[id].day))
 }
 
-// Finds a day for each task that isn't in `done`.
-fn push_the_rest(take week: Agenda, take done: Agenda) -> Agenda? {
-  turns = by_urgency(week, week.tasks.keys().filter(other => not done.tasks.has(other)))
+fn missing_from(done: Agenda, week: Agenda) -> List<Id> {
+  week.tasks.keys().filter(id => not done.tasks.has(id))
+}
+
+// Finds a day for each task that isn't in `done`. `turns` has those, in the order that they pick.
+fn push_the_rest(take week: Agenda, take done: Agenda, turns: [Id]) -> Agenda? {
   first = turns.map(other => week.tasks[other].day).min() else return week
   for day in first..first + 800 {
     left = turns.filter(other => not done.tasks.has(other))
@@ -116,7 +119,7 @@ pub fn take_day_off(take week: Agenda, day: Day) -> Agenda? {
     if task.day == day and task.status == :to_do { done = without_chain(done, id) }
   }
 
-  push_the_rest(week, done)
+  push_the_rest(week, done, by_urgency(week, missing_from(done, week)))
 }
 
 pub fn can_wait(week: Agenda, id: Id) -> Bool {
@@ -143,19 +146,9 @@ pub fn in_turn(week: Agenda, take left: List<Id>) -> List<Id> {
 
 // This is for a task that can't wait itself, since no other is offered a way out.
 pub fn make_room(take week: Agenda, id: Id, task: Task) -> Agenda? {
-  var done = try put(without_those_that_can_wait(week), id, task)
-  turns = in_turn(week, week.tasks.keys().filter(other => not done.tasks.has(other)))
+  done = try put(without_those_that_can_wait(week), id, task)
   for other, placed in done.tasks { week.tasks[other] = placed }
-
-  first = turns.map(other => week.tasks[other].day).min() else return week
-  for day in first..first + 800 {
-    left = turns.filter(other => not done.tasks.has(other))
-    if left.is_empty() { break }
-    share_out(week, edit done, left.filter(other => week.tasks[other].day <= day), day)
-  }
-
-  for other in turns { week.tasks[other] = try done.tasks.get(other) }
-  week
+  push_the_rest(week, done, in_turn(week, missing_from(done, week)))
 }
 
 // The tasks that stay keep their minutes, and the others pick in turn from the rest.

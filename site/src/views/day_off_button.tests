@@ -1,5 +1,7 @@
 import test_tabs { BrowserTab, css, wait }
-import ../pages { dates, job, march_first, open_with, saved_in, settle }
+import ../pages { dates, enter_free_minutes, job, march_first, open_with, saved_in, settle }
+import ../rules/days { FreeMinutes }
+import ../rules/fixtures { with_sam }
 import ../rules/tasks { Task }
 
 with test_tabs
@@ -7,22 +9,13 @@ with test_tabs
 const tuesday_off = "Take the day off, Tue, Mar 2"
 const out_of_date = "The date or the plan has changed. Look again before you confirm."
 
-fn open_lists(jobs: [Task]) -> BrowserTab {
-  tab = open_with(jobs)
+fn open_lists(jobs: [Task], tuesday_has: FreeMinutes = 60) -> BrowserTab {
+  tab = open_with(jobs, free: [(2, tuesday_has)])
   tab.click("Day lists")
   tab
 }
 
 fn free_on_tuesday(tab: BrowserTab) -> Int { saved_in(tab).plan.agenda.free.on(march_first + 1) }
-
-fn set_tuesday(tab: BrowserTab, minutes: Int) {
-  tab.click("Free time")
-  tab.type("Free minutes on Tue, Mar 2", "{minutes}")
-  tab.press("enter")
-  tab.click("Day lists")
-}
-
-fn with_sam(task: Task) -> Task { Task { ..task, status: :delegated("Sam") } }
 
 test "each task goes to the first later day with room, and one Undo takes it all back" {
   jobs = [job("Photos", 45, 2), job("Call", 10, 2), job("Shed", 40, 3)]
@@ -57,12 +50,7 @@ test "a task pushes what waits on it, and nothing else" {
 
 // Two such tasks only share a day that has 80 minutes.
 test "the task with a deadline picks first" {
-  tab = open_lists([job("Iron", 40, 2)])
-  pages.change_heard(tab, it => {
-    editing.set_free_on(edit it, march_first + 1, 80)
-    editing.add(edit it, job("Form", 40, 2, deadline: 12))
-  })
-
+  tab = open_lists([job("Iron", 40, 2), job("Form", 40, 2, deadline: 12)], tuesday_has: 80)
   tab.click(tuesday_off)
   expect dates(tab) == [4, 3]
 }
@@ -90,17 +78,12 @@ test "a task skips a day that's off, and giving a day its minutes again moves no
   expect dates(tab) == [2, 4]
   tab.click(tuesday_off)
   expect dates(tab) == [5, 4]
-  set_tuesday(tab, 60)
+  enter_free_minutes(tab, "Tue, Mar 2", "60")
   expect dates(tab) == [5, 4] and free_on_tuesday(tab) == 60
 }
 
 test "nothing changes if a task finds no day, and the message names it" {
-  tab = open_lists([job("Call", 10, 2)])
-  pages.change_heard(tab, it => {
-    editing.set_free_on(edit it, march_first + 1, 90)
-    editing.add(edit it, job("Piano", 80, 2))
-  })
-
+  tab = open_lists([job("Call", 10, 2), job("Piano", 80, 2)], tuesday_has: 90)
   tab.click(tuesday_off)
   expect tab.is_visible("No day in the coming year has room for “Piano”.")
   expect dates(tab) == [2, 2] and free_on_tuesday(tab) == 90 and tab.is_disabled("Undo")
@@ -108,7 +91,7 @@ test "nothing changes if a task finds no day, and the message names it" {
 
 test "typing too few minutes is still refused" {
   tab = open_lists([job("Mow", 60, 2)])
-  set_tuesday(tab, 0)
+  enter_free_minutes(tab, "Tue, Mar 2", "0")
   expect dates(tab) == [2] and free_on_tuesday(tab) == 60
 }
 

@@ -1,5 +1,5 @@
 import test_tabs { css, open_tab, role }
-import ../pages { job, march_first, open_taxes, open_with, saved_in }
+import ../pages { dates, job, march_first, open_taxes, open_with, saved_in }
 
 with test_tabs
 
@@ -41,7 +41,7 @@ test "a task that has grown keeps its day, if only one that waits on it is in th
   expect tab.is_disabled("Save")
   tab.click(css("dialog .missed input"))
   tab.click("Save")
-  expect saved_in(tab).plan.agenda.tasks.map((_, task) => task.day - march_first) == [1, 2]
+  expect dates(tab) == [2, 3]
 }
 
 test "an edit that would cost a deadline names it too" {

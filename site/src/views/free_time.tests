@@ -1,17 +1,11 @@
-import test_tabs { BrowserTab, css }
-import ../pages { job, open_taxes, open_with, settle }
+import test_tabs { css }
+import ../pages { enter_free_minutes, job, open_taxes, open_with, settle }
 
 with test_tabs
 
-fn enter(tab: BrowserTab, day: Str, minutes: Str) {
-  tab.click("Free time")
-  tab.type("Free minutes on {day}", minutes)
-  tab.press("enter")
-}
-
 test "more free time brings the offer forward" {
   tab = open_taxes()
-  enter(tab, "Tue, Mar 2", "70")
+  enter_free_minutes(tab, "Tue, Mar 2", "70")
   expect tab.texts(css(".planned")) == ["40 planned", "10 planned"]
   tab.click("Review")
   expect tab.is_visible("Defer to Tue, Mar 2") and tab.is_visible("Nothing else has to move.")
@@ -19,8 +13,8 @@ test "more free time brings the offer forward" {
 
 test "the usual week sets each day that has no minutes of its own" {
   tab = open_taxes()
-  enter(tab, "Sun, Mar 14", "200")
-  enter(tab, "a usual Sunday", "0")
+  enter_free_minutes(tab, "Sun, Mar 14", "200")
+  enter_free_minutes(tab, "a usual Sunday", "0")
   expect ["Sat, Mar 6", "Sun, Mar 7", "Sun, Mar 14"].map(day => tab.value("Free minutes on {day}"))
     == ["60", "0", "200"]
 }
@@ -28,14 +22,14 @@ test "the usual week sets each day that has no minutes of its own" {
 test "a day can't be left with fewer minutes than it has planned" {
   tab = open_taxes()
   day = each("Tue, Mar 2", "a usual Tuesday")
-  enter(tab, day, "39")
+  enter_free_minutes(tab, day, "39")
   expect tab.is_visible("Tue, Mar 2 already has 40m planned. Move a task off it first.")
   expect tab.value("Free minutes on {day}") == "60"
 }
 
 test "what isn't a day's minutes isn't saved" {
   tab = open_taxes()
-  enter(tab, "Fri, Mar 5", each("", "-1", "1441", "lots"))
+  enter_free_minutes(tab, "Fri, Mar 5", each("", "-1", "1441", "lots"))
   expect tab.is_disabled("Undo")
 }
 

@@ -1,5 +1,5 @@
-import test_tabs { css, open_blank_tab, open_tab }
-import ../pages { settle }
+import test_tabs { css, open_tab }
+import ../pages { enter_free_minutes, fill_in_list, open_saved, paste_list, settle }
 
 with test_tabs
 
@@ -33,10 +33,7 @@ test "each screen has something to say with no tasks, and Undo brings back the e
 
 test "clearing the example asks first if that would lose the visitor's own tasks" {
   tab = open_tab("/")
-  tab.click("Tasks")
-  tab.click("Paste a list")
-  tab.type("One task on each line", "Sand\nPaint")
-  tab.click("Add 2 tasks")
+  paste_list(tab, ["Sand", "Paint"])
   tab.click("Clear it and use my own tasks")
   expect tab.has_text(css("dialog"), "The 2 tasks that you added to it will go too.")
   tab.click("Cancel")
@@ -45,19 +42,14 @@ test "clearing the example asks first if that would lose the visitor's own tasks
 
 test "but not if they've been undone" {
   tab = open_tab("/")
-  tab.click("Tasks")
-  tab.click("Paste a list")
-  tab.type("One task on each line", "Sand")
-  tab.click("Add 1 task")
+  paste_list(tab, ["Sand"])
   tab.click("Undo")
   tab.click("Clear it and use my own tasks")
   expect tab.is_visible("Paste your overdue tasks")
 }
 
 test "saved text that can't be read is reported, and set aside" {
-  tab = open_blank_tab()
-  tab.store(:local, "reckoning", "damaged")
-  tab.visit("/")
+  tab = open_saved("damaged")
   expect tab.has_text(css(".alert"), "couldn’t be read")
   settle(tab, css(".confirm"))
   expect tab.stored(:local, "reckoning.unread") == "damaged"
@@ -66,9 +58,7 @@ test "saved text that can't be read is reported, and set aside" {
 test "clearing the example asks first if that would lose free time or an edit" {
   tab = open_tab("/")
   if each(true, false) {
-    tab.click("Free time")
-    tab.type("Free minutes on a usual Sunday", "45")
-    tab.press("enter")
+    enter_free_minutes(tab, "a usual Sunday", "45")
   } else {
     tab.click("Edit")
     tab.type("What needs doing?", "Renew my visa")
@@ -85,11 +75,11 @@ test "clearing the example asks first if that would lose free time or an edit" {
 test "README's example runs as shown" {
   tab = open_tab("/")
   tab.click("Clear it and use my own tasks")
-  tab.type(
-    "One task on each line",
-    "Book the dentist 10m\nGet passport photos 30m\nthen Send the form 1h 15m",
-  )
-  tab.click("Add 3 tasks")
+  fill_in_list(tab, [
+    "Book the dentist 10m",
+    "Get passport photos 30m",
+    "then Send the form 1h 15m",
+  ])
   tab.click("Review 3 overdue")
   expect tab.texts(css("#headline")) == ["Get passport photos"]
   expect tab.texts(css(".pushes .title, .pushes .move, .pushes .delay"))

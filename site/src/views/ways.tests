@@ -1,5 +1,5 @@
 import test_tabs { BrowserTab, css, wait }
-import ../pages { job, march_first, open_with, saved_in, settle }
+import ../pages { dates, job, march_first, open_with, put_offs, saved_in, settle }
 import ../rules/editing
 import ../rules/tasks { Task }
 
@@ -20,15 +20,6 @@ fn offers(tab: BrowserTab) -> List<Text> { tab.texts(css(".ways button, .ways sm
 
 fn listed(tab: BrowserTab) -> List<Text> {
   tab.texts(css(".pushes .title, .pushes .badge, .pushes .move"))
-}
-
-// Each saved task's date in March.
-fn dates(tab: BrowserTab) -> List<Int> {
-  saved_in(tab).plan.agenda.tasks.map((_, task) => task.day - march_first + 1)
-}
-
-fn put_offs(tab: BrowserTab) -> List<Int> {
-  saved_in(tab).plan.agenda.tasks.map((_, task) => task.times_put_off)
 }
 
 test "making room is shown first, can be left, and is taken back by one Undo" {
