@@ -1,12 +1,12 @@
 import test_tabs { css, open_tab, wait }
-import ./pages { job, open_taxes, open_with, settle }
+import ./pages { click_and_wait, job, open_taxes, open_with }
 
 with test_tabs
 
 test "Undo takes back a deferral with all of its pushes, and Redo makes them again" {
   tab = open_taxes()
   tab.click("Later day")
-  settle(tab, "Defer to Wed, Mar 3")
+  click_and_wait(tab, "Defer to Wed, Mar 3")
   tab.click("Day lists")
   tab.click("Undo")
   expect tab.texts(css(".day .load")) == ["0m of 1h", "40m of 1h", "10m of 1h"]
@@ -32,14 +32,14 @@ test "the keys run the review, and can't get round a deadline" {
 
 test "two tabs can't give away the same minutes, or undo each other's work" {
   one = open_with([job("Tidy", 5, -2), job("Paint", 40, -1), job("Weed", 40, 0)])
-  settle(one, "Defer to Tue, Mar 2")
+  click_and_wait(one, "Defer to Tue, Mar 2")
   one.click(css(".day-row:nth-child(2)"))
   other = open_tab("/")
   other.click("Skip")
   expect one.is_enabled("Defer to Tue, Mar 2")
-  settle(other, "Defer to Tue, Mar 2")
+  click_and_wait(other, "Defer to Tue, Mar 2")
   expect one.is_disabled("Undo")
-  settle(one, "Defer to Wed, Mar 3")
+  click_and_wait(one, "Defer to Wed, Mar 3")
   expect other.texts(css(".day .load")) == ["0m of 1h", "45m of 1h", "40m of 1h"]
 }
 
@@ -70,7 +70,7 @@ test "every screen says that the plan is ahead of the clock, until it can go bac
 
   tab.click("Review")
   tab.click("Drop")
-  settle(tab, "Drop it for good")
+  click_and_wait(tab, "Drop it for good")
   tab.reload()
   expect tab.texts(css(".today h3")) == ["Today Mar 1"] and tab.count(css(".alert")) == 0
 }

@@ -99,7 +99,7 @@ pub fn reload_just_before_midnight(tab: BrowserTab) {
 }
 
 // Presses a button that decides a task, and waits until the next can be decided.
-pub fn settle(tab: BrowserTab, button: Str) {
+pub fn click_and_wait(tab: BrowserTab, button: Str) {
   tab.click(button)
   wait(1s)
 }

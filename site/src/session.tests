@@ -1,8 +1,8 @@
 // The plan can change between seeing a preview and confirming it: at midnight, or in another tab.
 import test_tabs { css, open_tab, wait }
 import ./pages {
-  change_unheard, enter_free_minutes, fill_in_list, job, march_first, open_taxes, open_with,
-  paste_list, saved_in, settle,
+  change_unheard, click_and_wait, enter_free_minutes, fill_in_list, job, march_first, open_taxes,
+  open_with, paste_list, saved_in,
 }
 import ./rules/editing
 import ./rules/tasks { Task }
@@ -28,12 +28,12 @@ test "a ticked box doesn't cover a later day, even if this tab hasn't heard of t
   tab.click("Later day")
   tab.click("Let “Filing” be late")
   change_unheard(tab, it => editing.set_free_on(edit it, march_first + 4, 0))
-  settle(tab, "Defer to Thu, Mar 4")
+  click_and_wait(tab, "Defer to Thu, Mar 4")
   expect saved_in(tab).task(2)?.day == march_first + 2
   expect tab.texts(css(".missed p")) == ["“Filing” is due by Thu, Mar 4, and would be 2 days late."]
 
   tab.click("Let “Filing” be late")
-  settle(tab, "Defer to Thu, Mar 4")
+  click_and_wait(tab, "Defer to Thu, Mar 4")
   expect saved_in(tab).task(2)?.day == march_first + 5
 }
 
@@ -44,12 +44,12 @@ test "a box that was ticked before midnight doesn't cover the day after" {
   tab.click("Let “Rent” be late")
   wait(40s)
   expect tab.texts(css(".missed p")) == ["“Rent” is due by Sun, Feb 28, and would be 1 day late."]
-  settle(tab, "Put it on today’s list")
+  click_and_wait(tab, "Put it on today’s list")
   expect saved_in(tab).task(0)?.day == march_first - 2
   expect tab.texts(css(".missed p")) == ["“Rent” is due by Sun, Feb 28, and would be 2 days late."]
 
   tab.click("Let “Rent” be late")
-  settle(tab, "Put it on today’s list")
+  click_and_wait(tab, "Put it on today’s list")
   expect saved_in(tab).task(0)?.day == march_first + 1
 }
 
@@ -73,7 +73,7 @@ test "doing a task just after midnight pushes nothing unseen" {
   tab.click("Do")
   wait(40s)
   expect tab.is_visible("Nothing else has to move.")
-  settle(tab, "Put it on today’s list")
+  click_and_wait(tab, "Put it on today’s list")
   expect saved_in(tab).task(1)?.day == march_first and tab.texts(css(".pushes .title")) == ["Paint"]
   expect tab.is_visible("The date or the plan has changed. Look again before you confirm.")
 }
@@ -122,15 +122,15 @@ test "nor do Undo and Redo erase a change that another tab has made since" {
 test "the review goes on while the browser's storage is full" {
   tab = open_with([job("Sand", 10, -1), job("Weed", 20, 0)])
   tab.set_storage_full(true)
-  settle(tab, "Defer to Tue, Mar 2")
-  settle(tab, "Defer to Tue, Mar 2")
+  click_and_wait(tab, "Defer to Tue, Mar 2")
+  click_and_wait(tab, "Defer to Tue, Mar 2")
   expect tab.texts(css(".day .load")) == ["0m of 1h", "30m of 1h"]
 }
 
 test "a promise that's broken overnight counts once, however often the page is opened" {
   tab = open_with([Task { ..job("Garage", 50, 0, deadline: 9), times_put_off: 2 }])
   tab.click("Do")
-  settle(tab, "Put it on today’s list")
+  click_and_wait(tab, "Put it on today’s list")
   tab.close()
   for overdue in ["1 day overdue", "2 days overdue"] {
     wait(24h)

@@ -1,6 +1,6 @@
 // Who gets a day, in cases that go through the page, by a day off or a deferral.
 import test_tabs { BrowserTab, css }
-import ./pages { dates, job, open_with, settle }
+import ./pages { click_and_wait, dates, job, open_with }
 import ./rules/days { FreeMinutes }
 import ./rules/tasks { Task }
 
@@ -17,7 +17,7 @@ fn press_tuesday_off(jobs: [Task], tuesday_has: FreeMinutes = 60) -> BrowserTab 
 fn defer_to_tuesday(jobs: [Task]) -> BrowserTab {
   tab = open_with(jobs)
   expect tab.is_visible("Earliest day with room") and tab.count(css(".missed")) == 0
-  settle(tab, "Defer to Tue, Mar 2")
+  click_and_wait(tab, "Defer to Tue, Mar 2")
   tab
 }
 

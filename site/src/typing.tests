@@ -84,7 +84,7 @@ test "saving an untouched editor undoes nothing that another tab did" {
 
 test "typing doesn't stop Skip or Undo from changing the card" {
   tab = open_with([job("Attic", 10, -2), job("Rent", 10, -1), job("Weed", 10, 0)])
-  pages.settle(tab, "Defer to Tue, Mar 2")
+  pages.click_and_wait(tab, "Defer to Tue, Mar 2")
   tab.click("Delegate")
   tab.type("Who will do it?", "Sam")
   (button, next) = each(("Skip", "Weed"), ("Undo", "Attic"))

@@ -1,7 +1,7 @@
 // A task waits on just what the person asked for, whatever another tab does meanwhile.
 import random
 import test_tabs { BrowserTab, css, open_tab, role }
-import ./pages { job, open_saved, open_with, paste_list, saved_in, settle }
+import ./pages { click_and_wait, job, open_saved, open_with, paste_list, saved_in }
 
 with test_tabs
 
@@ -12,9 +12,9 @@ fn pick_wait(tab: BrowserTab, title: Str) {
 
 // The titles of the tasks that this one waits on, as it's saved.
 fn awaited_by(tab: BrowserTab, title: Str) -> List<Text> {
-  week = saved_in(tab).plan.agenda
-  task = week.tasks.values().first_where(task => task.title == title) else panic("it isn't saved")
-  week.awaited(task).map(id => week.tasks[id].title)
+  agenda = saved_in(tab).plan.agenda
+  task = agenda.tasks.values().first_where(task => task.title == title) else panic("it isn't saved")
+  agenda.awaited(task).map(id => agenda.tasks[id].title)
 }
 
 // Paint's editor is left open in the first tab, and the task that it picked is undone in the other.
@@ -80,7 +80,7 @@ test "a wait that was saved comes back with its task, if dropping that is undone
   tab = open_with([job("Sand", 10, 0), job("Paint", 30, 9, waits_on: [0])])
   other = open_tab("/")
   other.click("Drop")
-  settle(other, "Drop it for good")
+  click_and_wait(other, "Drop it for good")
   tab.click("Tasks")
   tab.click("Edit Paint")
   tab.click("Save")
@@ -133,7 +133,7 @@ test "whatever two tabs do, a task waits on just those that were picked and are 
       :drop => if not titles.is_empty() {
         other.click("Review")
         other.click("Drop")
-        settle(other, "Drop it for good")
+        click_and_wait(other, "Drop it for good")
       }
     }
 

@@ -50,35 +50,35 @@ test "only a day after today can be taken off" {
 }
 
 test "a day that has a ticked task can't be taken off" {
-  week = plan_of([chore(10, tuesday), Task { ..chore(10, tuesday), status: :ticked }]).agenda
-  expect preview(week, tuesday) fails Refusal.ticked_off(1)
+  agenda = plan_of([chore(10, tuesday), Task { ..chore(10, tuesday), status: :ticked }]).agenda
+  expect preview(agenda, tuesday) fails Refusal.ticked_off(1)
 }
 
 test "the search for a day stops after 365, as for any pushed task" {
-  var week = fixtures.agenda_of([chore(80, tuesday)])
-  week.free.set(tuesday, 80)
-  week.free.set(tuesday + 365, 80)
-  expect preview(week, tuesday) fails Refusal.nowhere_to_go(0)
-  week.free.set(tuesday + 364, 80)
-  expect preview(week, tuesday).after.tasks[0].day == tuesday + 364
+  var agenda = fixtures.agenda_of([chore(80, tuesday)])
+  agenda.free.set(tuesday, 80)
+  agenda.free.set(tuesday + 365, 80)
+  expect preview(agenda, tuesday) fails Refusal.nowhere_to_go(0)
+  agenda.free.set(tuesday + 364, 80)
+  expect preview(agenda, tuesday).after.tasks[0].day == tuesday + 364
 }
 
 test "a follower that finds no day is the one that's named" {
-  var week = fixtures.agenda_of([chore(20, tuesday), chore(80, monday + 2, waits_on: [0])])
-  week.free.set(monday + 2, 90)
-  expect preview(week, tuesday) fails Refusal.nowhere_to_go(1)
+  var agenda = fixtures.agenda_of([chore(20, tuesday), chore(80, monday + 2, waits_on: [0])])
+  agenda.free.set(monday + 2, 90)
+  expect preview(agenda, tuesday) fails Refusal.nowhere_to_go(1)
 }
 
 test "a day off misses no deadline without consent" {
   before =
     reckoning_of([chore(40, tuesday), chore(40, monday + 2, waits_on: [0], deadline: monday + 2)])
-  var review = copy before
-  expect editing.take_day_off(edit review, tuesday) fails Refusal.misses_deadline
-  expect review == before
+  var reckoning = copy before
+  expect editing.take_day_off(edit reckoning, tuesday) fails Refusal.misses_deadline
+  expect reckoning == before
   editing.take_day_off(
-    edit review,
+    edit reckoning,
     tuesday,
-    agreeing_to(editing.outlook_of_day_off(review, tuesday)),
+    agreeing_to(editing.outlook_of_day_off(reckoning, tuesday)),
   )
-  expect review.task(1)?.day == monday + 3
+  expect reckoning.task(1)?.day == monday + 3
 }

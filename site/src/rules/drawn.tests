@@ -9,22 +9,22 @@ import ./tasks { Status, Task }
 pub fn crowded(seed: u32) -> Plan {
   var rng = random.new(seed), plan = plan_of([chore(10, monday - 1), chore(30, monday - 1)])
   for _ in 0..16 {
-    var week = plan.agenda
-    id = week.tasks.size
+    var agenda = plan.agenda
+    id = agenda.tasks.size
     status: Status = match rng.below(10) {
       0 => :ticked
       1 => :delegated("Sam")
       else => :to_do
     }
 
-    week.tasks[id] = Task {
+    agenda.tasks[id] = Task {
       ..chore(5 + 5 * rng.below(9), monday - 1 + rng.below(5)),
       waits_on: List.filled_by(1 + rng.below(2), _ => rng.below(id)),
       deadline: if rng.chance(0.3) { some(Day(monday + rng.below(6))) } else { none },
       status,
     }
 
-    plan = Plan.checked(week) else continue
+    plan = Plan.checked(agenda) else continue
   }
 
   plan
@@ -47,8 +47,8 @@ pub fn full_week(seed: u32) -> Plan {
   )
 
   for _ in 0..30 {
-    var week = plan.agenda
-    id = week.tasks.size
+    var agenda = plan.agenda
+    id = agenda.tasks.size
     day = Day(monday - 1 + rng.below(6))
     status: Status = match rng.below(15) {
       0 => :ticked
@@ -56,7 +56,7 @@ pub fn full_week(seed: u32) -> Plan {
       else => :to_do
     }
 
-    week.tasks[id] = Task {
+    agenda.tasks[id] = Task {
       ..chore(5 + 5 * rng.below(7), day),
       waits_on: List.filled_by(rng.below(3), _ => rng.below(id)),
       deadline: if rng.chance(0.05) { some(Day(monday + rng.below(6))) } else { none },
@@ -66,7 +66,7 @@ pub fn full_week(seed: u32) -> Plan {
       is_promised: day == monday and status == :to_do and rng.chance(0.2),
     }
 
-    plan = Plan.checked(week) else continue
+    plan = Plan.checked(agenda) else continue
   }
 
   plan

@@ -2,10 +2,10 @@ import ./consent { Consent }
 import ./fixtures { chore, monday, plan_of }
 
 test "the earliest day skips full days, and days before what the task waits on" {
-  week = plan_of([chore(31, monday + 1), chore(30, monday + 2), chore(60, monday + 4)]).agenda
-  expect week.earliest_day(9, chore(30, monday - 1), monday + 1) == monday + 2
-  expect week.earliest_day(9, chore(30, monday - 1, waits_on: [0, 2]), monday + 1) == monday + 5
-  expect week.earliest_day(9, chore(61, monday - 1), monday + 1) is none
+  agenda = plan_of([chore(31, monday + 1), chore(30, monday + 2), chore(60, monday + 4)]).agenda
+  expect agenda.earliest_day(9, chore(30, monday - 1), monday + 1) == monday + 2
+  expect agenda.earliest_day(9, chore(30, monday - 1, waits_on: [0, 2]), monday + 1) == monday + 5
+  expect agenda.earliest_day(9, chore(61, monday - 1), monday + 1) is none
 }
 
 test "a push runs down a chain, round a full day, and stops where there's slack" {
@@ -51,14 +51,14 @@ test "a move that can't keep the rules is refused" {
 }
 
 test "a task gets no minutes from one that's ticked off, or that waits on it only through one" {
-  week = plan_of([
+  agenda = plan_of([
     chore(10, monday - 1),
     Task { ..chore(20, monday, waits_on: [0]), status: :ticked },
     chore(15, monday, waits_on: [1]),
     chore(10, monday - 1, waits_on: [0]),
     chore(25, monday, waits_on: [3]),
   ]).agenda
-  expect week.room_for(0, monday) == 25
+  expect agenda.room_for(0, monday) == 25
 }
 
 test "a pushed task is given a year to find room, from the day that it's ready" {

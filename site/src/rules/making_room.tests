@@ -11,7 +11,7 @@ fn urgent(minutes: tasks.Minutes) -> Task { chore(minutes, monday - 1, deadline:
 fn put_off(times: Size, task: Task) -> Task { Task { ..task, times_put_off: times } }
 
 test "a task can wait unless it, or an open one behind it, has a deadline or a promise" {
-  week = plan_of([
+  agenda = plan_of([
     urgent(10),
     chore(5, monday),
     chore(5, monday, waits_on: [1]),
@@ -22,7 +22,7 @@ test "a task can wait unless it, or an open one behind it, has a deadline or a p
     Task { ..chore(5, monday, waits_on: [6], deadline: monday), status: :ticked },
     Task { ..chore(5, monday, waits_on: [3]), missed_day: monday - 3 },
   ]).agenda
-  expect firm_part(week, 0, week.tasks[0]).tasks.keys() == [0, 1, 2, 3, 4, 5, 7]
+  expect firm_part(agenda, 0, agenda.tasks[0]).tasks.keys() == [0, 1, 2, 3, 4, 5, 7]
 }
 
 test "the most often put off stay, then the longest, and then any that still fit" {
@@ -60,9 +60,9 @@ test "of those that give way, the one from the earliest day picks first" {
 
 test "giving way changes only the day, and an overdue task stays overdue" {
   penciled = Task { ..chore(50, monday + 1), missed_day: monday - 4, times_put_off: 5 }
-  week =
+  agenda =
     plan_of([urgent(20), penciled, chore(90, monday - 2), chore(5, monday, waits_on: [0])]).agenda
-  shown = preview(week, 0, Task { ..urgent(20), day: monday + 1 })
+  shown = preview(agenda, 0, Task { ..urgent(20), day: monday + 1 })
   expect shown.after.tasks[1] == Task { ..penciled, day: monday + 2 }
   expect shown.pushed == [3, 1] and shown.giving_way == [1]
 }

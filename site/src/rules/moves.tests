@@ -41,79 +41,79 @@ type Change =
   | reconsider
   | split(size: Small, has_three_steps: Bool)
 
-fn pick(week: Agenda, number: u8) -> Id? {
-  copy week.tasks.keys().get(number % max(week.tasks.size, 1))
+fn pick(agenda: Agenda, number: u8) -> Id? {
+  copy agenda.tasks.keys().get(number % max(agenda.tasks.size, 1))
 }
 
-fn filled_in(week: Agenda, task: Task, form: Form) -> Task {
+fn filled_in(agenda: Agenda, task: Task, form: Form) -> Task {
   Task {
     ..task,
     minutes: lengths[form.size],
-    waits_on: form.waits_on.filter_map(number => pick(week, number)),
-    deadline: form.deadline.map(days => Day(week.today + days)),
+    waits_on: form.waits_on.filter_map(number => pick(agenda, number)),
+    deadline: form.deadline.map(days => Day(agenda.today + days)),
   }
 }
 
 // Every deadline is given up, so that the moves go as far as they can.
-fn insist(edit review: Reckoning, id: Id, decision: Decision) {
-  review.decide(id, decision, agreeing_to(review.outlook(id, decision)))
+fn insist(edit reckoning: Reckoning, id: Id, decision: Decision) {
+  reckoning.decide(id, decision, agreeing_to(reckoning.outlook(id, decision)))
 }
 
-fn compare(edit review: Reckoning, expected: Agenda?, change: fn(edit Reckoning) fails Refusal) {
-  before = copy review
-  change(edit review) catch _ {
-    expect expected is none and review == before
+fn compare(edit reckoning: Reckoning, expected: Agenda?, change: fn(edit Reckoning) fails Refusal) {
+  before = copy reckoning
+  change(edit reckoning) catch _ {
+    expect expected is none and reckoning == before
     return
   }
 
-  week = review.plan.agenda
+  agenda = reckoning.plan.agenda
   wanted = expected else panic("this should have been refused")
-  expect week.tasks == wanted.tasks and week.today == wanted.today
-  expect every day in week.today..week.today + 14 {
-    week.free.on(day) == model.free_on(wanted, day)
+  expect agenda.tasks == wanted.tasks and agenda.today == wanted.today
+  expect every day in agenda.today..agenda.today + 14 {
+    agenda.free.on(day) == model.free_on(wanted, day)
   }
 
-  expect week.tasks.all((id, _) => id < review.next_id)
+  expect agenda.tasks.all((id, _) => id < reckoning.next_id)
 }
 
-fn decide(edit review: Reckoning, id: Id, decision: Decision) {
-  expected = model.decide(review.plan.agenda, id, decision)
-  compare(edit review, expected, it => insist(edit it, id, decision))
+fn decide(edit reckoning: Reckoning, id: Id, decision: Decision) {
+  expected = model.decide(reckoning.plan.agenda, id, decision)
+  compare(edit reckoning, expected, it => insist(edit it, id, decision))
 }
 
-fn save(edit review: Reckoning, id: Id?, task: Task) {
-  place = id else review.next_id
-  agreed = agreeing_to(editing.outlook_of_saving(review, place, task))
-  expected = model.save(review.plan.agenda, place, task)
-  compare(edit review, expected, it => editing.save(edit it, id, task, agreed))
+fn save(edit reckoning: Reckoning, id: Id?, task: Task) {
+  place = id else reckoning.next_id
+  agreed = agreeing_to(editing.outlook_of_saving(reckoning, place, task))
+  expected = model.save(reckoning.plan.agenda, place, task)
+  compare(edit reckoning, expected, it => editing.save(edit it, id, task, agreed))
 }
 
-fn change_task(edit review: Reckoning, id: Id, change: Change) {
-  week = copy review.plan.agenda
-  task = week.tasks[id]
+fn change_task(edit reckoning: Reckoning, id: Id, change: Change) {
+  agenda = copy reckoning.plan.agenda
+  task = agenda.tasks[id]
 
   // The page offers nothing else for a task that's ticked off.
   match if task.is_open() { change } else { :tick_or_untick } {
-    :defer(days) => decide(edit review, id, :defer(week.today + days))
-    :delegate(days) => decide(edit review, id, :delegate("Sam", week.today + days))
-    :do_today => decide(edit review, id, :do_today)
+    :defer(days) => decide(edit reckoning, id, :defer(agenda.today + days))
+    :delegate(days) => decide(edit reckoning, id, :delegate("Sam", agenda.today + days))
+    :do_today => decide(edit reckoning, id, :do_today)
     // The page only makes room to save a deadline, and so never for a task that can wait.
-    :make_room(_) if model.can_wait(week, id) => {}
-    :make_room(0) => decide(edit review, id, :do_making_room)
-    :make_room(days) => decide(edit review, id, :defer_making_room(week.today + days))
-    :drop => decide(edit review, id, :drop)
-    :finish => decide(edit review, id, :finish)
-    :correct(form) => save(edit review, id, filled_in(week, task, form))
+    :make_room(_) if model.can_wait(agenda, id) => {}
+    :make_room(0) => decide(edit reckoning, id, :do_making_room)
+    :make_room(days) => decide(edit reckoning, id, :defer_making_room(agenda.today + days))
+    :drop => decide(edit reckoning, id, :drop)
+    :finish => decide(edit reckoning, id, :finish)
+    :correct(form) => save(edit reckoning, id, filled_in(agenda, task, form))
     :tick_or_untick => {
       is_done = task.is_open()
-      expected = model.tick(week, id, is_done)
-      compare(edit review, expected, it => editing.tick(edit it, id, is_done))
+      expected = model.tick(agenda, id, is_done)
+      compare(edit reckoning, expected, it => editing.tick(edit it, id, is_done))
     }
     :reconsider => {
       kept = Task { ..task, reason: "It matters", is_reconsidered: true }
       compare(
-        edit review,
-        model.put(week, id, kept),
+        edit reckoning,
+        model.put(agenda, id, kept),
         it => editing.reconsider(edit it, id, kept.reason),
       )
     }
@@ -121,50 +121,51 @@ fn change_task(edit review: Reckoning, id: Id, change: Change) {
       var parts: List<Minutes> = [8, lengths[size]]
       if has_three_steps { parts.push(9) }
       steps = parts.map(minutes => Step { title: "Step", minutes })
-      expected = model.split(week, id, review.next_id, parts)
-      compare(edit review, expected, it => editing.split(edit it, id, steps))
+      expected = model.split(agenda, id, reckoning.next_id, parts)
+      compare(edit reckoning, expected, it => editing.split(edit it, id, steps))
     }
   }
 }
 
-fn make(edit review: Reckoning, move: Move) {
-  week = copy review.plan.agenda
-  var free = copy week.free
+fn make(edit reckoning: Reckoning, move: Move) {
+  agenda = copy reckoning.plan.agenda
+  var free = copy agenda.free
   match move {
     :add(form, day) =>
-      save(edit review, none, filled_in(week, chore(1, week.today + day - 3), form))
-    :on_task(number, change) => change_task(edit review, pick(week, number) else return, change)
+      save(edit reckoning, none, filled_in(agenda, chore(1, agenda.today + day - 3), form))
+    :on_task(number, change) =>
+      change_task(edit reckoning, pick(agenda, number) else return, change)
     :free_on(days, size) => {
-      (day, minutes) = (Day(week.today + days), free_lengths[size])
+      (day, minutes) = (Day(agenda.today + days), free_lengths[size])
       free.exceptions[day] = minutes
       compare(
-        edit review,
-        model.set_free(week, free),
+        edit reckoning,
+        model.set_free(agenda, free),
         it => editing.set_free_on(edit it, day, minutes),
       )
     }
     :usually_free(number, size) => {
       (weekday, minutes) = (number % 7, free_lengths[size])
       free.usual[weekday] = minutes
-      expected = model.set_free(week, free)
-      compare(edit review, expected, it => editing.set_usually_free(edit it, weekday, minutes))
+      expected = model.set_free(agenda, free)
+      compare(edit reckoning, expected, it => editing.set_usually_free(edit it, weekday, minutes))
     }
     :day_off(days) => {
-      day = Day(week.today + days)
-      agreed = agreeing_to(editing.outlook_of_day_off(review, day))
-      expected = model.take_day_off(week, day)
-      compare(edit review, expected, it => editing.take_day_off(edit it, day, agreed))
+      day = Day(agenda.today + days)
+      agreed = agreeing_to(editing.outlook_of_day_off(reckoning, day))
+      expected = model.take_day_off(agenda, day)
+      compare(edit reckoning, expected, it => editing.take_day_off(edit it, day, agreed))
     }
     :turn(days) => {
-      today = Day(week.today + days - 2)
-      compare(edit review, model.turn_to(week, today), it => it.turn_to(today))
+      today = Day(agenda.today + days - 2)
+      compare(edit reckoning, model.turn_to(agenda, today), it => it.turn_to(today))
     }
   }
 }
 
 // The tasks fork and join, and the days are uneven, so that even the first move has to choose.
 fn tangle() -> Reckoning {
-  var review = reckoning_of([
+  var reckoning = reckoning_of([
     Task { ..chore(30, monday - 2), times_put_off: 2 },
     chore(40, monday - 1, waits_on: [0]),
     chore(20, monday, waits_on: [0]),
@@ -172,33 +173,33 @@ fn tangle() -> Reckoning {
     Task { ..chore(10, monday + 1, waits_on: [0, 1, 2], deadline: monday + 3), times_put_off: 3 },
     Task { ..chore(10, monday - 1), times_put_off: 4 },
   ])
-  review.plan.set_free(FreeTime { usual: [60, 30, 90, 0, 45, 20, 50] })
-  review
+  reckoning.plan.set_free(FreeTime { usual: [60, 30, 90, 0, 45, 20, 50] })
+  reckoning
 }
 
-fn finish_review(edit review: Reckoning) {
+fn finish_review(edit reckoning: Reckoning) {
   // The moves may have left no day that's long enough for some task.
-  editing.set_usually_free(edit review, 6, 90)
-  for _ in 0..review.queue().size {
-    id = review.queue()[0]
-    week = copy review.plan.agenda
-    task = week.tasks[id]
-    expect week.awaited(task).all(other => not week.tasks[other].is_overdue(week.today))
-    offer = decisions.offer(week, id, task) else panic("every task here fits in a Sunday")
-    if task.is_stuck() { editing.reconsider(edit review, id, "It matters") }
-    decide(edit review, id, :defer(offer))
+  editing.set_usually_free(edit reckoning, 6, 90)
+  for _ in 0..reckoning.queue().size {
+    id = reckoning.queue()[0]
+    agenda = copy reckoning.plan.agenda
+    task = agenda.tasks[id]
+    expect agenda.awaited(task).all(other => not agenda.tasks[other].is_overdue(agenda.today))
+    offer = decisions.offer(agenda, id, task) else panic("every task here fits in a Sunday")
+    if task.is_stuck() { editing.reconsider(edit reckoning, id, "It matters") }
+    decide(edit reckoning, id, :defer(offer))
   }
 
-  expect review.queue() == []
+  expect reckoning.queue() == []
 }
 
 test "each move agrees with the model, and then taking each offer ends the review" (moves: Moves) {
-  var review = tangle()
+  var reckoning = tangle()
   for move in moves {
-    make(edit review, move)
-    expect review.queue() == model.queue(review.plan.agenda)
+    make(edit reckoning, move)
+    expect reckoning.queue() == model.queue(reckoning.plan.agenda)
   }
 
-  expect json.try_decode<Reckoning>(json.encode(review)) == review
-  finish_review(edit review)
+  expect json.try_decode<Reckoning>(json.encode(reckoning)) == reckoning
+  finish_review(edit reckoning)
 }

@@ -17,9 +17,9 @@ fn resident(minutes: Minutes, waits_on: List<Id>, deadline: Day? = none) -> Task
 
 // Takes Tuesday off, and gives the tasks that end up on Wednesday.
 fn on_wednesday(chores: [Task]) -> List<Id> {
-  var week = agenda_of(chores)
-  week.free.set(monday + 1, 300)
-  after = day_off.preview(week, monday + 1).after
+  var agenda = agenda_of(chores)
+  agenda.free.set(monday + 1, 300)
+  after = day_off.preview(agenda, monday + 1).after
   after.tasks.keys().filter(id => after.tasks[id].day == monday + 2)
 }
 
@@ -68,14 +68,14 @@ test "a task gets its place back if the one that was in its way leaves too" {
 }
 
 test "in making room too, a task that has to leave keeps no other off its day" {
-  var week = agenda_of([
+  var agenda = agenda_of([
     chore(90, monday - 1, deadline: monday + 1),
     pushed(45),
     pushed(40),
     resident(40, [2]),
   ])
-  week.free.set(monday + 1, 90)
-  after = making_room.preview(week, 0, Task { ..week.tasks[0], day: monday + 1 }).after
+  agenda.free.set(monday + 1, 90)
+  after = making_room.preview(agenda, 0, Task { ..agenda.tasks[0], day: monday + 1 }).after
   expect after.tasks.map((_, task) => task.day - monday) == [1, 2, 3, 4]
 }
 

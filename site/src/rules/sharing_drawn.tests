@@ -23,8 +23,8 @@ data Outcome { before: Agenda, after: Agenda, turns: List<Id> }
 // It's deferred to Wednesday, or room is made for it to fill Tuesday.
 fn contested(edit rng: random.Rng, change: Change) -> Agenda {
   minutes = if change == :making_room { 300 } else { 5 + 5 * rng.below(4) }
-  var week = agenda_of([chore(minutes, monday - 1, deadline: tuesday)])
-  week.free.set(tuesday, 300)
+  var agenda = agenda_of([chore(minutes, monday - 1, deadline: tuesday)])
+  agenda.free.set(tuesday, 300)
   first_resident = 3 + rng.below(3)
   for id in 1..first_resident + 1 + rng.below(4) {
     is_resident = id >= first_resident
@@ -39,10 +39,10 @@ fn contested(edit rng: random.Rng, change: Change) -> Agenda {
     if change == :deferral { task.waits_on.push(0) }
     if change != :making_room and rng.chance(0.5) { task.deadline = Day(wednesday + rng.below(4)) }
     if rng.chance(0.05) { task.status = :delegated("Sam") }
-    if model.suits(week, id, task, task.day) { week.tasks[id] = task }
+    if model.suits(agenda, id, task, task.day) { agenda.tasks[id] = task }
   }
 
-  week
+  agenda
 }
 
 fn outcome_of(before: Agenda, change: Change) -> Outcome {
@@ -117,67 +117,67 @@ test "every task goes to the same day as in the model" (seed: u32, change: Chang
 }
 
 // The rest of these tests try each task of a crowded plan on each nearby day, or take that day off.
-fn expect_cause_for_each_push(week: Agenda, after: Agenda, id: Id) {
-  for other, was in week.tasks {
+fn expect_cause_for_each_push(agenda: Agenda, after: Agenda, id: Id) {
+  for other, was in agenda.tasks {
     now = after.tasks[other]
     if other == id or now == was { continue }
-    expect model.chain_of(week, id).has(other)
+    expect model.chain_of(agenda, id).has(other)
     for day in was.day..now.day { expect not model.suits(after, other, was, day) }
 
     // If it's pushed only for room, then something that it waits on has come to its day.
     if model.is_ready(after, was, was.day) {
       expect after.tasks.any(
         (taker, task) => task.day == was.day
-          and (taker == id or task != week.tasks[taker])
-          and model.chain_of(week, taker).has(other)
+          and (taker == id or task != agenda.tasks[taker])
+          and model.chain_of(agenda, taker).has(other)
       )
     }
   }
 }
 
 test "no task is pushed without cause, or further than it has to be" (seed: u32) {
-  week = crowded(seed).agenda
-  for id, task in week.tasks {
+  agenda = crowded(seed).agenda
+  for id, task in agenda.tasks {
     for day in monday..monday + 4 {
-      shown = knock_on.preview(week, id, Task { ..task, day }) catch _ { continue }
-      expect_cause_for_each_push(week, shown.after, id)
+      shown = knock_on.preview(agenda, id, Task { ..task, day }) catch _ { continue }
+      expect_cause_for_each_push(agenda, shown.after, id)
     }
   }
 }
 
 test "the same tasks stay, and the rest go to the same days, as in the model" (seed: u32) {
-  week = crowded(seed).agenda
-  for id, task in week.tasks {
+  agenda = crowded(seed).agenda
+  for id, task in agenda.tasks {
     for day in monday..monday + 4 {
       moved = Task { ..task, day }
-      match model.put(week, id, moved) {
-        some(wanted) => expect knock_on.preview(week, id, moved).after == wanted
-        none => expect knock_on.preview(week, id, moved) fails _
+      match model.put(agenda, id, moved) {
+        some(wanted) => expect knock_on.preview(agenda, id, moved).after == wanted
+        none => expect knock_on.preview(agenda, id, moved) fails _
       }
     }
   }
 }
 
 test "a day off moves the same tasks, to the same days, as in the model" (seed: u32) {
-  week = crowded(seed).agenda
+  agenda = crowded(seed).agenda
   for day in monday..monday + 4 {
-    match model.take_day_off(week, day) {
-      some(wanted) => expect day_off.preview(week, day).after == wanted
-      none => expect day_off.preview(week, day) fails _
+    match model.take_day_off(agenda, day) {
+      some(wanted) => expect day_off.preview(agenda, day).after == wanted
+      none => expect day_off.preview(agenda, day) fails _
     }
   }
 }
 
 test "a day off only pushes a task from another day for one that it waits on" (seed: u32) {
-  week = crowded(seed).agenda
+  agenda = crowded(seed).agenda
   for day in monday + 1..monday + 4 {
-    shown = day_off.preview(week, day) catch :ticked_off(_) { continue }
+    shown = day_off.preview(agenda, day) catch :ticked_off(_) { continue }
     for id in shown.pushed {
-      was = week.tasks[id]
+      was = agenda.tasks[id]
       expect (was.day == day and was.status == :to_do)
         or shown.pushed.any(
           taker => taker != id
-            and model.chain_of(week, taker).has(id)
+            and model.chain_of(agenda, taker).has(id)
             and shown.after.tasks[taker].day >= was.day
         )
     }

@@ -20,24 +20,24 @@ test "doing it today makes room only if that's needed, or leaves fewer days late
 
 test "it also makes room if plain Do would leave a pushed task with nowhere to go" {
   // Task 2 can wait, and has the only day that's long enough for task 1 in the year from today.
-  var review = reckoning_of([
+  var reckoning = reckoning_of([
     chore(10, monday - 1, deadline: monday),
     chore(90, monday - 1, waits_on: [0], deadline: monday + 400),
   ])
-  editing.set_free_on(edit review, monday + 2, 90)
-  editing.set_free_on(edit review, monday + 365, 90)
-  editing.add(edit review, chore(5, monday + 2))
-  expect offered(review, 0) is some([out]) and out.decision == :do_making_room
+  editing.set_free_on(edit reckoning, monday + 2, 90)
+  editing.set_free_on(edit reckoning, monday + 365, 90)
+  editing.add(edit reckoning, chore(5, monday + 2))
+  expect offered(reckoning, 0) is some([out]) and out.decision == :do_making_room
 }
 
-fn lateness(week: Agenda) -> Int {
-  week.tasks.values()
+fn lateness(agenda: Agenda) -> Int {
+  agenda.tasks.values()
     .sum(task => if task.deadline is some(due) and due < task.day { task.day - due } else { 0 })
 }
 
-fn first_day_with_room(week: Agenda, id: Id, from: Int) -> days.Day {
+fn first_day_with_room(agenda: Agenda, id: Id, from: Int) -> days.Day {
   var day = from
-  while model.decide(week, id, :defer(day)) is none { day += 1 }
+  while model.decide(agenda, id, :defer(day)) is none { day += 1 }
   day
 }
 
@@ -45,26 +45,26 @@ test "just the ways that help are offered, and each does what the model does" (
   seed: u32,
   pick: u8,
 ) {
-  review = Reckoning { plan: full_week(seed) }
-  week = review.plan.agenda
-  firm = model.without_those_that_can_wait(week)
-  open = firm.tasks.keys().filter(id => week.tasks[id].status != :ticked)
+  reckoning = Reckoning { plan: full_week(seed) }
+  agenda = reckoning.plan.agenda
+  firm = model.without_those_that_can_wait(agenda)
+  open = firm.tasks.keys().filter(id => agenda.tasks[id].status != :ticked)
   id = open[pick % open.size]
-  is_overdue = model.queue(week).has(id)
-  from = 1 + if is_overdue { monday } else { week.tasks[id].day }
-  plain =
-    model.decide(week, id, :defer(first_day_with_room(week, id, from))) else panic("it has room")
+  is_overdue = model.queue(agenda).has(id)
+  from = 1 + if is_overdue { monday } else { agenda.tasks[id].day }
+  plain = model.decide(agenda, id, :defer(first_day_with_room(agenda, id, from)))
+    else panic("it has room")
   misses = plain.tasks.any(
-    (other, now) => now.day != week.tasks[other].day and now.day > (now.deadline else now.day)
+    (other, now) => now.day != agenda.tasks[other].day and now.day > (now.deadline else now.day)
   )
-  ways = offered(review, id) else {
+  ways = offered(reckoning, id) else {
     expect not misses
     return
   }
 
-  deferred = model.decide(week, id, :defer_making_room(first_day_with_room(firm, id, from)))
+  deferred = model.decide(agenda, id, :defer_making_room(first_day_with_room(firm, id, from)))
   today: List<Decision> = if is_overdue { [:do_today, :do_making_room] } else { [] }
-  done = today.filter_map(decision => model.decide(week, id, decision)).min_by(lateness)
+  done = today.filter_map(decision => model.decide(agenda, id, decision)).min_by(lateness)
   wanted = [(Way.make_room, deferred), (Way.do_today, done)].filter(
     ((_, after)) => after is some(better) and lateness(better) < lateness(plain)
   )

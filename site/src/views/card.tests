@@ -1,5 +1,5 @@
 import test_tabs { css }
-import ../pages { job, open_taxes, open_with, settle }
+import ../pages { click_and_wait, job, open_taxes, open_with }
 
 with test_tabs
 
@@ -14,7 +14,7 @@ test "deferring offers the earliest day with room, and does what it previews" {
   expect tab.texts(css(".pushes .delay")) == ["+2 days", "+1 day"]
   expect tab.texts(css(".pushes li:last-child .tight")) == ["That’s the very day of its deadline."]
   expect tab.count(css(".missed")) == 0
-  settle(tab, "Defer to Wed, Mar 3")
+  click_and_wait(tab, "Defer to Wed, Mar 3")
   expect tab.is_focused(css("#headline", text: "Dentist"))
   tab.click("Day lists")
   expect tab.texts(css(".day h3, .day .title"))
@@ -32,7 +32,7 @@ test "a missed deadline is named, and has to be accepted again for a later day" 
   tab.click("Later day")
   expect tab.is_disabled("Defer to Fri, Mar 5")
   tab.click("Let “Filing” be late")
-  settle(tab, "Defer to Fri, Mar 5")
+  click_and_wait(tab, "Defer to Fri, Mar 5")
   tab.click("Day lists")
   expect tab.is_visible("Past its deadline of Thu, Mar 4")
 }
@@ -69,11 +69,11 @@ test "each of several missed deadlines is named, and needs its own tick" {
 test "doing needs room today, unless it's already done" {
   tab = open_with([job("Paint", 45, -1), job("Weed", 20, 0)])
   tab.click("Do")
-  settle(tab, "Put it on today’s list")
+  click_and_wait(tab, "Put it on today’s list")
   tab.click("Do")
   expect tab.is_visible("It takes 20m, and today has 15m left for it.")
   expect tab.is_disabled("Put it on today’s list")
-  settle(tab, "It’s already done")
+  click_and_wait(tab, "It’s already done")
   expect tab.texts(css(".day .load, .day .title")) == ["45m of 1h", "Paint"]
 }
 
@@ -84,7 +84,7 @@ test "delegating needs a name, takes no room, and pushes what waits for it to co
   tab.type("Who will do it?", "Sam")
   tab.click("Later day")
   expect tab.texts(css(".pushes .move")) == ["Tue, Mar 2 → Wed, Mar 3"]
-  settle(tab, "Hand it over")
+  click_and_wait(tab, "Hand it over")
   tab.click("Delegate")
   expect tab.value("Who will do it?") == ""
   tab.click("Day lists")
@@ -103,7 +103,7 @@ test "dropping names what was waiting, and a double click drops only one task" {
 test "a skipped task comes round again" {
   tab = open_taxes()
   tab.click("Skip")
-  settle(tab, "Defer to Tue, Mar 2")
+  click_and_wait(tab, "Defer to Tue, Mar 2")
   expect tab.texts(css("#headline")) == ["Receipts"] and tab.is_disabled("Skip")
 }
 
@@ -119,7 +119,7 @@ test "a task is offered the minutes of one that waits on it" {
   tab = open_with([job("Receipts", 40, 0), job("Return", 40, 2, waits_on: [0], deadline: 3)])
   expect tab.texts(css(".pushes .title, .pushes .move")) == ["Return", "Tue, Mar 2 → Wed, Mar 3"]
   expect tab.count(css(".missed")) == 0
-  settle(tab, "Defer to Tue, Mar 2")
+  click_and_wait(tab, "Defer to Tue, Mar 2")
   expect tab.texts(css(".day h3, .day .title"))
     == ["Today Mar 1", "Tomorrow Mar 2", "Receipts", "Wednesday Mar 3", "Return"]
 }
@@ -129,7 +129,7 @@ test "a task that's pushed only for room is named if that makes it late" {
   expect tab.texts(css(".missed p")) == ["“Return” is due by Tue, Mar 2, and would be 1 day late."]
   expect tab.is_disabled("Defer to Tue, Mar 2")
   tab.click("Let “Return” be late")
-  settle(tab, "Defer to Tue, Mar 2")
+  click_and_wait(tab, "Defer to Tue, Mar 2")
   expect tab.is_visible("Past its deadline of Tue, Mar 2")
 }
 
@@ -165,7 +165,7 @@ test "doing a task today counts the minutes of those that wait on it" {
   expect tab.is_visible("It takes 50m, and today has 40m left for it.")
   tab.click("I can find 10m more today")
   expect tab.texts(css(".pushes .title, .pushes .move")) == ["Paint", "Mon, Mar 1 → Tue, Mar 2"]
-  settle(tab, "Put it on today’s list")
+  click_and_wait(tab, "Put it on today’s list")
   expect tab.texts(css(".day .load")) == ["1h 10m of 1h 10m", "30m of 1h"]
 }
 
@@ -174,10 +174,10 @@ test "a task on today's list that's already done keeps its minutes, and an overd
   tab.click("Day lists")
   tab.click("Review Mow")
   tab.click("Do")
-  settle(tab, "It’s already done")
+  click_and_wait(tab, "It’s already done")
   tab.click("Do")
   expect tab.texts(css("#headline")) == ["Weed"] and tab.is_disabled("Put it on today’s list")
-  settle(tab, "It’s already done")
+  click_and_wait(tab, "It’s already done")
   expect tab.texts(css(".day .load, .day .title")) == ["1h of 1h", "Mow"]
   expect tab.is_checked("Mow") and pages.saved_in(tab).task(1) is none
 }
@@ -191,7 +191,7 @@ test "a planned task is offered the next day, and bringing it forward is no put-
   tab.click("Earlier day")
   expect tab.texts(css(".stepper p > *")) == ["Next day with room", "Thursday, Mar 4"]
   for _ in 0..2 { tab.click("Earlier day") }
-  settle(tab, "Move to Tue, Mar 2")
+  click_and_wait(tab, "Move to Tue, Mar 2")
   expect pages.saved_in(tab).task(0) == job("Mow", 30, 2)
 }
 

@@ -1,5 +1,5 @@
 import test_tabs { BrowserTab, css, wait }
-import ../pages { dates, enter_free_minutes, job, march_first, open_with, saved_in, settle }
+import ../pages { click_and_wait, dates, enter_free_minutes, job, march_first, open_with, saved_in }
 import ../rules/days { FreeMinutes }
 import ../rules/fixtures { with_sam }
 import ../rules/tasks { Task }
@@ -74,7 +74,7 @@ test "it isn't a put-off, a penciled-in task is still reviewed, and a delegated 
 
 test "a task skips a day that's off, and giving a day its minutes again moves nothing" {
   tab = open_lists([job("Mow", 60, 2), job("Wash", 60, 3)])
-  settle(tab, "Take the day off, Wed, Mar 3")
+  click_and_wait(tab, "Take the day off, Wed, Mar 3")
   expect dates(tab) == [2, 4]
   tab.click(tuesday_off)
   expect dates(tab) == [5, 4]

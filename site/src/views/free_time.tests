@@ -1,5 +1,5 @@
 import test_tabs { css }
-import ../pages { enter_free_minutes, job, open_taxes, open_with, settle }
+import ../pages { click_and_wait, enter_free_minutes, job, open_taxes, open_with }
 
 with test_tabs
 
@@ -37,6 +37,6 @@ test "today can be stretched by just enough to do a task" {
   tab = open_with([job("Paint", 50, 0), job("Shop", 35, 1)])
   tab.click("Do")
   tab.click("I can find 25m more today")
-  settle(tab, "Put it on today’s list")
+  click_and_wait(tab, "Put it on today’s list")
   expect tab.texts(css(".day .load")) == ["1h 25m of 1h 25m"]
 }

@@ -1,17 +1,17 @@
 import test_tabs { css, open_tab }
-import ../pages { job, open_with, settle }
+import ../pages { click_and_wait, job, open_with }
 
 with test_tabs
 
 test "the pile shrinks with each decision, and the summary adds them up" {
   tab = open_with([job("Paint", 45, -2), job("Weed", 20, -1), job("Knit", 5, 0)])
   expect tab.texts(css(".owed")) == ["3 overdue That’s 1h 10m of work, and tomorrow has 1h left."]
-  settle(tab, "Defer to Tue, Mar 2")
+  click_and_wait(tab, "Defer to Tue, Mar 2")
   expect tab.texts(css(".owed")) == ["2 overdue That’s 25m of work, and tomorrow has 15m left."]
   expect tab.texts(css(".news")) == ["“Paint” is now on Tue, Mar 2."]
-  settle(tab, "Defer to Wed, Mar 3")
+  click_and_wait(tab, "Defer to Wed, Mar 3")
   tab.click("Drop")
-  settle(tab, "Drop it for good")
+  click_and_wait(tab, "Drop it for good")
   expect tab.is_focused(css("#headline", text: "Nothing is overdue"))
   tab.reload()
   expect tab.texts(css(".summary dt, .summary dd")) == ["Deferred", "2 1h 5m", "Dropped", "1 5m"]
@@ -22,7 +22,7 @@ test "the whole example can be reckoned with, and miss no deadline" {
   tab = open_tab("/")
   for _ in 0..40 {
     if tab.count(css(".stuck")) > 0 { tab.click("Drop") }
-    settle(tab, css(".confirm"))
+    click_and_wait(tab, css(".confirm"))
   }
 
   expect tab.is_visible("Nothing is overdue") and tab.count(css(".day li")) == 47
@@ -31,7 +31,7 @@ test "the whole example can be reckoned with, and miss no deadline" {
 
 test "each task's piece of the strip is as wide as the task is long" {
   tab = open_with([job("Paint", 60, -1), job("Weed", 20, 0)])
-  settle(tab, "Defer to Tue, Mar 2")
+  click_and_wait(tab, "Defer to Tue, Mar 2")
   expect tab.has_text(css(".owed"), "tomorrow is full.")
   decided = tab.bounding_box(css(".strip .verdict-deferred")).width
   expect (decided / tab.bounding_box(css(".strip .current")).width * 20.0).round() == 60.0
@@ -40,8 +40,8 @@ test "each task's piece of the strip is as wide as the task is long" {
 test "the keyboard can find out which task was dropped" {
   tab = open_with([job("Paint", 45, -2), job("Weed", 20, -1), job("Knit", 5, 0)])
   tab.click("Drop")
-  settle(tab, "Drop it for good")
-  settle(tab, "Defer to Tue, Mar 2")
+  click_and_wait(tab, "Drop it for good")
+  click_and_wait(tab, "Defer to Tue, Mar 2")
   tab.press_in("Decided so far", "enter")
   expect tab.is_visible("Dropped: Paint")
 }
@@ -68,14 +68,14 @@ test "the page says what each decision, Undo and Redo did" {
     job("Mow", 10, -3), job("Weed", 10, -2), job("Knit", 10, -1), job("Iron", 10, 0),
   ])
   tab.click("Do")
-  settle(tab, "Put it on today’s list")
+  click_and_wait(tab, "Put it on today’s list")
   expect tab.texts(css(".news")) == ["“Mow” is on today’s list."]
   tab.click("Delegate")
   tab.type("Who will do it?", "Sam")
-  settle(tab, "Hand it over")
+  click_and_wait(tab, "Hand it over")
   expect tab.texts(css(".news")) == ["“Weed” is with Sam."]
   tab.click("Drop")
-  settle(tab, "Drop it for good")
+  click_and_wait(tab, "Drop it for good")
   expect tab.texts(css(".news")) == ["“Knit” is dropped."]
   tab.click("Undo")
   expect tab.texts(css(".news, #headline")) == ["Undone.", "Knit"]

@@ -1,5 +1,5 @@
 import test_tabs { css, open_tab }
-import ../pages { enter_free_minutes, fill_in_list, open_saved, paste_list, settle }
+import ../pages { click_and_wait, enter_free_minutes, fill_in_list, open_saved, paste_list }
 
 with test_tabs
 
@@ -12,8 +12,8 @@ test "a visitor clears the example, pastes their own tasks and reviews them" {
   tab.click("Add 2 tasks")
   tab.click("Review 2 overdue")
   expect tab.texts(css(".pushes .move")) == ["Overdue → Wed, Mar 3"]
-  settle(tab, "Defer to Tue, Mar 2")
-  settle(tab, "Defer to Wed, Mar 3")
+  click_and_wait(tab, "Defer to Tue, Mar 2")
+  click_and_wait(tab, "Defer to Wed, Mar 3")
   tab.reload()
   expect tab.texts(css(".day .title")) == ["Sand", "Paint"] and tab.count(css(".example")) == 0
 }
@@ -51,7 +51,7 @@ test "but not if they've been undone" {
 test "saved text that can't be read is reported, and set aside" {
   tab = open_saved("damaged")
   expect tab.has_text(css(".alert"), "couldn’t be read")
-  settle(tab, css(".confirm"))
+  click_and_wait(tab, css(".confirm"))
   expect tab.stored(:local, "reckoning.unread") == "damaged"
 }
 
@@ -84,11 +84,11 @@ test "README's example runs as shown" {
   expect tab.texts(css("#headline")) == ["Get passport photos"]
   expect tab.texts(css(".pushes .title, .pushes .move, .pushes .delay"))
     == ["Send the form", "Overdue → Wed, Mar 3", "still to review"]
-  settle(tab, "Defer to Tue, Mar 2")
+  click_and_wait(tab, "Defer to Tue, Mar 2")
   expect tab.texts(css("#headline")) == ["Book the dentist"]
-  settle(tab, "Defer to Tue, Mar 2")
+  click_and_wait(tab, "Defer to Tue, Mar 2")
   expect tab.texts(css("#headline")) == ["Send the form"]
-  settle(tab, "Defer to Wed, Mar 3")
+  click_and_wait(tab, "Defer to Wed, Mar 3")
   expect tab.is_visible("Nothing is overdue")
   expect tab.texts(css(".day h3")) == ["Today Mar 1", "Tomorrow Mar 2", "Wednesday Mar 3"]
   expect tab.texts(css(".day .load")) == ["0m of 1h 30m", "40m of 1h 30m", "1h 15m of 1h 30m"]

@@ -1,5 +1,5 @@
 import test_tabs { BrowserTab, css, open_tab, wait }
-import ../pages { job, march_first, open_with, saved_in, settle }
+import ../pages { click_and_wait, job, march_first, open_with, saved_in }
 
 with test_tabs
 
@@ -18,7 +18,7 @@ test "a stuck task can't be deferred without a reason, which works once" {
   expect tab.count(css(".confirm")) == 0 and tab.is_disabled("Keep it, and allow one more deferral")
   tab.type("Or say why it still deserves your time", "The car won’t fit")
   tab.click("Keep it, and allow one more deferral")
-  settle(tab, "Defer to Tue, Mar 2")
+  click_and_wait(tab, "Defer to Tue, Mar 2")
   tab.click("Review Garage")
   expect tab.is_visible("Put off 4 times") and tab.texts(css("q")) == ["The car won’t fit"]
   expect tab.count(css(".confirm")) == 0
@@ -30,9 +30,9 @@ test "the steps of a split are reviewed in order, and can be deferred" {
   tab.type("Minutes for step 2", "49")
   expect tab.is_visible("1h 4m in all, in place of 50m")
   tab.click("Split into 2 steps")
-  settle(tab, "Defer to Tue, Mar 2")
+  click_and_wait(tab, "Defer to Tue, Mar 2")
   expect tab.is_visible("Penciled in for Wed, Mar 3") and tab.is_visible("Waits on “One shelf”.")
-  settle(tab, "Defer to Wed, Mar 3")
+  click_and_wait(tab, "Defer to Wed, Mar 3")
   expect tab.texts(css(".day .title")) == ["One shelf", "The rest"]
 }
 
@@ -62,7 +62,7 @@ test "a planned task can be brought forward, even if it's stuck" {
   tab = open_with([Task { ..job("Garage", 50, 5), times_put_off: 3 }])
   tab.click("Review Garage")
   tab.click(css(".day-row:nth-child(3)"))
-  settle(tab, "Move to Wed, Mar 3")
+  click_and_wait(tab, "Move to Wed, Mar 3")
   expect tab.texts(css(".day h3")) == ["Today Mar 1", "Wednesday Mar 3"]
 }
 
@@ -80,7 +80,7 @@ test "what's left of a split task keeps its deadline and its followers, once the
   tab.click("Split into 2 steps")
   tab.click("Skip")
   tab.click("Do")
-  settle(tab, "It’s already done")
+  click_and_wait(tab, "It’s already done")
   expect tab.texts(css(".pushes .title")) == ["Filing"]
   expect tab.texts(css(".missed p"))
     == ["“Fill it in” is due by Mon, Mar 1, and would be 1 day late."]
@@ -102,7 +102,7 @@ test "a stuck task goes on today's list unasked just once" {
   var tab = open_with([Task { ..job("Garage", 40, 0), times_put_off: 3 }])
   tab.click("Do")
   for count in [4, 5] {
-    settle(tab, "Put it on today’s list")
+    click_and_wait(tab, "Put it on today’s list")
     tab = next_morning(tab)
     tab.click("Do")
     expect tab.is_visible("Put off {count} times") and tab.is_enabled("It’s already done")
@@ -115,7 +115,7 @@ fn open_quote() -> BrowserTab {
   tab = open_with([Task { ..job("Quote", 20, -1), status: :delegated("Sam"), times_put_off: 2 }])
   tab.click("Delegate")
   tab.type("Who will do it?", "Sam")
-  settle(tab, "Hand it over")
+  click_and_wait(tab, "Hand it over")
   tab.click("Review Quote")
   tab.click("Delegate")
   tab
@@ -128,7 +128,7 @@ test "giving a delegated task a later day puts it off, whoever it goes to" {
   tab.click("Later day")
   expect tab.is_visible("Giving it more time counts as putting it off.")
   give_a_reason(tab)
-  settle(tab, "Hand it over")
+  click_and_wait(tab, "Hand it over")
   quote = saved_in(tab).task(0)
   expect quote?.times_put_off == 4 and quote?.day == march_first + 2
 }
@@ -138,7 +138,7 @@ test "changing only who has a task doesn't put it off, even after trying a later
   tab.type("Who will do it?", "Kim")
   tab.click("Later day")
   tab.click("Earlier day")
-  settle(tab, "Hand it over")
+  click_and_wait(tab, "Hand it over")
   expect saved_in(tab).task(0)
     == Task { ..job("Quote", 20, 2), status: :delegated("Kim"), times_put_off: 3 }
 }
@@ -148,11 +148,11 @@ test "from four put-offs on, taking a delegated task back for today needs a reas
   tab = open_with([Task { ..job("Garage", 40, 0), times_put_off: count }])
   tab.click("Delegate")
   tab.type("Who will do it?", "Sam")
-  settle(tab, "Hand it over")
+  click_and_wait(tab, "Hand it over")
   tab.click("Review Garage")
   tab.click("Do")
   if count == 4 { give_a_reason(tab) }
-  settle(tab, "Put it on today’s list")
+  click_and_wait(tab, "Put it on today’s list")
   garage = saved_in(tab).task(0)
   expect garage?.status == :to_do and garage?.day == march_first and garage?.times_put_off == count
 }

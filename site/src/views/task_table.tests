@@ -51,7 +51,7 @@ test "the page opens the day after a broken promise, even with the largest count
   tab.click("Do")
   tab.type("Or say why it still deserves your time", "It leaks")
   tab.click("Keep it, and allow one more try")
-  pages.settle(tab, "Put it on today’s list")
+  pages.click_and_wait(tab, "Put it on today’s list")
   tab.close()
   test_tabs.wait(24h)
 

@@ -1,5 +1,5 @@
 import test_tabs { BrowserTab, css, wait }
-import ../pages { dates, job, march_first, open_with, put_offs, saved_in, settle }
+import ../pages { click_and_wait, dates, job, march_first, open_with, put_offs, saved_in }
 import ../rules/editing
 import ../rules/tasks { Task }
 
@@ -34,7 +34,7 @@ test "making room is shown first, can be left, and is taken back by one Undo" {
   expect tab.is_disabled("Defer to Thu, Mar 4") and listed(tab) == [] and saved_in(tab) == before
 
   tab.click("Make room")
-  settle(tab, "Defer to Tue, Mar 2")
+  click_and_wait(tab, "Defer to Tue, Mar 2")
   expect dates(tab) == [2, 4, 3, 1] and put_offs(tab) == [1, 0, 0, 0]
   tab.click("Undo")
   expect saved_in(tab) == before and tab.is_disabled("Defer to Thu, Mar 4")
@@ -49,7 +49,7 @@ test "doing it today makes room only if it has to" {
   others = if minutes == 60 { "1 other task moves." } else { "Nothing else moves." }
   expect offers(tab) == ["Do it today", "Mon, Mar 1. {others} Nothing is late."]
   tab.click("Do it today")
-  settle(tab, "Put it on today’s list")
+  click_and_wait(tab, "Put it on today’s list")
   expect dates(tab) == [1, if minutes == 60 { 2 } else { 1 }] and put_offs(tab) == [0, 1]
   expect saved_in(tab).task(0)?.is_promised == true
 }
@@ -73,7 +73,7 @@ test "the most often put off stay, and giving way is no put-off" {
   ])
   tab.click("Make room")
   expect listed(tab) == [leaver, "gives way", "Tue, Mar 2 → Wed, Mar 3"]
-  settle(tab, "Defer to Tue, Mar 2")
+  click_and_wait(tab, "Defer to Tue, Mar 2")
   expect dates(tab) == if leaver == "Iron" { [2, 2, 3, 2, 1] } else { [2, 2, 2, 3, 1] }
   expect put_offs(tab) == [1, 0, iron, sweep, 0]
 }
@@ -96,7 +96,7 @@ test "room is made for a pushed task too, and only those that don't wait on it a
   expect listed(tab)[..2] == ["Return", "Tue, Mar 2 → Wed, Mar 3"]
   expect listed(tab)[2..5] == ["Sand", "gives way", "Wed, Mar 3 → Thu, Mar 4"]
   expect listed(tab)[5..] == ["Paint", "gives way", "Thu, Mar 4 → Fri, Mar 5"]
-  settle(tab, "Defer to Tue, Mar 2")
+  click_and_wait(tab, "Defer to Tue, Mar 2")
   expect dates(tab) == [2, 3, 4, 5, 1]
 }
 
@@ -113,7 +113,7 @@ test "a task can't wait if one with a deadline waits on it" {
   tab = open_with_monday_taken(tax_photos_and_shed() + [passport()])
   tab.click("Make room")
   expect listed(tab) == ["Shed", "gives way", "Wed, Mar 3 → Thu, Mar 4"]
-  settle(tab, "Defer to Wed, Mar 3")
+  click_and_wait(tab, "Defer to Wed, Mar 3")
   expect dates(tab) == [3, 2, 4, 5, 1]
 }
 
@@ -135,7 +135,7 @@ test "what's still late needs its box ticked afresh, and so does going back" {
 
   expect tab.texts(css(".missed p")) == ["“Tax” is due by Tue, Mar 2, and would be 1 day late."]
   tab.click("Let “Tax” be late")
-  settle(tab, "Defer to Wed, Mar 3")
+  click_and_wait(tab, "Defer to Wed, Mar 3")
   expect dates(tab) == [3, 2, 4, 5, 1]
 }
 
@@ -176,7 +176,7 @@ test "a task that isn't overdue can have room made, but isn't offered today" {
   expect tab.is_disabled("Defer to Thu, Mar 4")
   expect offers(tab) == ["Make room", "Wed, Mar 3. 1 other task moves. Nothing is late."]
   tab.click("Make room")
-  settle(tab, "Defer to Wed, Mar 3")
+  click_and_wait(tab, "Defer to Wed, Mar 3")
   expect dates(tab) == [3, 4] and put_offs(tab) == [1, 0]
 }
 
@@ -201,7 +201,7 @@ test "each way needs a reason just when deferring or doing would" {
   }
 
   expect listed(tab)[0] == if way == "Make room" { "Shed" } else { "Mow" }
-  settle(tab, button)
+  click_and_wait(tab, button)
   expect put_offs(tab) == [count + counted, 0, 0]
 }
 
@@ -225,7 +225,7 @@ test "no task gives way unseen if another tab has changed the plan" {
   tab = open_with_monday_taken(tax_photos_and_shed())
   tab.click("Make room")
   pages.change_unheard(tab, it => { editing.add(edit it, job("Album", 10, 3, waits_on: [1])) })
-  settle(tab, "Defer to Tue, Mar 2")
+  click_and_wait(tab, "Defer to Tue, Mar 2")
   expect tab.is_visible("The date or the plan has changed. Look again before you confirm.")
   expect dates(tab) == [0, 2, 3, 1, 3] and tab.texts(css(".pushes .title")) == ["Photos", "Album"]
 }
@@ -235,7 +235,7 @@ test "nor does one if midnight has passed" {
   pages.reload_just_before_midnight(tab)
   tab.click("Do it today")
   wait(40s)
-  settle(tab, "Put it on today’s list")
+  click_and_wait(tab, "Put it on today’s list")
   expect dates(tab) == [0, 1, 2] and listed(tab)[0] == "Shed"
 }
 
@@ -281,7 +281,7 @@ test "room can be made among 200 tasks, even if they all have to move" {
   expect offers(tab) == ["Make room", "Tue, Mar 2. 198 other tasks move. Nothing is late."]
   tab.click("Make room")
   expect tab.count(css(".pushes .badge")) == 198
-  settle(tab, "Defer to Tue, Mar 2")
+  click_and_wait(tab, "Defer to Tue, Mar 2")
   expect dates(tab) == List.filled_by(199, at => at + 2) + [1]
 }
 
@@ -291,7 +291,7 @@ test "a stuck task is warned of its deadline before any reason, and can be done 
   expect tab.texts(css(".ways button")) == ["Do it today"]
   tab.click("Do it today")
   expect tab.is_visible("Doing it today")
-  settle(tab, "Put it on today’s list")
+  click_and_wait(tab, "Put it on today’s list")
   expect dates(tab) == [1] and put_offs(tab) == [3]
 }
 
@@ -313,7 +313,7 @@ test "a way that leaves two tasks late counts them, and needs both of their boxe
   tab.click("Let “Tax” be late")
   expect tab.is_disabled("Defer to Tue, Mar 2")
   tab.click("Let “Send” be late")
-  settle(tab, "Defer to Tue, Mar 2")
+  click_and_wait(tab, "Defer to Tue, Mar 2")
   expect dates(tab) == [2, 2, 1, 3]
 }
 
