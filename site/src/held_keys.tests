@@ -30,7 +30,7 @@ test "holding Ctrl+Enter defers one task, and pressing it again defers the next"
   expect dates(tab) == [2, 2, 0, 0, 0, 0]
 }
 
-test "holding it on Drop drops one task, and defers none" {
+test "holding Ctrl+Enter on Drop drops one task, and defers none" {
   tab = open_six()
   tab.click("Drop")
   hold(tab, "ctrl+enter")

@@ -53,7 +53,7 @@ test "a box that was ticked before midnight doesn't cover the day after" {
   expect saved_in(tab).task(0)?.day == march_first + 1
 }
 
-test "a box that's ticked in the editor doesn't cover a later day either" {
+test "a box that's ticked in the editor doesn't cover a later day" {
   tab = open_with([job("Draft", 10, 2), job("Send", 30, 2, waits_on: [0], deadline: 2)])
   tab.click("Review Draft")
   tab.click("Edit")
@@ -108,7 +108,7 @@ test "Undo keeps another tab's change, even one that this tab hadn't heard of" {
   expect saved_in(tab).task(1)?.day == march_first + 1
 }
 
-test "nor do Undo and Redo erase a change that another tab has made since" {
+test "Undo and Redo don't erase a change that another tab has made since" {
   tab = open_with([job("Sand", 10, 1), job("Weed", 10, 0)])
   button = each("Undo", "Redo")
   tab.click("Day lists")

@@ -32,12 +32,12 @@ test "a task that waits on one that can't have the day doesn't keep an urgent on
   expect dates(press_tuesday_off(jobs, tuesday_has: 150)) == [3, 4, 5, 3, 5]
 }
 
-test "nor does one that can't share a day with what it waits on" {
+test "a task that can't share a day with what it waits on doesn't keep an urgent one off it" {
   jobs = [job("Form", 40, 2, deadline: 3), job("Sand", 40, 2), job("Paint", 40, 3, waits_on: [1])]
   expect dates(press_tuesday_off(jobs, tuesday_has: 90)) == [3, 4, 5]
 }
 
-test "nor does it after a deferral" {
+test "after a deferral, a task that has to leave a day doesn't keep an urgent one off it" {
   tab = defer_to_tuesday([
     job("Call", 10, 0),
     job("Form", 40, 0, waits_on: [0], deadline: 2),
@@ -81,7 +81,7 @@ test "a task that could stay isn't pushed for one that it doesn't wait on" {
   expect dates(tab) == [3, 4, 3, 4]
 }
 
-test "nor is it after a deferral" {
+test "after a deferral, a task that could stay isn't pushed for one that it doesn't wait on" {
   tab = defer_to_tuesday([
     job("Buy", 10, 0),
     job("Sand", 30, 0, waits_on: [0]),

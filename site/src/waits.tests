@@ -48,7 +48,7 @@ test "a wait on a task that was undone doesn't pass to the next new task" {
   expect awaited_by(tab, "Paint") == []
 }
 
-test "nor does it stop a split" {
+test "a wait on a task that was undone doesn't stop a split" {
   tab = after_saving_that_wait(each(Arrival.all))
   tab.click("Split")
   tab.type("Step 1", "Walls")
@@ -57,14 +57,14 @@ test "nor does it stop a split" {
   expect awaited_by(tab, "Walls") == [] and awaited_by(tab, "Trim") == ["Walls"]
 }
 
-test "nor does it pass to a task that's added while the editor is still open" {
+test "a wait on a task that was undone doesn't pass to one that's added while the editor is open" {
   (tab, other) = pick_a_task_that_is_undone()
   paste_list(other, ["Dentist 10m"])
   tab.click("Save")
   expect awaited_by(tab, "Paint") == []
 }
 
-test "nor is it saved if the plan goes back some other way, with its ids" {
+test "a picked wait isn't saved if the stored plan goes back to before its task, ids and all" {
   tab = open_with([job("Paint", 30, 0)])
   earlier = tab.stored(:local, "reckoning")
   paste_list(tab, ["Oops"])

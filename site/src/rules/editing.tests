@@ -56,7 +56,7 @@ test "a tick can't be taken back once what the task waited on has moved past it"
   expect tick(edit reckoning, 1, false) fails Refusal.too_early(0)
 }
 
-test "nor can it be taken back if that would push another task past its deadline" {
+test "a tick can't be taken back if that would push another task past its deadline" {
   var reckoning = reckoning_of([
     Task { ..chore(10, monday), status: :ticked },
     chore(10, monday - 2, waits_on: [0], deadline: monday - 1),

@@ -90,7 +90,7 @@ test "a task that gives way displaces only what waits on it" (seed: u32) {
   }
 }
 
-test "every task goes to the same day as in the model" (seed: u32) {
+test "making room in a full week gives every task the same day as in the model" (seed: u32) {
   agenda = full_week(seed).agenda
   for day in monday..monday + 3 {
     expect made_room(agenda, day) == model.make_room(agenda, 0, Task { ..agenda.tasks[0], day })

@@ -67,7 +67,7 @@ test "a task gets its place back if the one that was in its way leaves too" {
   ]) == [0, 2, 4]
 }
 
-test "in making room too, a task that has to leave keeps no other off its day" {
+test "in making room, a task that has to leave keeps no other off its day" {
   var agenda = agenda_of([
     chore(90, monday - 1, deadline: monday + 1),
     pushed(45),

@@ -105,7 +105,7 @@ test "only tasks that stay, or that it waits on, cost a task its place on its da
   }
 }
 
-test "every task goes to the same day as in the model" (seed: u32, change: Change) {
+test "a contested Wednesday is shared out just as in the model" (seed: u32, change: Change) {
   for out in outcomes(seed, change) {
     moved = out.after.tasks[0]
     expect out.after == match change {
@@ -145,7 +145,7 @@ test "no task is pushed without cause, or further than it has to be" (seed: u32)
   }
 }
 
-test "the same tasks stay, and the rest go to the same days, as in the model" (seed: u32) {
+test "a move pushes the same tasks, to the same days, as in the model" (seed: u32) {
   agenda = crowded(seed).agenda
   for id, task in agenda.tasks {
     for day in monday..monday + 4 {

@@ -18,7 +18,7 @@ test "doing it today makes room only if that's needed, or leaves fewer days late
   expect decisions_for([draft, send, mow]) == wanted
 }
 
-test "it also makes room if plain Do would leave a pushed task with nowhere to go" {
+test "doing it today makes room if plain Do would leave a pushed task with nowhere to go" {
   // Task 2 can wait, and has the only day that's long enough for task 1 in the year from today.
   var reckoning = reckoning_of([
     chore(10, monday - 1, deadline: monday),

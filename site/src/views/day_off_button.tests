@@ -55,7 +55,7 @@ test "the task with a deadline picks first" {
   expect dates(tab) == [4, 3]
 }
 
-test "it isn't a put-off, a penciled-in task is still reviewed, and a delegated one stays" {
+test "a day off isn't a put-off, a penciled-in task is still reviewed, and a delegated one stays" {
   tab = open_lists([
     Task { ..job("Garage", 30, 2), times_put_off: 4 },
     Task { ..job("Gutter", 20, 2), missed_day: march_first - 1 },
@@ -89,13 +89,13 @@ test "nothing changes if a task finds no day, and the message names it" {
   expect dates(tab) == [2, 2] and free_on_tuesday(tab) == 90 and tab.is_disabled("Undo")
 }
 
-test "typing too few minutes is still refused" {
+test "typing 0 minutes for a day that has tasks doesn't take it off" {
   tab = open_lists([job("Mow", 60, 2)])
   enter_free_minutes(tab, "Tue, Mar 2", "0")
   expect dates(tab) == [2] and free_on_tuesday(tab) == 60
 }
 
-test "the message names five moves, and counts six" {
+test "a day off's message names five moves, and counts six" {
   (count, outcome) = each(
     (0, "Nothing had to move."),
     (5, List.filled(5, "“Call” is now on Wed, Mar 3.").join(" ")),
@@ -121,7 +121,7 @@ test "a day isn't taken off if another tab has changed the plan unseen" {
   expect tab.is_visible(out_of_date) and dates(tab) == [2, 2] and free_on_tuesday(tab) == 60
 }
 
-test "nor if it has just become today" {
+test "a day isn't taken off if it has just become today" {
   tab = open_with([job("Mow", 30, 2)])
   pages.reload_just_before_midnight(tab)
   tab.click("Day lists")
@@ -162,7 +162,7 @@ test "each task that would miss its deadline is named first, and needs its box t
   expect dates(tab) == [2, 3] and free_on_tuesday(tab) == 60 and tab.count(css("dialog")) == 0
 }
 
-test "leaving the question changes nothing, and clears its boxes" {
+test "leaving a day off's question changes nothing, and clears its boxes" {
   tab = open_question()
   tab.click("Let “Form” be late")
   if each(true, false) { tab.click("Cancel") } else { tab.press("escape") }
@@ -191,7 +191,7 @@ test "a box doesn't cover the later day that another tab's change would mean" {
   expect tab.is_disabled("Take the day off")
 }
 
-test "the question goes when its day becomes today" {
+test "a day off's question goes when its day becomes today" {
   tab = open_question()
   expect tab.count(css("dialog")) == 1
   wait(16h)
@@ -210,7 +210,7 @@ test "by keyboard, the focus goes to the list that's now in that place" {
   expect dates(tab)[0] == 2
 }
 
-test "the question can be answered by keyboard" {
+test "a day off's question can be answered by keyboard" {
   set_time_limit(120s)
   tab = open_lists([job("Form", 40, 2, deadline: 2)])
   tab.resize(1280, 800)
@@ -232,7 +232,7 @@ test "a double click doesn't also take off the day that comes into its place" {
   expect tab.bounding_box("Take the day off, Wed, Mar 3") == pressed and dates(tab) == [4, 3]
 }
 
-test "the question and the message fit a phone" {
+test "a day off's question and message fit a phone" {
   set_time_limit(120s)
   title = "Photograph" + "s".repeat(60)
   tab = open_lists([job(title, 40, 2, deadline: 2)])
@@ -247,7 +247,7 @@ test "the question and the message fit a phone" {
   expect not tab.overflows_horizontally(css("[data-kind=success]"))
 }
 
-test "neither the button nor the message is printed" {
+test "neither a day off's button nor its message is printed" {
   set_time_limit(120s)
   tab = open_lists([job("Mow", 60, 2)])
   tab.click(tuesday_off)

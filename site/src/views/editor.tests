@@ -44,7 +44,7 @@ test "a task that has grown keeps its day, if only one that waits on it is in th
   expect dates(tab) == [2, 3]
 }
 
-test "an edit that would cost a deadline names it too" {
+test "an edit that would cost a deadline names the late task first" {
   tab = open_with([
     job("Draft", 10, 2),
     job("Send", 30, 2, waits_on: [0], deadline: 2),
@@ -159,7 +159,7 @@ test "a wait that's typed but not picked stops the save, until it's picked or cl
     == if is_picked { job("Paint", 30, 3, waits_on: [1]) } else { jobs[0] }
 }
 
-test "so does one that matches no task, and in a new task too" {
+test "text under Waits on that matches no task stops the save, of a new task or an old one" {
   tab = open_with([job("Paint", 30, 2)])
   tab.click("Tasks")
   tab.click(each("Edit Paint", "Add a task"))

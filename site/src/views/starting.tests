@@ -40,7 +40,7 @@ test "clearing the example asks first if that would lose the visitor's own tasks
   expect tab.is_visible("Review 42 overdue")
 }
 
-test "but not if they've been undone" {
+test "clearing the example doesn't ask if the visitor's own tasks have been undone" {
   tab = open_tab("/")
   paste_list(tab, ["Sand"])
   tab.click("Undo")

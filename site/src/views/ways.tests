@@ -117,7 +117,7 @@ test "a task can't wait if one with a deadline waits on it" {
   expect dates(tab) == [3, 2, 4, 5, 1]
 }
 
-test "nor can one with a deadline of its own, however far off" {
+test "a task can't wait if it has a deadline of its own, however far off" {
   var jobs = tax_photos_and_shed() + [passport()]
   jobs[2] = job("Shed", 40, 3, deadline: 12)
   expect offers(open_with_monday_taken(jobs)) == ["Making room won’t help."]
@@ -230,7 +230,7 @@ test "no task gives way unseen if another tab has changed the plan" {
   expect dates(tab) == [0, 2, 3, 1, 3] and tab.texts(css(".pushes .title")) == ["Photos", "Album"]
 }
 
-test "nor does one if midnight has passed" {
+test "no task gives way unseen if midnight has passed" {
   tab = open_with([job("Tax", 40, 0, deadline: 2), job("Mow", 60, 1), job("Shed", 40, 2)])
   pages.reload_just_before_midnight(tab)
   tab.click("Do it today")
