@@ -6,7 +6,8 @@ import extra/undo { History }
 import widgets/toasts
 import ./rules/days { Day }
 import ./rules/example { example }
-import ./rules/reckoning { Reckoning, read_saved }
+import ./rules/ids
+import ./rules/reckoning { Reckoning }
 import ./rules/refusals { Refusal }
 import ./words
 
@@ -22,7 +23,7 @@ pub var changes_made = 0
 live saved = storage.slot(
   "reckoning",
   example(@device_day),
-  from_text: read_saved,
+  from_text: ids.read_saved,
   on.outside_change: forget_history(),
 )
 
@@ -94,9 +95,8 @@ pub fn redo() {
   if @history.redo(edit restored) { restore(restored, "Redone.") }
 }
 
-// Everything goes back but the ids, which stay given out.
 fn restore(restored: Reckoning, report: Str) {
-  @saved.set(Reckoning { ..restored, next_id: max(restored.next_id, @saved.value.next_id) })
+  @saved.set(ids.carried_on(restored, @saved.value))
   note_change(report)
 }
 

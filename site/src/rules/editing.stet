@@ -4,6 +4,7 @@ import ./agenda { Agenda }
 import ./consent { Consent }
 import ./day_off
 import ./days { Day, FreeMinutes }
+import ./ids
 import ./knock_on { only_pushed }
 import ./plan { Plan, has_consent }
 import ./previews { Outlook }
@@ -26,9 +27,7 @@ pub fn fitted(agenda: Agenda, id: Id, task: Task) -> Task {
 }
 
 pub fn add(edit reckoning: Reckoning, task: Task, agreed: Consent = Consent()) -> ignorable Id {
-  // A new task never takes the place of another, or inherits a wait.
-  require not reckoning.plan.agenda.tasks.has(reckoning.next_id)
-  require not reckoning.has_stray_wait()
+  require ids.are_fresh(reckoning)
 
   claim if fails { identical(reckoning, old reckoning) }
   claim if succeeds {
@@ -42,7 +41,7 @@ pub fn add(edit reckoning: Reckoning, task: Task, agreed: Consent = Consent()) -
 
   id = reckoning.next_id
   reckoning.plan.put(id, task, agreed)
-  reckoning.next_id += 1
+  ids.give_out(edit reckoning, 1)
   id
 }
 
@@ -90,9 +89,7 @@ pub fn reconsider(edit reckoning: Reckoning, id: Id, typed: Str) {
 // Replaces a task with smaller steps on the same day. The last keeps the task's id, and the others
 // get the next ones.
 pub fn split(edit reckoning: Reckoning, id: Id, steps: [Step]) {
-  // A step never takes the place of another task, or inherits a wait.
-  require reckoning.plan.agenda.tasks.all((other, _) => other < reckoning.next_id)
-  require not reckoning.has_stray_wait()
+  require ids.are_fresh(reckoning)
 
   spec before = (old reckoning).plan.agenda
   spec first = (old reckoning).next_id
@@ -169,7 +166,7 @@ pub fn split(edit reckoning: Reckoning, id: Id, steps: [Step]) {
 
   reckoning.plan =
     Plan.checked(after) else panic("the steps are on the task's day, so they're in order")
-  reckoning.next_id += added.size
+  ids.give_out(edit reckoning, added.size)
 }
 
 // A step starts afresh on the task's day. It waits on all that the task did, and on the `earlier`

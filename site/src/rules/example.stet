@@ -1,6 +1,7 @@
 // The pile that a first visit shows: forty overdue tasks, and a few that are already planned.
 import ./days { Day, FreeMinutes, FreeTime }
 import ./editing
+import ./ids
 import ./plan { Plan }
 import ./reckoning { Reckoning }
 import ./refusals { Refusal }
@@ -91,9 +92,9 @@ pub fn example(today: Day) -> Reckoning {
   build(today) catch _ { panic("the example breaks a rule") }
 }
 
-// A task that was added and undone leaves only its id used.
+// A task that was added and then undone doesn't count as a change.
 pub fn is_untouched(tried: Reckoning) -> Bool {
-  tried == Reckoning { ..example(tried.today()), next_id: tried.next_id }
+  tried == ids.carried_on(example(tried.today()), tried)
 }
 
 // How many tasks the visitor has added to the example, and would lose by clearing it.
@@ -112,9 +113,7 @@ pub fn clear(edit reckoning: Reckoning, tried: Reckoning) {
   }
 
   if reckoning != tried { fail Refusal.out_of_date }
-
-  // The ids go on from the example's, so that no new task is taken for one that was skipped there.
-  reckoning = Reckoning { plan: Plan(reckoning.today()), next_id: reckoning.next_id }
+  reckoning = ids.carried_on(Reckoning { plan: Plan(reckoning.today()) }, reckoning)
 }
 
 fn build(today: Day) -> Reckoning {
@@ -123,16 +122,18 @@ fn build(today: Day) -> Reckoning {
 
   var made = Reckoning { plan: Plan(today), is_example: true }
   made.plan.set_free(free)
+  var above = List<Id>()
   for sample in samples {
-    waits_on: List<Id> = if sample.follows { [made.next_id - 1] } else { [] }
-    editing.add(edit made, Task {
+    id = editing.add(edit made, Task {
       title: sample.title,
       minutes: sample.minutes,
       day: today + sample.day,
-      waits_on,
+      waits_on: if sample.follows { above } else { [] },
       deadline: sample.deadline.map(offset => Day(today + offset)),
       times_put_off: sample.put_off,
     })
+
+    above = [id]
   }
 
   made

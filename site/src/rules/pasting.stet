@@ -60,15 +60,15 @@ fn cut_amount(text: Str, units: [Text]) -> (Text, F64) {
 
 // Adds them as tasks that were due yesterday.
 pub fn add_all(edit reckoning: Reckoning, list: [Pasted]) {
+  var above = List<Id>()
   for pasted in list {
-    waits_on: List<Id> = if pasted.follows { [reckoning.next_id - 1] } else { [] }
     task = Task {
       title: pasted.title,
       minutes: pasted.minutes else usual_minutes,
       day: reckoning.today() - 1,
-      waits_on,
+      waits_on: if pasted.follows { above } else { [] },
     }
 
-    editing.add(edit reckoning, task)
+    above = [editing.add(edit reckoning, task)]
   }
 }

@@ -16,8 +16,7 @@ import ./tasks { Id, Minutes, Task }
 
 pub data Entry { title: Text, minutes: Minutes, verdict: Verdict }
 
-// Ids are never used twice, even after Undo, since a task or an open editor may still name one that
-// has left the plan.
+// `next_id` is the id that the next new task will get. Change it only by way of ids.stet.
 pub data Reckoning {
   plan: Plan,
   next_id: Id = 0,
@@ -31,26 +30,6 @@ Reckoning is Json
 pub fn Reckoning.today(self) -> Day { @plan.agenda.today }
 
 pub fn Reckoning.task(self, id: Id) -> Task? { copy @plan.agenda.tasks.get(id) }
-
-// A wait is stray if it's on an id that hasn't been given out. The next new task would inherit it.
-pub fn Reckoning.has_stray_wait(self) -> Bool {
-  @plan.agenda.tasks.any((_, task) => task.waits_on.any(id => id >= @next_id))
-}
-
-// Reads what was saved. It may have a stray wait, whose id then counts as given out, so that it's
-// like a wait on any other task that has left the plan.
-pub fn read_saved(text: Str) -> Reckoning? {
-  claim if result is some(found) {
-    not found.has_stray_wait()
-      and json.try_decode<Reckoning>(text) is some(saved)
-      and found.next_id >= saved.next_id
-      and identical(found, Reckoning { ..saved, next_id: found.next_id })
-  }
-
-  saved = try json.try_decode<Reckoning>(text)
-  last = saved.plan.agenda.tasks.values().flat_map(task => task.waits_on).max() else return saved
-  Reckoning { ..saved, next_id: max(saved.next_id, try last.checked_add(1)) }
-}
 
 // What a decision would do, without making it.
 pub fn Reckoning.outlook(self, id: Id, decision: Decision) -> Outlook {

@@ -7,6 +7,7 @@ import widgets/dialog
 import ../rules/chains
 import ../rules/consent { Consent }
 import ../rules/editing
+import ../rules/ids
 import ../rules/tasks { Id, Minutes, Task }
 import ../session
 import ../words
@@ -57,10 +58,7 @@ pub view Editor(id: Id?, task: Task, on.close) {
       title: unicode.trim(@title),
       minutes: try @minutes,
       deadline: @deadline?.day_number(),
-      // A task that was picked here may have left the plan since, and then it's no longer shown.
-      waits_on: @waits_on.filter(
-        other => task.waits_on.has(other) or session.agenda.tasks.has(other)
-      ),
+      waits_on: ids.waits_to_save(@waits_on, task, session.agenda),
     }
 
     if id is not none { return corrected }
