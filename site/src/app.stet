@@ -8,8 +8,11 @@ import ./commands
 import ./rules/consent { Consent }
 import ./rules/editing
 import ./rules/example
+import ./rules/free_minutes
+import ./rules/marking
 import ./rules/plan { Plan }
 import ./rules/reckoning { Reckoning }
+import ./rules/splitting
 import ./screens { Screen }
 import ./session
 import ./views/clock_notice { ClockNotice }
@@ -27,24 +30,24 @@ claim never uses Consent.toggled except [consequences.MissedDeadlines]
 // No handler moves or removes a task by itself, which would go round the claims on these changes.
 claim never uses Plan.remove except [Reckoning.decide]
 claim never uses Plan.make_room except [Reckoning.decide]
-claim never uses Plan.take_day_off except [editing.take_day_off]
+claim never uses Plan.take_day_off except [free_minutes.take_day_off]
 
 claim never uses Plan.put except [
   Reckoning.decide,
   editing.add,
   editing.save,
-  editing.split,
-  editing.tick,
-  editing.reconsider,
+  splitting.split,
+  marking.tick,
+  marking.reconsider,
 ]
 
 // Nor does one build a plan of its own, or win room by changing the free time.
-claim never uses Plan.checked except [Plan.from_stand_in, Reckoning.turn_to, editing.split]
+claim never uses Plan.checked except [Plan.from_stand_in, Reckoning.turn_to, splitting.split]
 claim never uses Plan.new except [example.example, example.clear]
 
 claim never uses Plan.set_free except [
-  editing.set_free_on,
-  editing.set_usually_free,
+  free_minutes.set_free_on,
+  free_minutes.set_usually_free,
   example.example,
 ]
 

@@ -3,8 +3,9 @@ import ./rules/agenda { days_searched }
 import ./rules/consent { Consent }
 import ./rules/days { Day }
 import ./rules/decisions { Decision }
-import ./rules/editing { Step }
+import ./rules/marking
 import ./rules/previews { Outlook }
+import ./rules/splitting { Step }
 import ./rules/tasks { Id, Task }
 import ./rules/ways_out { Way, WayOut }
 import ./screens
@@ -248,13 +249,13 @@ pub fn open(id: Id) {
 // Goes on to the first step, while the task is still in mind.
 pub fn split(id: Id, steps: [Step]) -> Bool {
   first_step = copy session.reckoning.next_id
-  if not session.change_as_shown(it => editing.split(edit it, id, steps)) { return false }
+  if not session.change_as_shown(it => splitting.split(edit it, id, steps)) { return false }
   open(first_step)
   true
 }
 
 pub fn reconsider(id: Id, reason: Str) {
-  if session.change_as_shown(it => editing.reconsider(edit it, id, reason)) {
+  if session.change_as_shown(it => marking.reconsider(edit it, id, reason)) {
     Window.focus("headline")
   }
 }

@@ -4,7 +4,8 @@ import ./pages {
   change_unheard, click_and_wait, enter_free_minutes, fill_in_list, job, march_first, open_taxes,
   open_with, paste_list, saved_in,
 }
-import ./rules/editing
+import ./rules/free_minutes
+import ./rules/marking
 import ./rules/tasks { Task }
 
 with test_tabs
@@ -27,7 +28,7 @@ test "a ticked box doesn't cover a later day, even if this tab hasn't heard of t
   tab.click("Later day")
   tab.click("Later day")
   tab.click("Let “Filing” be late")
-  change_unheard(tab, it => editing.set_free_on(edit it, march_first + 4, 0))
+  change_unheard(tab, it => free_minutes.set_free_on(edit it, march_first + 4, 0))
   click_and_wait(tab, "Defer to Thu, Mar 4")
   expect saved_in(tab).task(2)?.day == march_first + 2
   expect tab.texts(css(".missed p")) == ["“Filing” is due by Thu, Mar 4, and would be 2 days late."]
@@ -59,7 +60,7 @@ test "a box that's ticked in the editor doesn't cover a later day" {
   tab.click("Edit")
   tab.type("Minutes it takes", "31")
   tab.click(css("dialog .missed input"))
-  change_unheard(tab, it => editing.set_free_on(edit it, march_first + 2, 0))
+  change_unheard(tab, it => free_minutes.set_free_on(edit it, march_first + 2, 0))
   tab.click("Save")
   expect saved_in(tab).task(1)?.day == march_first + 1
   expect tab.texts(css("dialog .missed p"))
@@ -93,7 +94,7 @@ test "a split doesn't reopen a task that another tab has ticked off" {
   tab.click("Split")
   tab.type("Step 1", "Coarse")
   tab.type("Step 2", "Fine")
-  change_unheard(tab, it => editing.tick(edit it, 0, true))
+  change_unheard(tab, it => marking.tick(edit it, 0, true))
   tab.click("Split into 2 steps")
   expect saved_in(tab).plan.agenda.tasks.values()
     == [Task { ..job("Sand", 20, 1), status: :ticked }]
@@ -170,7 +171,7 @@ test "a tick doesn't erase who another tab has handed the task to" {
 test "a reason doesn't replace one that another tab has given" {
   tab = open_with([Task { ..job("Garage", 50, 0), times_put_off: 3 }])
   tab.type("Or say why it still deserves your time", "Hm")
-  change_unheard(tab, it => editing.reconsider(edit it, 0, "The car won’t fit"))
+  change_unheard(tab, it => marking.reconsider(edit it, 0, "The car won’t fit"))
   tab.click("Keep it, and allow one more deferral")
   expect saved_in(tab).task(0)?.reason == "The car won’t fit"
 }

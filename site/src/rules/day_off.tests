@@ -1,5 +1,5 @@
-import ./editing
 import ./fixtures { agreeing_to, chore, monday, plan_of, reckoning_of, with_sam }
+import ./free_minutes
 import ./tasks { Task }
 
 const tuesday: Day = monday + 1
@@ -73,12 +73,12 @@ test "a day off misses no deadline without consent" {
   before =
     reckoning_of([chore(40, tuesday), chore(40, monday + 2, waits_on: [0], deadline: monday + 2)])
   var reckoning = copy before
-  expect editing.take_day_off(edit reckoning, tuesday) fails Refusal.misses_deadline
+  expect free_minutes.take_day_off(edit reckoning, tuesday) fails Refusal.misses_deadline
   expect reckoning == before
-  editing.take_day_off(
+  free_minutes.take_day_off(
     edit reckoning,
     tuesday,
-    agreeing_to(editing.outlook_of_day_off(reckoning, tuesday)),
+    agreeing_to(free_minutes.outlook_of_day_off(reckoning, tuesday)),
   )
   expect reckoning.task(1)?.day == monday + 3
 }

@@ -3,11 +3,14 @@ import json
 import ./agenda { Agenda }
 import ./days { Day, FreeMinutes, FreeTime }
 import ./decisions { Decision }
-import ./editing { Step }
+import ./editing
 import ./fixtures { agreeing_to, chore, monday, reckoning_of }
+import ./free_minutes
+import ./marking
 import ./model
 import ./reckoning { Reckoning }
 import ./refusals { Refusal }
+import ./splitting { Step }
 import ./tasks { Id, Minutes, Task }
 
 type Small = Int where 0 <= it <= 5
@@ -107,14 +110,14 @@ fn change_task(edit reckoning: Reckoning, id: Id, change: Change) {
     :tick_or_untick => {
       is_done = task.is_open()
       expected = model.tick(agenda, id, is_done)
-      compare(edit reckoning, expected, it => editing.tick(edit it, id, is_done))
+      compare(edit reckoning, expected, it => marking.tick(edit it, id, is_done))
     }
     :reconsider => {
       kept = Task { ..task, reason: "It matters", is_reconsidered: true }
       compare(
         edit reckoning,
         model.put(agenda, id, kept),
-        it => editing.reconsider(edit it, id, kept.reason),
+        it => marking.reconsider(edit it, id, kept.reason),
       )
     }
     :split(size, has_three_steps) => {
@@ -122,7 +125,7 @@ fn change_task(edit reckoning: Reckoning, id: Id, change: Change) {
       if has_three_steps { parts.push(9) }
       steps = parts.map(minutes => Step { title: "Step", minutes })
       expected = model.split(agenda, id, reckoning.next_id, parts)
-      compare(edit reckoning, expected, it => editing.split(edit it, id, steps))
+      compare(edit reckoning, expected, it => splitting.split(edit it, id, steps))
     }
   }
 }
@@ -141,20 +144,24 @@ fn make(edit reckoning: Reckoning, move: Move) {
       compare(
         edit reckoning,
         model.set_free(agenda, free),
-        it => editing.set_free_on(edit it, day, minutes),
+        it => free_minutes.set_free_on(edit it, day, minutes),
       )
     }
     :usually_free(number, size) => {
       (weekday, minutes) = (number % 7, free_lengths[size])
       free.usual[weekday] = minutes
       expected = model.set_free(agenda, free)
-      compare(edit reckoning, expected, it => editing.set_usually_free(edit it, weekday, minutes))
+      compare(
+        edit reckoning,
+        expected,
+        it => free_minutes.set_usually_free(edit it, weekday, minutes),
+      )
     }
     :day_off(days) => {
       day = Day(agenda.today + days)
-      agreed = agreeing_to(editing.outlook_of_day_off(reckoning, day))
+      agreed = agreeing_to(free_minutes.outlook_of_day_off(reckoning, day))
       expected = model.take_day_off(agenda, day)
-      compare(edit reckoning, expected, it => editing.take_day_off(edit it, day, agreed))
+      compare(edit reckoning, expected, it => free_minutes.take_day_off(edit it, day, agreed))
     }
     :turn(days) => {
       today = Day(agenda.today + days - 2)
@@ -179,14 +186,14 @@ fn tangle() -> Reckoning {
 
 fn finish_review(edit reckoning: Reckoning) {
   // The moves may have left no day that's long enough for some task.
-  editing.set_usually_free(edit reckoning, 6, 90)
+  free_minutes.set_usually_free(edit reckoning, 6, 90)
   for _ in 0..reckoning.queue().size {
     id = reckoning.queue()[0]
     agenda = copy reckoning.plan.agenda
     task = agenda.tasks[id]
     expect agenda.awaited(task).all(other => not agenda.tasks[other].is_overdue(agenda.today))
     offer = decisions.offer(agenda, id, task) else panic("every task here fits in a Sunday")
-    if task.is_stuck() { editing.reconsider(edit reckoning, id, "It matters") }
+    if task.is_stuck() { marking.reconsider(edit reckoning, id, "It matters") }
     decide(edit reckoning, id, :defer(offer))
   }
 

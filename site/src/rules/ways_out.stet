@@ -1,8 +1,8 @@
 // The two ways out of a deferral that would miss a deadline, and when each is worth offering.
 import ./agenda { Agenda }
 import ./decisions { Decision }
-import ./editing
 import ./making_room
+import ./marking
 import ./previews { Preview }
 import ./reckoning { Reckoning }
 import ./tasks { Id, Task }
@@ -99,7 +99,7 @@ fn days_late(agenda: Agenda) -> Int {
 pub fn excused(take reckoning: Reckoning, id: Id) -> Reckoning {
   require reckoning.plan.agenda.is_open(id)
 
-  editing.reconsider(edit reckoning, id, "any reason") catch _ {
+  marking.reconsider(edit reckoning, id, "any reason") catch _ {
     panic("an open task can always be given a reason")
   }
 

@@ -1,7 +1,9 @@
 import ./days
 import ./drawn { full_week }
 import ./fixtures { chore, monday, reckoning_of }
+import ./free_minutes
 import ./model
+import ./editing
 
 fn decisions_for(chores: [Task]) -> List<Decision>? {
   offered(reckoning_of(chores), 0).map(ways => ways.map(out => out.decision))
@@ -24,8 +26,8 @@ test "doing it today makes room if plain Do would leave a pushed task with nowhe
     chore(10, monday - 1, deadline: monday),
     chore(90, monday - 1, waits_on: [0], deadline: monday + 400),
   ])
-  editing.set_free_on(edit reckoning, monday + 2, 90)
-  editing.set_free_on(edit reckoning, monday + 365, 90)
+  free_minutes.set_free_on(edit reckoning, monday + 2, 90)
+  free_minutes.set_free_on(edit reckoning, monday + 365, 90)
   editing.add(edit reckoning, chore(5, monday + 2))
   expect offered(reckoning, 0) is some([out]) and out.decision == :do_making_room
 }

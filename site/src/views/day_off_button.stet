@@ -5,7 +5,7 @@ import widgets/toasts
 import ../rules/consent { Consent }
 import ../rules/day_lists
 import ../rules/days { Day }
-import ../rules/editing
+import ../rules/free_minutes
 import ../rules/previews { Outlook }
 import ../session
 import ../words
@@ -15,7 +15,7 @@ import ./consequences { Consequences }
 const time_to_read = 15s
 
 fn take_off(day: Day, take outlook: Outlook, agreed: Consent) {
-  if not session.change_as_shown(it => editing.take_day_off(edit it, day, agreed)) { return }
+  if not session.change_as_shown(it => free_minutes.take_day_off(edit it, day, agreed)) { return }
   :possible(preview) = outlook else panic("a change that's made was possible")
   toasts.show(words.day_off(day, preview), kind: :success, duration: time_to_read)
 
@@ -31,7 +31,7 @@ pub view DayOffButton(day: Day) {
   var is_asking = false
 
   fn press() {
-    outlook = editing.outlook_of_day_off(session.reckoning, day)
+    outlook = free_minutes.outlook_of_day_off(session.reckoning, day)
     @is_asking = outlook is :possible(preview) and not preview.late.is_empty()
     if not @is_asking { take_off(day, outlook, Consent()) }
   }
@@ -46,7 +46,7 @@ pub view DayOffButton(day: Day) {
 view Question(day: Day, on.close) {
   var agreed = Consent()
 
-  live outlook = editing.outlook_of_day_off(session.reckoning, day)
+  live outlook = free_minutes.outlook_of_day_off(session.reckoning, day)
 
   heading = "Take {words.date(day)} off?"
 

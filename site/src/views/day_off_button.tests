@@ -2,7 +2,9 @@ import test_tabs { BrowserTab, css, wait }
 import ../pages { click_and_wait, dates, enter_free_minutes, job, march_first, open_with, saved_in }
 import ../rules/days { FreeMinutes }
 import ../rules/fixtures { with_sam }
+import ../rules/free_minutes
 import ../rules/tasks { Task }
+import ../rules/editing
 
 with test_tabs
 
@@ -184,7 +186,7 @@ test "a box doesn't cover the later day that another tab's change would mean" {
   tab = open_question()
   tab.click("Let “Form” be late")
   tab.click("Let “Post” be late")
-  pages.change_unheard(tab, it => editing.set_free_on(edit it, march_first + 3, 0))
+  pages.change_unheard(tab, it => free_minutes.set_free_on(edit it, march_first + 3, 0))
   tab.click("Take the day off")
   expect tab.is_visible(out_of_date) and dates(tab) == [2, 3]
   expect tab.is_checked("Let “Form” be late") and not tab.is_checked("Let “Post” be late")

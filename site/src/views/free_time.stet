@@ -1,16 +1,16 @@
 // The screen for saying how many minutes each day has free.
 import locale
 import ../rules/days { Day, FreeMinutes }
-import ../rules/editing
+import ../rules/free_minutes
 import ../session
 import ../words
 
 fn set_usual(weekday: Int, minutes: FreeMinutes) {
-  session.change(it => editing.set_usually_free(edit it, weekday, minutes))
+  session.change(it => free_minutes.set_usually_free(edit it, weekday, minutes))
 }
 
 pub fn set_free(day: Day, minutes: FreeMinutes) {
-  session.change(it => editing.set_free_on(edit it, day, minutes))
+  session.change(it => free_minutes.set_free_on(edit it, day, minutes))
 }
 
 pub view FreeTimeScreen() {

@@ -4,7 +4,7 @@ import widgets/toasts
 import ../review
 import ../rules/day_lists
 import ../rules/days { Day }
-import ../rules/editing
+import ../rules/marking
 import ../rules/tasks { Id, Task }
 import ../session
 import ../words
@@ -74,7 +74,7 @@ view Item(id: Id, task: Task) {
           <input
             type="checkbox"
             checked={not task.is_open()}
-            on.change={session.change_as_shown(it => editing.tick(edit it, id, checked))}
+            on.change={session.change_as_shown(it => marking.tick(edit it, id, checked))}
           />
           <span class="title">{task.title}</span>
         </label>

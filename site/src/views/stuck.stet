@@ -4,7 +4,7 @@ import widgets/dialog
 import ../review
 import ../rules/days { FreeTime }
 import ../rules/decisions { Decision }
-import ../rules/editing { Step }
+import ../rules/splitting { Step }
 import ../rules/tasks { Id, Minutes, Task }
 import ../session
 import ../words
@@ -81,7 +81,7 @@ view SplitDialog(id: Id, task: Task, on.close) {
   live steps =
     @drafts.filter_map(draft => draft.minutes.map(minutes => Step { title: draft.title, minutes }))
   live is_filled = @steps.size == @drafts.size and @steps.all(step => not step.title.is_blank())
-  live refusal = editing.split_refusal(session.reckoning, id, @steps)
+  live refusal = splitting.split_refusal(session.reckoning, id, @steps)
 
   <dialog.AlertDialog aria-label="Split the task" on.close={on.close()}>
     <form on.submit={if review.split(id, @steps) { on.close() }}>
