@@ -113,3 +113,8 @@ pub fn open_taxes() -> BrowserTab {
     job("Dentist", 10, 0),
   ])
 }
+
+// The garage is overdue, and has been put off three times.
+pub fn open_stuck() -> BrowserTab {
+  open_with([Task { ..job("Garage", 50, 0), times_put_off: 3 }])
+}

@@ -9,7 +9,7 @@ import ../words
 import ./editor { Editor }
 import ./panels { DeferPanel, DelegatePanel, DoPanel, DropPanel }
 import ./parts { DeadlineBadge }
-import ./stuck { SplitButton }
+import ./split { SplitButton }
 
 pub view Card(id: Id, task: Task) {
   var is_editing = false

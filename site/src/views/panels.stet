@@ -10,7 +10,8 @@ import ../words
 import ./consequences { Consequences }
 import ./free_time
 import ./parts { TakenBack }
-import ./stuck { SplitButton, StuckPanel }
+import ./split { SplitButton }
+import ./stuck { StuckPanel }
 import ./ways { Ways, WaysWhileStuck }
 
 pub view DoPanel(id: Id, task: Task) {

@@ -12,5 +12,3 @@
 .reconsider { display: grid; gap: 0.5rem; margin-top: 0.4rem }
 .reconsider button { width: 100% }
 .reconsider small { color: var(--muted-foreground); text-align: center }
-
-.step { display: grid; grid-template-columns: minmax(0, 1fr) 7rem auto; gap: 0.4rem; white-space: nowrap }
