@@ -14,7 +14,8 @@ import ./words
 pub var device_day = read_day()
 var history = History<Reckoning>.new(max_steps: 200)
 
-// A sentence about the last change, if it was a decision.
+// A sentence about this tab's last change, if that was a decision, Undo or Redo. Otherwise it's
+// empty.
 pub var news = ""
 
 // How many changes this tab has made, undone or redone.

@@ -67,7 +67,15 @@ pub fn Task.is_mine_today(self, today: Day) -> Bool {
 // The day that the task was given before any penciling in.
 pub fn Task.due(self) -> Day { @missed_day else @day }
 
+// Whether the task is dated after its deadline, which is what needs consent. This leaves out
+// today's date, since no change is to blame for a deadline that went by while its task lay overdue.
 pub fn Task.is_past_deadline(self) -> Bool { @deadline is some(deadline) and deadline < @day }
+
+// Whether the page should call the task late. That's also so if it's dated in time, but is overdue
+// and its deadline has gone by.
+pub fn Task.misses_deadline(self, today: Day) -> Bool {
+  @deadline is some(deadline) and deadline < max(@day, today)
+}
 
 pub fn Task.pushed_to(self, day: Day, today: Day) -> Task {
   claim result.day == day and result.is_same_work(self) and result.status == @status

@@ -7,7 +7,7 @@ import ../words
 
 pub view DeadlineBadge(task: Task) {
   deadline = task.deadline else return
-  is_missed = deadline < max(task.day, session.today)
+  is_missed = task.misses_deadline(session.today)
 
   <span class="badge deadline" class.danger={is_missed}>
     <Icon name={icons.flag}/>

@@ -53,10 +53,7 @@ fn moves(count: Int) -> Text {
 fn lateness(preview: Preview) -> Text {
   already = preview.after.tasks.keys().filter(id => {
     task = preview.after.tasks[id]
-    task.is_open()
-      and not preview.late.has(id)
-      and task.deadline is some(deadline)
-      and deadline < max(task.day, session.today)
+    task.is_open() and not preview.late.has(id) and task.misses_deadline(session.today)
   })
 
   var said = List<Text>()

@@ -345,3 +345,12 @@ test "picking a way's own day keeps its boxes, and stepping off it keeps the foc
   tab.press_in("Later day", "enter")
   expect tab.is_visible("Earliest day with room") and tab.is_focused("Later day")
 }
+
+test "a task that's dated in time is called late once its deadline has gone by, and needs no box" {
+  tab = open_with_monday_taken(tax_photos_and_shed() + [job("Rent", 10, -1, deadline: 0)])
+  expect tab.is_visible("Past its deadline of Sun, Feb 28")
+  tab.click("Skip")
+  expect offers(tab) == ["Make room", "Tue, Mar 2. 1 other task moves. “Rent” was late already."]
+  tab.click("Make room")
+  expect tab.is_enabled("Defer to Tue, Mar 2")
+}
